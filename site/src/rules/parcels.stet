@@ -13,3 +13,11 @@ pub fn take_oldest(edit queue: List<Parcel>, count: Size) -> List<Parcel> {
   queue.remove_range(0, count)
   oldest
 }
+
+// The same, for parcels that leave by way of a turbine.
+pub fn take_through_turbine(edit queue: List<Parcel>, count: Size) -> List<Parcel> {
+  require count <= queue.size
+  claim result.size == count and queue.size == old queue.size - count
+
+  take_oldest(edit queue, count).map(parcel => Parcel { ..parcel, turns: parcel.turns + 1 })
+}

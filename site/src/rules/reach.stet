@@ -1,28 +1,75 @@
-// A reach is a piece of river that water takes one hour to run down.
+// A reach is a piece of river that water takes one hour to run down. A dam may stand at its head.
+import ./gates { Order, Release, Site }
 import ./parcels { Parcel }
 
 const hours_to_seep = 16
+
+// `outlet` is the reach that the dam's tunnel leads to, if it has one. A tunnel takes an hour too.
+pub data Dam { site: Site, outlet: Size? = none, last_release: Release = Release {} }
 
 // `below` is the number of the reach that this one runs into. `hill` holds rain that has soaked
 // into the ground at its head, and `flowing` is the water that's on its way down it this hour.
 pub type Reach {
   pub readonly below: Size,
+  pub readonly dam: Dam? = none,
   pub readonly hill: List<Parcel> = [],
+  pub readonly lake: List<Parcel> = [],
   pub readonly flowing: List<Parcel> = [],
+  pub readonly tunneling: List<Parcel> = [],
 }
+  claim @lake.size <= site_of(@dam).capacity
+  claim @tunneling.is_empty() or outlet_of(@dam) is not none
+  // While a river is short of its minimum flow, its dam neither holds nor diverts any water.
+  claim @flowing.size >= site_of(@dam).min_flow or (@lake.is_empty() and @tunneling.is_empty())
+
+// Open river behaves like a dam with no turbine and no room, which lets everything by.
+const open_river = Site { min_flow: 0, turbine: 0, capacity: 0, drop: 0 }
+
+fn site_of(dam: Dam?) -> Site { dam?.site else open_river }
+fn outlet_of(dam: Dam?) -> Size? { (try dam).outlet }
 
 pub fn Reach.new(below: Size) -> Reach { Reach { below } }
 
-pub fn Reach.stored(self) -> Int { @hill.size }
-pub fn Reach.traveling(self) -> Int { @flowing.size }
+pub fn Reach.site(self) -> Site { site_of(@dam) }
+pub fn Reach.outlet(self) -> Size? { outlet_of(@dam) }
+pub fn Reach.stored(self) -> Int { @hill.size + @lake.size }
+pub fn Reach.traveling(self) -> Int { @flowing.size + @tunneling.size }
 
 // How many parcels seep out of a hill in an hour. It rounds up, so every hill runs dry in the end.
 pub fn seepage(soaked: Size) -> Size { soaked.ceil_div(hours_to_seep) }
 
 pub fn Reach.soak(edit self, parcel: Parcel) { @hill.push(parcel) }
 
-// Replaces last hour's water, which has moved on, with what has come to the head of the reach.
-pub fn Reach.pass_hour(edit self, arriving: [Parcel]) {
-  @flowing = parcels.take_oldest(edit @hill, seepage(@hill.size))
-  @flowing.extend(arriving)
+// Replaces last hour's water, which has moved on, with what's let through at the head of the reach.
+pub fn Reach.pass_hour(edit self, arriving: [Parcel], order: Order) {
+  claim @below == old @below and @outlet() == old @outlet()
+  claim @hill.size + @lake.size + @flowing.size + @tunneling.size
+    == old @hill.size + old @lake.size + arriving.size
+
+  @lake.append(parcels.take_oldest(edit @hill, seepage(@hill.size)))
+  @lake.extend(arriving)
+  release = gates.share(site_of(@dam), outlet_of(@dam) is not none, @lake.size, order)
+  @tunneling = parcels.take_through_turbine(edit @lake, release.tunnel)
+  @flowing = parcels.take_through_turbine(edit @lake, release.minimum + release.turbine)
+  @flowing.append(parcels.take_oldest(edit @lake, release.spill))
+  if edit @dam is some(dam) { dam.last_release = release }
+}
+
+pub fn Reach.build_dam(edit self, site: Site) {
+  require @dam is none
+
+  @dam = Dam { site }
+}
+
+// The lake goes down the river all at once.
+pub fn Reach.remove_dam(edit self) {
+  @set_tunnel(none)
+  @flowing.append(replace(edit @lake, []))
+  @dam = none
+}
+
+// Water that was in the old tunnel goes back to the river. Without a dam, there's no tunnel to set.
+pub fn Reach.set_tunnel(edit self, outlet: Size?) {
+  @flowing.append(replace(edit @tunneling, []))
+  if edit @dam is some(dam) { dam.outlet = outlet }
 }

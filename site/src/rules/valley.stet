@@ -1,5 +1,6 @@
 // All the water in the world. Other modules can only change a Valley through these methods, so its
 // rules hold whatever they do.
+import ./gates { Order, Site }
 import ./parcels { Parcel }
 import ./reach { Reach }
 
@@ -13,9 +14,17 @@ pub type Valley {
   claim @rained == stored_in(@reaches) + traveling_in(@reaches) + @at_sea
   // Water only runs downhill.
   claim every at, reach in @reaches { at < reach.below <= @reaches.size }
+  claim every at, reach in @reaches {
+    if reach.outlet() is some(outlet) { at < outlet < @reaches.size }
+  }
 
-spec fn stored_in(reaches: [Reach]) -> Int { reaches.sum(reach => reach.hill.size) }
-spec fn traveling_in(reaches: [Reach]) -> Int { reaches.sum(reach => reach.flowing.size) }
+spec fn stored_in(reaches: [Reach]) -> Int {
+  reaches.sum(reach => reach.hill.size + reach.lake.size)
+}
+
+spec fn traveling_in(reaches: [Reach]) -> Int {
+  reaches.sum(reach => reach.flowing.size + reach.tunneling.size)
+}
 
 // Makes a dry valley, given the reach that each reach runs into.
 pub fn Valley.new(belows: [Size]) -> Valley {
@@ -49,19 +58,46 @@ pub fn Valley.rain_on_sea(edit self) {
   @at_sea += 1
 }
 
-// Moves all the water on by one reach, and returns the parcels that came to the sea.
-pub fn Valley.pass_hour(edit self) -> List<Parcel> {
+pub fn Valley.build_dam(edit self, at: Size, site: Site) {
+  require at < @reaches.size and @reaches[at].dam is none
+  claim @rained == old @rained and @at_sea == old @at_sea
+
+  @reaches[at].build_dam(site)
+}
+
+pub fn Valley.remove_dam(edit self, at: Size) {
+  require at < @reaches.size
+  claim @rained == old @rained and @at_sea == old @at_sea
+
+  @reaches[at].remove_dam()
+}
+
+// Digs a dam's tunnel, moves it, or with none, fills it in.
+pub fn Valley.set_tunnel(edit self, at: Size, outlet: Size?) {
+  require at < @reaches.size and (if outlet is some(to) { at < to < @reaches.size } else { true })
+  claim @rained == old @rained and @at_sea == old @at_sea
+
+  @reaches[at].set_tunnel(outlet)
+}
+
+// Moves all the water on by an hour, given an order for each reach. It returns the parcels that
+// came to the sea.
+pub fn Valley.pass_hour(edit self, orders: [Order]) -> List<Parcel> {
+  require orders.size == @reaches.size
   claim @rained == old @rained and @at_sea == old @at_sea + result.size
 
   arriving = @arrivals()
   for at in 0..@reaches.size {
     invariant @reaches.size == old @reaches.size
-    invariant every k, reach in @reaches { reach.below == (old @reaches)[k].below }
+    invariant every k, reach in @reaches {
+      reach.below == (old @reaches)[k].below and reach.outlet() == (old @reaches)[k].outlet()
+    }
+
     invariant @reaches[at..] == (old @reaches)[at..]
     invariant stored_in(@reaches) + traveling_in(@reaches[..at])
       == stored_in(old @reaches) + arriving[..at].sum(water => water.size)
 
-    @reaches[at].pass_hour(arriving[at])
+    @reaches[at].pass_hour(arriving[at], orders[at])
   }
 
   @at_sea += arriving[@reaches.size].size
@@ -79,6 +115,7 @@ fn Valley.arrivals(self) -> List<List<Parcel>> {
     invariant arriving.sum(water => water.size) == traveling_in(@reaches[..at])
 
     arriving[reach.below].extend(reach.flowing)
+    if reach.outlet() is some(outlet) { arriving[outlet].extend(reach.tunneling) }
   }
 
   arriving
