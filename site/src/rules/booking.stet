@@ -1,0 +1,87 @@
+// Books one dam's releases for the coming day. The planner may wish for anything, and this cuts its
+// wishes down to what the water and the river allow.
+import ./gates { Order, Release, Site }
+
+// A dam as it stands at the start of the day.
+pub data Lake { site: Site, has_tunnel: Bool, level: Size }
+
+// One hour at one dam.
+pub data Booking { arriving: Size, release: Release }
+
+pub fn Booking.order(self) -> Order { Order { turbine: @release.turbine, tunnel: @release.tunnel } }
+
+spec fn released(booking: Booking) -> Int {
+  booking.release.minimum + booking.release.turbine + booking.release.tunnel + booking.release.spill
+}
+
+spec fn is_for_power(booking: Booking) -> Bool {
+  booking.release.turbine + booking.release.tunnel > 0
+}
+
+// By the end of each hour, no more has been released than was in the lake or has arrived.
+pub spec fn is_never_early(lake: Lake, day: [Booking]) -> Bool {
+  every hours in 0..=day.size {
+    day[..hours].sum(released) <= lake.level + day[..hours].sum(booking => booking.arriving)
+  }
+}
+
+// If the river is ever short, nothing has been booked for power in that hour or any before it.
+pub spec fn puts_river_first(lake: Lake, day: [Booking]) -> Bool {
+  every later in 0..day.size {
+    every earlier in 0..=later {
+      if day[later].release.minimum < lake.site.min_flow { not is_for_power(day[earlier]) }
+    }
+  }
+}
+
+pub fn book(lake: Lake, arrivals: [Size], wishes: [Order]) -> List<Booking> {
+  require arrivals.size == wishes.size and arrivals.size <= gates.hours_in_day
+  claim result.size == arrivals.size
+  claim every hour, booking in result { booking.arriving == arrivals[hour] }
+  claim is_never_early(lake, result)
+  claim puts_river_first(lake, result)
+
+  reserve = reserves(lake.site.min_flow, arrivals)
+  var day = List<Booking>(), level = lake.level
+  for hour, arriving in arrivals {
+    invariant day.size == hour
+    invariant every k, booking in day { booking.arriving == arrivals[k] }
+    invariant level + day.sum(released) == lake.level + day.sum(booking => booking.arriving)
+    invariant is_never_early(lake, day) and puts_river_first(lake, day)
+    invariant level >= reserve[hour] or every booking in day { not is_for_power(booking) }
+
+    water = level + arriving
+    spare = max(water - lake.site.min_flow - reserve[hour + 1], 0)
+    release = gates.share(lake.site, lake.has_tunnel, water, cut_down(wishes[hour], spare))
+    day.push(Booking { arriving, release })
+    level = release.kept
+  }
+
+  day
+}
+
+// How much a lake needs at the start of each hour, and at the end of the last, to keep up its
+// minimum flow for the rest of the day if no more rain falls.
+pub fn reserves(min_flow: Size, arrivals: [Size]) -> List<Size> {
+  claim result.size == arrivals.size + 1 and result[arrivals.size] == 0
+  claim every hour, arriving in arrivals {
+    result[hour] == max(result[hour + 1] + min_flow - arriving, 0)
+  }
+
+  claim every hour, reserve in result { reserve <= min_flow * (arrivals.size - hour) }
+
+  var needed = List.filled(arrivals.size + 1, Size(0))
+  for hour in reverse 0..arrivals.size {
+    needed[hour] = max(needed[hour + 1] + min_flow - arrivals[hour], 0)
+  }
+
+  needed
+}
+
+// The tunnel is served first, since a parcel falls farther through it.
+fn cut_down(wish: Order, spare: Size) -> Order {
+  claim result.turbine + result.tunnel == min(wish.turbine + wish.tunnel, spare)
+
+  tunnel = min(wish.tunnel, spare)
+  Order { turbine: min(wish.turbine, spare - tunnel), tunnel }
+}
