@@ -11,8 +11,7 @@ pub type Day = List<Booking> where it.size == hours_in_day
 // day of orders for each reach.
 pub fn draw_up(valley: Valley, wishes: [List<Order>]) -> List<Day> {
   require wishes.size == valley.reaches.size and every day in wishes { day.size == hours_in_day }
-  claim result.size == valley.reaches.size
-  claim every at, day in result { is_sound(valley.reaches, result[..at], day) }
+  claim is_sound_for(valley, result)
 
   var days = List<Day>()
   for at, reach in valley.reaches {
@@ -23,6 +22,11 @@ pub fn draw_up(valley: Valley, wishes: [List<Order>]) -> List<Day> {
   }
 
   days
+}
+
+pub spec fn is_sound_for(valley: Valley, days: [Day]) -> Bool {
+  days.size == valley.reaches.size
+    and every at, day in days { is_sound(valley.reaches, days[..at], day) }
 }
 
 // Whether a day suits the reach that comes after those whose days are `above`.

@@ -1,0 +1,158 @@
+// Chooses when to release each parcel. One at a time, each free parcel is given the most useful
+// journey that's still open to it, down the whole chain of dams. The result is only a wish, and
+// timetable.stet books it, so a mistake here can waste water but can't break a rule.
+import ./gates { Order, hours_in_day }
+import ./stations { Outfall, Station }
+import ./timetable { Day }
+import ./valley { Valley }
+
+// Water is saved for tomorrow while a lake would end the day less than this full. The last parcel
+// in it is only used for a shortfall of over `dire_share` of the day's peak.
+const comfortable_level = 0.4
+const dire_share = 0.55
+
+// What a parcel can do in one hour at a dam, and what the best journey that starts so is worth.
+type Move = hold | turbine | tunnel | spill
+data Choice { move: Move, worth: F64 }
+
+// `shortfall` is the demand that's still unmet in each hour. `choices` has a row for each station,
+// with an item for each hour and one more for tomorrow.
+type Draft { stations: List<Station>, shortfall: List<Int>, peak: Int, choices: List<List<Choice>> }
+
+// `demand` is in megawatts, for each hour starting with the next.
+pub fn plan(valley: Valley, demand: [Int]) -> List<Day> {
+  require demand.size == hours_in_day
+  claim timetable.is_sound_for(valley, result)
+
+  timetable.draw_up(valley, wishes(valley, demand))
+}
+
+fn wishes(valley: Valley, demand: [Int]) -> List<List<Order>> {
+  var draft = Draft(stations.survey(valley), demand)
+
+  // Late water goes first, since it has the fewest hours to choose from.
+  for hour in reverse 0..hours_in_day { draft.place_free_water(hour) }
+
+  var orders = List.filled(valley.reaches.size, List.filled(hours_in_day, Order {}))
+  for station in draft.stations {
+    orders[station.at] =
+      station.loads.map(load => Order { turbine: load.turbine - load.minimum, tunnel: load.tunnel })
+  }
+
+  orders
+}
+
+fn Draft.new(take stations: List<Station>, demand: [Int]) -> Draft {
+  shortfall = List.filled_by(
+    hours_in_day,
+    hour => demand[hour]
+      - stations.sum(station => station.loads[hour].turbine * station.river.drop),
+  )
+  choices =
+    List.filled(stations.size, List.filled(hours_in_day + 1, Choice { move: :hold, worth: 0.0 }))
+  Draft { stations, shortfall, peak: demand.max() else 0, choices }
+}
+
+// The stations take turns, so that no one lake is drained while the others stay full.
+fn Draft.place_free_water(edit self, hour: Size) {
+  most = @stations.map(station => station.loads[hour].free).max() else 0
+  for round in 0..most {
+    for number in reverse 0..@stations.size {
+      if round >= @stations[number].loads[hour].free { continue }
+      @weigh_journeys(number, hour)
+      @send(number, hour)
+    }
+  }
+}
+
+// Works back from tomorrow and from the sea, to find the best move at every dam and hour that a
+// parcel could get to from here.
+fn Draft.weigh_journeys(edit self, first: Size, from_hour: Size) {
+  for number in reverse first..@stations.size {
+    @choices[number][hours_in_day] = Choice { move: :hold, worth: @worth_tomorrow(number) }
+    for hour in reverse from_hour..hours_in_day {
+      @choices[number][hour] = @best_choice(number, hour)
+    }
+  }
+}
+
+fn Draft.best_choice(self, number: Size, hour: Size) -> Choice {
+  station = @stations[number]
+  load = station.loads[hour]
+  downriver = @worth_beyond(station.river, hour)
+  var best = if load.held < station.site.capacity {
+    Choice { move: :hold, worth: @choices[number][hour + 1].worth }
+  } else {
+    Choice { move: :spill, worth: downriver }
+  }
+
+  // Power that nobody wants counts slightly against a journey.
+  price = if @shortfall[hour] > 0 { F64(@shortfall[hour]) } else { -1.0 }
+  if load.turbine < station.site.turbine {
+    best =
+      better(best, Choice { move: :turbine, worth: price * F64(station.river.drop) + downriver })
+  }
+
+  if station.tunnel is some(tunnel) and load.tunnel < station.site.turbine {
+    worth = price * F64(tunnel.drop) + @worth_beyond(tunnel, hour)
+    best = better(best, Choice { move: :tunnel, worth })
+  }
+
+  best
+}
+
+fn better(first: Choice, second: Choice) -> Choice {
+  if second.worth > first.worth { second } else { first }
+}
+
+// This is where travel time counts: a release is also worth what it can do when it arrives.
+fn Draft.worth_beyond(self, way: Outfall, hour: Size) -> F64 {
+  next = way.next else return 0.0
+  @choices[next][min(hour + way.hours, hours_in_day)].worth
+}
+
+// A parcel that's kept is worth more the lower the lake is, and will still pass the dams below.
+fn Draft.worth_tomorrow(self, number: Size) -> F64 {
+  station = @stations[number]
+  level = F64(station.loads[hours_in_day - 1].held) / F64(max(station.site.capacity, 1))
+  price = F64(@peak) * dire_share * max(1.0 - level / comfortable_level, 0.0) + 0.5
+  way = station.tunnel else station.river
+  price * F64(way.drop) + @worth_beyond(station.river, hours_in_day)
+}
+
+// Takes one parcel along its best journey, and notes the room and the turbines that it uses.
+fn Draft.send(edit self, first: Size, from_hour: Size) {
+  var number = first, hour = from_hour
+  while hour < hours_in_day {
+    way = @make_move(number, hour) else {
+      hour += 1
+      continue
+    }
+
+    number = way.next else return
+    hour += way.hours
+  }
+}
+
+// Returns the way that the parcel leaves by, or none if it stays in the lake.
+fn Draft.make_move(edit self, number: Size, hour: Size) -> Outfall? {
+  edit station = @stations[number]
+  match @choices[number][hour].move {
+    :hold => {
+      station.loads[hour].held += 1
+      none
+    }
+    :turbine => {
+      station.loads[hour].turbine += 1
+      @shortfall[hour] -= station.river.drop
+      station.river
+    }
+    :tunnel => {
+      tunnel = station.tunnel else panic("a tunnel was chosen at a dam that has none")
+      station.loads[hour].tunnel += 1
+      @shortfall[hour] -= tunnel.drop
+      tunnel
+    }
+    :spill => station.river
+  }
+}

@@ -1,0 +1,72 @@
+import ./gates { Site }
+import ./power
+
+// These dams have no minimum flow, so that every release is the planner's own choice.
+const site = Site { min_flow: 0, turbine: 10, capacity: 100, drop: 10 }
+
+// A straight river of 30 reaches, with a dam at its head that has `level` parcels behind it.
+fn river(level: Size) -> Valley {
+  var valley = Valley(List.filled_by(30, at => Size(at + 1)))
+  valley.build_dam(0, site)
+  for _ in 0..level { valley.rain_on_hill(0) }
+  while not valley.reaches[0].hill.is_empty() { _ = valley.pass_hour([Order {}; 30]) }
+  valley
+}
+
+// A day on which power is wanted only in the given hours.
+fn wanted_at(needs: [(Int, Int)]) -> List<Int> {
+  List.filled_by(hours_in_day, hour => needs.sum(need => if need.0 == hour { need.1 } else { 0 }))
+}
+
+fn busy_hours(day: Day) -> List<Int> {
+  List.filled_by(hours_in_day, hour => hour).filter(hour => day[hour].release.turbine > 0)
+}
+
+test "with water to spare, demand is met exactly and nothing else is released" {
+  day = plan(river(90), wanted_at([(7, 50), (19, 80)]))[0]
+  expect busy_hours(day) == [7, 19]
+  expect (day[7].release.turbine, day[19].release.turbine) == (5, 8)
+}
+
+test "scarce water goes to the hour that needs it most" {
+  expect busy_hours(plan(river(4), wanted_at([(7, 500), (19, 900)]))[0]) == [19]
+}
+
+test "water released for breakfast turns the next turbine at supper" {
+  var valley = river(6)
+  valley.build_dam(11, site)
+  days = plan(valley, wanted_at([(8, 800), (19, 900)]))
+  expect busy_hours(days[0]) == [8] and days[0][8].release.turbine == 6
+  expect busy_hours(days[11]) == [19] and days[11][19].release.turbine == 6
+}
+
+test "if the next dam is an hour too far for supper, the water waits for supper where it is" {
+  var valley = river(6)
+  valley.build_dam(12, site)
+  days = plan(valley, wanted_at([(8, 800), (19, 900)]))
+  expect busy_hours(days[0]) == [19]
+}
+
+test "a tunnel is used for its greater drop" {
+  var valley = river(90)
+  valley.set_tunnel(0, 15)
+  release = plan(valley, wanted_at([(19, 200)]))[0][19].release
+  expect (release.tunnel, release.turbine) == (8, 0)
+}
+
+test "a lake makes room before a flood, by meeting demand that it would otherwise save for" {
+  var valley = Valley(List.filled_by(30, at => Size(at + 1)))
+  valley.build_dam(10, site)
+  for _ in 0..30 { valley.rain_on_hill(10) }
+  while not valley.reaches[10].hill.is_empty() { _ = valley.pass_hour([Order {}; 30]) }
+  demand = wanted_at([(2, 50), (23, 5000)])
+  expect plan(valley, demand)[10][2].release.turbine == 0
+
+  for _ in 0..300 { valley.rain_on_hill(0) }
+  expect plan(valley, demand)[10][2].release.turbine == 5
+}
+
+test "nothing is planned for a river with no dams, or for towns that want nothing" {
+  expect plan(Valley([1]), wanted_at([(3, 100)]))[0].all(booked => booked.order() == Order {})
+  expect busy_hours(plan(river(90), wanted_at([]))[0]).is_empty()
+}
