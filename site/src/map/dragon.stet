@@ -6,6 +6,7 @@ import ./curves
 // The dragon fits in a map of this size, with y running south.
 pub const map_size = vec2(1600, 800)
 pub const body_hours = 48
+pub const head_scale: F32 = 1.2
 
 // Each reach is drawn as this many straight pieces.
 pub const pieces_per_reach = 4
@@ -28,7 +29,7 @@ pub const stretches: List<Stretch> = from_the_hills_down(chart())
 
 // A place on the head, which faces along x from the middle of the skull.
 pub fn on_head(x: F32, y: F32) -> Vec2 {
-  vec2(1292, 268) + vec2(x, y).rotate(direction(0.16)) * 1.2
+  vec2(1292, 268) + vec2(x, y).rotate(direction(0.16)) * head_scale
 }
 
 fn backbone() -> List<Vec2> {
@@ -43,7 +44,7 @@ fn backbone() -> List<Vec2> {
 
 // The body swells behind the tail, and narrows to a tongue beyond the jaws.
 fn body_radius(along: F32) -> F32 {
-  mix(4 + 20 * smoothstep(-0.08, 0.42, along), 4.5, smoothstep(0.895, 0.945, along))
+  mix(5 + 19 * smoothstep(-0.14, 0.38, along), 4.5, smoothstep(0.895, 0.945, along))
 }
 
 // While the chart is drawn, a stretch runs into one that's already in the list. The first is the
@@ -55,8 +56,8 @@ fn chart() -> List<Stretch> {
 
   add_leg(edit chart, 0, 39, [vec2(232, 712), vec2(150, 668), vec2(128, 600)])
   add_leg(edit chart, 1, 34, [vec2(520, 612), vec2(478, 560), vec2(492, 478)])
-  add_leg(edit chart, 2, 18, [vec2(1068, 716), vec2(985, 726), vec2(915, 716)])
-  add_leg(edit chart, 3, 13, [vec2(1214, 498), vec2(1160, 540), vec2(1098, 556)])
+  add_leg(edit chart, 2, 18, [vec2(905, 742), vec2(835, 722), vec2(762, 716), vec2(772, 668)])
+  add_leg(edit chart, 3, 13, [vec2(1205, 490), vec2(1160, 535), vec2(1108, 590), vec2(1058, 572)])
   for at in 8..body_hours - 2 by 2 { add_spine(edit chart, at) }
   add_horn(edit chart, [on_head(-118, -118), on_head(-62, -92), on_head(-24, -46)])
   add_horn(edit chart, [on_head(-40, -142), on_head(-8, -98), on_head(0, -50)])
@@ -96,7 +97,7 @@ fn add_course(
 
 fn add_leg(edit chart: List<Stretch>, number: Size, joins: Size, points: [Vec2]) {
   ankle =
-    add_course(edit chart, :leg(number), points, 4, joins, along => mix(6.5, 15, along * along))
+    add_course(edit chart, :leg(number), points, 4, joins, along => mix(7.5, 17, along * along))
   add_fan(edit chart, ankle, count: 4, length: 48, spread: 0.72)
 }
 
@@ -116,8 +117,8 @@ fn add_spine(edit chart: List<Stretch>, joins: Size) {
   (base, radius) = (chart[joins].path[0], chart[joins].radii[0])
   forward = chart[joins].heading(0) * (radius + 12)
   up = -forward.perpendicular()
-  points = [base + up * 1.55 - forward * 0.95, base + up * 1.05 - forward * 0.25]
-  _ = add_course(edit chart, :brook, points, 1, joins, along => mix(0.6, radius * 0.75, along))
+  points = [base + up * 1.7 - forward * 1.1, base + up * 1.15 - forward * 0.25]
+  _ = add_course(edit chart, :brook, points, 1, joins, along => mix(0.6, radius * 0.9, along))
 }
 
 fn add_horn(edit chart: List<Stretch>, points: [Vec2]) {

@@ -1,0 +1,34 @@
+// Helpers for tests that open the page and look at its picture.
+import shading { Vec2, vec2 }
+import test_tabs { BrowserTab, TestColor, css, open_blank_tab, wait }
+import ./map/viewport { Viewport }
+
+// Opens the page with drawing turned off, since the test's GPU is slow.
+pub fn open_world(width: Int = 1100, height: Int = 720) -> BrowserTab {
+  tab = open_blank_tab()
+  tab.add_gpu()
+  tab.resize(width, height)
+  tab.set_frame_rate(10)
+  tab.visit("/")
+  redraw(tab)
+  tab
+}
+
+pub fn redraw(tab: BrowserTab) {
+  tab.set_gpu_drawing(true)
+  wait(200ms)
+  tab.set_gpu_drawing(false)
+}
+
+pub fn pixel_of(tab: BrowserTab, at: Vec2) -> (F64, F64) {
+  box = tab.bounding_box(css("canvas"))
+  point = Viewport(F32(box.width / box.height)).to_canvas(at)
+  (F64(point.x) * box.width, F64(point.y) * box.height)
+}
+
+pub fn color_on_map(tab: BrowserTab, at: Vec2) -> TestColor {
+  (x, y) = pixel_of(tab, at)
+  tab.color_at(css("canvas"), x, y)
+}
+
+pub fn is_water(color: TestColor) -> Bool { color.g > color.r + 25 and color.b > color.r + 25 }
