@@ -12,7 +12,7 @@ const downpour: F32 = 90
 
 // Where each cloud belongs, and how wet it is there on average.
 const haunts: List<(Vec2, F32)> = [
-  (vec2(190, 215), 0.15),
+  (vec2(190, 215), 0.17),
   (vec2(330, 640), 0.08),
   (vec2(790, 290), 0.05),
 ]

@@ -1,5 +1,4 @@
 import ./gates { Site }
-import ./power
 
 // These dams have no minimum flow, so that every release is the planner's own choice.
 const site = Site { min_flow: 0, turbine: 10, capacity: 100, drop: 10 }

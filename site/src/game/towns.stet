@@ -1,0 +1,47 @@
+// The towns share one grid. They grow after a day that was well lit, and shrink after a dark one.
+import ../rules/gates { hours_in_day }
+import ../rules/power
+
+pub const least_peak = 1000
+pub const most_peak = 5000
+pub const percent_to_grow = 95
+const percent_to_shrink = 75
+
+const people_per_megawatt = 50
+
+// `peak` is the demand at supper. `supply` and `demand` are this hour's, and `met` and `wanted` add
+// them up since midnight. Power beyond the demand is no use, so it doesn't count as met.
+pub type Towns {
+  pub readonly peak: Size = 1600,
+  pub readonly supply: Int = 0,
+  pub readonly demand: Int = 0,
+  met: Int = 0,
+  wanted: Int = 0,
+}
+
+pub fn Towns.new() -> Towns { Towns {} }
+
+pub fn Towns.people(self) -> Int { @peak * people_per_megawatt }
+
+pub fn Towns.percent_met_today(self) -> Int {
+  if @wanted == 0 { 100 } else { @met * 100 / @wanted }
+}
+
+// The demand in each of the 24 hours after this one.
+pub fn Towns.coming_demand(self, hour: Size) -> List<Int> {
+  List.filled_by(hours_in_day, ahead => power.demand(@peak, hour + 1 + ahead))
+}
+
+pub fn Towns.start_hour(edit self, hour: Size, supply: Int) {
+  if hour % hours_in_day == 0 { @end_day() }
+  (@supply, @demand) = (supply, power.demand(@peak, hour))
+  @met += min(@supply, @demand)
+  @wanted += @demand
+}
+
+fn Towns.end_day(edit self) {
+  percent = @percent_met_today()
+  if percent >= percent_to_grow { @peak = min(@peak + 100, most_peak) }
+  if percent < percent_to_shrink { @peak = max(@peak - 100, least_peak) }
+  (@met, @wanted) = (0, 0)
+}

@@ -1,0 +1,120 @@
+// The whole world and its clock. It has no GPU in it, so it outlasts the loss of one.
+import ../rules/gates { hours_in_day }
+import ../rules/parcels { Parcel }
+import ../rules/planner
+import ../rules/power
+import ../rules/timetable { Day }
+import ../rules/valley { Valley }
+import ./sites { Refusal }
+import ./towns { Towns }
+import ./weather { Weather }
+
+pub const seconds_per_hour: F32 = 2
+
+// The world runs unseen until this hour, so that it opens with water in the rivers, just before
+// supper.
+const opening_hour = 3 * hours_in_day + 16
+
+// The dams that are there at the start, by their hours from the sea.
+const first_dams = [42, 32, 22, 10]
+
+// Parcels remember the hour in which they came to the sea, so that they can be drawn fading away.
+pub data Outflow { hour: Size, parcels: List<Parcel> }
+
+// `valley` is the water in this `hour`, of which `fraction` has gone, and `earlier` is how it was
+// in the hour before. `plan` starts with the next hour.
+pub type World {
+  pub readonly valley: Valley,
+  pub readonly earlier: Valley,
+  pub readonly plan: List<Day> = [],
+  pub readonly outflows: List<Outflow> = [],
+  pub readonly towns: Towns = Towns(),
+  pub weather: Weather = Weather(),
+  pub readonly hour: Size = 0,
+  pub readonly fraction: F32 = 0,
+}
+
+pub fn World.new() -> World {
+  var world = World { valley: sites.dry_valley(), earlier: sites.dry_valley() }
+  for hours in first_dams {
+    _ = world.build_dam(sites.on_body(hours)) catch _ { panic("a first dam is out of place") }
+  }
+
+  // Two days of rain give the hills something to start with.
+  for hour in -48..0 { world.weather.pass(edit world.valley, F32(hour), 1) }
+  while world.hour < opening_hour { world.pass(1) }
+  world.towns = Towns()
+  world.towns.start_hour(world.hour, world.supply())
+  world.replan()
+  world
+}
+
+// ## Time
+
+pub fn World.day(self) -> Int { @hour / hours_in_day - opening_hour / hours_in_day + 1 }
+pub fn World.time_of_day(self) -> F32 { F32(@hour % hours_in_day) + @fraction }
+
+pub fn World.pass(edit self, hours: F32) {
+  @weather.pass(edit @valley, F32(@hour) + @fraction, hours)
+  @fraction += hours
+  while @fraction >= 1 {
+    @fraction -= 1
+    @start_next_hour()
+  }
+}
+
+// The dams do what's booked for the hour, and then the planner looks at the next day afresh.
+fn World.start_next_hour(edit self) {
+  @earlier = @valley
+  @hour += 1
+  parcels = @valley.pass_hour(@plan.map(day => day[0].order()))
+  @outflows.push(Outflow { hour: @hour, parcels })
+  if @outflows.size > 6 { _ = @outflows.remove(0) }
+  @towns.start_hour(@hour, @supply())
+  @replan()
+}
+
+fn World.replan(edit self) { @plan = planner.plan(@valley, @towns.coming_demand(@hour)) }
+
+// ## Power, in megawatts
+
+// What one dam is making now.
+pub fn World.output(self, at: Size) -> Int {
+  dam = @valley.reaches[at].dam else return 0
+  power.output(@valley, at, dam.last_release)
+}
+
+fn World.supply(self) -> Int { sites.dams(@valley).sum(at => @output(at)) }
+
+// What all the dams are booked to make in each of the coming hours.
+pub fn World.coming_supply(self) -> List<Int> {
+  dams = sites.dams(@valley)
+  List.filled_by(
+    hours_in_day,
+    ahead => dams.sum(at => power.output(@valley, at, @plan[at][ahead].release)),
+  )
+}
+
+// ## Building
+
+pub fn World.build_dam(edit self, at: Size) {
+  if sites.refuse_dam(@valley, at) is some(refusal) { fail refusal }
+  @valley.build_dam(at, sites.site_at(at) else fail Refusal.no_site)
+  @replan()
+}
+
+pub fn World.remove_dam(edit self, at: Size) {
+  @valley.remove_dam(at)
+  @replan()
+}
+
+pub fn World.dig_tunnel(edit self, at: Size, outlet: Size) {
+  if sites.refuse_tunnel(@valley, at, outlet) is some(refusal) { fail refusal }
+  @valley.set_tunnel(at, outlet)
+  @replan()
+}
+
+pub fn World.fill_tunnel(edit self, at: Size) {
+  @valley.set_tunnel(at, none)
+  @replan()
+}

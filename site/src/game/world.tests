@@ -1,0 +1,112 @@
+import shading { vec2 }
+import ../map/dragon
+
+pub fn run_for(edit world: World, hours: Size) {
+  for _ in 0..hours { world.pass(1) }
+}
+
+fn most_turns_at_sea(edit world: World, hours: Size) -> Int {
+  var most = 0
+  for _ in 0..hours {
+    world.pass(1)
+    for parcel in world.outflows[world.outflows.size - 1].parcels { most = max(most, parcel.turns) }
+  }
+
+  most
+}
+
+test "the world opens at four in the afternoon, with water all down the river" {
+  world = World()
+  expect (world.day(), world.time_of_day()) == (1, 16)
+  expect sites.dams(world.valley).map(sites.name) == ["Tail", "Flank", "Belly", "Throat"]
+  for hours in 1..=42 {
+    expect world.valley.reaches[sites.on_body(hours)].flowing.size >= 3
+  }
+}
+
+test "the same water turns four turbines, and five once there's a fifth dam" {
+  var world = World()
+  expect most_turns_at_sea(edit world, 48) == 4
+  world.build_dam(sites.on_body(16))
+  expect most_turns_at_sea(edit world, 72) == 5
+}
+
+test "the towns get the power that was booked for them, and more at supper than at night" {
+  var world = World(), supplies = List<Int>()
+  for _ in 0..24 {
+    booked = world.coming_supply()[0]
+    world.pass(1)
+    expect world.towns.supply == booked
+    supplies.push(booked)
+  }
+
+  (at_seven, at_three) = (supplies[2], supplies[10])
+  expect at_seven > at_three * 3
+}
+
+test "a refused dam or tunnel changes nothing" {
+  var world = World()
+  before = world.valley
+  expect world.build_dam(sites.on_body(30)) fails Refusal.crowded
+  expect world.dig_tunnel(sites.on_body(42), sites.on_body(8)) fails Refusal.too_long
+  expect world.valley == before
+}
+
+test "a week of downpour fills every lake and spills, and none of it goes missing" {
+  var world = World()
+  world.weather.hold(vec2(170, 120))
+  world.weather.follow_hand(5)
+  run_for(edit world, 7 * 24)
+  for at in sites.dams(world.valley) {
+    expect (world.valley.reaches[at].dam?.last_release.spill else 0) > 0
+  }
+
+  valley = world.valley
+  expect valley.rained == valley.stored() + valley.traveling() + valley.at_sea
+}
+
+test "in a drought, the last of each lake goes to the river" {
+  var world = World(), dry_hours = 0
+  tail = sites.on_body(42)
+  world.weather.hold(vec2(150, 140))  // This picks up the cloud over the tail.
+  world.weather.hold(vec2(1580, 700))
+  world.weather.follow_hand(5)
+  for _ in 0..7 * 24 {
+    world.pass(1)
+    reach = world.valley.reaches[tail]
+    if reach.flowing.size < 3 { dry_hours += 1 }
+    expect reach.flowing.size >= 3 or reach.lake.is_empty()
+  }
+
+  expect dry_hours > 0
+}
+
+type Act = dam(u8) | remove(u8) | tunnel(u8, u8) | fill(u8) | rain(u8, u8) | wait
+
+test "whatever the player does, each dam releases what was booked" (acts: [Act; 8]) {
+  var world = World()
+  for act in acts {
+    _ = perform(edit world, act) catch _ {}
+    booked = world.plan.map(day => day[0].order())
+    world.pass(1)
+    for at in sites.dams(world.valley) {
+      done = world.valley.reaches[at].dam?.last_release else panic("the dam has gone")
+      expect (done.turbine, done.tunnel) == (booked[at].turbine, booked[at].tunnel)
+    }
+  }
+}
+
+fn perform(edit world: World, act: Act) {
+  (dams, count) = (sites.dams(world.valley), dragon.stretches.size)
+  match act {
+    :dam(at) => world.build_dam(at % count)
+    :remove(k) => world.remove_dam(dams.get(k % 4) else return)
+    :tunnel(k, outlet) => world.dig_tunnel(dams.get(k % 4) else return, outlet % count)
+    :fill(k) => world.fill_tunnel(dams.get(k % 4) else return)
+    :rain(x, y) => {
+      world.weather.hold(vec2(F32(x) * 6.5, F32(y) * 3.2))
+      world.weather.follow_hand(5)
+    }
+    :wait => world.weather.let_go()
+  }
+}
