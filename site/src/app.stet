@@ -3,7 +3,9 @@ import browser
 import gpu
 import graphics
 import ./draw/picture { Picture }
+import ./game/world { World, seconds_per_hour }
 
+var world = World()
 var screen: HTMLCanvasElement? = none
 var has_gpu: Bool? = none
 
@@ -25,11 +27,18 @@ task play {
 
   graphics.resize_to_display(canvas)
   var picture = Picture(canvas)
+  var last_frame = await Window.next_frame(), seconds: F32 = 0
   loop {
-    seconds = F32(await Window.next_frame() / 1000.0)
+    now = await Window.next_frame()
+
+    // A hidden tab gets no frames, so the gap is limited.
+    gap = F32(min(now - last_frame, 250.0) / 1000.0)
+    last_frame = now
+    seconds += gap
+    @world.pass(gap / seconds_per_hour)
     graphics.resize_to_display(canvas)
     if not picture.suits(canvas) { picture = Picture(canvas) }
-    picture.draw(canvas, 15 + seconds / 2, seconds)
+    picture.draw(canvas, @world, seconds)
   }
 }
 

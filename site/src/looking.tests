@@ -32,3 +32,13 @@ pub fn color_on_map(tab: BrowserTab, at: Vec2) -> TestColor {
 }
 
 pub fn is_water(color: TestColor) -> Bool { color.g > color.r + 25 and color.b > color.r + 25 }
+
+// The colors at 25 places in a square of the map.
+pub fn colors_around(tab: BrowserTab, center: Vec2, radius: F32) -> List<TestColor> {
+  List.filled_by(
+    25,
+    k => color_on_map(tab, center + vec2(F32(k % 5 - 2), F32(k / 5 - 2)) * (radius / 2)),
+  )
+}
+
+pub fn is_pale(color: TestColor) -> Bool { color.r > 150 and color.g > 150 and color.b > 140 }

@@ -140,7 +140,10 @@ pub fn Land.lit_color(self, at: Vec2, light: Light) -> Rgb {
   if relief.a > 0 { return with_waves(color, at, relief.a, light) }
 
   normal = vec3(-relief.g, -relief.b, 1).normalize_or_zero()
-  color * light.on_slope(normal, @exposure(at, relief.r, light))
+
+  // Colors drain away by moonlight.
+  seen = color.mix(rgb(0.7, 0.8, 1) * color.g, light.night * 0.65)
+  seen * light.on_slope(normal, @exposure(at, relief.r, light))
 }
 
 // Looks toward the sun for higher ground, so that the mountains cast shadows.

@@ -4,7 +4,12 @@ import gpu
 import graphics as g
 import shading { Rgb, Vec2, black, direction, smoothstep, tanh, transparent, vec2 }
 import ../map/viewport { Viewport }
-import ./channels
+import ../game/world { World }
+import ./beads { Bead }
+import ./channels { Capsule }
+import ./dams
+import ./finish
+import ./lakes
 import ./land { Land }
 import ./light { Light }
 import ./water { Scale }
@@ -17,6 +22,7 @@ pub type Picture {
   width: g.Extent,
   height: g.Extent,
   land: Land,
+  channels: gpu.Buffer<Capsule>,
   scales: gpu.Buffer<Scale>,
 }
 
@@ -30,6 +36,7 @@ pub fn Picture.new(canvas: HTMLCanvasElement) -> Picture {
     width,
     height,
     land: Land(width, height, viewport),
+    channels: gpu.Buffer.of(channels.natural()),
     scales: gpu.Buffer.of(water.scales()),
   }
 }
@@ -38,29 +45,30 @@ pub fn Picture.suits(self, canvas: HTMLCanvasElement) -> Bool {
   @canvas_size == (canvas.width, canvas.height)
 }
 
-pub fn Picture.draw(self, canvas: HTMLCanvasElement, hour: F32, seconds: F32) {
+// `seconds` is for ripples and spray, which keep their own pace however fast the world runs.
+pub fn Picture.draw(self, canvas: HTMLCanvasElement, world: World, seconds: F32) {
   var frame = g.Frame.new(canvas)
-  viewport = @viewport
-  light = Light(hour, seconds, viewport.camera.size.x / F32(@width), viewport)
+  camera = @viewport.camera
+  light = Light(world.time_of_day(), seconds, camera.size.x / F32(@width), @viewport)
+  all_lakes = lakes.all(world)
   depths = frame.render_to_texture(
     @width,
     @height,
     transparent,
     format: :r16_float,
     (edit pass) => {
-      pass.camera = viewport.camera
-      water.draw_depths(edit pass, gpu.Buffer.of(channels.natural()))
+      pass.camera = camera
+      water.draw_depths(edit pass, @channels)
+      lakes.draw_depths(edit pass, all_lakes)
     },
   )
   scene = frame.render_to_texture(@width, @height, transparent, (edit pass) => {
-    pass.camera = viewport.camera
+    pass.camera = camera
     @draw_ground(edit pass, depths, light)
+    draw_works(edit pass, world, beads.all(world, all_lakes), light)
   })
 
-  frame.render_to_screen(black, (edit pass) => pass.fill(pixel => {
-    vignette = 1.12 - (pixel.uv - vec2(0.5, 0.5)).length_squared() * 0.6
-    (scene.sample(viewport.unturn(pixel.uv)).rgb() * vignette).map(tanh)
-  }))
+  finish.show(frame, scene, @viewport)
 }
 
 fn Picture.draw_ground(self, edit pass: g.RenderPass, depths: g.Texture, light: Light) {
@@ -81,4 +89,12 @@ fn Picture.draw_ground(self, edit pass: g.RenderPass, depths: g.Texture, light: 
     quad => quad,
     (pixel, _) => water.eye_color(pixel.uv, light),
   )
+}
+
+fn draw_works(edit pass: g.RenderPass, world: World, all_beads: [Bead], light: Light) {
+  walls = dams.walls(world)
+  dams.draw_tunnels(edit pass, dams.tunnels(world), 1, light)
+  beads.draw(edit pass, all_beads, light)
+  dams.draw_walls(edit pass, walls, 1, light)
+  dams.draw_plumes(edit pass, walls, light)
 }

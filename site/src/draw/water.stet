@@ -9,10 +9,10 @@ import ./channels { Capsule }
 import ./light { Light }
 
 // Depths are recorded out to this far beyond the water's edge.
-const margin: F32 = 14
+pub const margin: F32 = 14
 
-const shallows = srgb(0x4fd6c4)
-const deeps = srgb(0x0b7a90)
+const shallows = srgb(0x35c2b4)
+const deeps = srgb(0x07607c)
 const night_glow = rgb(0.004, 0.06, 0.085)
 
 // Draws a picture of how far inside the water each place is, which `depth_at` reads.
@@ -21,9 +21,11 @@ pub fn draw_depths(edit pass: g.RenderPass, capsules: gpu.Buffer<Capsule>) {
     capsules,
     :max,
     capsule => capsule.quad(margin),
-    (pixel, capsule) => rgba(max(capsule.depth(pixel.position_2d()) + margin, 0), 0, 0, 0),
+    (pixel, capsule) => record_depth(capsule.depth(pixel.position_2d())),
   )
 }
+
+pub fn record_depth(depth: F32) -> Rgba { rgba(max(depth + margin, 0), 0, 0, 0) }
 
 pub fn depth_at(depths: g.Texture, at: Vec2, light: Light) -> F32 {
   depths.sample(light.viewport.to_picture(at)).r - margin
@@ -38,7 +40,7 @@ pub fn over_land(land: Rgb, depth: F32, at: Vec2, light: Light) -> Rgb {
   ripple = noise(at * 0.11 + vec2(light.seconds * 0.5, noise(at * 0.05) * 3))
   body = shallows
     .mix(deeps, smoothstep(-2, 15, depth + ripple * 3))
-    .mix(srgb(0x0a4c80), smoothstep(20, 44, depth))
+    .mix(srgb(0x083e70), smoothstep(20, 44, depth))
   water = body * light.on_level() + night_glow * (light.night * (0.5 + smoothstep(9, 0, depth)))
   shaded.mix(bank, light.cover(-depth - 1.6)).mix(water, light.cover(-depth))
 }
@@ -76,7 +78,7 @@ pub fn Scale.color_at(self, pixel: g.Fragment, depths: g.Texture, light: Light) 
   rim = light.cover(abs(point.length() - 0.95) * 6 - 0.45) * smoothstep(0.1, -0.4, point.x)
   shimmer = 0.6 + 0.4 * sin(@hours_to_sea * 0.9 + light.seconds * 1.2)
   is_wet = smoothstep(0.5, 3, depth_at(depths, pixel.position_2d(), light))
-  (shallows * (light.on_level() + night_glow * 3)).with_alpha(rim * shimmer * is_wet * 0.55)
+  (shallows * (light.on_level() + night_glow * 3)).with_alpha(rim * shimmer * is_wet * 0.35)
 }
 
 pub fn eye() -> Quad {
