@@ -1,6 +1,7 @@
 import shading { vec2 }
 import test_tabs { css, open_tab, wait }
 import ./game/sites
+import ./game/world { World }
 import ./looking { color_on_map, colors_around, is_pale, is_water, open_world }
 import ./map/dragon
 
@@ -31,6 +32,14 @@ test "a dam stands across the river, with a lake behind it and used water below"
   is_used =
     colors_around(tab, sites.place(sites.on_body(7)), 14).map(color => color.r > color.g + 25)
   expect is_used.has(true) and is_used.has(false)
+}
+
+test "a cloud floats above each place where it's raining" {
+  set_time_limit(120s)
+  tab = open_world()
+  for cloud in World().weather.clouds {
+    expect colors_around(tab, cloud.at - vec2(0, 92), 8).all(is_pale)
+  }
 }
 
 test "without a GPU, the page says what it needs" {

@@ -7,6 +7,7 @@ import ../map/viewport { Viewport }
 import ../game/world { World }
 import ./beads { Bead }
 import ./channels { Capsule }
+import ./clouds
 import ./dams
 import ./finish
 import ./lakes
@@ -66,6 +67,7 @@ pub fn Picture.draw(self, canvas: HTMLCanvasElement, world: World, seconds: F32)
     pass.camera = camera
     @draw_ground(edit pass, depths, light)
     draw_works(edit pass, world, beads.all(world, all_lakes), light)
+    clouds.draw(edit pass, world.weather.clouds, light)
   })
 
   finish.show(frame, scene, @viewport)

@@ -12,9 +12,10 @@ const downpour: F32 = 90
 
 // Where each cloud belongs, and how wet it is there on average.
 const haunts: List<(Vec2, F32)> = [
-  (vec2(190, 215), 0.17),
-  (vec2(330, 640), 0.08),
-  (vec2(790, 290), 0.05),
+  (vec2(215, 215), 0.17),
+  (vec2(380, 670), 0.07),
+  (vec2(800, 280), 0.04),
+  (vec2(1090, 690), 0.04),
 ]
 
 // `at` is the place on the ground that it rains on, and `wetness` runs from 0 to 1. `lingers` is
@@ -66,12 +67,12 @@ fn Cloud.roam(edit self, number: Size, now: F32, hours: F32) {
   (home, usual_wetness) = haunts[number]
   lane = F32(number) * 10
   spell = smoothstep(0.25, 0.75, noise(vec2(now / 17, lane + 5)))
-  @wetness = mix(@wetness, usual_wetness * spell * 2, 1 - exp(-hours * 0.35))
+  @wetness = mix(@wetness, usual_wetness * mix(0.35, 1.65, spell), 1 - exp(-hours * 0.35))
   @lingers = max(@lingers - hours, 0)
   if @lingers > 0 { return }
 
   stray = vec2(noise(vec2(now / 19, lane)) - 0.5, noise(vec2(now / 23, lane + 2)) - 0.5)
-  way = (home + stray * vec2(330, 230) - @at) * 0.25
+  way = (home + stray * vec2(300, 180) - @at) * 0.25
   @at += way * (hours * min(1, 22 / max(way.length(), 1)))
 }
 

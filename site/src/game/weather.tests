@@ -22,7 +22,7 @@ test "rain that's dragged out to sea is lost there" {
 
 test "a cloud that's let go eases off, and in the end goes home" {
   var weather = Weather(), valley = sites.dry_valley()
-  weather.hold(vec2(1200, 300))
+  weather.hold(vec2(1200, 200))
   weather.follow_hand(5)
   weather.let_go()
   for hour in 0..8 { weather.pass(edit valley, F32(hour), 1) }
