@@ -1,9 +1,10 @@
 import shading { vec2 }
-import test_tabs { css, open_tab, wait }
+import test_tabs { BrowserTab, css, open_tab, wait }
 import ./game/sites
 import ./game/world { World }
-import ./looking { color_on_map, colors_around, is_pale, is_water, open_world }
+import ./looking { color_on_map, colors_around, is_pale, is_water, open_world, redraw }
 import ./map/dragon
+import ./map/places
 
 with test_tabs
 
@@ -14,7 +15,7 @@ test "the picture has a river with a golden eye, between green hills and a blue 
   expect is_water(color_on_map(tab, vec2(1160, 535)))
   eye = color_on_map(tab, dragon.on_head(21, -21))
   expect eye.r > 180 and eye.r > eye.b + 60
-  hill = color_on_map(tab, vec2(1150, 650))
+  hill = color_on_map(tab, vec2(1300, 520))
   expect hill.g > hill.b + 10 and not is_water(hill)
   sea = color_on_map(tab, vec2(1560, 150))
   expect sea.b > sea.g > sea.r
@@ -40,6 +41,22 @@ test "a cloud floats above each place where it's raining" {
   for cloud in World().weather.clouds {
     expect colors_around(tab, cloud.at - vec2(0, 92), 8).all(is_pale)
   }
+}
+
+fn lamplight_in(tab: BrowserTab, town: places.Town) -> Int {
+  colors_around(tab, town.at, 22).sum(color => color.r)
+}
+
+test "towns blaze at supper, and are dim in the small hours" {
+  set_time_limit(120s)
+  tab = open_world()
+  wait(8s)
+  redraw(tab)
+  at_supper = lamplight_in(tab, places.towns[3])
+  expect at_supper > 25 * 170 and color_on_map(tab, vec2(1300, 520)).r < 90
+  wait(14s)
+  redraw(tab)
+  expect lamplight_in(tab, places.towns[3]) < at_supper * 3 / 4
 }
 
 test "without a GPU, the page says what it needs" {

@@ -7,6 +7,7 @@ import shading {
   smoothstep, srgb, transparent, vec2, vec3, white,
 }
 import ../map/coast
+import ../map/places
 import ../map/viewport { Viewport }
 import ./channels { Capsule }
 import ./light { Light }
@@ -43,10 +44,13 @@ fn paint(
   })
 }
 
-// Marks how near each place is to water, from 1 at a bank to 0 a valley's width away.
+// Marks how near each place is to water or a town, from 1 at its edge to 0 a valley's width away.
 fn carve_valleys(edit pass: g.RenderPass) {
+  clearings = places.towns.flat_map(
+    town => channels.along_path([town.at, town.at + vec2(1, 0)], [town.radius * 0.55; 2])
+  )
   pass.draw_quads(
-    gpu.Buffer.of(channels.natural()),
+    gpu.Buffer.of(channels.natural() + clearings),
     :max,
     capsule => capsule.quad(valley_width),
     (pixel, capsule) => rgba(
@@ -112,8 +116,28 @@ fn color_at(at: Vec2, relief: Rgba) -> Rgb {
     .mix(srgb(0xf2f4fa), smoothstep(62, 70, level - steepness * 3))
   woods = smoothstep(0.4, 0.66, noise(at / 80 + vec2(31, 5)) * 0.7 + patchy * 0.3)
     * smoothstep(1.5, 7, height) * smoothstep(50, 32, level)
-  wooded = with_trees(with_trees(ground, at, vec2(0.11, 0.06), woods), at, vec2(0.02, -0.14), woods)
+  wooded = with_trees(
+    with_trees(with_fields(ground, at, height), at, vec2(0.11, 0.06), woods),
+    at,
+    vec2(0.02, -0.14),
+    woods,
+  )
   wooded.mix(srgb(0xdccb9c), smoothstep(-11, -5, offshore))
+}
+
+// A patchwork of fields, with hedges between them, covers the low ground around each town.
+fn with_fields(ground: Rgb, at: Vec2, height: F32) -> Rgb {
+  point = at.rotate(vec2(0.052, 0.021)) + vec2(noise(at / 90), noise(at / 70)) * 0.9
+  plot = point + vec2(noise(vec2(floor(point.y), 0)), 0)
+  crop = noise(plot.map(floor))
+  var farmed: F32 = 0
+  for town in places.towns {
+    farmed = max(farmed, smoothstep(1.35, 1.05, (at - town.at).length() / town.radius + crop * 0.3))
+  }
+
+  hedge = smoothstep(0.42, 0.48, (plot.map(fract) - vec2(0.5, 0.5)).max_abs_component())
+  field = srgb(0x6f9a50).mix(srgb(0xd2bc68), crop).mix(srgb(0x46683f), hedge * 0.8)
+  ground.mix(field, farmed * smoothstep(22, 10, height) * 0.8)
 }
 
 // One tree may stand in each cell of a slanted grid, and more of them do where the woods are thick.
@@ -142,7 +166,7 @@ pub fn Land.lit_color(self, at: Vec2, light: Light) -> Rgb {
   normal = vec3(-relief.g, -relief.b, 1).normalize_or_zero()
 
   // Colors drain away by moonlight.
-  seen = color.mix(rgb(0.7, 0.8, 1) * color.g, light.night * 0.65)
+  seen = color.mix(rgb(0.55, 0.85, 1.15) * color.g, light.night * 0.65)
   seen * light.on_slope(normal, @exposure(at, relief.r, light))
 }
 

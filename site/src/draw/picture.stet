@@ -10,10 +10,12 @@ import ./channels { Capsule }
 import ./clouds
 import ./dams
 import ./finish
+import ./houses { House }
 import ./lakes
 import ./land { Land }
 import ./light { Light }
 import ./water { Scale }
+import ./wires
 
 // All that's kept on the GPU between frames. It suits a canvas of one size, and is made again if
 // that changes or the GPU is lost. `width` and `height` are those of the map, before it's turned.
@@ -25,6 +27,7 @@ pub type Picture {
   land: Land,
   channels: gpu.Buffer<Capsule>,
   scales: gpu.Buffer<Scale>,
+  houses: gpu.Buffer<House>,
 }
 
 pub fn Picture.new(canvas: HTMLCanvasElement) -> Picture {
@@ -39,6 +42,7 @@ pub fn Picture.new(canvas: HTMLCanvasElement) -> Picture {
     land: Land(width, height, viewport),
     channels: gpu.Buffer.of(channels.natural()),
     scales: gpu.Buffer.of(water.scales()),
+    houses: gpu.Buffer.of(houses.plots(viewport.down())),
   }
 }
 
@@ -66,6 +70,7 @@ pub fn Picture.draw(self, canvas: HTMLCanvasElement, world: World, seconds: F32)
   scene = frame.render_to_texture(@width, @height, transparent, (edit pass) => {
     pass.camera = camera
     @draw_ground(edit pass, depths, light)
+    @draw_towns(edit pass, world, light)
     draw_works(edit pass, world, beads.all(world, all_lakes), light)
     clouds.draw(edit pass, world.weather.clouds, light)
   })
@@ -91,6 +96,13 @@ fn Picture.draw_ground(self, edit pass: g.RenderPass, depths: g.Texture, light: 
     quad => quad,
     (pixel, _) => water.eye_color(pixel.uv, light),
   )
+}
+
+fn Picture.draw_towns(self, edit pass: g.RenderPass, world: World, light: Light) {
+  grid = houses.Grid(world)
+  houses.draw_glow(edit pass, grid, light)
+  wires.draw(edit pass, world, light)
+  houses.draw(edit pass, @houses, grid, light)
 }
 
 fn draw_works(edit pass: g.RenderPass, world: World, all_beads: [Bead], light: Light) {

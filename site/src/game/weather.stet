@@ -15,7 +15,7 @@ const haunts: List<(Vec2, F32)> = [
   (vec2(215, 215), 0.17),
   (vec2(380, 670), 0.07),
   (vec2(800, 280), 0.04),
-  (vec2(1090, 690), 0.04),
+  (vec2(1020, 720), 0.04),
 ]
 
 // `at` is the place on the ground that it rains on, and `wetness` runs from 0 to 1. `lingers` is

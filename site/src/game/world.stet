@@ -29,6 +29,7 @@ pub type World {
   pub readonly plan: List<Day> = [],
   pub readonly outflows: List<Outflow> = [],
   pub readonly towns: Towns = Towns(),
+  pub readonly earlier_towns: Towns = Towns(),
   pub weather: Weather = Weather(),
   pub readonly hour: Size = 0,
   pub readonly fraction: F32 = 0,
@@ -45,6 +46,7 @@ pub fn World.new() -> World {
   while world.hour < opening_hour { world.pass(1) }
   world.towns = Towns()
   world.towns.start_hour(world.hour, world.supply())
+  world.earlier_towns = world.towns
   world.replan()
   world
 }
@@ -65,7 +67,7 @@ pub fn World.pass(edit self, hours: F32) {
 
 // The dams do what's booked for the hour, and then the planner looks at the next day afresh.
 fn World.start_next_hour(edit self) {
-  @earlier = @valley
+  (@earlier, @earlier_towns) = (@valley, @towns)
   @hour += 1
   parcels = @valley.pass_hour(@plan.map(day => day[0].order()))
   @outflows.push(Outflow { hour: @hour, parcels })
