@@ -2,10 +2,10 @@
 import browser
 import gpu
 import graphics
+import widgets/toasts
 import ./draw/picture { Picture }
-import ./game/world { World, seconds_per_hour }
+import ./play
 
-var world = World()
 var screen: HTMLCanvasElement? = none
 var has_gpu: Bool? = none
 
@@ -22,7 +22,7 @@ task find_gpu {
   }
 }
 
-task play {
+task animate {
   run while @has_gpu == true and @screen is some(canvas)
 
   graphics.resize_to_display(canvas)
@@ -35,10 +35,10 @@ task play {
     gap = F32(min(now - last_frame, 250.0) / 1000.0)
     last_frame = now
     seconds += gap
-    @world.pass(gap / seconds_per_hour)
+    play.advance(gap)
     graphics.resize_to_display(canvas)
     if not picture.suits(canvas) { picture = Picture(canvas) }
-    picture.draw(canvas, @world, seconds)
+    picture.draw(canvas, play.world, play.hand, play.chosen, seconds)
   }
 }
 
@@ -48,7 +48,13 @@ view Page() {
       role="img"
       aria-label="A river in the shape of a dragon"
       on.mount={@screen = element}
+      on.pointerdown={play.press(event)}
+      on.pointermove={play.move(event)}
+      on.pointerup={play.lift()}
+      on.pointercancel={play.leave()}
+      on.pointerleave={play.leave()}
     ></canvas>
     if @has_gpu == false { <p>"This page needs WebGPU."</p> }
+    <toasts.ToastList/>
   </main>
 }

@@ -1,8 +1,10 @@
-import shading { vec2 }
+import shading { Vec2, vec2 }
 import test_tabs { BrowserTab, css, open_tab, wait }
 import ./game/sites
 import ./game/world { World }
-import ./looking { color_on_map, colors_around, is_pale, is_water, open_world, redraw }
+import ./looking {
+  color_on_map, colors_around, is_pale, is_water, open_world, redraw, drag_on_map, point_on_map,
+}
 import ./map/dragon
 import ./map/places
 
@@ -57,6 +59,41 @@ test "towns blaze at supper, and are dim in the small hours" {
   wait(14s)
   redraw(tab)
   expect lamplight_in(tab, places.towns[3]) < at_supper * 3 / 4
+}
+
+fn body(hours_to_sea: Size) -> Vec2 { sites.place(sites.on_body(hours_to_sea)) }
+
+test "a click builds a dam, and a drag from a dam digs a tunnel" {
+  set_time_limit(120s)
+  tab = open_world()
+  wall_end = body(27) + dragon.stretches[sites.on_body(27)].heading(0).perpendicular() * 30
+  under_hill = body(32).mix(body(25), 0.3)
+  expect not colors_around(tab, wall_end, 3).any(is_pale)
+  expect color_on_map(tab, under_hill).g > 90
+
+  drag_on_map(tab, body(32), body(25))
+  drag_on_map(tab, body(27), body(27))
+  redraw(tab)
+  expect colors_around(tab, wall_end, 3).any(is_pale)
+  expect colors_around(tab, under_hill, 2).any(color => color.g < 90 and color.b > color.r)
+
+  drag_on_map(tab, body(20), body(20))
+  expect tab.is_visible("That's too near another dam.")
+}
+
+test "dragged rain darkens a cloud, and in time a white plume shows below the full lake" {
+  set_time_limit(120s)
+  tab = open_world()
+  below_dam = body(42) + dragon.stretches[sites.on_body(42)].heading(0) * 26
+  expect colors_around(tab, below_dam, 10).count(is_pale) < 10
+
+  point_on_map(tab, vec2(50, 330))
+  tab.pointer_down()
+  wait(44s)
+  redraw(tab)
+  expect colors_around(tab, below_dam, 10).count(is_pale) > 22
+  underside = color_on_map(tab, vec2(56, 330 - 68))
+  expect underside.b > underside.r and 90 < underside.r < 180
 }
 
 test "without a GPU, the page says what it needs" {

@@ -42,3 +42,15 @@ pub fn colors_around(tab: BrowserTab, center: Vec2, radius: F32) -> List<TestCol
 }
 
 pub fn is_pale(color: TestColor) -> Bool { color.r > 150 and color.g > 150 and color.b > 140 }
+
+pub fn point_on_map(tab: BrowserTab, at: Vec2) {
+  (x, y) = pixel_of(tab, at)
+  tab.point_at(css("canvas"), x, y)
+}
+
+pub fn drag_on_map(tab: BrowserTab, from: Vec2, to: Vec2) {
+  point_on_map(tab, from)
+  tab.pointer_down()
+  point_on_map(tab, to)
+  tab.pointer_up()
+}

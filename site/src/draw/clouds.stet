@@ -6,10 +6,9 @@ import shading {
   Quad, Rgb, Rgba, Vec2, abs, direction, floor, fract, mix, noise, random, rgb, saturate, sin,
   smoothstep, vec2, vec3, white,
 }
-import ../game/weather { Cloud, shower_radius }
+import ../game/weather { Cloud, altitude, shower_radius }
 import ./light { Light }
 
-const altitude: F32 = 78
 const puffs_per_cloud = 11
 
 pub fn draw(edit pass: g.RenderPass, clouds: [Cloud], light: Light) {

@@ -99,5 +99,8 @@ fn House.with_window(self, plaster: Rgb, point: Vec2, grid: Grid, light: Light) 
   pane = light.cover((cell.map(fract) - vec2(0.5, 0.45)).max_abs_component() * 4 - 1.15)
   turn = fract(@luck * 91 + floor(cell.x) * 0.37 + floor(cell.y) * 0.61)
   unlit = rgb(0.01, 0.015, 0.03).mix(ember, smoothstep(0, 0.02, grid.wanted - turn))
-  plaster.mix(unlit.mix(lamplight * (0.45 + light.night * 0.55), smoothstep(0, 0.02, grid.lit - turn)), pane)
+  plaster.mix(
+    unlit.mix(lamplight * (0.45 + light.night * 0.55), smoothstep(0, 0.02, grid.lit - turn)),
+    pane,
+  )
 }

@@ -4,6 +4,7 @@ import gpu
 import graphics as g
 import shading { Rgb, Vec2, black, direction, smoothstep, tanh, transparent, vec2 }
 import ../map/viewport { Viewport }
+import ../game/hand { Hand }
 import ../game/world { World }
 import ./beads { Bead }
 import ./channels { Capsule }
@@ -14,6 +15,7 @@ import ./houses { House }
 import ./lakes
 import ./land { Land }
 import ./light { Light }
+import ./marks
 import ./water { Scale }
 import ./wires
 
@@ -51,7 +53,14 @@ pub fn Picture.suits(self, canvas: HTMLCanvasElement) -> Bool {
 }
 
 // `seconds` is for ripples and spray, which keep their own pace however fast the world runs.
-pub fn Picture.draw(self, canvas: HTMLCanvasElement, world: World, seconds: F32) {
+pub fn Picture.draw(
+  self,
+  canvas: HTMLCanvasElement,
+  world: World,
+  hand: Hand,
+  chosen: Size?,
+  seconds: F32,
+) {
   var frame = g.Frame.new(canvas)
   camera = @viewport.camera
   light = Light(world.time_of_day(), seconds, camera.size.x / F32(@width), @viewport)
@@ -72,6 +81,7 @@ pub fn Picture.draw(self, canvas: HTMLCanvasElement, world: World, seconds: F32)
     @draw_ground(edit pass, depths, light)
     @draw_towns(edit pass, world, light)
     draw_works(edit pass, world, beads.all(world, all_lakes), light)
+    marks.draw(edit pass, world, hand, chosen, light)
     clouds.draw(edit pass, world.weather.clouds, light)
   })
 

@@ -30,6 +30,7 @@ pub table Refusal  | message: Str {
   crowded          | "That's too near another dam."
   too_many_dams    | "There's only stone for eight dams. Take one down first."
   no_dam           | "A tunnel starts at a dam."
+  no_outlet        | "A tunnel has to come out in the river."
   not_lower        | "A tunnel has to come out farther down."
   too_long         | "That's too far to dig."
   too_many_tunnels | "There are only crews for three tunnels. Fill one in first."

@@ -7,6 +7,9 @@ import ../rules/valley { Valley }
 
 pub const shower_radius: F32 = 62
 
+// A cloud appears this far up the screen from the ground that it rains on.
+pub const altitude: F32 = 78
+
 // In parcels an hour, from a cloud whose wetness is 1.
 const downpour: F32 = 90
 

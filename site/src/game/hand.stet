@@ -1,0 +1,102 @@
+// What the pointer does to the world. There are no tools to choose, since a press does whatever
+// suits the thing that it lands on.
+import shading { Vec2 }
+import ../map/dragon { stretches }
+import ./sites { Refusal }
+import ./weather
+import ./world { World }
+
+// How near the pointer has to be to each kind of thing, and how far it moves before it's dragging.
+const dam_reach: F32 = 30
+const cloud_reach: F32 = 44
+const river_reach: F32 = 42
+const drag_distance: F32 = 14
+
+// A cloud's `offset` goes from the pointer to the ground that it rains on.
+pub type Aim = dam(Size) | cloud(offset: Vec2) | river(Size) | hills
+
+pub type Hand =
+  | away
+  | hovering(Aim)
+  | pressing(Aim, from: Vec2)
+  | raining(offset: Vec2)
+  | digging(dam: Size, to: Vec2)
+
+// `down` is the way on the map that's down on the screen, which says where the clouds appear.
+pub fn aim_at(world: World, at: Vec2, down: Vec2) -> Aim {
+  if nearest(sites.dams(world.valley), at, dam_reach) is some(dam) { return :dam(dam) }
+  for cloud in world.weather.clouds {
+    if (cloud.at - down * weather.altitude - at).length() < cloud_reach {
+      return :cloud(cloud.at - at)
+    }
+  }
+
+  // Of the places within reach, one where a dam can go is better than a nearer one where it can't.
+  open = channels
+    .filter(reach => (sites.place(reach) - at).length() < river_reach + 20)
+    .filter(reach => sites.refuse_dam(world.valley, reach) is none)
+  closest = nearest(channels, at, river_reach) else return :hills
+  :river(open.min_by(reach => (sites.place(reach) - at).length()) else closest)
+}
+
+// The reach that a tunnel would come out in, if it were dug to here.
+pub fn outlet_near(at: Vec2) -> Size? { nearest(channels, at, river_reach * 1.5) }
+
+// The reaches of the body and the legs.
+pub const channels: List<Size> =
+  List.filled_by(stretches.size, at => Size(at)).filter(at => stretches[at].part != :brook)
+
+fn nearest(reaches: [Size], at: Vec2, within: F32) -> Size? {
+  reaches
+    .filter(reach => (sites.place(reach) - at).length() < within)
+    .min_by(reach => (sites.place(reach) - at).length())
+}
+
+pub fn Hand.press(edit self, edit world: World, at: Vec2, down: Vec2) {
+  @leave(edit world)
+  self = match aim_at(world, at, down) {
+    :hills => :raining(Vec2.zero())
+    :cloud(offset) => :raining(offset)
+    aim => :pressing(aim, from: at)
+  }
+
+  @move(edit world, at, down)
+}
+
+pub fn Hand.move(edit self, edit world: World, at: Vec2, down: Vec2) {
+  self = match self {
+    :away | :hovering(_) => :hovering(aim_at(world, at, down))
+    :pressing(_, from) if (at - from).length() < drag_distance => return
+    :pressing(:dam(dam), _) | :digging(dam, _) => :digging(dam, to: at)
+    :pressing(_, _) => :raining(Vec2.zero())
+    :raining(offset) => :raining(offset)
+  }
+
+  if self is :raining(offset) { world.weather.hold(at + offset) }
+}
+
+// Finishes what the press began, and returns the dam that it was about, if any. It fails with a
+// Refusal if that can't be built.
+pub fn Hand.lift(edit self, edit world: World) -> Size? {
+  gesture = self
+  @leave(edit world)
+  match gesture {
+    :pressing(:dam(dam), _) => dam
+    :pressing(:river(reach), _) => {
+      world.build_dam(reach)
+      reach
+    }
+    :digging(dam, to) => {
+      outlet = outlet_near(to) else fail Refusal.no_outlet
+      if outlet != dam { world.dig_tunnel(dam, outlet) }
+      dam
+    }
+    else => none
+  }
+}
+
+// Drops whatever was begun.
+pub fn Hand.leave(edit self, edit world: World) {
+  world.weather.let_go()
+  self = :away
+}
