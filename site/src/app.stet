@@ -3,8 +3,10 @@ import browser
 import gpu
 import graphics
 import widgets/toasts
+import widgets/tooltips
 import ./draw/picture { Picture }
 import ./play
+import ./views/dock { Dock }
 
 var screen: HTMLCanvasElement? = none
 var has_gpu: Bool? = none
@@ -43,18 +45,22 @@ task animate {
 }
 
 view Page() {
-  <main>
-    <canvas
-      role="img"
-      aria-label="A river in the shape of a dragon"
-      on.mount={@screen = element}
-      on.pointerdown={play.press(event)}
-      on.pointermove={play.move(event)}
-      on.pointerup={play.lift()}
-      on.pointercancel={play.leave()}
-      on.pointerleave={play.leave()}
-    ></canvas>
-    if @has_gpu == false { <p>"This page needs WebGPU."</p> }
+  <main class="dark">
+    <div class="stage">
+      <canvas
+        role="img"
+        aria-label="A river in the shape of a dragon"
+        on.mount={@screen = element}
+        on.pointerdown={play.press(event)}
+        on.pointermove={play.move(event)}
+        on.pointerup={play.lift()}
+        on.pointercancel={play.leave()}
+        on.pointerleave={play.leave()}
+      ></canvas>
+      if @has_gpu == false { <p class="no-gpu">"This page needs WebGPU."</p> }
+    </div>
+    <Dock/>
+    <tooltips.Tooltips/>
     <toasts.ToastList/>
   </main>
 }

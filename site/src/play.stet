@@ -3,11 +3,22 @@ import browser
 import shading { Vec2, vec2 }
 import widgets/toasts
 import ./game/hand { Hand }
+import ./game/outlook { Outlook }
 import ./game/world { World, seconds_per_hour }
 import ./map/viewport { Viewport }
 
+pub table Pace | label: Str | speed: F32 {
+  paused       | "Pause"    | 0
+  steady       | "Play"     | 1
+  fast         | "Fast"     | 6
+}
+
 pub var world = World()
+pub var pace = Pace.steady
 pub var hand = Hand.away
+
+// This is too much work for every frame, so it's only made again when the plan changes.
+pub var outlook = Outlook(@world)
 
 // The reach whose dam has been chosen.
 pub var chosen: Size? = none
@@ -15,8 +26,11 @@ pub var chosen: Size? = none
 // Moves everything on by some seconds of real time.
 pub fn advance(seconds: F32) {
   @world.weather.follow_hand(seconds)
-  @world.pass(seconds / seconds_per_hour)
+  @world.pass(seconds * @pace.speed / seconds_per_hour)
+  if @world.hour != @outlook.hour { @outlook = Outlook(@world) }
 }
+
+pub fn set_pace(choice: Pace) { @pace = choice }
 
 // ## The pointer
 
@@ -43,6 +57,8 @@ pub fn lift() {
     toasts.show(refusal.message, kind: :warning, duration: 3s)
     return
   }
+
+  @outlook = Outlook(@world)
 }
 
 pub fn leave() { @hand.leave(edit @world) }

@@ -15,7 +15,7 @@ const downpour: F32 = 90
 
 // Where each cloud belongs, and how wet it is there on average.
 const haunts: List<(Vec2, F32)> = [
-  (vec2(215, 215), 0.17),
+  (vec2(160, 225), 0.17),
   (vec2(380, 670), 0.07),
   (vec2(800, 280), 0.04),
   (vec2(1020, 720), 0.04),

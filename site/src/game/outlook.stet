@@ -1,0 +1,50 @@
+// What the charts show: this hour, and the 24 that are booked after it.
+import ../rules/gates { Release, hours_in_day }
+import ../rules/stations { Station }
+import ./sites
+import ./world { World }
+
+// In megawatts.
+pub data Power { key hour: Int, demand: Int, supply: Int }
+
+// In parcels. `used` is all that goes through a turbine, at the dam or in its tunnel.
+pub data Flow { key hour: Int, used: Int, spilled: Int }
+
+// Water that a dam releases comes `hours` later to the dam in another row.
+pub data Onward { row: Size, hours: Size }
+
+pub data Row { key at: Size, name: Text, flows: List<Flow>, onward: List<Onward> }
+
+pub data Outlook { hour: Size, power: List<Power>, rows: List<Row> }
+
+pub fn Outlook.new(world: World) -> Outlook {
+  demand = [world.towns.demand] + world.towns.coming_demand(world.hour)
+  supply = [world.towns.supply] + world.coming_supply()
+  Outlook {
+    hour: world.hour,
+    power: List.filled_by(hours_in_day + 1, ahead => Power {
+      hour: world.hour + ahead,
+      demand: demand[ahead],
+      supply: supply[ahead],
+    }),
+    rows: stations.survey(world.valley).map(station => row_for(world, station)),
+  }
+}
+
+fn row_for(world: World, station: Station) -> Row {
+  now = world.valley.reaches[station.at].dam?.last_release else Release {}
+  releases = [now] + world.plan[station.at].map(booked => booked.release)
+  flows = List.filled_by(releases.size, ahead => {
+    Release { minimum, turbine, tunnel, spill, .. } = releases[ahead]
+    Flow { hour: world.hour + ahead, used: minimum + turbine + tunnel, spilled: spill }
+  })
+
+  onward = [some(station.river), station.tunnel].filter_map(way => Onward {
+    row: try (try way).next,
+    hours: (try way).hours,
+  })
+
+  Row { at: station.at, name: sites.name(station.at), flows, onward }
+}
+
+pub fn clock_time(hour: Int) -> Text { "{(hour % hours_in_day).zero_pad(2)}:00" }

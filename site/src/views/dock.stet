@@ -1,0 +1,82 @@
+// The strip below the map, with the clock, the plan and the account of the water.
+import icons { Icon }
+import ../draw/beads { turn_colors }
+import ../game/outlook { clock_time }
+import ../play { Pace }
+import ./charts { PowerChart, ReleaseChart }
+
+pub view Dock() {
+  <footer class="dock">
+    <Heading/>
+    <section>
+      <h2>
+        "Power booked"
+        <small class="now">
+          "{play.world.towns.supply.with_commas()} of {play.world.towns.demand.with_commas()} MW now"
+        </small>
+      </h2>
+      <PowerChart outlook={play.outlook}/>
+    </section>
+    <section>
+      <h2>"Releases booked" <small>"lines follow the water down"</small></h2>
+      <ReleaseChart outlook={play.outlook}/>
+    </section>
+    <Ledger/>
+  </footer>
+}
+
+view Heading() {
+  <section class="heading">
+    <h1>"The Same Water, " <em>"Five Times"</em></h1>
+    <div class="row">
+      <time>"Day {play.world.day()}, {clock_time(play.world.hour)}"</time>
+      <div class="segmented" role="group" aria-label="Speed">
+        for pace in Pace.all {
+          <button
+            class="icon small"
+            aria-label={pace.label}
+            data-tip={pace.label}
+            aria-pressed={play.pace == pace}
+            on.click={play.set_pace(pace)}
+          >
+            match pace {
+              :paused => <Icon name={icons.pause}/>
+              :steady => <Icon name={icons.play}/>
+              :fast => <Icon name={icons.fast_forward}/>
+            }
+          </button>
+        }
+      </div>
+    </div>
+    <p class="people">
+      <strong>"{play.world.towns.people().with_commas()}"</strong> " people, with "
+      <strong>"{play.world.towns.percent_met_today()}%"</strong> " of today's need met"
+    </p>
+  </section>
+}
+
+view Ledger() {
+  <section class="ledger">
+    <h2>"Parcels of rain" <small>"{play.world.valley.rained.with_commas()}"</small></h2>
+    <dl>
+      <div><dt>"stored"</dt><dd>"{play.world.valley.stored().with_commas()}"</dd></div>
+      <div><dt>"traveling"</dt><dd>"{play.world.valley.traveling().with_commas()}"</dd></div>
+      <div><dt>"at sea"</dt><dd>"{play.world.valley.at_sea.with_commas()}"</dd></div>
+    </dl>
+    <h2>"Turbines turned"</h2>
+    <ol class="turns">
+      for turns in 0..turn_colors.size {
+        <li>
+          <Dot turns={turns}/> if turns == 5 { "5+" } else { "{turns}" }
+        </li>
+      }
+    </ol>
+  </section>
+}
+
+// A bead, as the map shows one that has turned so many turbines.
+pub view Dot(turns: Size) {
+  hex = turn_colors[min(turns, turn_colors.size - 1)]
+
+  <span class="dot" style.background-color="rgb({hex >> 16} {(hex >> 8) & 255} {hex & 255})"></span>
+}
