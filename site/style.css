@@ -31,6 +31,46 @@ main {
 .no-gpu { position: absolute; inset: 45% 0 auto; text-align: center; }
 .toasts { --toasts-inset: 3.5rem 1rem auto auto; }
 
+main .tag {
+  position: absolute;
+  display: grid;
+  width: auto;
+  min-height: 0;
+  padding: 2px 6px;
+  gap: 0;
+  border-radius: 6px;
+  translate: -50% -50%;
+  background: rgb(10 20 32 / 0.62);
+  font-size: 11px;
+  font-weight: 600;
+  line-height: 1.15;
+  text-align: center;
+  white-space: nowrap;
+}
+
+.tag small { color: var(--lamp); font-size: 10px; font-weight: 400; }
+main .tag[aria-pressed="true"] { outline: 1px solid var(--ink); }
+
+.corner {
+  position: absolute;
+  right: 10px;
+  bottom: 10px;
+  display: grid;
+  gap: 4px;
+  width: 222px;
+  padding: 9px 12px;
+  border-radius: 10px;
+  background: var(--panel);
+  font-size: 12px;
+}
+
+.corner p, .corner ol, .corner li { margin: 0; padding: 0; list-style: none; }
+.corner small { color: var(--faint); font-size: inherit; }
+.corner h2 { align-items: center; }
+.corner .row { --gap: 6px; margin-top: 4px; }
+.journey { pointer-events: none; }
+.journey p { color: var(--water); }
+
 /* The dock */
 
 .dock {

@@ -6,9 +6,12 @@ import widgets/toasts
 import widgets/tooltips
 import ./draw/picture { Picture }
 import ./play
+import ./views/cards { Card }
 import ./views/dock { Dock }
+import ./views/labels { Labels }
 
 var screen: HTMLCanvasElement? = none
+var aspect: F32 = 2
 var has_gpu: Bool? = none
 
 // A browser may take its GPU away, as after a long sleep, and then have none for a while.
@@ -40,6 +43,7 @@ task animate {
     play.advance(gap)
     graphics.resize_to_display(canvas)
     if not picture.suits(canvas) { picture = Picture(canvas) }
+    @aspect = F32(canvas.width) / F32(max(canvas.height, 1))
     picture.draw(canvas, play.world, play.hand, play.chosen, seconds)
   }
 }
@@ -57,6 +61,10 @@ view Page() {
         on.pointercancel={play.leave()}
         on.pointerleave={play.leave()}
       ></canvas>
+      if @has_gpu == true {
+        <Labels aspect={@aspect}/>
+        <Card/>
+      }
       if @has_gpu == false { <p class="no-gpu">"This page needs WebGPU."</p> }
     </div>
     <Dock/>

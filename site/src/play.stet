@@ -32,6 +32,18 @@ pub fn advance(seconds: F32) {
 
 pub fn set_pace(choice: Pace) { @pace = choice }
 
+pub fn choose(dam: Size?) { @chosen = dam }
+
+pub fn remove_dam(at: Size) {
+  @world.remove_dam(at)
+  (@chosen, @outlook) = (none, Outlook(@world))
+}
+
+pub fn fill_tunnel(at: Size) {
+  @world.fill_tunnel(at)
+  @outlook = Outlook(@world)
+}
+
 // ## The pointer
 
 // Returns the place on the map that an event is at, and the way that's down on the screen.

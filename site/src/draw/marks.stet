@@ -1,14 +1,16 @@
-// Marks that show what the player has chosen, and what a click or a drag would build.
+// Marks that show the followed parcel, the chosen dam, and what a click or a drag would build.
 import gpu
 import graphics as g
-import shading { Quad, Rgb, Vec2, abs, rgb }
+import shading { Quad, Rgb, Vec2, abs, rgb, sin }
 import ../game/hand { Hand, channels, outlet_near }
 import ../game/sites
 import ../game/world { World }
+import ./beads { Bead }
 import ./dams { Tunnel, Wall }
 import ./light { Light }
 
 const allowed = rgb(1.2, 1.2, 1.1)
+const followed = rgb(2.4, 2, 1)
 const refused = rgb(1.6, 0.12, 0.08)
 
 data Ring { at: Vec2, radius: F32, color: Rgb }
@@ -37,6 +39,17 @@ pub fn draw(edit pass: g.RenderPass, world: World, hand: Hand, chosen: Size?, li
   }
 
   draw_rings(edit pass, rings, light)
+}
+
+// Rings the parcel that's being followed.
+pub fn draw_followed(edit pass: g.RenderPass, world: World, beads: [Bead], light: Light) {
+  id = world.journey?.parcel.id else return
+  bead = beads.first_where(bead => bead.id == id) else return
+  draw_rings(
+    edit pass,
+    [Ring { at: bead.at, radius: 9 + sin(light.seconds * 4), color: followed }],
+    light,
+  )
 }
 
 fn ring_at(reach: Size, radius: F32, color: Rgb) -> Ring {

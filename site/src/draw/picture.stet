@@ -121,4 +121,5 @@ fn draw_works(edit pass: g.RenderPass, world: World, all_beads: [Bead], light: L
   beads.draw(edit pass, all_beads, light)
   dams.draw_walls(edit pass, walls, 1, light)
   dams.draw_plumes(edit pass, walls, light)
+  marks.draw_followed(edit pass, world, all_beads, light)
 }

@@ -5,6 +5,7 @@ import ../rules/planner
 import ../rules/power
 import ../rules/timetable { Day }
 import ../rules/valley { Valley }
+import ./journey { Journey }
 import ./sites { Refusal }
 import ./towns { Towns }
 import ./weather { Weather }
@@ -14,6 +15,9 @@ pub const seconds_per_hour: F32 = 2
 // The world runs unseen until this hour, so that it opens with water in the rivers, just before
 // supper.
 const opening_hour = 3 * hours_in_day + 16
+
+// The first parcel to be followed is well on its way by then.
+const first_journey_hour = opening_hour - 44
 
 // The dams that are there at the start, by their hours from the sea.
 const first_dams = [42, 32, 22, 10]
@@ -30,6 +34,7 @@ pub type World {
   pub readonly outflows: List<Outflow> = [],
   pub readonly towns: Towns = Towns(),
   pub readonly earlier_towns: Towns = Towns(),
+  pub readonly journey: Journey? = none,
   pub weather: Weather = Weather(),
   pub readonly hour: Size = 0,
   pub readonly fraction: F32 = 0,
@@ -73,7 +78,16 @@ fn World.start_next_hour(edit self) {
   @outflows.push(Outflow { hour: @hour, parcels })
   if @outflows.size > 6 { _ = @outflows.remove(0) }
   @towns.start_hour(@hour, @supply())
+  @follow_parcel()
   @replan()
+}
+
+fn World.follow_parcel(edit self) {
+  if edit @journey is some(journey) and not journey.is_over(@hour) {
+    journey.catch_up(@valley, @hour)
+  } else if @hour >= first_journey_hour {
+    @journey = Journey.begin(@valley)
+  }
 }
 
 fn World.replan(edit self) { @plan = planner.plan(@valley, @towns.coming_demand(@hour)) }

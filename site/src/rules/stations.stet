@@ -45,7 +45,7 @@ fn station_at(valley: Valley, dammed: [Size], at: Size) -> Station {
 }
 
 // Follows water that gets to the head of a reach in `hours`, as far as the first dam.
-fn follow(valley: Valley, dammed: [Size], from: Size, hours: Size = 0) -> Outfall {
+pub fn follow(valley: Valley, dammed: [Size], from: Size, hours: Size = 0) -> Outfall {
   var at = from, elapsed = hours
   while at < valley.reaches.size and valley.reaches[at].dam is none {
     at = valley.reaches[at].below
