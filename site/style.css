@@ -31,6 +31,18 @@ main {
 .no-gpu { position: absolute; inset: 45% 0 auto; text-align: center; }
 .toasts { --toasts-inset: 3.5rem 1rem auto auto; }
 
+.advice {
+  position: absolute;
+  inset: 10px 10px auto;
+  width: fit-content;
+  margin: 0 auto;
+  padding: 4px 14px;
+  border-radius: 15px;
+  background: var(--panel);
+  text-align: center;
+  pointer-events: none;
+}
+
 main .tag {
   position: absolute;
   display: grid;
@@ -89,8 +101,8 @@ h1 em { color: var(--lamp); }
 h2 { display: flex; justify-content: space-between; gap: 8px; margin: 0; font-size: 12px; font-weight: 600; white-space: nowrap; }
 h2 small { color: var(--faint); font-size: inherit; font-weight: 400; }
 
-.heading .row { justify-content: space-between; flex-wrap: nowrap; }
-.heading time { font-size: 17px; white-space: nowrap; }
+.heading .row { --gap: 6px; flex-wrap: nowrap; }
+.heading time { flex: 1; font-size: 17px; white-space: nowrap; }
 .people { color: var(--faint); font-size: 12px; }
 .people strong { color: var(--ink); font-size: 15px; }
 
@@ -110,3 +122,6 @@ h2 small { color: var(--faint); font-size: inherit; font-weight: 400; }
 .ledger dt, .turns { color: var(--faint); font-size: 12px; font-weight: 400; }
 .turns li { margin: 0; }
 .dot { display: inline-block; width: 9px; height: 9px; margin-right: 4px; border-radius: 50%; }
+
+.help h2 { font-size: 18px; }
+.help ul { margin: 0; }

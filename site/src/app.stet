@@ -1,13 +1,15 @@
-// The page: it finds a GPU, and draws the world on each frame.
+// The page: it finds a GPU, moves the world on and draws it on each frame, and lays out the views.
 import browser
 import gpu
 import graphics
 import widgets/toasts
 import widgets/tooltips
 import ./draw/picture { Picture }
+import ./game/hand { Hand }
 import ./play
 import ./views/cards { Card }
 import ./views/dock { Dock }
+import ./views/help { Help }
 import ./views/labels { Labels }
 
 var screen: HTMLCanvasElement? = none
@@ -48,26 +50,37 @@ task animate {
   }
 }
 
+fn cursor_for(hand: Hand) -> Literal {
+  match hand {
+    :hovering(:dam(_) | :river(_)) | :pressing(_, _) => "pointer"
+    :raining(_) | :digging(_, _) => "grabbing"
+    else => "grab"
+  }
+}
+
 view Page() {
-  <main class="dark">
+  <main class="dark" on.keydown={help.press_key(event)}>
     <div class="stage">
       <canvas
         role="img"
-        aria-label="A river in the shape of a dragon"
+        aria-label="A river in the shape of a dragon, with dams, towns and rain clouds"
+        style.cursor={cursor_for(play.hand)}
         on.mount={@screen = element}
         on.pointerdown={play.press(event)}
         on.pointermove={play.move(event)}
-        on.pointerup={play.lift()}
-        on.pointercancel={play.leave()}
-        on.pointerleave={play.leave()}
+        on.pointerup={play.lift(event)}
+        on.pointercancel={play.leave(event)}
+        on.pointerleave={play.leave(event)}
       ></canvas>
       if @has_gpu == true {
         <Labels aspect={@aspect}/>
         <Card/>
+        <p class="advice">{play.advice_line}</p>
       }
       if @has_gpu == false { <p class="no-gpu">"This page needs WebGPU."</p> }
     </div>
     <Dock/>
+    <Help/>
     <tooltips.Tooltips/>
     <toasts.ToastList/>
   </main>

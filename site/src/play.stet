@@ -2,6 +2,7 @@
 import browser
 import shading { Vec2, vec2 }
 import widgets/toasts
+import ./game/advice
 import ./game/hand { Hand }
 import ./game/outlook { Outlook }
 import ./game/world { World, seconds_per_hour }
@@ -23,8 +24,27 @@ pub var outlook = Outlook(@world)
 // The reach whose dam has been chosen.
 pub var chosen: Size? = none
 
+var has_made_rain = false
+
+// The pointer that's pressed. Other fingers are ignored until it lifts.
+var pressed_by: Int? = none
+
+pub live advice_line = advice.line(@world, @hand, @has_made_rain)
+live has_gold_reached_sea = @world.gold_at_sea > 0
+
+task cheer {
+  run while @has_gold_reached_sea
+
+  toasts.show(
+    "The same water, five times! The first gold parcel has reached the sea.",
+    kind: :success,
+    duration: 8s,
+  )
+}
+
 // Moves everything on by some seconds of real time.
 pub fn advance(seconds: F32) {
+  if @hand is :raining(_) { @has_made_rain = true }
   @world.weather.follow_hand(seconds)
   @world.pass(seconds * @pace.speed / seconds_per_hour)
   if @world.hour != @outlook.hour { @outlook = Outlook(@world) }
@@ -53,18 +73,24 @@ fn locate(event: PointerEvent) -> (Vec2, Vec2) {
   (viewport.to_map(vec2(F32(event.x / width), F32(event.y / height))), viewport.down())
 }
 
+fn is_ignored(event: PointerEvent) -> Bool { @pressed_by is some(id) and id != event.id }
+
 pub fn press(event: PointerEvent) {
-  if event.button != 0 { return }
+  if event.button != 0 or is_ignored(event) { return }
+  @pressed_by = event.id
   (at, down) = locate(event)
   @hand.press(edit @world, at, down)
 }
 
 pub fn move(event: PointerEvent) {
+  if is_ignored(event) { return }
   (at, down) = locate(event)
   @hand.move(edit @world, at, down)
 }
 
-pub fn lift() {
+pub fn lift(event: PointerEvent) {
+  if @pressed_by != event.id { return }
+  @pressed_by = none
   @chosen = @hand.lift(edit @world) catch refusal {
     toasts.show(refusal.message, kind: :warning, duration: 3s)
     return
@@ -73,4 +99,8 @@ pub fn lift() {
   @outlook = Outlook(@world)
 }
 
-pub fn leave() { @hand.leave(edit @world) }
+pub fn leave(event: PointerEvent) {
+  if is_ignored(event) { return }
+  @pressed_by = none
+  @hand.leave(edit @world)
+}

@@ -12,6 +12,9 @@ import ./weather { Weather }
 
 pub const seconds_per_hour: F32 = 2
 
+// A parcel is gold once it has turned this many turbines.
+pub const gold_turns = 5
+
 // The world runs unseen until this hour, so that it opens with water in the rivers, just before
 // supper.
 const opening_hour = 3 * hours_in_day + 16
@@ -35,6 +38,7 @@ pub type World {
   pub readonly towns: Towns = Towns(),
   pub readonly earlier_towns: Towns = Towns(),
   pub readonly journey: Journey? = none,
+  pub readonly gold_at_sea: Int = 0,
   pub weather: Weather = Weather(),
   pub readonly hour: Size = 0,
   pub readonly fraction: F32 = 0,
@@ -75,6 +79,7 @@ fn World.start_next_hour(edit self) {
   (@earlier, @earlier_towns) = (@valley, @towns)
   @hour += 1
   parcels = @valley.pass_hour(@plan.map(day => day[0].order()))
+  @gold_at_sea += parcels.count(parcel => parcel.turns >= gold_turns)
   @outflows.push(Outflow { hour: @hour, parcels })
   if @outflows.size > 6 { _ = @outflows.remove(0) }
   @towns.start_hour(@hour, @supply())

@@ -26,9 +26,9 @@ test "the world opens at four in the afternoon, with water all down the river" {
 
 test "the same water turns four turbines, and five once there's a fifth dam" {
   var world = World()
-  expect most_turns_at_sea(edit world, 48) == 4
+  expect most_turns_at_sea(edit world, 48) == 4 and world.gold_at_sea == 0
   world.build_dam(sites.on_body(16))
-  expect most_turns_at_sea(edit world, 72) == 5
+  expect most_turns_at_sea(edit world, 72) == 5 and world.gold_at_sea > 0
 }
 
 test "the towns get the power that was booked for them, and more at supper than at night" {

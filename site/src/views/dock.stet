@@ -4,6 +4,7 @@ import ../draw/beads { turn_colors }
 import ../game/outlook { clock_time }
 import ../play { Pace }
 import ./charts { PowerChart, ReleaseChart }
+import ./help
 
 pub view Dock() {
   <footer class="dock">
@@ -47,6 +48,14 @@ view Heading() {
           </button>
         }
       </div>
+      <button
+        class="icon small ghost"
+        aria-label="How it works"
+        data-tip="How it works"
+        on.click={help.open()}
+      >
+        <Icon name={icons.circle_question_mark}/>
+      </button>
     </div>
     <p class="people">
       <strong>"{play.world.towns.people().with_commas()}"</strong> " people, with "

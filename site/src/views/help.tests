@@ -1,0 +1,37 @@
+import test_tabs { css, role, wait }
+import ../game/sites
+import ../looking { drag_on_map, open_world, point_on_map }
+
+with test_tabs
+
+test "the keys set the pace and open the help" {
+  set_time_limit(120s)
+  tab = open_world()
+  tab.press("p")
+  expect tab.attribute("Pause", "aria-pressed") == "true"
+  tab.press("f")
+  expect tab.attribute("Fast", "aria-pressed") == "true"
+  tab.press("?")
+  expect tab.has_text(role(:dialog), "Each bead is a parcel of rain")
+  tab.click("Back to the river")
+  expect tab.count(role(:dialog)) == 0
+}
+
+test "following the first advice brings gold water to the sea, and a cheer" {
+  set_time_limit(120s)
+  tab = open_world()
+  expect tab.has_text(css(".advice"), "Click the river to build a dam.")
+  site = sites.place(sites.on_body(16))
+  point_on_map(tab, site)
+  expect tab.texts(css(".advice")) == ["Click to build Shoulder Dam, 16 hours from the sea."]
+  drag_on_map(tab, site, site)
+  expect tab.texts(css(".advice")) == ["Drag over the hills to make it rain."]
+
+  tab.click("Fast")
+  wait(5s)
+  expect tab.count(css(".toast")) == 0
+  expect test_tabs.becomes_true(
+    20s,
+    () => tab.has_text(css(".toasts"), "The same water, five times!"),
+  )
+}
