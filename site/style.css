@@ -98,7 +98,7 @@ main .tag[aria-pressed="true"] { outline: 1px solid var(--ink); }
 .dock p, .dock dl, .dock ol, .dock dd { margin: 0; padding: 0; }
 h1 { margin: 0; font: 500 19px/1.3 Georgia, "Times New Roman", serif; letter-spacing: 0; white-space: nowrap; }
 h1 em { color: var(--lamp); }
-h2 { display: flex; justify-content: space-between; gap: 8px; margin: 0; font-size: 12px; font-weight: 600; white-space: nowrap; }
+.dock h2, .corner h2 { display: flex; justify-content: space-between; gap: 8px; margin: 0; font-size: 12px; font-weight: 600; white-space: nowrap; }
 h2 small { color: var(--faint); font-size: inherit; font-weight: 400; }
 
 .heading .row { --gap: 6px; flex-wrap: nowrap; }
@@ -123,5 +123,23 @@ h2 small { color: var(--faint); font-size: inherit; font-weight: 400; }
 .turns li { margin: 0; }
 .dot { display: inline-block; width: 9px; height: 9px; margin-right: 4px; border-radius: 50%; }
 
-.help h2 { font-size: 18px; }
-.help ul { margin: 0; }
+.help { width: 34rem; background: var(--night); }
+.help p { color: inherit; }
+
+/* On a small screen, the dock is swiped sideways and the story keeps to its last line. */
+
+@media (max-width: 700px), (max-height: 520px) {
+  .dock { grid-template-columns: 290px 290px 330px 230px; scroll-snap-type: x proximity; }
+  .dock section { padding-block: 6px; scroll-snap-align: start; }
+  .power, .releases { height: 78px; }
+  .advice { inset: 4px 4px auto; padding: 2px 10px; font-size: 12px; }
+  .corner { inset: auto auto 4px 4px; padding: 5px 8px; }
+  .journey { width: auto; gap: 0; font-size: 11px; }
+  .journey h2 small, .journey li:not(:last-child), .tag small { display: none; }
+  main .tag { padding: 1px 4px; font-size: 10px; }
+}
+
+@media (max-width: 700px) and (orientation: portrait) {
+  .stage { margin-top: 42px; overflow: visible; }
+  .advice { inset: -42px 0 auto; display: grid; place-content: center; width: auto; height: 42px; background: none; }
+}

@@ -3,7 +3,8 @@ import test_tabs { BrowserTab, css, open_tab, wait }
 import ./game/sites
 import ./game/world { World }
 import ./looking {
-  color_on_map, colors_around, is_pale, is_water, open_world, redraw, drag_on_map, point_on_map,
+  color_on_map, colors_around, is_pale, is_water, open_world, pixel_of, redraw, drag_on_map,
+  point_on_map,
 }
 import ./map/dragon
 import ./map/places
@@ -94,6 +95,34 @@ test "dragged rain darkens a cloud, and in time a white plume shows below the fu
   expect colors_around(tab, below_dam, 10).count(is_pale) > 22
   underside = color_on_map(tab, vec2(56, 330 - 68))
   expect underside.b > underside.r and 90 < underside.r < 180
+}
+
+test "on a phone the river runs down the page, and a second finger doesn't spoil a tap" {
+  set_time_limit(120s)
+  tab = open_world(390, 800)
+  expect pixel_of(tab, body(1)).1 > pixel_of(tab, body(48)).1 + 400.0
+  expect is_water(color_on_map(tab, dragon.on_head(80, -20)))
+  expect not tab.overflows_horizontally(css("html"))
+  (x, y) = pixel_of(tab, body(16))
+  tab.finger_down(css("canvas"), x, y)
+  tab.finger_down(css("canvas"), 20.0, 300.0, finger: 2)
+  tab.finger_up(finger: 2)
+  tab.finger_up()
+  expect tab.is_visible("Shoulder Dam") and tab.count(css(".tag")) == 5
+}
+
+test "the world is drawn again after a resize, and outlasts the loss of its GPU" {
+  set_time_limit(120s)
+  tab = open_world(700, 560)
+  drag_on_map(tab, body(16), body(16))
+  tab.set_gpu_drawing(true)
+  tab.resize(760, 540)
+  wait(200ms)
+  expect color_on_map(tab, vec2(1300, 520)).g > 90
+  tab.lose_gpu(missing_for: 1s)
+  wait(2500ms)
+  expect color_on_map(tab, vec2(1300, 520)).g > 90 and tab.count(css(".tag")) == 5
+  expect is_water(color_on_map(tab, dragon.on_head(80, -20)))
 }
 
 test "without a GPU, the page says what it needs" {

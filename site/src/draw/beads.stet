@@ -15,7 +15,7 @@ import ./lakes { Lake }
 import ./light { Light }
 
 // From fresh rain to water that has made power five times or more.
-pub const turn_colors: [u32; 6] = [0xf2fbff, 0x8ccfff, 0xb9a0ff, 0xff8fd0, 0xff7a55, 0xffd431]
+pub const turn_colors: [u32; 6] = [0xb5f7df, 0x6fbcff, 0xb08cff, 0xff80c8, 0xff7a55, 0xffd431]
 
 pub data Bead { id: Int, at: Vec2, turns: u8, radius: F32, strength: F32 }
 

@@ -110,6 +110,6 @@ fn Puff.color_at(self, at: Vec2, light: Light) -> Rgba {
     smoothstep(1.04, 0.88, offset.length() + fluff) * smoothstep(-11, -2, above_base + fluff * 20)
   sunward = saturate(0.6 - offset.dot(down) * 0.4 + offset.dot(light.sun.xy()) * 0.2 + fluff)
   gloom = smoothstep(50, -8, above_base) * (0.3 + @wetness.sqrt() * 0.7)
-  lit = light.ambient * 1.25 + light.direct * sunward + rgb(0.05, 0.07, 0.11) * light.night
+  lit = light.ambient * 1.25 + light.direct * (sunward * 0.8) + rgb(0.05, 0.07, 0.11) * light.night
   (lit * white.mix(rgb(0.1, 0.14, 0.24), gloom)).with_alpha(cover * 0.95)
 }

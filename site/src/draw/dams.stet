@@ -2,8 +2,8 @@
 import gpu
 import graphics as g
 import shading {
-  Quad, Rgb, mix, Rgba, Vec2, abs, fract, noise, random, rgb, saturate, smoothstep, srgb, vec2,
-  white,
+  Quad, Rgb, mix, Rgba, Vec2, abs, black, fract, noise, random, rgb, saturate, smoothstep, srgb,
+  vec2, white,
 }
 import ../game/sites
 import ../game/world { World }
@@ -70,7 +70,7 @@ fn Wall.color_at(self, at: Vec2, light: Light) -> Rgba {
   wake = 14 + 30 * @load
   foam = smoothstep(wake, 6, point.x + churn * 12 - 6) * smoothstep(5, 8, point.x)
     * smoothstep(5 + point.x * 0.25, 0, abs(point.y)) * saturate(@load * 3)
-  var color = cover_with(rgb(0, 0, 0.01).with_alpha(shadow * 0.5), lit_white(light), foam * 0.75)
+  var color = cover_with(black.with_alpha(shadow * 0.5), lit_white(light), foam * 0.75)
   color = cover_with(color, rgb(0.02, 0.025, 0.04), light.cover(outside - 1))
   cover_with(color, @stonework(point, churn, light), light.cover(outside))
 }

@@ -11,7 +11,7 @@ import ../map/places
 import ./light { Light }
 
 const lamplight = rgb(3.4, 1.9, 0.55)
-const ember = rgb(0.3, 0.025, 0.015)
+const ember = rgb(0.55, 0.03, 0.02)
 
 // `growth` is how much of each town has been built. `lit` is the share of the windows that have
 // power, and `wanted` is the share that want it.

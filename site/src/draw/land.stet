@@ -113,7 +113,7 @@ fn color_at(at: Vec2, relief: Rgba) -> Rgb {
     .mix(srgb(0x55835a), smoothstep(5, 22, level))
     .mix(srgb(0x4d7470), smoothstep(24, 42, level))
     .mix(srgb(0x7d8494), smoothstep(42, 60, level + steepness * 6))
-    .mix(srgb(0xf2f4fa), smoothstep(62, 70, level - steepness * 3))
+    .mix(srgb(0xd6dce8), smoothstep(62, 70, level - steepness * 3))
   woods = smoothstep(0.4, 0.66, noise(at / 80 + vec2(31, 5)) * 0.7 + patchy * 0.3)
     * smoothstep(1.5, 7, height) * smoothstep(50, 32, level)
   wooded = with_trees(

@@ -19,16 +19,17 @@ pub data Light {
 pub fn Light.new(hour: F32, seconds: F32, pixel: F32, viewport: Viewport) -> Light {
   angle = (hour - 6.25) / 24 * tau
   height = sin(angle) + 0.08
-  (day, night) = (smoothstep(0.1, 0.7, height), smoothstep(0.14, -0.22, height))
-  sunlight = rgb(1.9, 0.85, 0.38).mix(rgb(1.15, 1.05, 0.85), day) * smoothstep(-0.08, 0.12, height)
-  moonlight = rgb(0.1, 0.17, 0.3) * smoothstep(-0.08, -0.4, height)
+  (day, night) = (smoothstep(0.15, 0.8, height), smoothstep(0.06, -0.3, height))
+  sunlight = rgb(1.5, 0.42, 0.42)
+    .mix(rgb(2, 1.05, 0.48), smoothstep(-0.1, 0.22, height))
+    .mix(rgb(1.15, 1.05, 0.85), day)
 
-  // Both lights fade out at the horizon, which hides the jump from one to the other.
-  toward = if height > -0.08 { cos(angle) } else { -cos(angle) }
+  // At dusk the light swings across the north, from where the sun set to where the moon rises.
+  toward = cos(angle) * (smoothstep(-0.6, -0.1, height) * 2 - 1)
   Light {
-    sun: vec3(toward, -0.55, 0.3 + height.abs() * 0.6).normalize_or_zero(),
-    direct: sunlight + moonlight,
-    ambient: rgb(0.34, 0.3, 0.44)
+    sun: vec3(toward, -0.55, 0.32 + height.abs() * 0.6).normalize_or_zero(),
+    direct: sunlight.mix(rgb(0.1, 0.17, 0.3), night),
+    ambient: rgb(0.25, 0.25, 0.48)
       .mix(rgb(0.27, 0.35, 0.46), day)
       .mix(rgb(0.04, 0.065, 0.15), night),
     night,

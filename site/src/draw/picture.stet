@@ -12,6 +12,7 @@ import ./clouds
 import ./dams
 import ./finish
 import ./houses { House }
+import ./islands
 import ./lakes
 import ./land { Land }
 import ./light { Light }
@@ -79,6 +80,7 @@ pub fn Picture.draw(
   scene = frame.render_to_texture(@width, @height, transparent, (edit pass) => {
     pass.camera = camera
     @draw_ground(edit pass, depths, light)
+    islands.draw(edit pass, world, light)
     @draw_towns(edit pass, world, light)
     draw_works(edit pass, world, beads.all(world, all_lakes), light)
     marks.draw(edit pass, world, hand, chosen, light)
@@ -99,12 +101,6 @@ fn Picture.draw_ground(self, edit pass: g.RenderPass, depths: g.Texture, light: 
     :alpha,
     scale => scale.quad(),
     (pixel, scale) => scale.color_at(pixel, depths, light),
-  )
-  pass.draw_quads(
-    gpu.Buffer.of([water.eye()]),
-    :alpha,
-    quad => quad,
-    (pixel, _) => water.eye_color(pixel.uv, light),
   )
 }
 

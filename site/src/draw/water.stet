@@ -1,4 +1,4 @@
-// The river's water and banks, the scales that shimmer in it, and the island that's its eye.
+// The river's water and banks, and the scales that shimmer in it.
 import gpu
 import graphics as g
 import shading {
@@ -79,22 +79,4 @@ pub fn Scale.color_at(self, pixel: g.Fragment, depths: g.Texture, light: Light) 
   shimmer = 0.6 + 0.4 * sin(@hours_to_sea * 0.9 + light.seconds * 1.2)
   is_wet = smoothstep(0.5, 3, depth_at(depths, pixel.position_2d(), light))
   (shallows * (light.on_level() + night_glow * 3)).with_alpha(rim * shimmer * is_wet * 0.35)
-}
-
-pub fn eye() -> Quad {
-  center = dragon.on_head(26, -20)
-  across = dragon.on_head(44, -15) - center
-  Quad { center, across, down: across.perpendicular() }
-}
-
-// The eye is an island of golden sand with a dark pool in it. It shines a little after dark.
-pub fn eye_color(uv: Vec2, light: Light) -> Rgba {
-  point = (uv * 2 - vec2(1, 1)) * 22
-  outside = vec2(point.x, abs(point.y) + 13).length() - 22
-  pupil = vec2(abs(point.x - 1) + 9, point.y).length() - 11.5
-  gold = srgb(0xffe9a0).mix(srgb(0xf0a020), smoothstep(9.5, 6.5, point.length()))
-  color = gold.mix(srgb(0x08202c), max(light.cover(pupil), light.cover(-outside - 0.3)))
-  (color * (light.on_level() + rgb(1.1, 0.9, 0.6) * light.night)).with_alpha(
-    light.cover(outside - 1.6)
-  )
 }

@@ -109,7 +109,7 @@ view Journeys(outlook: Outlook, row: Row, number: Size, row_height: F64) {
 view Sliding(outlook: Outlook, left: F64, children: view()) {
   <svg x={left} width={plot_width} height={plot_height + 14.0}>
     <g transform="translate({F64(play.world.fraction) * -hour_width} 0)">
-      for hour in outlook.hour - 2..=outlook.hour + hours_in_day + 2 {
+      for hour in outlook.hour + 2..hours_in_day + outlook.hour - 1 {
         name = landmark(hour % hours_in_day) else continue
         <text class="meal" x={x_of(outlook, hour)} y={plot_height + 11.5}>{name}</text>
       }
