@@ -25,12 +25,23 @@ pub spec fn is_never_early(lake: Lake, day: [Booking]) -> Bool {
   }
 }
 
-// If the river is ever short, nothing has been booked for power in that hour or any before it.
+// If the river is ever short, the lake is empty, and nothing has been booked for power in that hour
+// or any before it.
 pub spec fn puts_river_first(lake: Lake, day: [Booking]) -> Bool {
-  every later in 0..day.size {
-    every earlier in 0..=later {
-      if day[later].release.minimum < lake.site.min_flow { not is_for_power(day[earlier]) }
+  every later, booking in day {
+    if booking.release.minimum < lake.site.min_flow {
+      booking.release.kept == 0 and every earlier in 0..=later { not is_for_power(day[earlier]) }
     }
+  }
+}
+
+// The lake holds just what has come and not gone. That always fits, and only a full lake spills.
+pub spec fn allows_for_room(lake: Lake, day: [Booking]) -> Bool {
+  every hour, booking in day {
+    level_before = if hour == 0 { lake.level } else { day[hour - 1].release.kept }
+    booking.release.kept == level_before + booking.arriving - released(booking)
+      and booking.release.kept <= lake.site.capacity
+      and (booking.release.spill == 0 or booking.release.kept == lake.site.capacity)
   }
 }
 
@@ -40,6 +51,7 @@ pub fn book(lake: Lake, arrivals: [Size], wishes: [Order]) -> List<Booking> {
   claim every hour, booking in result { booking.arriving == arrivals[hour] }
   claim is_never_early(lake, result)
   claim puts_river_first(lake, result)
+  claim allows_for_room(lake, result)
 
   reserve = reserves(lake.site.min_flow, arrivals)
   var day = List<Booking>(), level = lake.level
@@ -48,6 +60,8 @@ pub fn book(lake: Lake, arrivals: [Size], wishes: [Order]) -> List<Booking> {
     invariant every k, booking in day { booking.arriving == arrivals[k] }
     invariant level + day.sum(released) == lake.level + day.sum(booking => booking.arriving)
     invariant is_never_early(lake, day) and puts_river_first(lake, day)
+    invariant allows_for_room(lake, day)
+    invariant level == (if hour == 0 { lake.level } else { day[hour - 1].release.kept })
     invariant level >= reserve[hour] or every booking in day { not is_for_power(booking) }
 
     water = level + arriving

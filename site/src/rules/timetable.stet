@@ -35,6 +35,7 @@ spec fn is_sound(reaches: [Reach], above: [Day], day: Day) -> Bool {
   (every hour, booked in day { booked.arriving == due(reaches, above, hour) })
     and booking.is_never_early(lake, day)
     and booking.puts_river_first(lake, day)
+    and booking.allows_for_room(lake, day)
 }
 
 // What can arrive in an hour is what its own hill gives up then, and what set out an hour earlier.
