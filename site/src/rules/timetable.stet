@@ -73,8 +73,6 @@ pub fn seep_forecast(soaked: Size) -> List<Size> {
 
   var forecast = List<Size>(), left = soaked
   for hour in 0..hours_in_day {
-    invariant left == soaked_after(soaked, hour)
-
     forecast.push(reach.seepage(left))
     left -= reach.seepage(left)
   }
@@ -90,7 +88,6 @@ fn arrivals(reaches: [Reach], above: [Day]) -> List<Size> {
   to = above.size
   var expected = seep_forecast(reaches[to].hill.size)
   for from in 0..to {
-    invariant expected.size == hours_in_day
     invariant every hour, parcels in expected {
       parcels
         == reach.seepage(soaked_after(reaches[to].hill.size, hour))

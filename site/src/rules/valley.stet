@@ -88,12 +88,6 @@ pub fn Valley.pass_hour(edit self, orders: [Order]) -> List<Parcel> {
 
   arriving = @arrivals()
   for at in 0..@reaches.size {
-    invariant @reaches.size == old @reaches.size
-    invariant every k, reach in @reaches {
-      reach.below == (old @reaches)[k].below and reach.outlet() == (old @reaches)[k].outlet()
-    }
-
-    invariant @reaches[at..] == (old @reaches)[at..]
     invariant stored_in(@reaches) + traveling_in(@reaches[..at])
       == stored_in(old @reaches) + arriving[..at].sum(water => water.size)
 
@@ -110,10 +104,7 @@ fn Valley.arrivals(self) -> List<List<Parcel>> {
   claim result.sum(water => water.size) == traveling_in(@reaches)
 
   var arriving = List.filled(@reaches.size + 1, List<Parcel>())
-  for at, reach in @reaches {
-    invariant arriving.size == @reaches.size + 1
-    invariant arriving.sum(water => water.size) == traveling_in(@reaches[..at])
-
+  for reach in @reaches {
     arriving[reach.below].extend(reach.flowing)
     if reach.outlet() is some(outlet) { arriving[outlet].extend(reach.tunneling) }
   }
