@@ -9,38 +9,41 @@ import ./sites
 // The story stays up for this long after its end.
 const hours_to_linger = 8
 
-pub type Whereabouts = river(Size) | lake(Size) | tunnel(Size) | sea(since: Size)
+type Whereabouts = river(Size) | lake(Size) | tunnel(Size)
 
 // The parcel got past a dam. `turns` is its count of turbines after that.
 pub data Passing { key hour: Size, dam: Text, made_power: Bool, turns: Size }
 
-pub data Journey { parcel: Parcel, whereabouts: Whereabouts, passings: List<Passing> = [] }
+// `ended` is the hour in which the parcel came to the sea.
+pub data Journey { parcel: Parcel, passings: List<Passing> = [], ended: Size? = none }
 
 // Picks a parcel from as far up the body as there is one.
 pub fn Journey.begin(valley: Valley) -> Journey? {
   for hours in reverse 1..=body_hours {
-    at = sites.on_body(hours)
-    parcel = valley.reaches[at].flowing.first() else continue
-    return Journey { parcel, whereabouts: :river(at) }
+    parcel = valley.reaches[sites.on_body(hours)].flowing.first() else continue
+    return Journey { parcel }
   }
 
   none
 }
 
 pub fn Journey.is_over(self, hour: Size) -> Bool {
-  @whereabouts is :sea(since) and hour >= since + hours_to_linger
+  @ended is some(end) and hour >= end + hours_to_linger
 }
 
 // Looks for the parcel after the valley has moved on to `hour`.
 pub fn Journey.catch_up(edit self, valley: Valley, hour: Size) {
-  if @whereabouts is :sea(_) { return }
-  (parcel, whereabouts) = find(valley, @parcel.id) else (@parcel, Whereabouts.sea(hour))
+  (parcel, whereabouts) = find(valley, @parcel.id) else {
+    @ended = @ended else hour
+    return
+  }
+
   if whereabouts is :river(at) | :tunnel(at) and valley.reaches[at].dam is not none {
     made_power = parcel.turns > @parcel.turns
     @passings.push(Passing { hour, dam: sites.name(at), made_power, turns: parcel.turns })
   }
 
-  (@parcel, @whereabouts) = (parcel, whereabouts)
+  @parcel = parcel
 }
 
 fn find(valley: Valley, id: Int) -> (Parcel, Whereabouts)? {
@@ -69,10 +72,11 @@ pub fn Passing.deed(self) -> Text {
 }
 
 pub fn Journey.status(self, valley: Valley) -> Text {
-  match @whereabouts {
+  (_, whereabouts) = find(valley, @parcel.id)
+    else return "Out at sea, after {@parcel.turns.with_noun("turbine", "turbines")}"
+  match whereabouts {
     :lake(at) => "Waiting behind {sites.name(at)}"
     :tunnel(at) => "In the tunnel from {sites.name(at)}"
-    :sea(_) => "Out at sea, after {@parcel.turns.with_noun("turbine", "turbines")}"
     :river(from) => {
       way = stations.follow(valley, sites.dams(valley), valley.reaches[from].below, hours: 1)
       goal = way.next.map(number => sites.name(sites.dams(valley)[number])) else "the sea"

@@ -41,11 +41,14 @@ test "a spill is told as a spill, and a wait as a wait" {
   var valley = with_dams([42])
   tail = sites.on_body(42)
   for _ in 0..16 * 270 { valley.rain_on_hill(tail) }
-  var spilled = Journey { parcel: Parcel { id: 3 }, whereabouts: :lake(tail) }
-  var waiting = Journey { parcel: Parcel { id: 20 }, whereabouts: :lake(tail) }
+  var spilled = Journey { parcel: Parcel { id: 3 } }
+  var waiting = Journey { parcel: Parcel { id: 20 } }
   _ = valley.pass_hour(List.filled(valley.reaches.size, Order {}))
   spilled.catch_up(valley, 1)
   waiting.catch_up(valley, 1)
   expect spilled.passings.map(passing => passing.deed()) == ["spilled over Tail"]
   expect waiting.passings.is_empty() and waiting.status(valley) == "Waiting behind Tail"
+
+  valley.remove_dam(tail)
+  expect waiting.status(valley) == "42 hours from the sea"
 }

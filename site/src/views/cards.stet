@@ -8,7 +8,7 @@ import ../rules/power
 import ./dock { Dot }
 
 pub view Card() {
-  if play.chosen is some(at) {
+  if play.chosen is some(at) and play.world.valley.reaches[at].dam is not none {
     <DamCard at={at}/>
   } else if play.world.journey is some(journey) {
     <JourneyCard journey={journey}/>
