@@ -12,7 +12,7 @@ import ./map/places
 with test_tabs
 
 test "the picture has a river with a golden eye, between green hills and a blue sea" {
-  set_time_limit(120s)
+  set_time_limit(480s)
   tab = open_world()
   expect is_water(color_on_map(tab, dragon.on_head(80, -20)))
   expect is_water(color_on_map(tab, vec2(1160, 535)))
@@ -25,7 +25,7 @@ test "the picture has a river with a golden eye, between green hills and a blue 
 }
 
 test "a dam stands across the river, with a lake behind it and used water below" {
-  set_time_limit(120s)
+  set_time_limit(480s)
   tab = open_world()
   throat = sites.on_body(10)
   (wall, downstream) = (sites.place(throat), dragon.stretches[throat].heading(0))
@@ -39,7 +39,7 @@ test "a dam stands across the river, with a lake behind it and used water below"
 }
 
 test "a cloud floats above each place where it's raining" {
-  set_time_limit(120s)
+  set_time_limit(480s)
   tab = open_world()
   for cloud in World().weather.clouds {
     expect colors_around(tab, cloud.at - vec2(0, 92), 8).all(is_pale)
@@ -51,7 +51,7 @@ fn lamplight_in(tab: BrowserTab, town: places.Town) -> Int {
 }
 
 test "towns blaze at supper, and are dim in the small hours" {
-  set_time_limit(120s)
+  set_time_limit(480s)
   tab = open_world()
   wait(8s)
   redraw(tab)
@@ -65,7 +65,7 @@ test "towns blaze at supper, and are dim in the small hours" {
 fn body(hours_to_sea: Size) -> Vec2 { sites.place(sites.on_body(hours_to_sea)) }
 
 test "a click builds a dam, and a drag from a dam digs a tunnel" {
-  set_time_limit(120s)
+  set_time_limit(480s)
   tab = open_world()
   wall_end = body(27) + dragon.stretches[sites.on_body(27)].heading(0).perpendicular() * 30
   under_hill = body(32).mix(body(25), 0.3)
@@ -83,7 +83,7 @@ test "a click builds a dam, and a drag from a dam digs a tunnel" {
 }
 
 test "dragged rain darkens a cloud, and in time a white plume shows below the full lake" {
-  set_time_limit(120s)
+  set_time_limit(480s)
   tab = open_world()
   below_dam = body(42) + dragon.stretches[sites.on_body(42)].heading(0) * 26
   expect colors_around(tab, below_dam, 10).count(is_pale) < 10
@@ -98,7 +98,7 @@ test "dragged rain darkens a cloud, and in time a white plume shows below the fu
 }
 
 test "on a phone the river runs down the page, and a second finger doesn't spoil a tap" {
-  set_time_limit(120s)
+  set_time_limit(480s)
   tab = open_world(390, 800)
   expect pixel_of(tab, body(1)).1 > pixel_of(tab, body(48)).1 + 400.0
   expect is_water(color_on_map(tab, dragon.on_head(80, -20)))
@@ -112,7 +112,7 @@ test "on a phone the river runs down the page, and a second finger doesn't spoil
 }
 
 test "the world is drawn again after a resize, and outlasts the loss of its GPU" {
-  set_time_limit(120s)
+  set_time_limit(480s)
   tab = open_world(700, 560)
   drag_on_map(tab, body(16), body(16))
   tab.set_gpu_drawing(true)

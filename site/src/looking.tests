@@ -3,13 +3,15 @@ import shading { Vec2, vec2 }
 import test_tabs { BrowserTab, TestColor, css, open_blank_tab, wait }
 import ./map/viewport { Viewport }
 
-// Opens the page with drawing turned off, since the test's GPU is slow.
-pub fn open_world(width: Int = 1100, height: Int = 720) -> BrowserTab {
+// Opens the page, and then turns drawing off, since the test's GPU is slow. If it's paused, the
+// page shows just what's in a new World.
+pub fn open_world(width: Int = 1100, height: Int = 720, is_paused: Bool = false) -> BrowserTab {
   tab = open_blank_tab()
   tab.add_gpu()
   tab.resize(width, height)
   tab.set_frame_rate(10)
   tab.visit("/")
+  if is_paused { tab.press("p") }
   redraw(tab)
   tab
 }

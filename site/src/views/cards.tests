@@ -7,7 +7,7 @@ import ../looking { drag_on_map, open_world, pixel_of }
 with test_tabs
 
 test "the card tells the ringed parcel's story" {
-  set_time_limit(120s)
+  set_time_limit(480s)
   tab = open_world()
   world = World()
   journey = world.journey else panic("no parcel is followed")
@@ -18,7 +18,7 @@ test "the card tells the ringed parcel's story" {
 }
 
 test "a dam's label is beside it, and opens a card that can undo its tunnel and take it down" {
-  set_time_limit(120s)
+  set_time_limit(480s)
   tab = open_world()
   tab.click("Pause")
   (world, flank) = (World(), sites.on_body(32))

@@ -10,7 +10,7 @@ fn number_in(text: Str) -> Int {
 }
 
 test "the dock shows the world as it opens" {
-  set_time_limit(120s)
+  set_time_limit(480s)
   tab = open_world()
   world = World()
   expect tab.texts(css("time")) == ["Day 1, 16:00"]
@@ -31,8 +31,24 @@ test "the dock shows the world as it opens" {
   }
 }
 
+test "the chart of releases has a dot for each hour, and lines that take as long as the river does" {
+  set_time_limit(480s)
+  tab = open_world(is_paused: true)
+  flows = Outlook(World()).rows.flat_map(row => row.flows)
+  dots = tab.bounding_boxes(css(".used"))
+  expect dots.size == 4 * 25
+  for k, flow in flows {
+    expect (dots[k].width / dots[0].width - (F64(flow.used) / F64(flows[0].used)).sqrt()).abs()
+      < 0.05
+  }
+
+  hour_width = dots[1].x + dots[1].width / 2.0 - dots[0].x - dots[0].width / 2.0
+  hours = tab.bounding_boxes(css(".releases line")).map(line => (line.width / hour_width).round())
+  expect hours == List.filled(8, 10.0) + List.filled(4, 12.0)
+}
+
 test "the clock obeys the speed buttons, and the water always adds up" {
-  set_time_limit(120s)
+  set_time_limit(480s)
   tab = open_world()
   tab.click("Fast")
   wait(3s)

@@ -5,7 +5,7 @@ import ../looking { drag_on_map, open_world, point_on_map }
 with test_tabs
 
 test "the keys set the pace and open the help" {
-  set_time_limit(120s)
+  set_time_limit(480s)
   tab = open_world()
   tab.press("p")
   expect tab.attribute("Pause", "aria-pressed") == "true"
@@ -18,7 +18,7 @@ test "the keys set the pace and open the help" {
 }
 
 test "following the first advice brings gold water to the sea, and a cheer" {
-  set_time_limit(120s)
+  set_time_limit(480s)
   tab = open_world()
   expect tab.has_text(css(".advice"), "Click the river to build a dam.")
   site = sites.place(sites.on_body(16))

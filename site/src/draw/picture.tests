@@ -1,0 +1,95 @@
+// These pause the page as it opens, so that the test knows where each small thing should be.
+import shading { Vec2, direction, vec2 }
+import test_tabs { BrowserTab, TestColor, wait }
+import ../game/sites
+import ../looking {
+  color_on_map, colors_around, drag_on_map, is_pale, open_world, point_on_map, redraw,
+}
+import ../map/coast
+import ../map/places
+
+with test_tabs
+
+fn is_gold(color: TestColor) -> Bool { color.r > 220 and color.g > 190 and color.b < color.g - 20 }
+
+// The colors at eight places around a circle.
+fn ring_colors(tab: BrowserTab, center: Vec2, radius: F32) -> List<TestColor> {
+  List.filled_by(8, k => color_on_map(tab, center + direction(F32(k) * 0.785) * radius))
+}
+
+fn looks_like(turns: u8, color: TestColor) -> Bool {
+  match turns {
+    0 => color.g > 200 and color.g > color.r
+    1 => color.b > color.g > color.r
+    2 => color.b > color.r > color.g
+    3 => color.r > color.b > color.g
+    else => color.r > color.g > color.b
+  }
+}
+
+test "each bead is drawn where its parcel is, in the color of its turns, and one is ringed" {
+  set_time_limit(480s)
+  tab = open_world(1600, 950, is_paused: true)
+  world = World()
+  shown = beads.all(world, lakes.all(world))
+  in_the_clear = shown
+    .filter(bead => bead.strength == 1 and bead.radius > 2.1)
+    .filter(bead => shown.count(other => (other.at - bead.at).length() < 6) == 1)
+    .filter(bead => sites.dams(world.valley).all(dam => (sites.place(dam) - bead.at).length() > 60))
+    .filter(bead => world.weather.clouds.all(cloud => (cloud.at - bead.at).length() > 150))
+  for turns in 0..=4 {
+    some_of_them = in_the_clear.filter(bead => bead.turns == turns)[..3]
+    expect some_of_them.all(bead => looks_like(bead.turns, color_on_map(tab, bead.at)))
+  }
+
+  followed = shown.first_where(bead => bead.id == world.journey?.parcel.id) else panic("no bead")
+  expect ring_colors(tab, followed.at, 9.5).all(is_pale)
+}
+
+test "rain falls below a cloud, and power runs along a wire" {
+  set_time_limit(480s)
+  tab = open_world(1600, 950, is_paused: true)
+  wall = dams.Wall(sites.on_body(22))
+  from = wall.at - wall.downstream.perpendicular() * wall.half_width
+  way = (places.nearest_town(wall.at).at - from).normalize_or_zero()
+  near_wire = List.filled_by(45, k => color_on_map(tab, from + way * F32(8 + k) + vec2(0, 2.5)))
+  expect near_wire.any(is_gold)
+
+  across_shower = List.filled_by(60, k => vec2(1105 + F32(k), 95))
+  expect across_shower.count(at => color_on_map(tab, at).b > 130) == 0
+  point_on_map(tab, vec2(1135, 125))
+  tab.pointer_down()
+  wait(2s)
+  redraw(tab)
+  expect across_shower.count(at => color_on_map(tab, at).b > 130) > 10
+}
+
+test "a ghost shows where a dam would go, and a ring marks the chosen one" {
+  set_time_limit(480s)
+  tab = open_world(is_paused: true)
+  wall = dams.Wall(sites.on_body(27))
+  wall_end = wall.at + wall.downstream.perpendicular() * 30
+  belly = sites.place(sites.on_body(22))
+  expect not colors_around(tab, wall_end, 3).any(is_pale)
+  expect ring_colors(tab, belly, 46).count(is_pale) < 3
+  drag_on_map(tab, belly, belly)
+  point_on_map(tab, wall.at)
+  redraw(tab)
+  expect colors_around(tab, wall_end, 3).any(is_pale)
+  expect ring_colors(tab, belly, 46).count(is_pale) >= 6
+}
+
+test "with five dams, gold beads run down the neck and the pearl catches fire" {
+  set_time_limit(480s)
+  tab = open_world()
+  neck = sites.place(sites.on_body(7))
+  pearl = color_on_map(tab, coast.pearl)
+  expect is_pale(pearl) and not is_gold(pearl)
+  expect not colors_around(tab, neck, 14).any(is_gold)
+  drag_on_map(tab, sites.place(sites.on_body(16)), sites.place(sites.on_body(16)))
+  tab.click("Fast")
+  wait(17s)
+  redraw(tab)
+  expect colors_around(tab, neck, 14).any(is_gold)
+  expect is_gold(color_on_map(tab, coast.pearl))
+}
