@@ -49,7 +49,7 @@ fn pearl_color(offset: Vec2, gold: F32, light: Light) -> Rgba {
   normal = vec3(point.x, point.y, bulge)
   nacre = srgb(0xc9c0f0).mix(srgb(0xfff4ee), bulge)
   shine = saturate(normal.dot((light.sun + vec3(0, 0, 1)).normalize_or_zero())).powi(30)
-  fire = rgb(3, 1.5, 0.16) * (0.4 + bulge)
+  fire = rgb(2.2, 1.1, 0.12) * (0.25 + bulge)
   color = nacre * (light.on_slope(normal, 1) + rgb(0.15, 0.17, 0.24))
   (color.mix(fire, saturate(gold * 3)) + light.direct * shine).with_alpha(
     light.cover(offset.length() - 15)

@@ -79,17 +79,21 @@ test "a ghost shows where a dam would go, and a ring marks the chosen one" {
   expect ring_colors(tab, belly, 46).count(is_pale) >= 6
 }
 
+// Releases come in pulses, so any one reach may have no gold in it just then.
+fn has_gold_in_neck(tab: BrowserTab) -> Bool {
+  [8, 7, 6, 5].any(hours => colors_around(tab, sites.place(sites.on_body(hours)), 12).any(is_gold))
+}
+
 test "with five dams, gold beads run down the neck and the pearl catches fire" {
   set_time_limit(480s)
   tab = open_world()
-  neck = sites.place(sites.on_body(7))
   pearl = color_on_map(tab, coast.pearl)
   expect is_pale(pearl) and not is_gold(pearl)
-  expect not colors_around(tab, neck, 14).any(is_gold)
+  expect not has_gold_in_neck(tab)
   drag_on_map(tab, sites.place(sites.on_body(16)), sites.place(sites.on_body(16)))
   tab.click("Fast")
   wait(17s)
   redraw(tab)
-  expect colors_around(tab, neck, 14).any(is_gold)
+  expect has_gold_in_neck(tab)
   expect is_gold(color_on_map(tab, coast.pearl))
 }

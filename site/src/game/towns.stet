@@ -6,6 +6,7 @@ pub const least_peak = 1000
 pub const most_peak = 5000
 pub const percent_to_grow = 95
 const percent_to_shrink = 75
+const daily_change = 200
 
 const people_per_megawatt = 50
 
@@ -41,7 +42,7 @@ pub fn Towns.start_hour(edit self, hour: Size, supply: Int) {
 
 fn Towns.end_day(edit self) {
   percent = @percent_met_today()
-  if percent >= percent_to_grow { @peak = min(@peak + 100, most_peak) }
-  if percent < percent_to_shrink { @peak = max(@peak - 100, least_peak) }
+  if percent >= percent_to_grow { @peak = min(@peak + daily_change, most_peak) }
+  if percent < percent_to_shrink { @peak = max(@peak - daily_change, least_peak) }
   (@met, @wanted) = (0, 0)
 }

@@ -10,7 +10,7 @@ fn people_after(days: Size, percent: Int) -> Int {
 
 test "towns grow when they're lit, hold when they're dim, and shrink when they're dark" {
   expect [95, 94, 75, 74].map(percent => people_after(1, percent))
-    == [85_000, 80_000, 80_000, 75_000]
+    == [90_000, 80_000, 80_000, 70_000]
 }
 
 test "towns never die out, or grow without end" {

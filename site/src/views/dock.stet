@@ -58,7 +58,7 @@ view Heading() {
       </button>
     </div>
     <p class="people">
-      <strong>"{play.world.towns.people().with_commas()}"</strong> " people, with "
+      <strong>"{play.world.towns.people().with_commas()}"</strong> " people, "
       <strong>"{play.world.towns.percent_met_today()}%"</strong> " of today's need met"
     </p>
   </section>

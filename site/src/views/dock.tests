@@ -16,7 +16,7 @@ test "the dock shows the world as it opens" {
   expect tab.texts(css("time")) == ["Day 1, 16:00"]
   expect tab.texts(css(".now")) == ["{world.towns.supply} of 832 MW now"]
   percent = world.towns.supply * 100 / 832
-  expect tab.texts(css(".people")) == ["80,000 people, with {percent}% of today's need met"]
+  expect tab.texts(css(".people")) == ["80,000 people, {percent}% of today's need met"]
   expect tab.texts(css(".name")) == ["Tail", "Flank", "Belly", "Throat"]
   expect tab.texts(css(".ledger dt")) == ["stored", "traveling", "at sea"]
   expect tab.texts(css(".ledger dd")).map(number_in)[1..]
