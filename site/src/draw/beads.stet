@@ -3,9 +3,7 @@
 import gpu
 import graphics as g
 import math { tau }
-import shading {
-  Quad, Rgb, Rgba, Vec2, cos, direction, exp, fract, mix, random, rgb, sin, smoothstep, srgb, vec2,
-}
+import shading { Quad, Rgba, Vec2, direction, exp, mix, random, smoothstep, srgb }
 import ../game/sites
 import ../game/world { World }
 import ../map/dragon { stretches }

@@ -1,5 +1,5 @@
 // The outline of the water, as a heap of overlapping capsules.
-import shading { Quad, Vec2, mix, vec2 }
+import shading { Quad, Vec2, mix }
 import ../map/curves
 import ../map/dragon { on_head, stretches }
 

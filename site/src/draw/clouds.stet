@@ -3,8 +3,7 @@ import gpu
 import graphics as g
 import math { tau }
 import shading {
-  Quad, Rgb, Rgba, Vec2, abs, direction, floor, fract, mix, noise, random, rgb, saturate, sin,
-  smoothstep, vec2, vec3, white,
+  Quad, Rgba, Vec2, abs, direction, fract, noise, random, rgb, saturate, smoothstep, vec2, white,
 }
 import ../game/weather { Cloud, altitude, shower_radius }
 import ./light { Light }

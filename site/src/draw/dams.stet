@@ -2,8 +2,8 @@
 import gpu
 import graphics as g
 import shading {
-  Quad, Rgb, mix, Rgba, Vec2, abs, black, fract, noise, random, rgb, saturate, smoothstep, srgb,
-  vec2, white,
+  Quad, Rgb, Rgba, Vec2, abs, black, fract, mix, noise, random, rgb, saturate, smoothstep, srgb,
+  vec2,
 }
 import ../game/sites
 import ../game/world { World }

@@ -1,7 +1,7 @@
 // The lake behind each dam, which swells and shrinks with the water in it.
 import gpu
 import graphics as g
-import shading { Vec2, mix, noise, rgba, saturate, smoothstep }
+import shading { Vec2, mix, noise, saturate, smoothstep }
 import ../game/sites
 import ../game/world { World }
 import ../map/dragon { pieces_per_reach, stretches }

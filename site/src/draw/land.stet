@@ -3,8 +3,8 @@ import gpu
 import graphics as g
 import math { tau }
 import shading {
-  direction, Quad, Rgb, Rgba, Vec2, Vec3, abs, floor, fract, mix, noise, rgb, rgba, saturate, sin,
-  smoothstep, srgb, transparent, vec2, vec3, white,
+  Rgb, Rgba, Vec2, abs, direction, floor, fract, mix, noise, rgb, rgba, saturate, sin, smoothstep,
+  srgb, transparent, vec2, vec3, white,
 }
 import ../map/coast
 import ../map/places

@@ -2,10 +2,10 @@
 import browser
 import gpu
 import graphics as g
-import shading { Rgb, Vec2, black, direction, smoothstep, tanh, transparent, vec2 }
-import ../map/viewport { Viewport }
+import shading { transparent }
 import ../game/hand { Hand }
 import ../game/world { World }
+import ../map/viewport { Viewport }
 import ./beads { Bead }
 import ./channels { Capsule }
 import ./clouds
@@ -23,7 +23,7 @@ import ./wires
 // All that's kept on the GPU between frames. It suits a canvas of one size, and is made again if
 // that changes or the GPU is lost. `width` and `height` are those of the map, before it's turned.
 pub type Picture {
-  pub readonly viewport: Viewport,
+  viewport: Viewport,
   canvas_size: (Int, Int),
   width: g.Extent,
   height: g.Extent,

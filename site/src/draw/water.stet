@@ -1,9 +1,7 @@
 // The river's water and banks, and the scales that shimmer in it.
 import gpu
 import graphics as g
-import shading {
-  Quad, Rgb, Rgba, Vec2, abs, direction, noise, rgb, rgba, saturate, sin, smoothstep, srgb, vec2,
-}
+import shading { Quad, Rgb, Rgba, Vec2, abs, noise, rgb, rgba, sin, smoothstep, srgb, vec2 }
 import ../map/dragon { stretches }
 import ./channels { Capsule }
 import ./light { Light }

@@ -1,7 +1,7 @@
 import shading { vec2 }
 import ../map/dragon
 
-pub fn run_for(edit world: World, hours: Size) {
+fn run_for(edit world: World, hours: Size) {
   for _ in 0..hours { world.pass(1) }
 }
 
