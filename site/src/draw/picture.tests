@@ -52,7 +52,7 @@ test "rain falls below a cloud, and power runs along a wire" {
   wall = dams.Wall(sites.on_body(22))
   from = wall.at - wall.downstream.perpendicular() * wall.half_width
   way = (places.nearest_town(wall.at).at - from).normalize_or_zero()
-  near_wire = List.filled_by(45, k => color_on_map(tab, from + way * F32(8 + k) + vec2(0, 2.5)))
+  near_wire = List.filled_by(32, k => color_on_map(tab, from + way * F32(8 + k) + vec2(0, 2.5)))
   expect near_wire.any(is_gold)
 
   across_shower = List.filled_by(60, k => vec2(1105 + F32(k), 95))
@@ -62,6 +62,20 @@ test "rain falls below a cloud, and power runs along a wire" {
   wait(2s)
   redraw(tab)
   expect across_shower.count(at => color_on_map(tab, at).b > 130) > 10
+}
+
+test "with no dams, the towns have only red candles at supper" {
+  set_time_limit(480s)
+  tab = open_world()
+  for name in ["Tail", "Flank", "Belly", "Throat"] {
+    tab.click("{name} Dam")
+    tab.click("Take it down")
+  }
+
+  wait(8s)
+  redraw(tab)
+  town = colors_around(tab, places.towns[3].at, 22)
+  expect town.all(color => color.g < 130) and town.any(color => color.r > color.g + 60)
 }
 
 test "a ghost shows where a dam would go, and a ring marks the chosen one" {
