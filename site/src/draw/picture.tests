@@ -52,7 +52,9 @@ test "rain falls below a cloud, and power runs along a wire" {
   wall = dams.Wall(sites.on_body(22))
   from = wall.at - wall.downstream.perpendicular() * wall.half_width
   way = (places.nearest_town(wall.at).at - from).normalize_or_zero()
-  near_wire = List.filled_by(32, k => color_on_map(tab, from + way * F32(8 + k) + vec2(0, 2.5)))
+
+  // This stretch of the wire is clear of the sandy bank and the lit windows, which look gold too.
+  near_wire = List.filled_by(30, k => color_on_map(tab, from + way * F32(26 + k) + vec2(0, 2.5)))
   expect near_wire.any(is_gold)
 
   across_shower = List.filled_by(60, k => vec2(1105 + F32(k), 95))
