@@ -14,8 +14,16 @@ spec fn released(booking: Booking) -> Int {
   booking.release.minimum + booking.release.turbine + booking.release.tunnel + booking.release.spill
 }
 
-spec fn is_for_power(booking: Booking) -> Bool {
-  booking.release.turbine + booking.release.tunnel > 0
+spec fn is_only_minimum(booking: Booking) -> Bool {
+  booking.release.turbine + booking.release.tunnel + booking.release.spill == 0
+}
+
+// All the rules for one dam's day.
+pub spec fn keeps_the_rules(lake: Lake, day: [Booking]) -> Bool {
+  is_never_early(lake, day)
+    and puts_river_first(lake, day)
+    and fits_the_dam(lake, day)
+    and allows_for_room(lake, day)
 }
 
 // By the end of each hour, no more has been released than was in the lake or has arrived.
@@ -25,13 +33,23 @@ pub spec fn is_never_early(lake: Lake, day: [Booking]) -> Bool {
   }
 }
 
-// If the river is ever short, the lake is empty, and nothing has been booked for power in that hour
-// or any before it.
+// If the river is ever short, the lake is empty, and in that hour and each one before it, nothing
+// has left the lake but the minimum flow.
 pub spec fn puts_river_first(lake: Lake, day: [Booking]) -> Bool {
   every later, booking in day {
     if booking.release.minimum < lake.site.min_flow {
-      booking.release.kept == 0 and every earlier in 0..=later { not is_for_power(day[earlier]) }
+      booking.release.kept == 0 and every earlier in 0..=later { is_only_minimum(day[earlier]) }
     }
+  }
+}
+
+// No more goes by as minimum flow than the river is owed, or through a turbine than it can take,
+// and only a dam that has a tunnel uses one.
+pub spec fn fits_the_dam(lake: Lake, day: [Booking]) -> Bool {
+  every booking in day {
+    booking.release.minimum <= lake.site.min_flow
+      and booking.release.minimum + booking.release.turbine <= lake.site.turbine
+      and booking.release.tunnel <= (if lake.has_tunnel { lake.site.turbine } else { 0 })
   }
 }
 
@@ -49,9 +67,7 @@ pub fn book(lake: Lake, arrivals: [Size], wishes: [Order]) -> List<Booking> {
   require arrivals.size == wishes.size and arrivals.size <= gates.hours_in_day
   claim result.size == arrivals.size
   claim every hour, booking in result { booking.arriving == arrivals[hour] }
-  claim is_never_early(lake, result)
-  claim puts_river_first(lake, result)
-  claim allows_for_room(lake, result)
+  claim keeps_the_rules(lake, result)
 
   reserve = reserves(lake.site.min_flow, arrivals)
   var day = List<Booking>(), level = lake.level
@@ -60,9 +76,9 @@ pub fn book(lake: Lake, arrivals: [Size], wishes: [Order]) -> List<Booking> {
     invariant every k, booking in day { booking.arriving == arrivals[k] }
     invariant level + day.sum(released) == lake.level + day.sum(booking => booking.arriving)
     invariant is_never_early(lake, day) and puts_river_first(lake, day)
-    invariant allows_for_room(lake, day)
+    invariant fits_the_dam(lake, day) and allows_for_room(lake, day)
     invariant level == (if hour == 0 { lake.level } else { day[hour - 1].release.kept })
-    invariant level >= reserve[hour] or every booking in day { not is_for_power(booking) }
+    invariant level >= reserve[hour] or every booking in day { is_only_minimum(booking) }
 
     water = level + arriving
     spare = max(water - lake.site.min_flow - reserve[hour + 1], 0)
@@ -72,6 +88,29 @@ pub fn book(lake: Lake, arrivals: [Size], wishes: [Order]) -> List<Booking> {
   }
 
   day
+}
+
+// The harm that the rules are there to stop. Whatever day keeps them, the river goes short in an
+// hour only if all the water that the dam has had by then couldn't have kept it running.
+pub proof fn is_short_only_in_drought(lake: Lake, day: [Booking], hour: Size) {
+  require keeps_the_rules(lake, day) and hour < day.size
+
+  spec release = day[hour].release
+  claim if release.minimum + release.turbine + release.spill < lake.site.min_flow {
+    lake.level + day[..hour + 1].sum(booking => booking.arriving) < lake.site.min_flow * (hour + 1)
+  }
+
+  if release.minimum < lake.site.min_flow { keeps_the_rest(lake, day, hour) }
+}
+
+// A lake that has let out only its minimum flow still has all the rest.
+proof fn keeps_the_rest(lake: Lake, day: [Booking], hour: Size) {
+  require allows_for_room(lake, day) and fits_the_dam(lake, day) and hour < day.size
+  require every earlier in 0..=hour { is_only_minimum(day[earlier]) }
+  claim day[hour].release.kept + day[hour].release.minimum + lake.site.min_flow * hour
+    >= lake.level + day[..hour + 1].sum(booking => booking.arriving)
+
+  if hour > 0 { keeps_the_rest(lake, day, hour - 1) }
 }
 
 // How much a lake needs at the start of each hour, and at the end of the last, to keep up its

@@ -29,3 +29,49 @@ test "a wish that there's water for is granted as it is" {
   day = book(Lake { site, has_tunnel: true, level: 20 }, [0, 0, 0, 0], wishes)
   expect day.map(booking => booking.order()) == wishes
 }
+
+test "a wish for more than the turbine takes, or for a tunnel that isn't there, is cut down" {
+  day = book(lake_of(30), [0, 0], [Order { turbine: 99 }, Order { tunnel: 9 }])
+  expect day.map(booking => booking.release)
+    == [Release { minimum: 1, turbine: 9, kept: 20 }, Release { minimum: 1, kept: 19 }]
+}
+
+// The rest try the rules themselves, since loosening one would break no proof about `book`.
+const body_site = Site { min_flow: 3, turbine: 40, capacity: 260, drop: 10 }
+const body_dam = Lake { site: body_site, has_tunnel: false, level: 50 }
+
+fn rainless(releases: [Release]) -> List<Booking> {
+  releases.map(release => Booking { arriving: 0, release })
+}
+
+test "the rules allow a day that fills the turbine, or a tunnel that's there" {
+  claim keeps_the_rules(body_dam, rainless([Release { minimum: 3, turbine: 37, kept: 10 }]))
+  claim keeps_the_rules(Lake { ..body_dam, has_tunnel: true }, rainless([
+    Release { minimum: 3, tunnel: 40, kept: 7 },
+  ]))
+}
+
+test "the rules refuse a day that passes off more than the river is owed as its minimum" {
+  claim not keeps_the_rules(body_dam, rainless([Release { minimum: 50 }, Release {}]))
+  claim not keeps_the_rules(body_dam, rainless([Release { minimum: 4, kept: 46 }]))
+}
+
+test "the rules refuse more than a turbine takes, and a tunnel that isn't there" {
+  claim not keeps_the_rules(body_dam, rainless([Release { minimum: 3, turbine: 38, kept: 9 }]))
+  claim not keeps_the_rules(body_dam, rainless([Release { minimum: 3, tunnel: 47 }]))
+  claim not keeps_the_rules(body_dam, rainless([Release { minimum: 3, tunnel: 1, kept: 46 }]))
+  claim not keeps_the_rules(Lake { ..body_dam, has_tunnel: true }, rainless([
+    Release { minimum: 3, tunnel: 41, kept: 6 },
+  ]))
+}
+
+test "the rules refuse water that isn't there, a needless spill, and power ahead of the river" {
+  low = Lake { ..body_dam, level: 6 }
+  claim not keeps_the_rules(low, rainless([Release { minimum: 3, turbine: 4 }]))
+  claim not keeps_the_rules(low, rainless([Release { minimum: 3, spill: 1, kept: 2 }]))
+  claim not keeps_the_rules(low, rainless([Release { minimum: 2, kept: 4 }]))
+  claim not keeps_the_rules(low, rainless([
+    Release { minimum: 3, turbine: 1, kept: 2 },
+    Release { minimum: 2 },
+  ]))
+}

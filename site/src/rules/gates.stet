@@ -33,6 +33,13 @@ pub fn share(site: Site, has_tunnel: Bool, water: Size, order: Order) -> Release
   claim result.turbine <= order.turbine and result.minimum + result.turbine <= site.turbine
   claim result.tunnel <= min(order.tunnel, if has_tunnel { site.turbine } else { 0 })
 
+  // An order is met in full if there's water for it, and the turbine and the tunnel can take it.
+  claim if result.minimum + order.turbine + order.tunnel <= water
+      and result.minimum + order.turbine <= site.turbine
+      and order.tunnel <= (if has_tunnel { site.turbine } else { 0 }) {
+    result.turbine == order.turbine and result.tunnel == order.tunnel
+  }
+
   // Only a full lake spills.
   claim result.kept <= site.capacity and (result.spill == 0 or result.kept == site.capacity)
 

@@ -33,9 +33,7 @@ pub spec fn is_sound_for(valley: Valley, days: [Day]) -> Bool {
 spec fn is_sound(reaches: [Reach], above: [Day], day: Day) -> Bool {
   lake = lake_of(reaches[above.size])
   (every hour, booked in day { booked.arriving == due(reaches, above, hour) })
-    and booking.is_never_early(lake, day)
-    and booking.puts_river_first(lake, day)
-    and booking.allows_for_room(lake, day)
+    and booking.keeps_the_rules(lake, day)
 }
 
 // What can arrive in an hour is what its own hill gives up then, and what set out an hour earlier.
@@ -62,6 +60,7 @@ spec fn soaked_after(soaked: Size, hours: Size) -> Size {
 
 fn lake_of(reach: Reach) -> Lake {
   claim result.level == reach.lake.size and result.site == reach.site()
+  claim result.has_tunnel == (reach.outlet() is not none)
 
   Lake { site: reach.site(), has_tunnel: reach.outlet() is not none, level: reach.lake.size }
 }
