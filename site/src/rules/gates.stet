@@ -24,24 +24,35 @@ pub data Release {
 
 pub fn Release.to_river(self) -> Int { @minimum + @turbine + @spill }
 
+// The rules for one hour at one dam.
+pub spec fn is_share_of(
+  site: Site,
+  has_tunnel: Bool,
+  water: Int,
+  order: Order,
+  release: Release,
+) -> Bool {
+  Release { minimum, turbine, tunnel, spill, kept } = release
+  bore = if has_tunnel { site.turbine } else { 0 }
+  can_be_met = minimum + order.turbine + order.tunnel <= water
+    and minimum + order.turbine <= site.turbine
+    and order.tunnel <= bore
+
+  minimum + turbine + tunnel + spill + kept == water
+    // The river comes first, whatever the order says.
+    and minimum == min(site.min_flow, water)
+    and turbine <= order.turbine
+    and minimum + turbine <= site.turbine
+    and tunnel <= min(order.tunnel, bore)
+    and (if can_be_met { turbine == order.turbine and tunnel == order.tunnel })
+    // Only a full lake spills.
+    and kept <= site.capacity
+    and (spill == 0 or kept == site.capacity)
+}
+
 // `water` is what was in the lake, and what has just arrived.
 pub fn share(site: Site, has_tunnel: Bool, water: Size, order: Order) -> Release {
-  claim result.minimum + result.turbine + result.tunnel + result.spill + result.kept == water
-
-  // The river comes first, whatever the order says.
-  claim result.minimum == min(site.min_flow, water)
-  claim result.turbine <= order.turbine and result.minimum + result.turbine <= site.turbine
-  claim result.tunnel <= min(order.tunnel, if has_tunnel { site.turbine } else { 0 })
-
-  // An order is met in full if there's water for it, and the turbine and the tunnel can take it.
-  claim if result.minimum + order.turbine + order.tunnel <= water
-      and result.minimum + order.turbine <= site.turbine
-      and order.tunnel <= (if has_tunnel { site.turbine } else { 0 }) {
-    result.turbine == order.turbine and result.tunnel == order.tunnel
-  }
-
-  // Only a full lake spills.
-  claim result.kept <= site.capacity and (result.spill == 0 or result.kept == site.capacity)
+  claim is_share_of(site, has_tunnel, water, order, result)
 
   minimum = min(site.min_flow, water)
   tunnel = if has_tunnel { min(min(order.tunnel, site.turbine), water - minimum) } else { 0 }

@@ -30,19 +30,75 @@ fn outlet_of(dam: Dam?) -> Size? { (try dam).outlet }
 
 pub fn Reach.new(below: Size) -> Reach { Reach { below } }
 
-pub fn Reach.site(self) -> Site { site_of(@dam) }
-pub fn Reach.outlet(self) -> Size? { outlet_of(@dam) }
+pub fn Reach.site(self) -> Site {
+  claim if @dam is some(dam) { result == dam.site } else { result.turbine + result.capacity == 0 }
+
+  site_of(@dam)
+}
+
+pub fn Reach.outlet(self) -> Size? {
+  claim if @dam is some(dam) { result == dam.outlet } else { result is none }
+
+  outlet_of(@dam)
+}
+
 pub fn Reach.stored(self) -> Int { @hill.size + @lake.size }
 pub fn Reach.traveling(self) -> Int { @flowing.size + @tunneling.size }
 
 // How many parcels seep out of a hill in an hour. It rounds up, so every hill runs dry in the end.
-pub fn seepage(soaked: Size) -> Size { soaked.ceil_div(hours_to_seep) }
+pub fn seepage(soaked: Size) -> Size {
+  claim result <= soaked and (result == 0) == (soaked == 0)
+
+  soaked.ceil_div(hours_to_seep)
+}
+
+// Whether two reaches have the same river, dam and tunnel, whatever water is in them.
+pub spec fn is_built_alike(a: Reach, b: Reach) -> Bool {
+  a.below == b.below and a.dam?.site == b.dam?.site and a.outlet() == b.outlet()
+}
+
+// Whether building has left a reach with the same parcels, and the same river below it.
+pub spec fn keeps_its_water(now: Reach, before: Reach) -> Bool {
+  now.below == before.below
+    and now.hill == before.hill
+    and now.flowing + now.tunneling + now.lake == before.flowing + before.tunneling + before.lake
+}
+
+// What was let through at the head of the reach when the hour began.
+pub spec fn Reach.release(self) -> Release {
+  @dam?.last_release else Release { spill: @flowing.size }
+}
+
+// What an hour does to a reach. The parcels that seep from its hill and those that arrive join the
+// queue in its lake. From the front of that, some go into the tunnel, some through the turbine and
+// some over the top, and the rest stay. None of last hour's flow is left.
+pub spec fn is_hour_after(now: Reach, before: Reach, arriving: [Parcel], order: Order) -> Bool {
+  seeped = seepage(before.hill.size)
+  queue = before.lake + before.hill[..seeped] + arriving
+  Release { minimum, turbine, tunnel, spill, .. } = now.release()
+  used = minimum + turbine
+
+  is_built_alike(now, before)
+    and gates.is_share_of(
+      before.site(),
+      before.outlet() is not none,
+      queue.size,
+      order,
+      now.release(),
+    )
+    and now.hill == before.hill[seeped..]
+    and parcels.has_turned(now.tunneling, queue[..tunnel])
+    and now.flowing.size == used + spill
+    and parcels.has_turned(now.flowing[..used], queue[tunnel..tunnel + used])
+    and now.flowing[used..] == queue[tunnel + used..tunnel + used + spill]
+    and now.lake == queue[tunnel + used + spill..]
+}
 
 pub fn Reach.soak(edit self, parcel: Parcel) { @hill.push(parcel) }
 
 // Replaces last hour's water, which has moved on, with what's let through at the head of the reach.
 pub fn Reach.pass_hour(edit self, arriving: [Parcel], order: Order) {
-  claim @below == old @below and @outlet() == old @outlet()
+  claim is_hour_after(self, old self, arriving, order)
   claim @hill.size + @lake.size + @flowing.size + @tunneling.size
     == old @hill.size + old @lake.size + arriving.size
 

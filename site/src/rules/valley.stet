@@ -26,9 +26,33 @@ spec fn traveling_in(reaches: [Reach]) -> Int {
   reaches.sum(reach => reach.flowing.size + reach.tunneling.size)
 }
 
+// The parcels that will come to the head of a reach, or to the sea, when the hour is up. They're
+// those in the reaches that run into it, and in the tunnels that come out there.
+pub spec fn bound_for(reaches: [Reach], to: Int) -> [Parcel] {
+  reaches.flat_map(
+    from => (if from.below == to { from.flowing } else { [] })
+      + (if from.outlet() == to { from.tunneling } else { [] })
+  )
+}
+
+// Whether each parcel that was traveling has gone just one reach, or through one tunnel.
+pub spec fn has_moved_on(now: [Reach], before: [Reach], orders: [Order]) -> Bool {
+  now.size == before.size and orders.size == before.size and every at in 0..now.size {
+    reach.is_hour_after(now[at], before[at], bound_for(before, at), orders[at])
+  }
+}
+
+// Whether all the reaches but one are as they were.
+spec fn differs_only_at(now: [Reach], before: [Reach], at: Size) -> Bool {
+  now.size == before.size
+    and every other in 0..now.size { other == at or now[other] == before[other] }
+}
+
 // Makes a dry valley, given the reach that each reach runs into.
 pub fn Valley.new(belows: [Size]) -> Valley {
   require every at, below in belows { at < below <= belows.size }
+  claim result.rained == 0 and result.reaches.size == belows.size
+  claim every at, reach in result.reaches { reach.below == belows[at] and reach.dam is none }
 
   Valley { reaches: belows.map(below => Reach(below)) }
 }
@@ -61,6 +85,9 @@ pub fn Valley.rain_on_sea(edit self) {
 pub fn Valley.build_dam(edit self, at: Size, site: Site) {
   require at < @reaches.size and @reaches[at].dam is none
   claim @rained == old @rained and @at_sea == old @at_sea
+  claim differs_only_at(@reaches, old @reaches, at)
+  claim reach.keeps_its_water(@reaches[at], (old @reaches)[at])
+  claim @reaches[at].dam?.site == site and @reaches[at].outlet() is none
 
   @reaches[at].build_dam(site)
 }
@@ -68,6 +95,9 @@ pub fn Valley.build_dam(edit self, at: Size, site: Site) {
 pub fn Valley.remove_dam(edit self, at: Size) {
   require at < @reaches.size
   claim @rained == old @rained and @at_sea == old @at_sea
+  claim differs_only_at(@reaches, old @reaches, at)
+  claim reach.keeps_its_water(@reaches[at], (old @reaches)[at])
+  claim @reaches[at].dam is none
 
   @reaches[at].remove_dam()
 }
@@ -76,6 +106,13 @@ pub fn Valley.remove_dam(edit self, at: Size) {
 pub fn Valley.set_tunnel(edit self, at: Size, outlet: Size?) {
   require at < @reaches.size and (if outlet is some(to) { at < to < @reaches.size } else { true })
   claim @rained == old @rained and @at_sea == old @at_sea
+  claim differs_only_at(@reaches, old @reaches, at)
+  claim reach.keeps_its_water(@reaches[at], (old @reaches)[at])
+  claim @reaches[at].dam?.site == (old @reaches)[at].dam?.site
+  claim if @reaches[at].dam is not none { @reaches[at].outlet() == outlet }
+
+  // No water gets to the new outlet without going through the tunnel.
+  claim @reaches[at].tunneling.is_empty() and @reaches[at].lake == (old @reaches)[at].lake
 
   @reaches[at].set_tunnel(outlet)
 }
@@ -85,6 +122,8 @@ pub fn Valley.set_tunnel(edit self, at: Size, outlet: Size?) {
 pub fn Valley.pass_hour(edit self, orders: [Order]) -> List<Parcel> {
   require orders.size == @reaches.size
   claim @rained == old @rained and @at_sea == old @at_sea + result.size
+  claim has_moved_on(@reaches, old @reaches, orders)
+  claim result == bound_for(old @reaches, @reaches.size)
 
   arriving = @arrivals()
   for at in 0..@reaches.size {
@@ -101,10 +140,13 @@ pub fn Valley.pass_hour(edit self, orders: [Order]) -> List<Parcel> {
 // Sorts the traveling water by where it will be in an hour.
 fn Valley.arrivals(self) -> List<List<Parcel>> {
   claim result.size == @reaches.size + 1
+  claim every to, water in result { water == bound_for(@reaches, to) }
   claim result.sum(water => water.size) == traveling_in(@reaches)
 
   var arriving = List.filled(@reaches.size + 1, List<Parcel>())
-  for reach in @reaches {
+  for at, reach in @reaches {
+    invariant every to, water in arriving { water == bound_for(@reaches[..at], to) }
+
     arriving[reach.below].extend(reach.flowing)
     if reach.outlet() is some(outlet) { arriving[outlet].extend(reach.tunneling) }
   }
