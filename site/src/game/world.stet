@@ -78,7 +78,7 @@ pub fn World.pass(edit self, hours: F32) {
 fn World.start_next_hour(edit self) {
   (@earlier, @earlier_towns) = (@valley, @towns)
   @hour += 1
-  parcels = @valley.pass_hour(@plan.map(day => day[0].order()))
+  parcels = @valley.pass_hour(timetable.orders(@plan, 0))
   @gold_at_sea += parcels.count(parcel => parcel.turns >= gold_turns)
   @outflows.push(Outflow { hour: @hour, parcels })
   if @outflows.size > 6 { _ = @outflows.remove(0) }

@@ -57,6 +57,13 @@ pub spec fn is_built_alike(a: Reach, b: Reach) -> Bool {
   a.below == b.below and a.dam?.site == b.dam?.site and a.outlet() == b.outlet()
 }
 
+// Whether a reach is as it was, apart from any more rain in its hill.
+pub spec fn has_only_soaked(now: Reach, before: Reach) -> Bool {
+  now.hill.size >= before.hill.size
+    and (now.below, now.dam) == (before.below, before.dam)
+    and (now.lake, now.flowing, now.tunneling) == (before.lake, before.flowing, before.tunneling)
+}
+
 // Whether building has left a reach with the same parcels, and the same river below it.
 pub spec fn keeps_its_water(now: Reach, before: Reach) -> Bool {
   now.below == before.below

@@ -24,6 +24,18 @@ pub fn draw_up(valley: Valley, wishes: [List<Order>]) -> List<Day> {
   days
 }
 
+// What each reach is told to do in one hour of a plan.
+pub fn orders(days: [Day], hour: Size) -> List<Order> {
+  require hour < hours_in_day
+  claim result.size == days.size
+  claim every at, order in result {
+    order.turbine == days[at][hour].release.turbine
+      and order.tunnel == days[at][hour].release.tunnel
+  }
+
+  days.map(day => day[hour].order())
+}
+
 pub spec fn is_sound_for(valley: Valley, days: [Day]) -> Bool {
   days.size == valley.reaches.size
     and every at, day in days { is_sound(valley.reaches, days[..at], day) }
@@ -42,23 +54,23 @@ spec fn due(reaches: [Reach], above: [Day], hour: Size) -> Int {
     + range_list(0, above.size).sum(from => sent(reaches[from], above[from], above.size, hour))
 }
 
-spec fn sent(from: Reach, day: Day, to: Size, hour: Size) -> Int {
+pub spec fn sent(from: Reach, day: Day, to: Size, hour: Size) -> Int {
   by_river = if hour == 0 { from.flowing.size } else { river_flow(day[hour - 1]) }
   by_tunnel = if hour == 0 { from.tunneling.size } else { day[hour - 1].release.tunnel }
   (if from.below == to { by_river } else { 0 }) + (if from.outlet() == to { by_tunnel } else { 0 })
 }
 
-spec fn river_flow(booked: Booking) -> Int {
+pub spec fn river_flow(booked: Booking) -> Int {
   booked.release.minimum + booked.release.turbine + booked.release.spill
 }
 
-spec fn soaked_after(soaked: Size, hours: Size) -> Size {
+pub spec fn soaked_after(soaked: Size, hours: Size) -> Size {
   if hours == 0 { return soaked }
   before = soaked_after(soaked, hours - 1)
   before - reach.seepage(before)
 }
 
-fn lake_of(reach: Reach) -> Lake {
+pub fn lake_of(reach: Reach) -> Lake {
   claim result.level == reach.lake.size and result.site == reach.site()
   claim result.has_tunnel == (reach.outlet() is not none)
 

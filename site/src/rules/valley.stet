@@ -42,6 +42,13 @@ pub spec fn has_moved_on(now: [Reach], before: [Reach], orders: [Order]) -> Bool
   }
 }
 
+// Whether nothing has happened to a valley but rain, if even that.
+pub spec fn has_only_rained(now: Valley, before: Valley) -> Bool {
+  now.reaches.size == before.reaches.size and every at in 0..now.reaches.size {
+    reach.has_only_soaked(now.reaches[at], before.reaches[at])
+  }
+}
+
 // Whether all the reaches but one are as they were.
 spec fn differs_only_at(now: [Reach], before: [Reach], at: Size) -> Bool {
   now.size == before.size
@@ -72,12 +79,16 @@ pub fn Valley.traveling(self) -> Int {
 pub fn Valley.rain_on_hill(edit self, at: Size) {
   require at < @reaches.size
   claim @rained == old @rained + 1 and @at_sea == old @at_sea
+  claim has_only_rained(self, old self) and differs_only_at(@reaches, old @reaches, at)
+  claim @reaches[at].hill == (old @reaches)[at].hill + [Parcel { id: old @rained, turns: 0 }]
 
   @reaches[at].soak(Parcel { id: @rained })
   @rained += 1
 }
 
 pub fn Valley.rain_on_sea(edit self) {
+  claim @rained == old @rained + 1 and @reaches == old @reaches
+
   @rained += 1
   @at_sea += 1
 }
