@@ -33,7 +33,7 @@ pub fn Outlook.new(world: World) -> Outlook {
 
 fn row_for(world: World, station: Station) -> Row {
   now = world.valley.reaches[station.at].dam?.last_release else Release {}
-  releases = [now] + world.plan[station.at].map(booked => booked.release)
+  releases = [now] + world.plan.days[station.at].map(booked => booked.release)
   flows = List.filled_by(releases.size, ahead => {
     Release { minimum, turbine, tunnel, spill, .. } = releases[ahead]
     Flow { hour: world.hour + ahead, used: minimum + turbine + tunnel, spilled: spill }

@@ -3,7 +3,7 @@ import math { tau }
 import shading { Vec2, direction, exp, mix, noise, random, smoothstep, vec2 }
 import ../map/coast
 import ../map/dragon { stretches }
-import ../rules/valley { Valley }
+import ../rules/valley { Valley, has_only_rained }
 
 pub const shower_radius: F32 = 62
 
@@ -56,6 +56,8 @@ pub fn Weather.follow_hand(edit self, seconds: F32) {
 
 // `now` and `hours` are the time, and how much of it has just passed.
 pub fn Weather.pass(edit self, edit valley: Valley, now: F32, hours: F32) {
+  claim has_only_rained(valley, old valley)
+
   for number, edit cloud in @clouds {
     if @held != number { cloud.roam(number, now, hours) }
     cloud.owed += cloud.wetness * downpour * hours

@@ -1,9 +1,9 @@
 // The whole world and its clock. It has no GPU in it, so it outlasts the loss of one.
 import ../rules/gates { hours_in_day }
+import ../rules/obeying
 import ../rules/parcels { Parcel }
-import ../rules/planner
+import ../rules/plan { Plan }
 import ../rules/power
-import ../rules/timetable { Day }
 import ../rules/valley { Valley }
 import ./journey { Journey }
 import ./sites { Refusal }
@@ -33,7 +33,7 @@ pub data Outflow { hour: Size, parcels: List<Parcel> }
 pub type World {
   pub readonly valley: Valley,
   pub readonly earlier: Valley,
-  pub readonly plan: List<Day> = [],
+  pub readonly plan: Plan,
   pub readonly outflows: List<Outflow> = [],
   pub readonly towns: Towns = Towns(),
   pub readonly earlier_towns: Towns = Towns(),
@@ -43,9 +43,12 @@ pub type World {
   pub readonly hour: Size = 0,
   pub readonly fraction: F32 = 0,
 }
+  // The plan is for the valley as it now stands, whatever has been built or taken down.
+  claim @plan.suits(@valley)
 
 pub fn World.new() -> World {
-  var world = World { valley: sites.dry_valley(), earlier: sites.dry_valley() }
+  valley = sites.dry_valley()
+  var world = World { valley, earlier: valley, plan: plan_for(valley, Towns(), 0) }
   for hours in first_dams {
     _ = world.build_dam(sites.on_body(hours)) catch _ { panic("a first dam is out of place") }
   }
@@ -54,9 +57,9 @@ pub fn World.new() -> World {
   for hour in -48..0 { world.weather.pass(edit world.valley, F32(hour), 1) }
   while world.hour < opening_hour { world.pass(1) }
   world.towns = Towns()
-  world.towns.start_hour(world.hour, world.supply())
+  world.towns.start_hour(world.hour, supply_from(world.valley))
   world.earlier_towns = world.towns
-  world.replan()
+  world.plan = plan_for(world.valley, world.towns, world.hour)
   world
 }
 
@@ -76,15 +79,17 @@ pub fn World.pass(edit self, hours: F32) {
 
 // The dams do what's booked for the hour, and then the planner looks at the next day afresh.
 fn World.start_next_hour(edit self) {
+  claim obeying.has_honored(@valley, old @plan.days, 0) and @plan.is_fresh_for(@valley)
+
   (@earlier, @earlier_towns) = (@valley, @towns)
   @hour += 1
-  parcels = @valley.pass_hour(timetable.orders(@plan, 0))
+  parcels = @plan.obey(edit @valley)
   @gold_at_sea += parcels.count(parcel => parcel.turns >= gold_turns)
   @outflows.push(Outflow { hour: @hour, parcels })
   if @outflows.size > 6 { _ = @outflows.remove(0) }
-  @towns.start_hour(@hour, @supply())
+  @towns.start_hour(@hour, supply_from(@valley))
+  @plan = plan_for(@valley, @towns, @hour)
   @follow_parcel()
-  @replan()
 }
 
 fn World.follow_parcel(edit self) {
@@ -95,24 +100,28 @@ fn World.follow_parcel(edit self) {
   }
 }
 
-fn World.replan(edit self) { @plan = planner.plan(@valley, @towns.coming_demand(@hour)) }
+fn plan_for(valley: Valley, towns: Towns, hour: Size) -> Plan {
+  Plan(valley, towns.coming_demand(hour))
+}
 
 // ## Power, in megawatts
 
 // What one dam is making now.
-pub fn World.output(self, at: Size) -> Int {
-  dam = @valley.reaches[at].dam else return 0
-  power.output(@valley, at, dam.last_release)
+pub fn World.output(self, at: Size) -> Int { output_at(@valley, at) }
+
+fn output_at(valley: Valley, at: Size) -> Int {
+  dam = valley.reaches[at].dam else return 0
+  power.output(valley, at, dam.last_release)
 }
 
-fn World.supply(self) -> Int { sites.dams(@valley).sum(at => @output(at)) }
+fn supply_from(valley: Valley) -> Int { sites.dams(valley).sum(at => output_at(valley, at)) }
 
 // What all the dams are booked to make in each of the coming hours.
 pub fn World.coming_supply(self) -> List<Int> {
   dams = sites.dams(@valley)
   List.filled_by(
     hours_in_day,
-    ahead => dams.sum(at => power.output(@valley, at, @plan[at][ahead].release)),
+    ahead => dams.sum(at => power.output(@valley, at, @plan.days[at][ahead].release)),
   )
 }
 
@@ -121,21 +130,21 @@ pub fn World.coming_supply(self) -> List<Int> {
 pub fn World.build_dam(edit self, at: Size) {
   if sites.refuse_dam(@valley, at) is some(refusal) { fail refusal }
   @valley.build_dam(at, sites.site_at(at) else fail Refusal.no_site)
-  @replan()
+  @plan = plan_for(@valley, @towns, @hour)
 }
 
 pub fn World.remove_dam(edit self, at: Size) {
   @valley.remove_dam(at)
-  @replan()
+  @plan = plan_for(@valley, @towns, @hour)
 }
 
 pub fn World.dig_tunnel(edit self, at: Size, outlet: Size) {
   if sites.refuse_tunnel(@valley, at, outlet) is some(refusal) { fail refusal }
   @valley.set_tunnel(at, outlet)
-  @replan()
+  @plan = plan_for(@valley, @towns, @hour)
 }
 
 pub fn World.fill_tunnel(edit self, at: Size) {
   @valley.set_tunnel(at, none)
-  @replan()
+  @plan = plan_for(@valley, @towns, @hour)
 }

@@ -1,5 +1,6 @@
 import shading { vec2 }
 import ../map/dragon
+import ../rules/planner
 
 fn run_for(edit world: World, hours: Size) {
   for _ in 0..hours { world.pass(1) }
@@ -87,13 +88,38 @@ test "whatever the player does, each dam releases what was booked" (acts: [Act; 
   var world = World()
   for act in acts {
     _ = perform(edit world, act) catch _ {}
-    booked = world.plan.map(day => day[0].order())
+    booked = world.plan.days.map(day => day[0].order())
     world.pass(1)
     for at in sites.dams(world.valley) {
       done = world.valley.reaches[at].dam?.last_release else panic("the dam has gone")
       expect (done.turbine, done.tunnel) == (booked[at].turbine, booked[at].tunnel)
     }
   }
+}
+
+fn is_planned_afresh(world: World) -> Bool {
+  demand = List.filled_by(24, ahead => power.demand(world.towns.peak, world.hour + 1 + ahead))
+  world.plan.days == planner.plan(world.valley, demand)
+}
+
+// The proof says that the plan is a sound one. This checks that it's also for the right demand.
+test "the coming day is planned again each hour, and after each kind of building" {
+  var world = World()
+  flank = sites.on_body(32)
+  expect is_planned_afresh(world)
+  world.build_dam(sites.on_body(16))
+  expect is_planned_afresh(world)
+  world.dig_tunnel(flank, sites.on_body(25))
+  expect is_planned_afresh(world) and world.plan.days[flank].any(hour => hour.release.tunnel > 0)
+  for _ in 0..10 {
+    world.pass(1)
+    expect is_planned_afresh(world)
+  }
+
+  world.fill_tunnel(flank)
+  expect is_planned_afresh(world) and world.plan.days[flank].all(hour => hour.release.tunnel == 0)
+  world.remove_dam(flank)
+  expect is_planned_afresh(world) and world.plan.days[flank].all(hour => hour.release.kept == 0)
 }
 
 fn perform(edit world: World, act: Act) {

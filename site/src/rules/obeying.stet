@@ -17,6 +17,13 @@ pub spec fn honors(done: Release, booked: Release) -> Bool {
     and done.kept >= booked.kept
 }
 
+// Whether every reach has just done what was booked for one hour of a plan.
+pub spec fn has_honored(now: Valley, days: [Day], hour: Size) -> Bool {
+  hour < hours_in_day
+    and now.reaches.size == days.size
+    and every at, reach in now.reaches { honors(reach.release(), days[at][hour].release) }
+}
+
 // Runs the real river by a plan, for any number of its hours. Before each hour, a parcel of rain
 // falls on each hill that `showers` lists for it. The game doesn't call this. It's here for its
 // claims.
@@ -24,8 +31,7 @@ pub fn play_out(start: Valley, days: [Day], showers: [List<Size>]) -> Valley {
   proved require timetable.is_sound_for(start, days)
   require 1 <= showers.size <= hours_in_day
   spec last = showers.size - 1
-  claim result.reaches.size == days.size
-  claim every at, reach in result.reaches { honors(reach.release(), days[at][last].release) }
+  claim has_honored(result, days, last)
 
   // If no more rain falls, the plan is right to the parcel.
   claim if every shower in showers { shower.is_empty() } {
@@ -51,6 +57,22 @@ pub fn play_out(start: Valley, days: [Day], showers: [List<Size>]) -> Valley {
   }
 
   now
+}
+
+// The game only ever obeys a plan's first hour, and then makes another.
+pub proof fn honors_first_hour(
+  now: Valley,
+  before: Valley,
+  start: Valley,
+  days: [Day],
+  orders: [Order],
+) {
+  require timetable.is_sound_for(start, days) and valley.has_only_rained(before, start)
+  require timetable.are_orders_for(orders, days, 0)
+  require valley.has_moved_on(now.reaches, before.reaches, orders)
+  claim has_honored(now, days, 0)
+
+  stays_on_time(now, before, start, days, orders, 0, false)
 }
 
 // A real amount is what was planned, or may be more if it has rained since.
@@ -99,10 +121,7 @@ proof fn stays_on_time(
   require timetable.is_sound_for(start, days) and hour < hours_in_day
   require is_on_time(before.reaches, start.reaches, days, hour, is_dry)
   require valley.has_moved_on(now.reaches, before.reaches, orders)
-  require every at, order in orders {
-    order.turbine == days[at][hour].release.turbine
-      and order.tunnel == days[at][hour].release.tunnel
-  }
+  require timetable.are_orders_for(orders, days, hour)
 
   claim has_obeyed(now.reaches, days, hour, is_dry)
   claim is_on_time(now.reaches, start.reaches, days, hour + 1, is_dry)

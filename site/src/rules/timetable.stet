@@ -27,13 +27,16 @@ pub fn draw_up(valley: Valley, wishes: [List<Order>]) -> List<Day> {
 // What each reach is told to do in one hour of a plan.
 pub fn orders(days: [Day], hour: Size) -> List<Order> {
   require hour < hours_in_day
-  claim result.size == days.size
-  claim every at, order in result {
+  claim are_orders_for(result, days, hour)
+
+  days.map(day => day[hour].order())
+}
+
+pub spec fn are_orders_for(orders: [Order], days: [Day], hour: Size) -> Bool {
+  hour < hours_in_day and orders.size == days.size and every at, order in orders {
     order.turbine == days[at][hour].release.turbine
       and order.tunnel == days[at][hour].release.tunnel
   }
-
-  days.map(day => day[hour].order())
 }
 
 pub spec fn is_sound_for(valley: Valley, days: [Day]) -> Bool {
