@@ -1,6 +1,6 @@
 // Where dams and tunnels may go on the dragon.
 import shading { Vec2 }
-import ../map/dragon { stretches }
+import ../map/dragon { Part, stretches }
 import ../rules/gates { Site }
 import ../rules/valley { Valley }
 
@@ -36,6 +36,36 @@ pub table Refusal  | message: Str {
   too_many_tunnels | "There are only crews for three tunnels. Fill one in first."
 }
 
+// ## What the player is promised
+// These have their own numbers, as README.md gives them, so that a slip in one above is caught.
+
+spec fn has_its_minimum(part: Part, site: Site) -> Bool {
+  match part {
+    :body => site.min_flow == 3
+    :leg(_) => site.min_flow == 1
+    :brook => false
+  }
+}
+
+// The valley is the one on the map, and each dam owes its river three parcels an hour on the body,
+// or one on a leg.
+pub spec fn owes_each_river(valley: Valley) -> Bool {
+  valley.reaches.size == stretches.size and every at, reach in valley.reaches {
+    reach.below == stretches[at].below
+      and (if reach.dam is some(dam) { has_its_minimum(stretches[at].part, dam.site) })
+  }
+}
+
+pub spec fn dam_count(valley: Valley) -> Int {
+  valley.reaches.count(reach => reach.dam is not none)
+}
+
+pub spec fn tunnel_count(valley: Valley) -> Int {
+  valley.reaches.count(reach => reach.outlet() is not none)
+}
+
+// ## Places
+
 // Where a dam stands, or a tunnel comes out.
 pub fn place(at: Size) -> Vec2 { stretches[at].path[0] }
 
@@ -48,6 +78,8 @@ pub fn name(at: Size) -> Text {
 
 // A dam goes across a single channel, so not where a leg joins the body, or at a leg's two ends.
 pub fn site_at(at: Size) -> Site? {
+  claim if result is some(site) { has_its_minimum(stretches[at].part, site) }
+
   stretch = stretches[at]
   below_leg = stretches.any(other => other.below == at and other.part is :leg(_))
   match stretch.part {
@@ -59,6 +91,8 @@ pub fn site_at(at: Size) -> Site? {
 }
 
 pub fn dams(valley: Valley) -> List<Size> {
+  claim result.size == dam_count(valley)
+
   List
     .filled_by(valley.reaches.size, at => Size(at))
     .filter(at => valley.reaches[at].dam is not none)
@@ -66,6 +100,9 @@ pub fn dams(valley: Valley) -> List<Size> {
 
 // Returns why a dam can't be built here, or none if it can.
 pub fn refuse_dam(valley: Valley, at: Size) -> Refusal? {
+  claim if result is none { dam_count(valley) < 8 }
+  claim if result == :too_many_dams { dam_count(valley) >= 8 }
+
   standing = dams(valley)
   if site_at(at) is none { return :no_site }
   if standing.any(other => are_crowded(at, other)) { return :crowded }
@@ -80,7 +117,13 @@ fn are_crowded(a: Size, b: Size) -> Bool {
 
 // The same for a tunnel from a dam. It has to save at least an hour.
 pub fn refuse_tunnel(valley: Valley, at: Size, outlet: Size) -> Refusal? {
-  others = dams(valley).count(dam => dam != at and valley.reaches[dam].outlet() is not none)
+  spec other_tunnels =
+    tunnel_count(valley) - (if valley.reaches[at].outlet() is none { 0 } else { 1 })
+  claim if result is none { other_tunnels < 3 }
+  claim if result == :too_many_tunnels { other_tunnels >= 3 }
+
+  tunnels = valley.reaches.count(reach => reach.outlet() is not none)
+  others = if valley.reaches[at].outlet() is none { tunnels } else { tunnels - 1 }
   if valley.reaches[at].dam is none { return :no_dam }
   if others >= most_tunnels { return :too_many_tunnels }
   if stretches[outlet].hours_to_sea > stretches[at].hours_to_sea - 2 { return :not_lower }

@@ -1,3 +1,5 @@
+import ../rules/gates { Order }
+
 fn with_dams(hours: [Size]) -> Valley {
   var valley = dry_valley()
   for hour in hours { valley.build_dam(on_body(hour), body_site) }
@@ -40,4 +42,14 @@ test "a fourth tunnel is refused, but one of the three can be moved" {
   for hour in [43, 33, 23] { valley.set_tunnel(on_body(hour), on_body(hour - 3)) }
   expect refuse_tunnel(valley, on_body(13), on_body(9)) == :too_many_tunnels
   expect refuse_tunnel(valley, on_body(23), on_body(19)) is none
+}
+
+test "a dam that's given nothing to do lets three parcels an hour by on the body, and one on a leg" {
+  for at, stretch in stretches {
+    var valley = dry_valley()
+    valley.build_dam(at, site_at(at) else continue)
+    for _ in 0..160 { valley.rain_on_hill(at) }
+    _ = valley.pass_hour(List.filled(valley.reaches.size, Order {}))
+    expect valley.reaches[at].flowing.size == if stretch.part == :body { 3 } else { 1 }
+  }
 }

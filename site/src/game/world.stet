@@ -45,6 +45,8 @@ pub type World {
 }
   // The plan is for the valley as it now stands, whatever has been built or taken down.
   claim @plan.suits(@valley)
+  claim sites.owes_each_river(@valley)
+  claim sites.dam_count(@valley) <= 8 and sites.tunnel_count(@valley) <= 3
 
 pub fn World.new() -> World {
   valley = sites.dry_valley()
@@ -128,6 +130,8 @@ pub fn World.coming_supply(self) -> List<Int> {
 // ## Building
 
 pub fn World.build_dam(edit self, at: Size) {
+  claim if fails { identical(self, old self) } else { @valley.reaches[at].dam is not none }
+
   if sites.refuse_dam(@valley, at) is some(refusal) { fail refusal }
   @valley.build_dam(at, sites.site_at(at) else fail Refusal.no_site)
   @plan = plan_for(@valley, @towns, @hour)
@@ -139,6 +143,8 @@ pub fn World.remove_dam(edit self, at: Size) {
 }
 
 pub fn World.dig_tunnel(edit self, at: Size, outlet: Size) {
+  claim if fails { identical(self, old self) } else { @valley.reaches[at].outlet() == outlet }
+
   if sites.refuse_tunnel(@valley, at, outlet) is some(refusal) { fail refusal }
   @valley.set_tunnel(at, outlet)
   @plan = plan_for(@valley, @towns, @hour)
