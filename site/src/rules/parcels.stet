@@ -3,6 +3,9 @@
 // `turns` is how many turbines the parcel has turned since it fell as rain.
 pub data Parcel { id: Int, turns: Size = 0 }
 
+// How many of these are the parcel with this id.
+pub spec fn copies(id: Int, parcels: [Parcel]) -> Int { parcels.count(parcel => parcel.id == id) }
+
 // Whether these are the same parcels as before, each with one more turbine to its name.
 pub spec fn has_turned(now: [Parcel], before: [Parcel]) -> Bool {
   now.size == before.size and every k, parcel in now {
@@ -14,6 +17,9 @@ pub spec fn has_turned(now: [Parcel], before: [Parcel]) -> Bool {
 pub fn take_oldest(edit queue: List<Parcel>, count: Size) -> List<Parcel> {
   require count <= queue.size
   claim result == (old queue)[..count] and queue == (old queue)[count..]
+  claim every id: Int {
+    copies(id, result) + copies(id, queue) == copies(id, old queue)
+  }
 
   var oldest = List<Parcel>()
   oldest.extend(queue[..count])
@@ -26,6 +32,9 @@ pub fn take_through_turbine(edit queue: List<Parcel>, count: Size) -> List<Parce
   require count <= queue.size
   claim result.size == count and queue == (old queue)[count..]
   claim has_turned(result, (old queue)[..count])
+  claim every id: Int {
+    copies(id, result) + copies(id, queue) == copies(id, old queue)
+  }
 
   take_oldest(edit queue, count).map(parcel => Parcel { ..parcel, turns: parcel.turns + 1 })
 }

@@ -1,6 +1,6 @@
 // A reach is a piece of river that water takes one hour to run down. A dam may stand at its head.
 import ./gates { Order, Release, Site }
-import ./parcels { Parcel }
+import ./parcels { Parcel, copies }
 
 const hours_to_seep = 16
 
@@ -51,6 +51,10 @@ pub fn seepage(soaked: Size) -> Size {
 
   soaked.ceil_div(hours_to_seep)
 }
+
+// How many times a parcel is stored in a reach, and how many times it's traveling there.
+pub spec fn Reach.stores(self, id: Int) -> Int { copies(id, @hill) + copies(id, @lake) }
+pub spec fn Reach.carries(self, id: Int) -> Int { copies(id, @flowing) + copies(id, @tunneling) }
 
 // Whether two reaches have the same river, dam and tunnel, whatever water is in them.
 pub spec fn is_built_alike(a: Reach, b: Reach) -> Bool {
@@ -108,6 +112,9 @@ pub fn Reach.pass_hour(edit self, arriving: [Parcel], order: Order) {
   claim is_hour_after(self, old self, arriving, order)
   claim @hill.size + @lake.size + @flowing.size + @tunneling.size
     == old @hill.size + old @lake.size + arriving.size
+  claim every id: Int {
+    @stores(id) + @carries(id) == (old self).stores(id) + copies(id, arriving)
+  }
 
   @lake.append(parcels.take_oldest(edit @hill, seepage(@hill.size)))
   @lake.extend(arriving)

@@ -1,7 +1,7 @@
 // All the water in the world. Other modules can only change a Valley through these methods, so its
 // rules hold whatever they do.
 import ./gates { Order, Site }
-import ./parcels { Parcel }
+import ./parcels { Parcel, copies }
 import ./reach { Reach }
 
 // Reaches are numbered from the hills down, and the number after the last one stands for the sea.
@@ -11,7 +11,12 @@ pub type Valley {
   pub readonly at_sea: Int = 0,
 }
   // Every parcel of rain is stored, traveling or out at sea.
-  claim @rained == stored_in(@reaches) + traveling_in(@reaches) + @at_sea
+  claim @rained == stored_in(@reaches) + traveling_in(@reaches) + @at_sea and @at_sea >= 0
+  // They're the same parcels too. Each is numbered as it falls, and none is in two places or made
+  // up.
+  claim every id: Int {
+    places_of(id, @reaches) <= (if 0 <= id < @rained { 1 } else { 0 })
+  }
   // Water only runs downhill.
   claim every at, reach in @reaches { at < reach.below <= @reaches.size }
   claim every at, reach in @reaches {
@@ -24,6 +29,10 @@ spec fn stored_in(reaches: [Reach]) -> Int {
 
 spec fn traveling_in(reaches: [Reach]) -> Int {
   reaches.sum(reach => reach.flowing.size + reach.tunneling.size)
+}
+
+spec fn places_of(id: Int, reaches: [Reach]) -> Int {
+  reaches.sum(reach => reach.stores(id)) + reaches.sum(reach => reach.carries(id))
 }
 
 // The parcels that will come to the head of a reach, or to the sea, when the hour is up. They're
@@ -136,10 +145,20 @@ pub fn Valley.pass_hour(edit self, orders: [Order]) -> List<Parcel> {
   claim has_moved_on(@reaches, old @reaches, orders)
   claim result == bound_for(old @reaches, @reaches.size)
 
+  // A parcel only leaves the valley by coming to the sea.
+  claim every id: Int {
+    places_of(id, @reaches) + copies(id, result) == places_of(id, old @reaches)
+  }
+
   arriving = @arrivals()
   for at in 0..@reaches.size {
     invariant stored_in(@reaches) + traveling_in(@reaches[..at])
       == stored_in(old @reaches) + arriving[..at].sum(water => water.size)
+    invariant every id: Int {
+      @reaches.sum(reach => reach.stores(id)) + @reaches[..at].sum(reach => reach.carries(id))
+        == (old @reaches).sum(reach => reach.stores(id))
+          + arriving[..at].sum(water => copies(id, water))
+    }
 
     @reaches[at].pass_hour(arriving[at], orders[at])
   }
@@ -153,10 +172,16 @@ fn Valley.arrivals(self) -> List<List<Parcel>> {
   claim result.size == @reaches.size + 1
   claim every to, water in result { water == bound_for(@reaches, to) }
   claim result.sum(water => water.size) == traveling_in(@reaches)
+  claim every id: Int {
+    result.sum(water => copies(id, water)) == @reaches.sum(reach => reach.carries(id))
+  }
 
   var arriving = List.filled(@reaches.size + 1, List<Parcel>())
   for at, reach in @reaches {
     invariant every to, water in arriving { water == bound_for(@reaches[..at], to) }
+    invariant every id: Int {
+      arriving.sum(water => copies(id, water)) == @reaches[..at].sum(reach => reach.carries(id))
+    }
 
     arriving[reach.below].extend(reach.flowing)
     if reach.outlet() is some(outlet) { arriving[outlet].extend(reach.tunneling) }

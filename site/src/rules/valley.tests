@@ -76,7 +76,6 @@ test "taking a dam away sends its lake down the river" {
 
 type Act = rain(u8, u8) | dam(u8) | remove(u8) | tunnel(u8) | hour(u8, u8)
 
-// The proof counts parcels. This checks that they're also the very same ones.
 test "whatever is built, each parcel that fell is in exactly one place" (acts: List<Act>) {
   var valley = fork(), seen = List<Parcel>()
   for act in acts {
