@@ -1,4 +1,5 @@
-import ./gates { Site }
+import ./gates { Release, Site }
+import ./sketching { Sketch, valley_of }
 
 // These dams have no minimum flow, so that every release is the planner's own choice.
 const site = Site { min_flow: 0, turbine: 10, capacity: 100, drop: 10 }
@@ -68,4 +69,50 @@ test "a lake makes room before a flood, by meeting demand that it would otherwis
 test "nothing is planned for a river with no dams, or for towns that want nothing" {
   expect plan(Valley([1]), wanted_at([(3, 100)]))[0].all(booked => booked.order() == Order {})
   expect busy_hours(plan(river(90), wanted_at([]))[0]).is_empty()
+}
+
+// The search has its own account of when water arrives, which no proof covers. If that were wrong,
+// the timetable would quietly mend the day, and the only sign would be a dimmer town.
+fn expect_search_to_foresee(valley: Valley, demand: [Int]) {
+  var draft = Draft(stations.survey(valley), demand)
+
+  // Where a river is short, water from above goes to that, whatever the search meant it for.
+  if draft.stations.any(dam => dam.loads.any(load => load.minimum < dam.site.min_flow)) { return }
+
+  for hour in reverse 0..hours_in_day { draft.place_free_water(hour) }
+  days = plan(valley, demand)
+  for station in draft.stations {
+    for hour, load in station.loads {
+      booked = days[station.at][hour].release
+      expect (booked.minimum + booked.turbine, booked.tunnel, booked.kept)
+        == (load.turbine, load.tunnel, load.held)
+    }
+  }
+}
+
+test "on any river, the day that the search has in mind is the one that's booked" (
+  sketches: [Sketch; 7],
+  warm_up: u8,
+  needs: [u8; 24],
+) {
+  small_site = Site { min_flow: each(0, 1), turbine: 3, capacity: 24, drop: 10 }
+  var valley = valley_of(sketches, small_site)
+  for _ in 0..warm_up % 20 { _ = valley.pass_hour([Order { tunnel: 1 }; 7]) }
+  expect_search_to_foresee(valley, needs.map(need => Int(need)))
+}
+
+test "the search foresees a flood that comes by river, by tunnel and over the top of a dam" {
+  small_site = Site { min_flow: 1, turbine: 3, capacity: 24, drop: 10 }
+  var valley = Valley([1, 2, 3, 4, 5, 6, 7])
+  valley.build_dam(1, small_site)
+  valley.build_dam(5, Site { ..small_site, capacity: 500 })
+  valley.set_tunnel(1, 4)
+  for _ in 0..300 { valley.rain_on_hill(0) }
+  for _ in 0..6 { _ = valley.pass_hour([Order { tunnel: 2 }; 7]) }
+  demand = wanted_at([(2, 900), (9, 40), (19, 900)])
+
+  // By then the hill gives up 12 parcels an hour, and the lake is full.
+  day = plan(valley, demand)[1]
+  expect day[2].release == Release { minimum: 1, turbine: 2, tunnel: 3, spill: 6, kept: 24 }
+  expect_search_to_foresee(valley, demand)
 }

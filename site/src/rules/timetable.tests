@@ -1,4 +1,5 @@
 import ./gates { Site }
+import ./sketching { Sketch, valley_of }
 
 const site = Site { min_flow: 1, turbine: 9, capacity: 40, drop: 10 }
 
@@ -14,28 +15,11 @@ test "a lower dam books water for the hour that it gets there" {
   expect days[3][..6].map(booked => booked.release.turbine) == [0, 0, 0, 2, 1, 1]
 }
 
-// One reach of a made-up river. Its numbers are wrapped to fit.
-data Sketch { below: u8, rain: u8, has_dam: Bool, outlet: u8?, turbine: u8, tunnel: u8 }
-
-fn valley_of(sketches: [Sketch]) -> Valley {
-  count = sketches.size
-  var valley = Valley(List.filled_by(count, at => at + 1 + Int(sketches[at].below) % (count - at)))
-  for at, sketch in sketches {
-    for _ in 0..sketch.rain { valley.rain_on_hill(at) }
-    if sketch.has_dam { valley.build_dam(at, site) }
-    if sketch.outlet is some(far) and at + 1 < count {
-      valley.set_tunnel(at, at + 1 + Int(far) % (count - at - 1))
-    }
-  }
-
-  valley
-}
-
 test "with no more rain, the real river does just what was booked, all day" (
   sketches: [Sketch; 7],
   warm_up: u8,
 ) {
-  var valley = valley_of(sketches)
+  var valley = valley_of(sketches, site)
   for _ in 0..warm_up % 20 { _ = valley.pass_hour([Order { tunnel: 1 }; 7]) }
   wishes = sketches.map(sketch => List.filled_by(hours_in_day, hour => Order {
     turbine: Int(sketch.turbine) * hour % 11,
