@@ -21,6 +21,9 @@ pub var hand = Hand.away
 // This is too much work for every frame, so it's only made again when the plan changes.
 pub var outlook = Outlook(@world)
 
+// The charts never show a plan that has been replaced.
+tested claim @outlook == Outlook(@world)
+
 // The reach whose dam has been chosen.
 pub var chosen: Size? = none
 
