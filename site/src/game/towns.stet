@@ -19,6 +19,8 @@ pub type Towns {
   met: Int = 0,
   wanted: Int = 0,
 }
+  claim least_peak <= @peak <= most_peak
+  claim @met <= @wanted and @wanted >= 0 and (@wanted > 0 or @met == 0)
 
 pub fn Towns.new() -> Towns { Towns {} }
 
@@ -34,6 +36,15 @@ pub fn Towns.coming_demand(self, hour: Size) -> List<Int> {
 }
 
 pub fn Towns.start_hour(edit self, hour: Size, supply: Int) {
+  // They only change at midnight, and then by how much of that one day's need was met.
+  spec is_midnight = hour % 24 == 0
+  spec did_well = old @met * 100 >= old @wanted * 95
+  spec did_badly = old @met * 100 < old @wanted * 75
+  claim (@peak > old @peak) == (is_midnight and did_well and old @peak < most_peak)
+  claim (@peak < old @peak) == (is_midnight and did_badly and old @peak > least_peak)
+  claim @wanted == @demand + (if is_midnight { 0 } else { old @wanted })
+  claim @met == min(supply, @demand) + (if is_midnight { 0 } else { old @met })
+
   if hour % hours_in_day == 0 { @end_day() }
   (@supply, @demand) = (supply, power.demand(@peak, hour))
   @met += min(@supply, @demand)

@@ -23,3 +23,13 @@ test "too much power at night doesn't make up for too little at supper" {
   towns.start_hour(19, 0)
   expect towns.percent_met_today() == 320 * 100 / 1920
 }
+
+test "each day is judged by itself, at midnight" {
+  var towns = Towns(), people = List<Int>()
+  for hour in 0..=48 {
+    towns.start_hour(hour + 1, if hour < 23 { 0 } else { 9000 })
+    people.push(towns.people())
+  }
+
+  expect people == List.filled(23, 80_000) + List.filled(24, 70_000) + List.filled(2, 80_000)
+}
