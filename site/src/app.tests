@@ -87,12 +87,14 @@ test "dragged rain darkens a cloud, and in time a white plume shows below the fu
   tab = open_world()
   below_dam = body(42) + dragon.stretches[sites.on_body(42)].heading(0) * 26
   expect colors_around(tab, below_dam, 10).count(is_pale) < 10
+  expect tab.count(css(".spilled")) == 0
 
   point_on_map(tab, vec2(50, 330))
   tab.pointer_down()
   wait(44s)
   redraw(tab)
   expect colors_around(tab, below_dam, 10).count(is_pale) > 22
+  expect tab.count(css(".spilled")) > 0
   underside = color_on_map(tab, vec2(56, 330 - 68))
   expect underside.b > underside.r and 90 < underside.r < 180
 }

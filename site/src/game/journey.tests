@@ -35,6 +35,22 @@ test "a parcel cooks breakfast at one dam and supper at the next" {
   expect not journey.is_over(55) and journey.is_over(56)
 }
 
+test "a parcel that takes a tunnel makes power there, and misses the dam in between" {
+  var valley = with_dams([42, 37])
+  tail = sites.on_body(42)
+  valley.set_tunnel(tail, sites.on_body(34))
+  for _ in 0..64 { valley.rain_on_hill(tail) }
+  var journey = Journey { parcel: Parcel { id: 0 } }, statuses = List<Text>()
+  for hour in 7..=8 {
+    _ = valley.pass_hour(List.filled(valley.reaches.size, Order { tunnel: 1 }))
+    journey.catch_up(valley, hour)
+    statuses.push(journey.status(valley))
+  }
+
+  expect journey.passings.map(passing => passing.deed()) == ["cooked breakfast at Tail"]
+  expect statuses == ["In the tunnel from Tail", "34 hours from the sea"]
+}
+
 test "there's nothing to follow in a dry river" { expect Journey.begin(sites.dry_valley()) is none }
 
 test "a spill is told as a spill, and a wait as a wait" {

@@ -1,6 +1,7 @@
 import shading { vec2 }
 import ../map/dragon
 import ../rules/planner
+import ./hand
 
 fn run_for(edit world: World, hours: Size) {
   for _ in 0..hours { world.pass(1) }
@@ -30,6 +31,56 @@ test "the same water turns four turbines, and five once there's a fifth dam" {
   expect most_turns_at_sea(edit world, 48) == 4 and world.gold_at_sea == 0
   world.build_dam(sites.on_body(16))
   expect most_turns_at_sea(edit world, 72) == 5 and world.gold_at_sea > 0
+}
+
+test "every parcel that comes to the sea after five turbines or more is counted as gold" {
+  var world = World(), turns = List<Int>()
+  for hours in [27, 16] { world.build_dam(sites.on_body(hours)) }
+  for _ in 0..96 {
+    world.pass(1)
+    for parcel in world.outflows[world.outflows.size - 1].parcels { turns.push(parcel.turns) }
+  }
+
+  expect turns.has(4) and turns.has(5) and turns.has(6)
+  expect world.gold_at_sea == turns.count(count => count >= 5)
+}
+
+test "the clock and the rain keep the same pace, however long a frame is" {
+  var smooth = World()
+  smooth.weather.hold(vec2(170, 120))
+  smooth.weather.follow_hand(5)
+  var jerky = smooth
+  before = smooth.valley.rained
+  for _ in 0..40 { smooth.pass(0.0625) }
+  jerky.pass(2.5)
+  for world in [smooth, jerky] {
+    expect world.time_of_day() == 18.5
+
+    // The held cloud gives 90 parcels an hour, and the other three at most 23 between them.
+    expect 224 <= world.valley.rained - before <= 225 + 58
+  }
+}
+
+test "the hour before is kept, for the picture to glide from" {
+  var world = World()
+  (towns, flank) = (world.towns, world.valley.reaches[sites.on_body(32)])
+  world.pass(1)
+  expect world.earlier_towns == towns and world.earlier.reaches[sites.on_body(32)] == flank
+}
+
+test "a dam on a leg powers the towns too" {
+  var world = World()
+  for at in sites.dams(world.valley) { world.remove_dam(at) }
+  heel = hand.channels.first_where(
+    at => dragon.stretches[at].part == :leg(0) and sites.site_at(at) is not none
+  ) else panic("the leg has no site")
+  world.build_dam(heel)
+  world.weather.hold(sites.place(heel))
+  world.weather.follow_hand(5)
+  run_for(edit world, 27)
+
+  // Its turbine takes 14 parcels an hour, and makes 14 MWh from each.
+  expect world.time_of_day() == 19 and world.towns.supply == 14 * 14
 }
 
 test "the towns get the power that was booked for them, and more at supper than at night" {
