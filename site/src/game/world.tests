@@ -54,7 +54,7 @@ test "the clock and the rain keep the same pace, however long a frame is" {
   for _ in 0..40 { smooth.pass(0.0625) }
   jerky.pass(2.5)
   for world in [smooth, jerky] {
-    expect world.time_of_day() == 18.5
+    expect (world.hour % 24, world.fraction) == (18, 0.5)
 
     // The held cloud gives 90 parcels an hour, and the other three at most 23 between them.
     expect 224 <= world.valley.rained - before <= 225 + 58
@@ -63,6 +63,7 @@ test "the clock and the rain keep the same pace, however long a frame is" {
 
 test "the hour before is kept, for the picture to glide from" {
   var world = World()
+  world.pass(1)
   (towns, flank) = (world.towns, world.valley.reaches[sites.on_body(32)])
   world.pass(1)
   expect world.earlier_towns == towns and world.earlier.reaches[sites.on_body(32)] == flank
