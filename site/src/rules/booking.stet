@@ -72,12 +72,11 @@ pub fn book(lake: Lake, arrivals: [Size], wishes: [Order]) -> List<Booking> {
   reserve = reserves(lake.site.min_flow, arrivals)
   var day = List<Booking>(), level = lake.level
   for hour, arriving in arrivals {
-    invariant day.size == hour
-    invariant every k, booking in day { booking.arriving == arrivals[k] }
     invariant level + day.sum(released) == lake.level + day.sum(booking => booking.arriving)
-    invariant is_never_early(lake, day) and puts_river_first(lake, day)
-    invariant fits_the_dam(lake, day) and allows_for_room(lake, day)
     invariant level == (if hour == 0 { lake.level } else { day[hour - 1].release.kept })
+
+    // Once a lake has let out more than the minimum, it has enough to see the river through the
+    // day.
     invariant level >= reserve[hour] or every booking in day { is_only_minimum(booking) }
 
     water = level + arriving

@@ -44,11 +44,7 @@ pub fn play_out(start: Valley, days: [Day], showers: [List<Size>]) -> Valley {
     invariant is_on_time(now.reaches, start.reaches, days, hour, is_dry)
     invariant if hour > 0 { has_obeyed(now.reaches, days, hour - 1, is_dry) }
 
-    for at in shower {
-      invariant is_on_time(now.reaches, start.reaches, days, hour, is_dry)
-
-      now.rain_on_hill(at)
-    }
+    for at in shower { now.rain_on_hill(at) }
 
     spec before = now
     orders = timetable.orders(days, hour)
@@ -109,6 +105,7 @@ spec fn has_obeyed(now: [Reach], days: [Day], hour: Size, is_dry: Bool) -> Bool 
   }
 }
 
+// The step from one hour to the next, for the whole valley and then for one reach.
 proof fn stays_on_time(
   now: Valley,
   before: Valley,
@@ -165,6 +162,7 @@ proof fn reach_stays_on_time(
   claim is_ready(now, start, day, hour + 1, is_dry)
 }
 
+// The water that really comes to a reach in an hour is what its plan counted on.
 proof fn arrives_as_booked(
   now: Valley,
   start: Valley,

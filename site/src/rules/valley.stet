@@ -178,7 +178,6 @@ fn Valley.arrivals(self) -> List<List<Parcel>> {
 
   var arriving = List.filled(@reaches.size + 1, List<Parcel>())
   for at, reach in @reaches {
-    invariant every to, water in arriving { water == bound_for(@reaches[..at], to) }
     invariant every id: Int {
       arriving.sum(water => copies(id, water)) == @reaches[..at].sum(reach => reach.carries(id))
     }
