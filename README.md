@@ -19,20 +19,34 @@ It's drawn by WebGPU, so it needs a browser that has that.
 
 These are proved for any river that runs downhill, with any dams, tunnels and rain.
 
-- **Every parcel of rain is stored, traveling or out at sea.** The parcels in the hills and lakes, in the rivers and tunnels, and at sea always add up to the number that have fallen, whatever is built or taken down.
+- **Every parcel of rain is stored, traveling or out at sea.** The parcels in the hills and lakes, in the rivers and tunnels, and at sea always add up to the number that have fallen, whatever is built or taken down. They stay the same parcels, too. None is made up or in two places, and one only leaves the valley by coming to the sea, where just their number is kept.
+- **Water moves one reach an hour.** Each parcel in a river comes to the head of the reach below, and each one in a tunnel to its outlet. There it waits in the lake or goes on, and it gains one turn if it goes through a turbine or into a tunnel. Building moves no parcel to another reach.
 - **The planner never books water before it can arrive.** By the end of any hour of a plan, a dam has released no more than was in its lake or has come to it. What comes in an hour is just what its own hill gives up then, and what left the reaches and tunnels next above it an hour before. Rain that hasn't fallen is never counted.
-- **The minimum flow comes ahead of power, for as long as there's water.** While a dam lets less than its river's minimum flow go by, its lake and its tunnel are empty. And if a plan leaves the river short in any hour, that dam has nothing booked for power, beyond the minimum flow itself, in that hour or any before it.
-- **A lake never holds more than it has room for,** and a plan spills only from a full one.
+- **A plan fits its dams.** It books no more as minimum flow than the river is owed, no more than a turbine or a tunnel can take, and nothing for a tunnel that isn't there.
+- **The real river can do what was booked, all day.** If no more rain falls, every dam that follows a plan releases and keeps just what it says, in each of its 24 hours. If more does fall, each still releases just what was booked for power, by its turbine and its tunnel, and the extra goes to the minimum flow, the lake or a spill.
+- **The minimum flow comes ahead of power, for as long as there's water.** Each hour a dam first lets its river's minimum flow by, or all that it has if that's less. While less goes by, its lake and its tunnel are empty. If a plan leaves the river short in any hour, that dam lets out nothing but the minimum flow in that hour or any before it. So it's only short when all the water that it has had that day couldn't have kept the river running.
+- **A lake never holds more than it has room for,** and only a full one spills, in a plan or in the river.
 
-The brief doesn't say whose water counts toward a minimum flow. Here each dam answers for its own river with its own lake: three parcels an hour on the body, and one on a leg. So a dam on a leg doesn't make up for a dry body. The minimum flow passes through the turbine, and makes a little power as it goes.
+These are proved of the world on the page, whatever the player does.
 
-## What's only tested
+- **The plan is always for the valley as it stands.** Nothing but rain has happened to the valley since it was made. Each hour, the dams do what it booked for that hour, and a new one is made.
+- **A dam owes its river three parcels an hour on the body, and one on a leg.**
+- **There are at most eight dams and three tunnels,** and one that's refused changes nothing.
+- **The towns only grow or shrink at midnight,** by the 95% and 75% above, of that one day's need. They stay between a smallest and a largest size.
 
-- That the real river does exactly what a plan booked, hour by hour, if no more rain falls. The proofs cover the plan and the river separately, and both use the same function for how fast a hill seeps.
-- That the plans are good ones. A planner that never made power would keep every rule above. Tests check that it serves the greatest need first, times a release for the next dam's supper, and makes room before a flood. It's a greedy search, so it isn't always the best.
-- That the parcels stay the same ones, and not just the same number, and how many turbines each has turned.
-- The weather, the towns, the sums of power, where things may be built, and the pointer.
+The brief doesn't say whose water counts toward a minimum flow. Here each dam answers for its own river with its own lake. So a dam on a leg doesn't make up for a dry body. The minimum flow passes through the turbine, and makes a little power as it goes.
+
+## Where the proofs stop
+
+These are only tested.
+
+- That the plans are good ones, and are made for the right hours' demand. A planner that never made power would keep every rule above. Tests check that it serves the greatest need first, times a release for the next dam's supper, and makes room before a flood. They also check on generated rivers that the day which its search has in mind is the one that's booked, unless a river is short. It's a greedy search, so it isn't always the best.
+- How fast a hill seeps. The plan, the river and their claims share one function for that. It's proved to give up some of a wet hill's water, and never more than there is.
+- That the charts show the current plan. The page keeps a summary of it, which is compared with a fresh one after every event of every page test.
+- The clock, the weather, the sums of power and of demand, the count of gold parcels, where dams and tunnels may go, and the pointer. A world that refused every dam or tunnel would keep the rules above too.
 - What's shown. Page tests look in the picture for the river, lakes, dams, tunnels, beads, plumes, clouds, rain, wires and towns, and read the page's text and charts. They use a software GPU, and the page hasn't been tried on a real one.
+
+A proof says nothing about a call that panics. Indexes, overflow and each `require` are checked at run time, wherever they aren't proved. One such check is that a new tunnel runs downhill, and a test tries that for every tunnel that the player may dig.
 
 ## The code
 
@@ -40,7 +54,7 @@ It's all in site/src.
 
 | Folder | What's in it |
 |-|-|
-| rules | The water, in whole parcels and hours, and all the claims. Start with valley.stet. planner.stet searches for good releases, and timetable.stet cuts those down to what the rules allow. |
+| rules | The water, in whole parcels and hours, and most of the claims. Start with valley.stet. planner.stet searches for good releases, and timetable.stet cuts those down to what the rules allow. plan.stet ties the result to its valley, and obeying.stet proves that the river can follow it. |
 | map | The shape of the dragon, the coast and the towns. |
 | game | The world and its clock, the weather, and what the pointer does. |
 | draw | The shaders. picture.stet puts a frame together. |
