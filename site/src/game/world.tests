@@ -7,6 +7,12 @@ fn run_for(edit world: World, hours: Size) {
   for _ in 0..hours { world.pass(1) }
 }
 
+fn site_on_leg(number: Size) -> Size {
+  hand.channels.first_where(
+    at => dragon.stretches[at].part == :leg(number) and sites.site_at(at) is not none
+  ) else panic("the leg has no site")
+}
+
 fn most_turns_at_sea(edit world: World, hours: Size) -> Int {
   var most = 0
   for _ in 0..hours {
@@ -72,9 +78,7 @@ test "the hour before is kept, for the picture to glide from" {
 test "a dam on a leg powers the towns too" {
   var world = World()
   for at in sites.dams(world.valley) { world.remove_dam(at) }
-  heel = hand.channels.first_where(
-    at => dragon.stretches[at].part == :leg(0) and sites.site_at(at) is not none
-  ) else panic("the leg has no site")
+  heel = site_on_leg(0)
   world.build_dam(heel)
   world.weather.hold(sites.place(heel))
   world.weather.follow_hand(5)
@@ -132,6 +136,22 @@ test "in a drought, the last of each lake goes to the river" {
   }
 
   expect dry_hours > 0
+}
+
+test "in a drought on the tail, a leg's lake keeps the body running" {
+  var world = World()
+  (heel, haunch) = (site_on_leg(0), sites.on_body(37))
+  world.build_dam(heel)
+  world.build_dam(haunch)
+  world.weather.hold(vec2(150, 140))
+  world.weather.hold(vec2(1580, 700))
+  world.weather.follow_hand(5)
+  for _ in 0..4 * 24 {
+    world.pass(1)
+    expect world.valley.reaches[haunch].flowing.size >= 3
+  }
+
+  expect world.valley.reaches[sites.on_body(42)].flowing.is_empty()
 }
 
 type Act = dam(u8) | remove(u8) | tunnel(u8, u8) | fill(u8) | rain(u8, u8) | wait

@@ -66,6 +66,17 @@ test "a lake makes room before a flood, by meeting demand that it would otherwis
   expect plan(valley, demand)[10][2].release.turbine == 5
 }
 
+test "a dry river below comes ahead of supper, and of a tunnel that would go past it" {
+  var valley = river(12)
+  valley.set_tunnel(0, 15)
+  valley.build_dam(5, Site { ..site, min_flow: 3 })
+  days = plan(valley, wanted_at([(19, 900)]))
+
+  // The twelve parcels take five hours to get there, and then last for four.
+  expect days[5][..10].map(booked => booked.release.minimum) == [0, 0, 0, 0, 0, 3, 3, 3, 3, 0]
+  expect days[0].all(booked => booked.release.tunnel == 0)
+}
+
 test "nothing is planned for a river with no dams, or for towns that want nothing" {
   expect plan(Valley([1]), wanted_at([(3, 100)]))[0].all(booked => booked.order() == Order {})
   expect busy_hours(plan(river(90), wanted_at([]))[0]).is_empty()
