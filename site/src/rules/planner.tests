@@ -86,10 +86,6 @@ test "nothing is planned for a river with no dams, or for towns that want nothin
 // the timetable would quietly mend the day, and the only sign would be a dimmer town.
 fn expect_search_to_foresee(valley: Valley, demand: [Int]) {
   var draft = Draft(stations.survey(valley), demand)
-
-  // Where a river is short, water from above goes to that, whatever the search meant it for.
-  if draft.stations.any(dam => dam.loads.any(load => load.minimum < dam.site.min_flow)) { return }
-
   for hour in reverse 0..hours_in_day { draft.place_free_water(hour) }
   days = plan(valley, demand)
   for station in draft.stations {
@@ -106,10 +102,12 @@ test "on any river, the day that the search has in mind is the one that's booked
   warm_up: u8,
   needs: [u8; 24],
 ) {
+  demand = needs.map(need => Int(need))
+  expect_search_to_foresee(widening_river(sketches, warm_up), demand)
   small_site = Site { min_flow: each(0, 1), turbine: 3, capacity: 24, drop: 10 }
-  var valley = valley_of(sketches, small_site)
+  var valley = valley_of(sketches, _ => small_site)
   for _ in 0..warm_up % 20 { _ = valley.pass_hour([Order { tunnel: 1 }; 7]) }
-  expect_search_to_foresee(valley, needs.map(need => Int(need)))
+  expect_search_to_foresee(valley, demand)
 }
 
 test "the search foresees a flood that comes by river, by tunnel and over the top of a dam" {
@@ -126,4 +124,40 @@ test "the search foresees a flood that comes by river, by tunnel and over the to
   day = plan(valley, demand)[1]
   expect day[2].release == Release { minimum: 1, turbine: 2, tunnel: 3, spill: 6, kept: 24 }
   expect_search_to_foresee(valley, demand)
+}
+
+// As on the dragon, the rivers that are nearer the sea are owed more.
+fn widening_river(sketches: [Sketch], warm_up: u8) -> Valley {
+  var valley =
+    valley_of(sketches, at => Site { min_flow: (at + 1) / 2, turbine: 6, capacity: 80, drop: 10 })
+  for _ in 0..warm_up % 20 { _ = valley.pass_hour([Order { tunnel: 1 }; 7]) }
+  valley
+}
+
+fn total_minimum(days: [Day]) -> Int { days.sum(day => day.sum(booked => booked.release.minimum)) }
+
+// The rivals pay no heed to power. Just one river is owed anything, since the spec doesn't say how
+// two that are both short should share.
+test "no other releases would give a short river more of its minimum flow" (
+  sketches: [Sketch; 7],
+  warm_up: u8,
+  owed_at: u8,
+  needs: [u8; 24],
+) {
+  small_site = Site { min_flow: 0, turbine: 6, capacity: 80, drop: 10 }
+  var valley = valley_of(sketches, at => Site {
+    ..small_site,
+    min_flow: if at == owed_at % 7 { 3 } else { 0 },
+  })
+
+  for _ in 0..warm_up % 20 { _ = valley.pass_hour([Order { tunnel: 1 }; 7]) }
+  planned = total_minimum(plan(valley, needs.map(need => Int(need))))
+  for orders in [
+    List.filled(7, Order { turbine: 6 }),
+    List.filled(7, Order { turbine: 6, tunnel: 6 }),
+    sketches.map(sketch => Order { turbine: sketch.turbine, tunnel: sketch.tunnel }),
+  ] {
+    wishes = orders.map(order => List.filled(hours_in_day, order))
+    expect total_minimum(timetable.draw_up(valley, wishes)) <= planned
+  }
 }
