@@ -34,13 +34,14 @@ These are proved of the world on the page, whatever the player does.
 - **There are at most eight dams and three tunnels,** and one that's refused changes nothing.
 - **The towns only grow or shrink at midnight,** by the 95% and 75% above, of that one day's need. They stay between a smallest and a largest size.
 
-The brief doesn't say whose water counts toward a minimum flow. Here each dam answers for its own river with its own lake. So a dam on a leg doesn't make up for a dry body. The minimum flow passes through the turbine, and makes a little power as it goes.
+A dam first sets aside a day of its own river's minimum flow. What's left goes to any dam below that would run short that day, if it can get there in time, and only then to power. The minimum flow passes through the turbine, and makes a little power as it goes.
 
 ## Where the proofs stop
 
 These are only tested.
 
-- That the plans are good ones, and are made for the right hours' demand. A planner that never made power would keep every rule above. Tests check that it serves the greatest need first, times a release for the next dam's supper, and makes room before a flood. They also check on generated rivers that the day which its search has in mind is the one that's booked, unless a river is short. It's a greedy search, so it isn't always the best.
+- That a lake makes up for a short river below it. The proofs are about each dam and the water that comes to it. On generated rivers where one dam is owed a minimum, no rival plan that's tried gives it more. Where two are short at once, the search may not share the water between them in the best way.
+- That the plans are good ones, and are made for the right hours' demand. A planner that never made power would keep every rule above. Tests check that it serves the greatest need first, times a release for the next dam's supper, and makes room before a flood. They also check on generated rivers that the day which its search has in mind is the one that's booked. It's a greedy search, so it isn't always the best.
 - How fast a hill seeps. The plan, the river and their claims share one function for that. It's proved to give up some of a wet hill's water, and never more than there is.
 - That the charts show the current plan. The page keeps a summary of it, which is compared with a fresh one after every event of every page test.
 - The clock, the weather, the sums of power and of demand, the count of gold parcels, where dams and tunnels may go, and the pointer. A world that refused every dam or tunnel would keep the rules above too.

@@ -1,6 +1,7 @@
 // Chooses when to release each parcel. One at a time, each free parcel is given the most useful
 // journey that's still open to it, down the whole chain of dams. The result is only a wish, and
-// timetable.stet books it, so a mistake here can waste water but can't break a rule.
+// timetable.stet books it, so a mistake here can't break the rules for any one dam's day. But it's
+// up to this search to send water down to a river that's short, which is only tested.
 import ./gates { Order, hours_in_day }
 import ./stations { Outfall, Station }
 import ./timetable { Day }
@@ -11,8 +12,11 @@ import ./valley { Valley }
 const comfortable_level = 0.4
 const dire_share = 0.55
 
+// A parcel that makes up a river's minimum flow is worth more than all the power of any journey.
+const worth_of_minimum = 1e9
+
 // What a parcel can do in one hour at a dam, and what the best journey that starts so is worth.
-type Move = hold | turbine | tunnel | spill
+type Move = hold | minimum | turbine | tunnel | spill
 data Choice { move: Move, worth: F64 }
 
 // `shortfall` is the demand that's still unmet in each hour. `choices` has a row for each station,
@@ -70,10 +74,28 @@ fn Draft.place_free_water(edit self, hour: Size) {
 fn Draft.weigh_journeys(edit self, first: Size, from_hour: Size) {
   for number in reverse first..@stations.size {
     @choices[number][hours_in_day] = Choice { move: :hold, worth: @worth_tomorrow(number) }
+    var runs_short = false
     for hour in reverse from_hour..hours_in_day {
-      @choices[number][hour] = @best_choice(number, hour)
+      runs_short = runs_short or @stations[number].is_short(hour)
+      @choices[number][hour] = if runs_short {
+        @choice_for_river(number, hour)
+      } else {
+        @best_choice(number, hour)
+      }
     }
   }
+}
+
+// A dam whose river is going to run short keeps every parcel that it gets for that. The sooner a
+// shortage comes, the more it counts, since fewer parcels can get there in time.
+fn Draft.choice_for_river(self, number: Size, hour: Size) -> Choice {
+  station = @stations[number]
+  if not station.is_short(hour) {
+    return Choice { move: :hold, worth: @choices[number][hour + 1].worth }
+  }
+
+  urgency = F64(2 * hours_in_day - hour)
+  Choice { move: :minimum, worth: worth_of_minimum * urgency + @worth_beyond(station.river, hour) }
 }
 
 fn Draft.best_choice(self, number: Size, hour: Size) -> Choice {
@@ -137,12 +159,14 @@ fn Draft.send(edit self, first: Size, from_hour: Size) {
 // Returns the way that the parcel leaves by, or none if it stays in the lake.
 fn Draft.make_move(edit self, number: Size, hour: Size) -> Outfall? {
   edit station = @stations[number]
-  match @choices[number][hour].move {
+  move = @choices[number][hour].move
+  match move {
     :hold => {
       station.loads[hour].held += 1
       none
     }
-    :turbine => {
+    :minimum | :turbine => {
+      if move == :minimum { station.loads[hour].minimum += 1 }
       station.loads[hour].turbine += 1
       @shortfall[hour] -= station.river.drop
       station.river

@@ -15,7 +15,10 @@ pub data Load { free: Size, minimum: Size, turbine: Size, tunnel: Size = 0, held
 
 pub data Station { at: Size, site: Site, river: Outfall, tunnel: Outfall?, loads: List<Load> = [] }
 
-// Lists the dams from the hills down, with each one's minimum flow already placed.
+pub fn Station.is_short(self, hour: Size) -> Bool { @loads[hour].minimum < @site.min_flow }
+
+// Lists the dams from the hills down, with as much of each one's minimum flow already placed as it
+// has water for without help from the lakes above.
 pub fn survey(valley: Valley) -> List<Station> {
   var dammed = List<Size>()
   for at, reach in valley.reaches {
