@@ -161,3 +161,23 @@ test "no other releases would give a short river more of its minimum flow" (
     expect total_minimum(timetable.draw_up(valley, wishes)) <= planned
   }
 }
+
+// The proofs say this of one plan, in which a dam may count on what's booked above it. But only a
+// plan's first hour is obeyed, and the next plan may withdraw those bookings.
+test "replanned every hour, a dam that makes power never runs short within a day" (
+  sketches: [Sketch; 7],
+  warm_up: u8,
+  needs: [u8; 24],
+) {
+  var valley = widening_river(sketches, warm_up), owed_until = List.filled(7, 0)
+  for hour in 0..2 * hours_in_day {
+    // The demand changes without warning, so that bookings do get withdrawn.
+    demand = List.filled_by(hours_in_day, ahead => Int(needs[(hour * 5 + ahead) % hours_in_day]))
+    _ = valley.pass_hour(timetable.orders(plan(valley, demand), 0))
+    for at, reach in valley.reaches {
+      done = reach.dam?.last_release else continue
+      if done.turbine + done.tunnel > 0 { owed_until[at] = hour + hours_in_day }
+      if hour < owed_until[at] { expect reach.flowing.size >= reach.site().min_flow }
+    }
+  }
+}
