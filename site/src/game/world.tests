@@ -101,6 +101,18 @@ test "the towns get the power that was booked for them, and more at supper than 
   expect at_seven > at_three * 3
 }
 
+test "with water to spare, towns that grow at midnight are lit in their first hour" {
+  var world = World()
+  for hours in [37, 27, 16] { world.build_dam(sites.on_body(hours)) }
+  world.weather.hold(vec2(170, 120))
+  world.weather.follow_hand(5)
+  run_for(edit world, 7 + 2 * 24)
+  people = world.towns.people()
+  world.pass(1)
+  expect world.time_of_day() == 0 and world.towns.people() > people
+  expect world.towns.supply >= world.towns.demand
+}
+
 test "a refused dam or tunnel changes nothing" {
   var world = World()
   before = world.valley
