@@ -45,6 +45,9 @@ pub fn Towns.start_hour(edit self, hour: Size, supply: Int) {
   claim @wanted == @demand + (if is_midnight { 0 } else { old @wanted })
   claim @met == min(supply, @demand) + (if is_midnight { 0 } else { old @met })
 
+  // They want just what the planner was told, an hour ago, that they would.
+  claim if hour > 0 { @demand == (old self).coming_demand(hour - 1)[0] }
+
   if hour % hours_in_day == 0 { @end_day() }
   (@supply, @demand) = (supply, power.demand(@peak, hour))
   @met += min(@supply, @demand)
