@@ -32,7 +32,7 @@ These are proved of the world on the page, whatever the player does.
 - **The plan is always for the valley as it stands.** Nothing but rain has happened to the valley since it was made. Each hour, the dams do what it booked for that hour, and a new one is made.
 - **A dam owes its river three parcels an hour on the body, and one on a leg.**
 - **There are at most eight dams and three tunnels,** and one that's refused changes nothing.
-- **The towns only grow or shrink at midnight,** by the 95% and 75% above, of that one day's need. They stay between a smallest and a largest size.
+- **The towns only grow or shrink at midnight,** by the 95% and 75% above, of that one day's need. They stay between a smallest and a largest size. Each hour they want just what they forecast for it an hour before, even as they grow.
 
 A dam first sets aside a day of its own river's minimum flow. What's left goes to any dam below that would run short that day, if it can get there in time, and only then to power. The minimum flow passes through the turbine, and makes a little power as it goes.
 

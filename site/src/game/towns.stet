@@ -30,9 +30,12 @@ pub fn Towns.percent_met_today(self) -> Int {
   if @wanted == 0 { 100 } else { @met * 100 / @wanted }
 }
 
-// The demand in each of the 24 hours after this one.
+// The demand in each of the 24 hours after this one. It's for the towns as they are, until the
+// day's last hour has settled what they'll be tomorrow.
 pub fn Towns.coming_demand(self, hour: Size) -> List<Int> {
-  List.filled_by(hours_in_day, ahead => power.demand(@peak, hour + 1 + ahead))
+  next = (hour + 1) % hours_in_day
+  peak = if next == 0 { @peak_tomorrow() } else { @peak }
+  List.filled_by(hours_in_day, ahead => power.demand(peak, next + ahead))
 }
 
 pub fn Towns.start_hour(edit self, hour: Size, supply: Int) {
@@ -48,15 +51,15 @@ pub fn Towns.start_hour(edit self, hour: Size, supply: Int) {
   // They want just what the planner was told, an hour ago, that they would.
   claim if hour > 0 { @demand == (old self).coming_demand(hour - 1)[0] }
 
-  if hour % hours_in_day == 0 { @end_day() }
+  if hour % hours_in_day == 0 { (@peak, @met, @wanted) = (@peak_tomorrow(), 0, 0) }
   (@supply, @demand) = (supply, power.demand(@peak, hour))
   @met += min(@supply, @demand)
   @wanted += @demand
 }
 
-fn Towns.end_day(edit self) {
+fn Towns.peak_tomorrow(self) -> Size {
   percent = @percent_met_today()
-  if percent >= percent_to_grow { @peak = min(@peak + daily_change, most_peak) }
-  if percent < percent_to_shrink { @peak = max(@peak - daily_change, least_peak) }
-  (@met, @wanted) = (0, 0)
+  if percent >= percent_to_grow { return min(@peak + daily_change, most_peak) }
+  if percent < percent_to_shrink { return max(@peak - daily_change, least_peak) }
+  @peak
 }

@@ -181,8 +181,11 @@ test "whatever the player does, each dam releases what was booked" (acts: [Act; 
   }
 }
 
+// The plan is for the towns as they'll be when it starts.
 fn is_planned_afresh(world: World) -> Bool {
-  demand = List.filled_by(24, ahead => power.demand(world.towns.peak, world.hour + 1 + ahead))
+  var soon = copy world
+  soon.pass(1)
+  demand = List.filled_by(24, ahead => power.demand(soon.towns.peak, soon.hour + ahead))
   world.plan.days == planner.plan(world.valley, demand)
 }
 
