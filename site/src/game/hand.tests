@@ -36,6 +36,15 @@ test "a drag from a dam to a lower bend digs a tunnel, and one that comes back d
   expect world.valley.reaches[sites.on_body(32)].outlet() == sites.on_body(25)
 }
 
+test "a drag along a tunnel that's already there leaves its water in it" {
+  var world = World()
+  _ = drag(edit world, body(32), body(25))
+  world.pass(3)
+  in_tunnel = world.valley.reaches[sites.on_body(32)].tunneling.size
+  _ = drag(edit world, body(32), body(25))
+  expect in_tunnel > 0 and world.valley.reaches[sites.on_body(32)].tunneling.size == in_tunnel
+}
+
 test "a drag that starts on the river makes rain, and builds nothing" {
   var world = World(), hand = Hand.away
   hand.press(edit world, body(16), down)
