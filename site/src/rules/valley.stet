@@ -131,8 +131,11 @@ pub fn Valley.set_tunnel(edit self, at: Size, outlet: Size?) {
   claim @reaches[at].dam?.site == (old @reaches)[at].dam?.site
   claim if @reaches[at].dam is not none { @reaches[at].outlet() == outlet }
 
-  // No water gets to the new outlet without going through the tunnel.
-  claim @reaches[at].tunneling.is_empty() and @reaches[at].lake == (old @reaches)[at].lake
+  // No water gets to a new outlet without going through the tunnel, and none is turned out of a
+  // tunnel that stays as it is.
+  spec is_same = outlet == (old @reaches)[at].outlet()
+  claim if is_same { @reaches == old @reaches } else { @reaches[at].tunneling.is_empty() }
+  claim @reaches[at].lake == (old @reaches)[at].lake
 
   @reaches[at].set_tunnel(outlet)
 }
