@@ -140,6 +140,7 @@ pub fn Reach.remove_dam(edit self) {
 
 // Water that was in the old tunnel goes back to the river. Without a dam, there's no tunnel to set.
 pub fn Reach.set_tunnel(edit self, outlet: Size?) {
+  if outlet == outlet_of(@dam) { return }
   @flowing.append(replace(edit @tunneling, []))
   if edit @dam is some(dam) { dam.outlet = outlet }
 }
