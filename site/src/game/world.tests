@@ -113,6 +113,20 @@ test "with water to spare, towns that grow at midnight are lit in their first ho
   expect world.towns.supply >= world.towns.demand
 }
 
+test "a dam's output this hour stays what it made, when its tunnel is moved or filled" {
+  var world = World()
+  flank = sites.on_body(32)
+  world.dig_tunnel(flank, sites.on_body(25))
+  run_for(edit world, 3)
+  reach = world.valley.reaches[flank]
+  made = reach.flowing.size * 10 + reach.tunneling.size * 17
+  expect not reach.tunneling.is_empty() and world.output(flank) == made
+  world.dig_tunnel(flank, sites.on_body(30))
+  expect world.output(flank) == made
+  world.fill_tunnel(flank)
+  expect world.output(flank) == made
+}
+
 test "a refused dam or tunnel changes nothing" {
   var world = World()
   before = world.valley
