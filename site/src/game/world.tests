@@ -195,6 +195,26 @@ test "whatever the player does, each dam releases what was booked" (acts: [Act; 
   }
 }
 
+fn outputs(world: World) -> List<Int> {
+  List.filled_by(world.valley.reaches.size, at => world.output(at))
+}
+
+test "whatever the player does, an hour's outputs stand, and add up to the towns' supply" (
+  acts: [Act; 4],
+) {
+  var world = World()
+  for hours in [42, 32, 22] {
+    world.dig_tunnel(sites.on_body(hours), sites.on_body(hours - 4))
+  }
+
+  for act in acts {
+    world.pass(1)
+    made = outputs(world)
+    _ = perform(edit world, act) catch _ {}
+    expect outputs(world) == made and made.sum() == world.towns.supply
+  }
+}
+
 // The plan is for the towns as they'll be when it starts.
 fn is_planned_afresh(world: World) -> Bool {
   var soon = copy world
