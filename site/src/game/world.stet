@@ -29,11 +29,13 @@ const first_dams = [42, 32, 22, 10]
 pub data Outflow { hour: Size, parcels: List<Parcel> }
 
 // `valley` is the water in this `hour`, of which `fraction` has gone, and `earlier` is how it was
-// in the hour before. `plan` starts with the next hour.
+// in the hour before. `plan` starts with the next hour. `outputs` has the megawatts that were made
+// at each reach as this hour began.
 pub type World {
   pub readonly valley: Valley,
   pub readonly earlier: Valley,
   pub readonly plan: Plan,
+  outputs: List<Int>,
   pub readonly outflows: List<Outflow> = [],
   pub readonly towns: Towns = Towns(),
   pub readonly earlier_towns: Towns = Towns(),
@@ -47,10 +49,18 @@ pub type World {
   claim @plan.suits(@valley)
   claim sites.owes_each_river(@valley)
   claim sites.dam_count(@valley) <= 8 and sites.tunnel_count(@valley) <= 3
+  // The dams' outputs add up to what the towns are getting.
+  claim @outputs.size == @valley.reaches.size and @outputs.sum() == @towns.supply
 
 pub fn World.new() -> World {
   valley = sites.dry_valley()
-  var world = World { valley, earlier: valley, plan: plan_for(valley, Towns(), 0) }
+  var world = World {
+    valley,
+    earlier: valley,
+    plan: plan_for(valley, Towns(), 0),
+    outputs: List.filled(valley.reaches.size, 0),
+  }
+
   for hours in first_dams {
     _ = world.build_dam(sites.on_body(hours)) catch _ { panic("a first dam is out of place") }
   }
@@ -59,7 +69,7 @@ pub fn World.new() -> World {
   for hour in -48..0 { world.weather.pass(edit world.valley, F32(hour), 1) }
   while world.hour < opening_hour { world.pass(1) }
   world.towns = Towns()
-  world.towns.start_hour(world.hour, supply_from(world.valley))
+  world.towns.start_hour(world.hour, world.outputs.sum())
   world.earlier_towns = world.towns
   world.plan = plan_for(world.valley, world.towns, world.hour)
   world
@@ -89,7 +99,8 @@ fn World.start_next_hour(edit self) {
   @gold_at_sea += parcels.count(parcel => parcel.turns >= gold_turns)
   @outflows.push(Outflow { hour: @hour, parcels })
   if @outflows.size > 6 { _ = @outflows.remove(0) }
-  @towns.start_hour(@hour, supply_from(@valley))
+  @outputs = List.filled_by(@valley.reaches.size, at => output_at(@valley, at))
+  @towns.start_hour(@hour, @outputs.sum())
   @plan = plan_for(@valley, @towns, @hour)
   @follow_parcel()
 }
@@ -108,15 +119,13 @@ fn plan_for(valley: Valley, towns: Towns, hour: Size) -> Plan {
 
 // ## Power, in megawatts
 
-// What one dam is making now.
-pub fn World.output(self, at: Size) -> Int { output_at(@valley, at) }
+// What one dam is making this hour, whatever has been built or taken down since it began.
+pub fn World.output(self, at: Size) -> Int { @outputs[at] }
 
 fn output_at(valley: Valley, at: Size) -> Int {
   dam = valley.reaches[at].dam else return 0
   power.output(valley, at, dam.last_release)
 }
-
-fn supply_from(valley: Valley) -> Int { sites.dams(valley).sum(at => output_at(valley, at)) }
 
 // What all the dams are booked to make in each of the coming hours.
 pub fn World.coming_supply(self) -> List<Int> {
