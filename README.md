@@ -30,6 +30,7 @@ These are proved for any river that runs downhill, with any dams, tunnels and ra
 These are proved of the world on the page, whatever the player does.
 
 - **The plan is always for the valley as it stands.** Nothing but rain has happened to the valley since it was made. Each hour, the dams do what it booked for that hour, and a new one is made.
+- **Building takes no time.** Putting up or taking down a dam or a tunnel leaves the hour, the towns and every other reach as they were, and loses no parcel.
 - **A dam owes its river three parcels an hour on the body, and one on a leg.**
 - **There are at most eight dams and three tunnels,** and one that's refused changes nothing.
 - **The towns only grow or shrink at midnight,** by the 95% and 75% above, of that one day's need. They stay between a smallest and a largest size. Each hour they want just what they forecast for it an hour before, even as they grow.

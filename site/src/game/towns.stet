@@ -38,15 +38,21 @@ pub fn Towns.coming_demand(self, hour: Size) -> List<Int> {
   List.filled_by(hours_in_day, ahead => power.demand(peak, next + ahead))
 }
 
+// What the start of an hour does to the towns. They only change at midnight, and then by how much
+// of that one day's need was met.
+pub spec fn have_begun_hour(now: Towns, before: Towns, hour: Size) -> Bool {
+  is_midnight = hour % 24 == 0
+  did_well = before.met * 100 >= before.wanted * 95
+  did_badly = before.met * 100 < before.wanted * 75
+
+  (now.peak > before.peak) == (is_midnight and did_well and before.peak < most_peak)
+    and (now.peak < before.peak) == (is_midnight and did_badly and before.peak > least_peak)
+    and now.wanted == now.demand + (if is_midnight { 0 } else { before.wanted })
+    and now.met == min(now.supply, now.demand) + (if is_midnight { 0 } else { before.met })
+}
+
 pub fn Towns.start_hour(edit self, hour: Size, supply: Int) {
-  // They only change at midnight, and then by how much of that one day's need was met.
-  spec is_midnight = hour % 24 == 0
-  spec did_well = old @met * 100 >= old @wanted * 95
-  spec did_badly = old @met * 100 < old @wanted * 75
-  claim (@peak > old @peak) == (is_midnight and did_well and old @peak < most_peak)
-  claim (@peak < old @peak) == (is_midnight and did_badly and old @peak > least_peak)
-  claim @wanted == @demand + (if is_midnight { 0 } else { old @wanted })
-  claim @met == min(supply, @demand) + (if is_midnight { 0 } else { old @met })
+  claim have_begun_hour(self, old self, hour) and @supply == supply
 
   // They want just what the planner was told, an hour ago, that they would.
   claim if hour > 0 { @demand == (old self).coming_demand(hour - 1)[0] }

@@ -81,6 +81,9 @@ pub fn World.day(self) -> Int { @hour / hours_in_day - opening_hour / hours_in_d
 pub fn World.time_of_day(self) -> F32 { F32(@hour % hours_in_day) + @fraction }
 
 pub fn World.pass(edit self, hours: F32) {
+  claim @hour >= old @hour and (if @hour == old @hour { @towns == old @towns })
+  claim if @hour / 24 == old @hour / 24 { @towns.peak == old @towns.peak }
+
   @weather.pass(edit @valley, F32(@hour) + @fraction, hours)
   @fraction += hours
   while @fraction >= 1 {
@@ -92,6 +95,7 @@ pub fn World.pass(edit self, hours: F32) {
 // The dams do what's booked for the hour, and then the planner looks at the next day afresh.
 fn World.start_next_hour(edit self) {
   claim obeying.has_honored(@valley, old @plan.days, 0) and @plan.is_fresh_for(@valley)
+  claim @hour == old @hour + 1 and towns.have_begun_hour(@towns, old @towns, @hour)
 
   (@earlier, @earlier_towns) = (@valley, @towns)
   @hour += 1
@@ -138,8 +142,15 @@ pub fn World.coming_supply(self) -> List<Int> {
 
 // ## Building
 
+// Building takes no time, and leaves the towns, the water and the other dams as they were.
+spec fn has_only_built(now: World, before: World, at: Size) -> Bool {
+  (now.hour, now.towns) == (before.hour, before.towns)
+    and valley.is_only_built_at(now.valley, before.valley, at)
+}
+
 pub fn World.build_dam(edit self, at: Size) {
   claim if fails { identical(self, old self) } else { @valley.reaches[at].dam is not none }
+  claim if succeeds { has_only_built(self, old self, at) }
 
   if sites.refuse_dam(@valley, at) is some(refusal) { fail refusal }
   @valley.build_dam(at, sites.site_at(at) else fail Refusal.no_site)
@@ -147,12 +158,15 @@ pub fn World.build_dam(edit self, at: Size) {
 }
 
 pub fn World.remove_dam(edit self, at: Size) {
+  claim has_only_built(self, old self, at) and @valley.reaches[at].dam is none
+
   @valley.remove_dam(at)
   @plan = plan_for(@valley, @towns, @hour)
 }
 
 pub fn World.dig_tunnel(edit self, at: Size, outlet: Size) {
   claim if fails { identical(self, old self) } else { @valley.reaches[at].outlet() == outlet }
+  claim if succeeds { has_only_built(self, old self, at) }
 
   if sites.refuse_tunnel(@valley, at, outlet) is some(refusal) { fail refusal }
   @valley.set_tunnel(at, outlet)
@@ -160,6 +174,8 @@ pub fn World.dig_tunnel(edit self, at: Size, outlet: Size) {
 }
 
 pub fn World.fill_tunnel(edit self, at: Size) {
+  claim has_only_built(self, old self, at) and @valley.reaches[at].outlet() is none
+
   @valley.set_tunnel(at, none)
   @plan = plan_for(@valley, @towns, @hour)
 }

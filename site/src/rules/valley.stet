@@ -64,6 +64,14 @@ spec fn differs_only_at(now: [Reach], before: [Reach], at: Size) -> Bool {
     and every other in 0..now.size { other == at or now[other] == before[other] }
 }
 
+// Whether building at one reach has left every parcel in the reach that it was in.
+pub spec fn is_only_built_at(now: Valley, before: Valley, at: Size) -> Bool {
+  (now.rained, now.at_sea) == (before.rained, before.at_sea)
+    and at < now.reaches.size
+    and differs_only_at(now.reaches, before.reaches, at)
+    and reach.keeps_its_water(now.reaches[at], before.reaches[at])
+}
+
 // Makes a dry valley, given the reach that each reach runs into.
 pub fn Valley.new(belows: [Size]) -> Valley {
   require every at, below in belows { at < below <= belows.size }
@@ -104,9 +112,7 @@ pub fn Valley.rain_on_sea(edit self) {
 
 pub fn Valley.build_dam(edit self, at: Size, site: Site) {
   require at < @reaches.size and @reaches[at].dam is none
-  claim @rained == old @rained and @at_sea == old @at_sea
-  claim differs_only_at(@reaches, old @reaches, at)
-  claim reach.keeps_its_water(@reaches[at], (old @reaches)[at])
+  claim is_only_built_at(self, old self, at)
   claim @reaches[at].dam?.site == site and @reaches[at].outlet() is none
 
   @reaches[at].build_dam(site)
@@ -114,9 +120,7 @@ pub fn Valley.build_dam(edit self, at: Size, site: Site) {
 
 pub fn Valley.remove_dam(edit self, at: Size) {
   require at < @reaches.size
-  claim @rained == old @rained and @at_sea == old @at_sea
-  claim differs_only_at(@reaches, old @reaches, at)
-  claim reach.keeps_its_water(@reaches[at], (old @reaches)[at])
+  claim is_only_built_at(self, old self, at)
   claim @reaches[at].dam is none
 
   @reaches[at].remove_dam()
@@ -125,9 +129,7 @@ pub fn Valley.remove_dam(edit self, at: Size) {
 // Digs a dam's tunnel, moves it, or with none, fills it in.
 pub fn Valley.set_tunnel(edit self, at: Size, outlet: Size?) {
   require at < @reaches.size and (if outlet is some(to) { at < to < @reaches.size } else { true })
-  claim @rained == old @rained and @at_sea == old @at_sea
-  claim differs_only_at(@reaches, old @reaches, at)
-  claim reach.keeps_its_water(@reaches[at], (old @reaches)[at])
+  claim is_only_built_at(self, old self, at)
   claim @reaches[at].dam?.site == (old @reaches)[at].dam?.site
   claim if @reaches[at].dam is not none { @reaches[at].outlet() == outlet }
 
