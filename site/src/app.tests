@@ -113,6 +113,16 @@ test "on a phone the river runs down the page, and a second finger doesn't spoil
   expect tab.is_visible("Shoulder Dam") and tab.count(css(".tag")) == 5
 }
 
+test "on a phone that's held sideways, a drag from a dam digs a tunnel" {
+  set_time_limit(480s)
+  tab = open_world(844, 340)
+  ((x, y), (to_x, to_y)) = (pixel_of(tab, body(10)), pixel_of(tab, body(6)))
+  tab.finger_down(css("canvas"), x, y)
+  tab.finger_move(css("canvas"), to_x, to_y)
+  tab.finger_up()
+  expect tab.is_visible("A parcel makes 10 MWh here, or 14 by tunnel.")
+}
+
 test "the world is drawn again after a resize, and outlasts the loss of its GPU" {
   set_time_limit(480s)
   tab = open_world(700, 560)

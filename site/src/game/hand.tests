@@ -1,4 +1,5 @@
 import shading { vec2 }
+import ../draw/dams { Wall }
 
 const down = vec2(0, 1)
 
@@ -22,6 +23,13 @@ test "a click on a dam chooses it, and one just below it is refused" {
   expect drag(edit world, body(22), body(22)) == sites.on_body(22)
   expect drag(edit world, body(20), body(20)) fails Refusal.crowded
   expect sites.dams(world.valley).size == 4
+}
+
+test "a click on the end of a wide dam chooses it too" {
+  var world = World()
+  wall = Wall(sites.on_body(22))
+  end = wall.at + wall.downstream.perpendicular() * (wall.half_width - 1)
+  expect drag(edit world, end, end) == sites.on_body(22)
 }
 
 test "a drag from a dam to a lower bend digs a tunnel, and one that comes back digs nothing" {
