@@ -1,6 +1,7 @@
 // Helpers for tests that open the page and look at its picture.
 import shading { Vec2, vec2 }
-import test_tabs { BrowserTab, TestColor, css, open_blank_tab, wait }
+import test_tabs { BoundingBox, BrowserTab, TestColor, css, open_blank_tab, wait }
+import ./draw/dams { Wall }
 import ./map/viewport { Viewport }
 
 // Opens the page, and then turns drawing off, since the test's GPU is slow. If it's paused, the
@@ -22,8 +23,9 @@ pub fn redraw(tab: BrowserTab) {
   tab.set_gpu_drawing(false)
 }
 
-pub fn pixel_of(tab: BrowserTab, at: Vec2) -> (F64, F64) {
-  box = tab.bounding_box(css("canvas"))
+pub fn pixel_of(tab: BrowserTab, at: Vec2) -> (F64, F64) { pixel_in(tab.bounding_box(css("canvas")), at) }
+
+pub fn pixel_in(box: BoundingBox, at: Vec2) -> (F64, F64) {
   point = Viewport(F32(box.width / box.height)).to_canvas(at)
   (F64(point.x) * box.width, F64(point.y) * box.height)
 }
@@ -55,4 +57,10 @@ pub fn drag_on_map(tab: BrowserTab, from: Vec2, to: Vec2) {
   tab.pointer_down()
   point_on_map(tab, to)
   tab.pointer_up()
+}
+
+// Places on the wall of a dam at a reach, from one end to the other.
+pub fn along_wall(at: Size) -> List<Vec2> {
+  wall = Wall(at)
+  List.filled_by(9, k => wall.at + wall.downstream.perpendicular() * (wall.half_width * F32(k - 4) / 4))
 }

@@ -1,5 +1,6 @@
 import shading { vec2 }
 import ../draw/dams { Wall }
+import ../looking
 
 const down = vec2(0, 1)
 
@@ -30,6 +31,16 @@ test "a click on the end of a wide dam chooses it too" {
   wall = Wall(sites.on_body(22))
   end = wall.at + wall.downstream.perpendicular() * (wall.half_width - 1)
   expect drag(edit world, end, end) == sites.on_body(22)
+}
+
+test "wherever a dam stands, all of its wall takes a press" {
+  var world = World()
+  for at in sites.dams(world.valley) { world.remove_dam(at) }
+  for at in channels.filter(reach => sites.site_at(reach) is not none) {
+    world.build_dam(at)
+    for point in looking.along_wall(at) { expect aim_at(world, point, down) == :dam(at) }
+    world.remove_dam(at)
+  }
 }
 
 test "a drag from a dam to a lower bend digs a tunnel, and one that comes back digs nothing" {
