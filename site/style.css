@@ -51,7 +51,6 @@ main .tag {
   padding: 2px 6px;
   gap: 0;
   border-radius: 6px;
-  translate: -50% -50%;
   background: rgb(10 20 32 / 0.62);
   font-size: 11px;
   font-weight: 600;

@@ -7,7 +7,7 @@ import ./weather
 import ./world { World }
 
 // How near the pointer has to be to each kind of thing, and how far it moves before it's dragging.
-const dam_reach: F32 = 30
+const dam_reach: F32 = 40
 const cloud_reach: F32 = 44
 const river_reach: F32 = 42
 const drag_distance: F32 = 14

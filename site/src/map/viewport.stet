@@ -33,3 +33,8 @@ pub fn Viewport.to_canvas(self, at: Vec2) -> Vec2 {
 pub fn Viewport.down(self) -> Vec2 {
   if @is_turned { vec2(1, 0) } else { vec2(0, 1) }
 }
+
+// A way on the map, as it points on the screen.
+pub fn Viewport.on_screen(self, way: Vec2) -> Vec2 {
+  if @is_turned { vec2(-way.y, way.x) } else { way }
+}

@@ -1,4 +1,5 @@
 // Each dam's name and output, beside it on the map.
+import shading { vec2 }
 import ../draw/dams { Wall }
 import ../map/viewport { Viewport }
 import ../play
@@ -8,16 +9,21 @@ pub view Labels(aspect: F32) {
   for row in play.outlook.rows {
     wall = Wall(row.at)
 
-    // It goes on the belly's side, below the wall, clear of the spines and the lake.
-    beside =
-      wall.at + wall.downstream.perpendicular() * (wall.half_width + 24) + wall.downstream * 26
-    point = Viewport(aspect).to_canvas(beside)
+    // It goes on the belly's side, below the wall, clear of the spines and the lake. It doesn't
+    // shrink with the map, so it's hung by its nearer edge, and can't cover the wall at any size.
+    across = wall.downstream.perpendicular()
+    away = across + wall.downstream * 0.5
+    viewport = Viewport(aspect)
+    point = viewport.to_canvas(wall.at + across * wall.half_width + away * 7)
+    lean = viewport.on_screen(away)
+    shift = (lean / lean.max_abs_component() - vec2(1, 1)) * 50
     <button
       class="plain tag"
       aria-label="{row.name} Dam"
       aria-pressed={play.chosen == row.at}
       style.left="{point.x * 100}%"
       style.top="{point.y * 100}%"
+      style.translate="{shift.x}% {shift.y}%"
       on.click={play.choose(row.at)}
     >
       {row.name}

@@ -1,8 +1,9 @@
+import shading { vec2 }
 import test_tabs { BrowserTab, css, wait }
 import ../game/hand
 import ../game/sites
 import ../game/world { World }
-import ../looking { along_wall, drag_on_map, open_world, pixel_in }
+import ../looking { along_wall, drag_on_map, open_world, pixel_in, point_on_map }
 
 with test_tabs
 
@@ -31,6 +32,13 @@ test "wherever the dams stand, their labels are in the window and cover none of 
   set_time_limit(480s)
   tab = open_world(is_paused: true)
   var world = World(), untried = hand.channels.filter(at => sites.site_at(at) is not none)
+
+  // A cloud starts over one of the sites, and would take the press. This draws it out to sea.
+  point_on_map(tab, vec2(1330, 600))
+  tab.pointer_down()
+  wait(1s)
+  tab.pointer_up()
+
   while not untried.is_empty() {
     for at in sites.dams(world.valley) {
       tab.click("{sites.name(at)} Dam")
