@@ -64,3 +64,17 @@ pub fn along_wall(at: Size) -> List<Vec2> {
   wall = Wall(at)
   List.filled_by(9, k => wall.at + wall.downstream.perpendicular() * (wall.half_width * F32(k - 4) / 4))
 }
+
+// The arrow keys' pointer starts in the middle of the map, and moves this far for each press.
+pub const first_key_place = vec2(800, 400)
+const key_step: F32 = 25
+
+// Presses the arrow keys, in a wide window, to go as near to a place as they can.
+pub fn walk_on_map(tab: BrowserTab, edit at: Vec2, to: Vec2) {
+  for (key, way) in [("left", vec2(-1, 0)), ("right", vec2(1, 0)), ("up", vec2(0, -1)), ("down", vec2(0, 1))] {
+    while (to - at).dot(way) > key_step / 2 {
+      tab.press(key)
+      at += way * key_step
+    }
+  }
+}
