@@ -23,7 +23,9 @@ pub fn redraw(tab: BrowserTab) {
   tab.set_gpu_drawing(false)
 }
 
-pub fn pixel_of(tab: BrowserTab, at: Vec2) -> (F64, F64) { pixel_in(tab.bounding_box(css("canvas")), at) }
+pub fn pixel_of(tab: BrowserTab, at: Vec2) -> (F64, F64) {
+  pixel_in(tab.bounding_box(css("canvas")), at)
+}
 
 pub fn pixel_in(box: BoundingBox, at: Vec2) -> (F64, F64) {
   point = Viewport(F32(box.width / box.height)).to_canvas(at)
@@ -62,16 +64,25 @@ pub fn drag_on_map(tab: BrowserTab, from: Vec2, to: Vec2) {
 // Places on the wall of a dam at a reach, from one end to the other.
 pub fn along_wall(at: Size) -> List<Vec2> {
   wall = Wall(at)
-  List.filled_by(9, k => wall.at + wall.downstream.perpendicular() * (wall.half_width * F32(k - 4) / 4))
+  List.filled_by(
+    9,
+    k => wall.at + wall.downstream.perpendicular() * (wall.half_width * F32(k - 4) / 4),
+  )
 }
 
 // The arrow keys' pointer starts in the middle of the map, and moves this far for each press.
 pub const first_key_place = vec2(800, 400)
 const key_step: F32 = 25
 
+pub fn nearest_key_place(at: Vec2) -> Vec2 {
+  (at / key_step).map(steps => steps.round()) * key_step
+}
+
 // Presses the arrow keys, in a wide window, to go as near to a place as they can.
 pub fn walk_on_map(tab: BrowserTab, edit at: Vec2, to: Vec2) {
-  for (key, way) in [("left", vec2(-1, 0)), ("right", vec2(1, 0)), ("up", vec2(0, -1)), ("down", vec2(0, 1))] {
+  for (key, way) in [
+    ("left", vec2(-1, 0)), ("right", vec2(1, 0)), ("up", vec2(0, -1)), ("down", vec2(0, 1)),
+  ] {
     while (to - at).dot(way) > key_step / 2 {
       tab.press(key)
       at += way * key_step
