@@ -7,7 +7,7 @@ A river in the shape of a dragon runs from the mountains to the sea in two days.
 - **Drag over the hills** to bring the nearest cloud and make it pour.
 - **Click a dam** to read about it, fill its tunnel or take it down.
 
-The charts show the plan, and a card tells the story of one ringed parcel. The towns grow after a day on which 95% of their need was met, and shrink after one below 75%. P pauses, F goes fast and ? opens the help. Building takes a mouse or a finger, and nothing is saved.
+The charts show the plan, and a card tells the story of one ringed parcel. The towns grow after a day on which 95% of their need was met, and shrink after one below 75%. P pauses, F goes fast and ? opens the help. With a keyboard, Tab to the map and point with the arrows, and then press Space or Enter to click, or hold it to drag. Nothing is saved.
 
 It's drawn by WebGPU, so it needs a browser that has that.
 

@@ -28,8 +28,24 @@ main {
 
 .stage { position: relative; overflow: hidden; user-select: none; }
 .stage canvas { position: absolute; inset: 0; width: 100%; height: 100%; touch-action: none; }
+.stage canvas:focus-visible { outline-offset: -2px; }
 .no-gpu { position: absolute; inset: 45% 0 auto; text-align: center; }
 .toasts { --toasts-inset: 3.5rem 1rem auto auto; }
+
+.key-pointer {
+  position: absolute;
+  z-index: 1;
+  width: 16px;
+  height: 16px;
+  border: 2px solid white;
+  border-radius: 3px;
+  box-shadow: 0 0 0 2px var(--night);
+  translate: -50% -50%;
+  rotate: 45deg;
+  pointer-events: none;
+}
+
+canvas:not(:focus) + .key-pointer { display: none; }
 
 .advice {
   position: absolute;

@@ -6,6 +6,7 @@ import widgets/toasts
 import widgets/tooltips
 import ./draw/picture { Picture }
 import ./game/hand { Hand }
+import ./map/viewport { Viewport }
 import ./play
 import ./views/cards { Card }
 import ./views/dock { Dock }
@@ -62,7 +63,8 @@ view Page() {
   <main class="dark" on.keydown={help.press_key(event)}>
     <div class="stage">
       <canvas
-        role="img"
+        role="application"
+        tabindex="0"
         aria-label="A river in the shape of a dragon, with dams, towns and rain clouds"
         style.cursor={cursor_for(play.hand)}
         on.mount={@screen = element}
@@ -71,7 +73,14 @@ view Page() {
         on.pointerup={play.lift(event)}
         on.pointercancel={play.leave(event)}
         on.pointerleave={play.leave(event)}
+        on.keydown={play.press_key(event, Viewport(@aspect))}
+        on.keyup={play.lift_key(event)}
+        on.blur={play.leave_keys()}
       ></canvas>
+      if play.key_place is some(place) {
+        point = Viewport(@aspect).to_canvas(place)
+        <div class="key-pointer" style.left="{point.x * 100}%" style.top="{point.y * 100}%"></div>
+      }
       if @has_gpu == true {
         <Labels aspect={@aspect}/>
         <Card/>

@@ -6,6 +6,7 @@ import ./game/advice
 import ./game/hand { Hand }
 import ./game/outlook { Outlook }
 import ./game/world { World, seconds_per_hour }
+import ./map/dragon { map_size }
 import ./map/viewport { Viewport }
 
 pub table Pace | label: Str | speed: F32 {
@@ -29,8 +30,13 @@ pub var chosen: Size? = none
 
 var has_made_rain = false
 
-// The pointer that's pressed. Other fingers are ignored until it lifts.
-var pressed_by: Int? = none
+// What's pressing on the map. Other fingers, and the keys, are ignored until it lifts.
+type Presser = pointer(Int) | keys
+
+var pressed_by: Presser? = none
+
+// Where the arrow keys have put their own pointer on the map, while they're in use.
+pub var key_place: Vec2? = none
 
 pub live advice_line = advice.line(@world, @hand, @has_made_rain)
 live has_gold_reached_sea = @world.gold_at_sea > 0
@@ -76,23 +82,26 @@ fn locate(event: PointerEvent) -> (Vec2, Vec2) {
   (viewport.to_map(vec2(F32(event.x / width), F32(event.y / height))), viewport.down())
 }
 
-fn is_ignored(event: PointerEvent) -> Bool { @pressed_by is some(id) and id != event.id }
-
 pub fn press(event: PointerEvent) {
-  if event.button != 0 or is_ignored(event) { return }
-  @pressed_by = event.id
+  if event.button != 0 or is_ignored(:pointer(event.id)) { return }
+  (@pressed_by, @key_place) = (:pointer(event.id), none)
   (at, down) = locate(event)
   @hand.press(edit @world, at, down)
 }
 
 pub fn move(event: PointerEvent) {
-  if is_ignored(event) { return }
+  if is_ignored(:pointer(event.id)) { return }
   (at, down) = locate(event)
   @hand.move(edit @world, at, down)
 }
 
-pub fn lift(event: PointerEvent) {
-  if @pressed_by != event.id { return }
+pub fn lift(event: PointerEvent) { lift_hand(:pointer(event.id)) }
+pub fn leave(event: PointerEvent) { drop_hand(:pointer(event.id)) }
+
+fn is_ignored(by: Presser) -> Bool { @pressed_by is some(presser) and presser != by }
+
+fn lift_hand(by: Presser) {
+  if @pressed_by != by { return }
   @pressed_by = none
   @chosen = @hand.lift(edit @world) catch refusal {
     toasts.show(refusal.message, kind: :warning, duration: 3s)
@@ -102,8 +111,49 @@ pub fn lift(event: PointerEvent) {
   @outlook = Outlook(@world)
 }
 
-pub fn leave(event: PointerEvent) {
-  if is_ignored(event) { return }
+fn drop_hand(by: Presser) {
+  if is_ignored(by) { return }
   @pressed_by = none
   @hand.leave(edit @world)
 }
+
+// ## The keys
+// The arrows move a pointer of their own, and Space or Enter is its button.
+
+// This is under half a reach, so the keys can get to any of them.
+const key_step: F32 = 25
+
+fn is_button(event: KeyEvent) -> Bool { event.key is " " | "Enter" }
+
+pub fn press_key(event: KeyEvent, viewport: Viewport) {
+  if event.alt or event.ctrl or event.meta or is_ignored(:keys) { return }
+  (down, right) = (viewport.down(), -viewport.down().perpendicular())
+  way = match event.key {
+    "ArrowLeft" => -right
+    "ArrowRight" => right
+    "ArrowUp" => -down
+    "ArrowDown" => down
+    else => if is_button(event) { Vec2.zero() } else { return }
+  }
+
+  event.prevent_default()
+  was_shown = @key_place is not none
+  goal = (@key_place else map_size / 2) + way * key_step
+  at = vec2(goal.x.clamp(0, map_size.x), goal.y.clamp(0, map_size.y))
+  @key_place = at
+
+  // Nothing is pressed until the player has seen where.
+  if is_button(event) and was_shown and not event.repeat and @pressed_by is none {
+    @pressed_by = :keys
+    @hand.press(edit @world, at, down)
+  } else {
+    @hand.move(edit @world, at, down)
+  }
+}
+
+pub fn lift_key(event: KeyEvent) {
+  if is_button(event) { lift_hand(:keys) }
+}
+
+// A key that's let go once the map has lost the focus is never heard.
+pub fn leave_keys() { drop_hand(:keys) }

@@ -50,6 +50,10 @@ pub view Help() {
       <li>
         <strong>"Drag over the hills"</strong> " to bring the nearest cloud and make it pour."
       </li>
+      <li>
+        <strong>"With a keyboard,"</strong>
+        " Tab to the map and point with the arrows. Press Space to click, or hold it to drag."
+      </li>
     </ul>
     <shortcuts.Sheet commands={commands}/>
     <footer>
