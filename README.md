@@ -15,6 +15,12 @@ It's drawn by WebGPU, so it needs a browser that has that.
     stet prove    # proves the claims
     stet test     # runs the tests, some of them in Chromium
 
+## Questions for the owner
+
+- **Should a river's water be set aside for longer than a day?** The planner keeps 24 hours of minimum flow, and makes power with the rest. In a long drought, a dam runs short a day after it last made power, with water that could have kept its river running for many more. A longer reserve would leave less for the towns.
+- **Should the world be saved?** A reload loses the dams, the tunnels and the towns' growth, and is also the only way to start again.
+- **Should a tunnel have to empty before it's filled or moved?** Its water goes back to the river at the dam, and keeps the power that it made. So a player who fills and digs a tunnel every hour gets its whole drop, and the dams in between too.
+
 ## The rules, and what's proved
 
 These are proved for any river that runs downhill, with any dams, tunnels and rain.
@@ -35,7 +41,9 @@ These are proved of the world on the page, whatever the player does.
 - **There are at most eight dams and three tunnels,** and one that's refused changes nothing.
 - **The towns only grow or shrink at midnight,** by the 95% and 75% above, of that one day's need. They stay between a smallest and a largest size. Each hour they want just what they forecast for it an hour before, even as they grow.
 
-A dam first sets aside a day of its own river's minimum flow. What's left goes to any dam below that would run short that day, if it can get there in time, and only then to power. The minimum flow passes through the turbine, and makes a little power as it goes.
+A dam first sets aside a day of its own river's minimum flow. What's left goes to any dam below that would run short that day, if it can get there in time, and only then to power. The minimum flow passes through the turbine, and makes a little power as it goes. A river is only owed a minimum where it has a dam.
+
+An hour's power is made as the hour begins, so a dam that's taken down still counts until the next. Until 23:00, the plan takes tomorrow's towns to be the size of today's.
 
 ## Where the proofs stop
 
@@ -46,7 +54,7 @@ These are only tested.
 - That the plans are good ones, and are made for the right hours' demand. A planner that never made power would keep every rule above. Tests check that it serves the greatest need first, times a release for the next dam's supper, and makes room before a flood. They also check on generated rivers that the day which its search has in mind is the one that's booked. It's a greedy search, so it isn't always the best.
 - How fast a hill seeps. The plan, the river and their claims share one function for that. It's proved to give up some of a wet hill's water, and never more than there is.
 - That the charts show the current plan. The page keeps a summary of it, which is compared with a fresh one after every event of every page test.
-- The clock, the weather, the sums of power and of demand, the count of gold parcels, where dams and tunnels may go, and the pointer. A world that refused every dam or tunnel would keep the rules above too.
+- The clock, the weather, the sums of power and of demand, the count of gold parcels, where dams and tunnels may go, the pointer and the keys. A world that refused every dam or tunnel would keep the rules above too.
 - What's shown. Page tests look in the picture for the river, lakes, dams, tunnels, beads, plumes, clouds, rain, wires and towns, and read the page's text and charts. They use a software GPU, and the page hasn't been tried on a real one.
 
 A proof says nothing about a call that panics. Indexes, overflow and each `require` are checked at run time, wherever they aren't proved. One such check is that a new tunnel runs downhill, and a test tries that for every tunnel that the player may dig.
@@ -63,4 +71,4 @@ It's all in site/src.
 | draw | The shaders. picture.stet puts a frame together. |
 | views | The dock, the charts and the cards. play.stet, beside app.stet, has their state. |
 
-The page uses Stet's look, icons, dialog, toasts, tooltips and shortcuts. It leaves out extra/zoomable and extra/gestures, since the whole map always shows and a drag makes rain. It leaves out extra/data_table too, since the bookings are drawn as a chart, with lines from row to row.
+The page uses Stet's look, icons, dialog, toasts, tooltips and shortcuts. The map's own keys don't go through shortcuts, since they have to hear Space being let go. It leaves out extra/zoomable and extra/gestures, since the whole map always shows and a drag makes rain. It leaves out extra/data_table too, since the bookings are drawn as a chart, with lines from row to row.

@@ -8,7 +8,7 @@ import ./timetable { Day }
 import ./valley { Valley }
 
 // Water is saved for tomorrow while a lake would end the day less than this full. The last parcel
-// in it is only used for a shortfall of over `dire_share` of the day's peak.
+// in it only goes to power for a shortfall of over `dire_share` of the day's peak.
 const comfortable_level = 0.4
 const dire_share = 0.55
 
