@@ -7,7 +7,7 @@ A river in the shape of a dragon runs from the mountains to the sea in two days.
 - **Drag over the hills** to bring the nearest cloud and make it pour.
 - **Click a dam** to read about it, fill its tunnel or take it down.
 
-The charts show the plan, and a card tells the story of one ringed parcel. The towns grow after a day on which 95% of their need was met, and shrink after one below 75%. P pauses, F goes fast and ? opens the help. With a keyboard, Tab to the map and point with the arrows, and then press Space or Enter to click, or hold it to drag. Nothing is saved.
+The charts show the plan, and a card tells the story of one ringed parcel. The towns grow after a day on which 95% of their need was met, and shrink after one below 75%. P pauses, F goes fast and ? opens the help. With a keyboard, Tab to the map and point with the arrows, and then press Space or Enter to click, or hold it to drag. Nothing is saved, not even the day book, so a reload starts again.
 
 It's drawn by WebGPU, so it needs a browser that has that.
 
@@ -15,11 +15,17 @@ It's drawn by WebGPU, so it needs a browser that has that.
     stet prove    # proves the claims
     stet test     # runs the tests, some of them in Chromium
 
-## Questions for the owner
+## When the towns or a river are short
 
-- **Should a river's water be set aside for longer than a day?** The planner keeps 24 hours of minimum flow, and makes power with the rest. In a long drought, a dam runs short a day after it last made power, with water that could have kept its river running for many more. A longer reserve would leave less for the towns.
-- **Should the world be saved?** A reload loses the dams, the tunnels and the towns' growth, and is also the only way to start again.
-- **Should a tunnel have to empty before it's filled or moved?** Its water goes back to the river at the dam, and keeps the power that it made. So a player who fills and digs a tunnel every hour gets its whole drop, and the dams in between too.
+**Unmet demand has three causes.** In any hour, *full power* is what the dams would make with every turbine and tunnel full. *Possible power* is the most that they could make from the water that each has then, in its lake or arriving, with the minimum flow going by the turbine first. Demand above full power is *too few turbines*, the rest of it above possible power is *empty lakes*, and the remainder is *water saved* for later. Each bar of the power chart shows them, and its key adds them up over the 24 booked hours, which leave out this one.
+
+**A remedy** shows under the key when the booked hours would meet under 95% of their need. If too few turbines is at least half of the shortfall, it names what can still be built, or says that nothing can. Moving a tunnel doesn't count as digging one. Otherwise it says to make rain.
+
+**A dam is short** in an hour when it lets by less than its minimum flow. The river just below it runs low, its label is marked, and its card says what the river is getting. Otherwise the card gives its next booked short hour, if it has one. The chart of releases marks every short hour. A new dam isn't short before its first hour begins, even where a short one has just been taken down.
+
+**Point at a site,** or drag a tunnel to an outlet, and the advice says how many MWh short the booked hours would be once it's built, and how many they are now. That's renewed every hour, and when the world is paused. Trying a site changes nothing, and while the world is paused, building there gives just the figure that was shown.
+
+**The day book** opens from the dock, or with D, and the world runs on behind it. It has the last 30 finished days, newest first. Each midnight adds a row for the hours from 00:00 to 23:00, or from 16:00 on Day 1. A row has the day's people, the percent met, what the towns then did, the MWh short by cause, and the parcels spilled and short hours of all the dams, even those since taken down. Its water is the change in the dock's count of parcels from one midnight to the next, or from the opening. So parcels that run down the last reach at 23:00 come to the sea on that day, and so does rain that falls on the sea.
 
 ## The rules, and what's proved
 
@@ -41,9 +47,11 @@ These are proved of the world on the page, whatever the player does.
 - **There are at most eight dams and three tunnels,** and one that's refused changes nothing.
 - **The towns only grow or shrink at midnight,** by the 95% and 75% above, of that one day's need. They stay between a smallest and a largest size. Each hour they want just what they forecast for it an hour before, even as they grow.
 
-A dam first sets aside a day of its own river's minimum flow. What's left goes to any dam below that would run short that day, if it can get there in time, and only then to power. The minimum flow passes through the turbine, and makes a little power as it goes. A river is only owed a minimum where it has a dam.
+A dam sets aside one day's minimum flow, for its own river first, and no more than that even in a long drought. What's left goes to any dam below that would run short that day, if it can get there in time, and only then to power. The minimum flow passes through the turbine, and makes a little power as it goes. A river is only owed a minimum where it has a dam.
 
-An hour's power is made as the hour begins, so a dam that's taken down still counts until the next. Until 23:00, the plan takes tomorrow's towns to be the size of today's.
+A tunnel may be filled or moved at once. Its water goes back to the river at the dam, and keeps the power that it made.
+
+An hour's power, and the causes of its shortfall, are fixed as the hour begins, so a dam that's taken down still counts until the next. Until 23:00, the plan takes tomorrow's towns to be the size of today's.
 
 ## Where the proofs stop
 
