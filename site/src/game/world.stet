@@ -3,7 +3,7 @@ import ../rules/gates { hours_in_day }
 import ../rules/obeying
 import ../rules/parcels { Parcel }
 import ../rules/plan { Plan }
-import ../rules/power
+import ../rules/shortfall { Output, Shortfall, supply_of }
 import ../rules/valley { Valley }
 import ./journey { Journey }
 import ./sites { Refusal }
@@ -35,7 +35,7 @@ pub type World {
   pub readonly valley: Valley,
   pub readonly earlier: Valley,
   pub readonly plan: Plan,
-  outputs: List<Int>,
+  outputs: List<Output>,
   pub readonly outflows: List<Outflow> = [],
   pub readonly towns: Towns = Towns(),
   pub readonly earlier_towns: Towns = Towns(),
@@ -50,7 +50,7 @@ pub type World {
   claim sites.owes_each_river(@valley)
   claim sites.dam_count(@valley) <= 8 and sites.tunnel_count(@valley) <= 3
   // The dams' outputs add up to what the towns are getting.
-  claim @outputs.size == @valley.reaches.size and @outputs.sum() == @towns.supply
+  claim @outputs.size == @valley.reaches.size and supply_of(@outputs) == @towns.supply
 
 pub fn World.new() -> World {
   valley = sites.dry_valley()
@@ -58,7 +58,7 @@ pub fn World.new() -> World {
     valley,
     earlier: valley,
     plan: plan_for(valley, Towns(), 0),
-    outputs: List.filled(valley.reaches.size, 0),
+    outputs: List.filled(valley.reaches.size, Output.nothing()),
   }
 
   for hours in first_dams {
@@ -69,7 +69,7 @@ pub fn World.new() -> World {
   for hour in -48..0 { world.weather.pass(edit world.valley, F32(hour), 1) }
   while world.hour < opening_hour { world.pass(1) }
   world.towns = Towns()
-  world.towns.start_hour(world.hour, world.outputs.sum())
+  world.towns.start_hour(world.hour, supply_of(world.outputs))
   world.earlier_towns = world.towns
   world.plan = plan_for(world.valley, world.towns, world.hour)
   world
@@ -104,7 +104,7 @@ fn World.start_next_hour(edit self) {
   @outflows.push(Outflow { hour: @hour, parcels })
   if @outflows.size > 6 { _ = @outflows.remove(0) }
   @outputs = List.filled_by(@valley.reaches.size, at => output_at(@valley, at))
-  @towns.start_hour(@hour, @outputs.sum())
+  @towns.start_hour(@hour, supply_of(@outputs))
   @plan = plan_for(@valley, @towns, @hour)
   @follow_parcel()
 }
@@ -124,20 +124,43 @@ fn plan_for(valley: Valley, towns: Towns, hour: Size) -> Plan {
 // ## Power, in megawatts
 
 // What one dam is making this hour, whatever has been built or taken down since it began.
-pub fn World.output(self, at: Size) -> Int { @outputs[at] }
+pub fn World.output(self, at: Size) -> Int { @outputs[at].made }
 
-fn output_at(valley: Valley, at: Size) -> Int {
-  dam = valley.reaches[at].dam else return 0
-  power.output(valley, at, dam.last_release)
+fn output_at(valley: Valley, at: Size) -> Output {
+  proved require if at < valley.reaches.size {
+    shortfall.can_release(valley.reaches[at], valley.reaches[at].release())
+  }
+
+  dam = valley.reaches[at].dam else return Output.nothing()
+  Output(valley, at, dam.last_release)
+}
+
+// Why this hour's demand isn't met. That too is settled as the hour begins.
+pub fn World.shortfall(self) -> Shortfall {
+  claim result.total() == max(@towns.demand - @towns.supply, 0)
+
+  shortfall.split(@towns.demand, @outputs)
 }
 
 // What all the dams are booked to make in each of the coming hours.
 pub fn World.coming_supply(self) -> List<Int> {
-  dams = sites.dams(@valley)
-  List.filled_by(
-    hours_in_day,
-    ahead => dams.sum(at => power.output(@valley, at, @plan.days[at][ahead].release)),
-  )
+  List.filled_by(hours_in_day, ahead => supply_of(@booked_outputs(ahead)))
+}
+
+pub fn World.coming_shortfalls(self) -> List<Shortfall> {
+  claim result.size == 24 and every ahead, hour in result {
+    hour.total() == max(@towns.coming_demand(@hour)[ahead] - @coming_supply()[ahead], 0)
+  }
+
+  demand = @towns.coming_demand(@hour)
+  List.filled_by(hours_in_day, ahead => shortfall.split(demand[ahead], @booked_outputs(ahead)))
+}
+
+// The same, added up over the booked hours.
+pub fn World.booked_shortfall(self) -> Shortfall { shortfall.sum(@coming_shortfalls()) }
+
+fn World.booked_outputs(self, ahead: Size) -> List<Output> {
+  sites.dams(@valley).map(at => Output(@valley, at, @plan.days[at][ahead].release))
 }
 
 // ## Building

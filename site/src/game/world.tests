@@ -1,6 +1,8 @@
 import shading { vec2 }
 import ../map/dragon
 import ../rules/planner
+import ../rules/power
+import ../rules/shortfall { causes }
 import ./hand
 
 fn run_for(edit world: World, hours: Size) {
@@ -209,10 +211,58 @@ test "whatever the player does, an hour's outputs stand, and add up to the towns
 
   for act in acts {
     world.pass(1)
-    made = outputs(world)
+    (made, unmet) = (outputs(world), world.shortfall())
     _ = perform(edit world, act) catch _ {}
     expect outputs(world) == made and made.sum() == world.towns.supply
+    expect world.shortfall() == unmet
   }
+}
+
+test "at the opening the towns are short of water that's saved, and with no dams, of turbines" {
+  var world = World()
+  expect causes(world.shortfall()) == (0, 0, 2)
+  expect causes(world.booked_shortfall()) == (0, 0, 2854)
+  for at in sites.dams(world.valley) { world.remove_dam(at) }
+  expect causes(world.shortfall()) == (0, 0, 2)
+  expect causes(world.booked_shortfall()) == (20_224, 0, 0)
+}
+
+// A slow model of an hour's causes, which counts the parcels that are at each dam as it begins.
+fn causes_by_hand(world: World) -> (Int, Int, Int) {
+  var full = 0, possible = 0
+  for at, reach in world.valley.reaches {
+    site = reach.dam?.site else continue
+    var water = reach.lake.size + reach.flowing.size + reach.tunneling.size
+    var slots = List.filled(site.min_flow, Int(site.drop))
+    if reach.outlet() is some(outlet) {
+      slots += List.filled(site.turbine, power.tunnel_drop(world.valley, at, outlet))
+    }
+
+    slots += List.filled(site.turbine - site.min_flow, Int(site.drop))
+    full += slots.sum()
+    possible += slots[..min(water, slots.size)].sum()
+  }
+
+  (demand, supply) = (world.towns.demand, world.towns.supply)
+  turbines = max(demand - full, 0)
+  lakes = max(demand - turbines - possible, 0)
+  (turbines, lakes, max(demand - supply, 0) - turbines - lakes)
+}
+
+test "each hour's causes are those of the water at the dams, and those that were booked" {
+  var world = World(), seen = Shortfall()
+  world.remove_dam(sites.on_body(22))
+  world.remove_dam(sites.on_body(10))
+  world.build_dam(site_on_leg(1))
+  world.dig_tunnel(sites.on_body(32), sites.on_body(30))
+  for _ in 0..72 {
+    booked = world.coming_shortfalls()[0]
+    world.start_next_hour()  // No rain falls, so the plan is right to the parcel.
+    expect causes(world.shortfall()) == causes_by_hand(world) and world.shortfall() == booked
+    seen.add(booked)
+  }
+
+  expect seen.few_turbines > 0 and seen.empty_lakes > 0 and seen.water_saved > 0
 }
 
 // The plan is for the towns as they'll be when it starts.

@@ -24,6 +24,9 @@ pub data Release {
 
 pub fn Release.to_river(self) -> Int { @minimum + @turbine + @spill }
 
+// All that the dam had in that hour, in its lake or arriving.
+pub fn Release.water(self) -> Int { @to_river() + @tunnel + @kept }
+
 // The rules for one hour at one dam.
 pub spec fn is_share_of(
   site: Site,
