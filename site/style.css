@@ -121,15 +121,28 @@ h2 small { color: var(--faint); font-size: inherit; font-weight: 400; }
 .people { color: var(--faint); font-size: 12px; }
 .people strong { color: var(--ink); font-size: 15px; }
 
-.power, .releases { width: 100%; height: 112px; }
+.power, .releases { width: 100%; height: 112px; margin-block: auto; }
+.power { height: auto; max-height: 96px; }
 .demand { fill: #6e2f38; }
 .supply { fill: var(--lamp); }
+.cause-few_turbines { --cause: #ff5a52; }
+.cause-empty_lakes { --cause: #dcc4ff; }
+.cause-water_saved { --cause: #3d7fd0; }
+.power [class^="cause-"] { fill: var(--cause); }
 .used { fill: var(--water); }
 .spilled { fill: white; }
 .releases line { stroke: var(--lamp); stroke-opacity: 0.55; stroke-width: 0.8; }
 .meal, .name { fill: var(--faint); font-size: 11px; text-anchor: middle; }
 .name { fill: var(--ink); text-anchor: end; }
 .name.chosen { fill: var(--lamp); }
+
+.dock .booked { gap: 2px; padding-bottom: 6px; }
+.key { display: flex; justify-content: space-between; gap: 0 6px; font-size: 12px; line-height: 1.2; white-space: nowrap; }
+.key div { display: flex; flex-direction: column-reverse; }
+.key dt, .key small { color: var(--faint); font-size: 11px; font-weight: 400; }
+.key small { font-size: 10px; }
+.key dd::before { content: ""; display: inline-block; width: 8px; height: 8px; margin-right: 3px; border-radius: 2px; background: var(--cause); }
+.remedy { min-height: 1lh; color: var(--lamp); font-size: 12px; font-weight: 600; line-height: 1.3; }
 
 .ledger dl, .turns { display: flex; justify-content: space-between; list-style: none; }
 .ledger dl div { display: flex; flex-direction: column-reverse; }
@@ -152,6 +165,16 @@ h2 small { color: var(--faint); font-size: inherit; font-weight: 400; }
   .journey { width: auto; gap: 0; font-size: 11px; }
   .journey h2 small, .journey li:not(:last-child), .tag small { display: none; }
   main .tag { padding: 1px 4px; font-size: 10px; }
+}
+
+/* A low window has no height to spare, so the key goes beside its chart. */
+
+@media (orientation: landscape) and (max-height: 520px) {
+  .dock { grid-template-columns: 290px 470px 330px 230px; }
+  .dock .booked { display: grid; grid-template: auto 1fr / 258px 1fr; grid-auto-flow: column; gap: 4px 12px; }
+  .key { flex-direction: column; justify-content: space-evenly; }
+  .key div { flex-direction: row-reverse; justify-content: start; align-items: baseline; gap: 5px; }
+  .remedy { grid-area: 1 / 2; align-self: center; }
 }
 
 @media (max-width: 700px) and (orientation: portrait) {

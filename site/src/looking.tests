@@ -1,6 +1,6 @@
 // Helpers for tests that open the page and look at its picture.
 import shading { Vec2, vec2 }
-import test_tabs { BoundingBox, BrowserTab, TestColor, css, open_blank_tab, wait }
+import test_tabs { BoundingBox, BrowserTab, TestColor, becomes_true, css, open_blank_tab, wait }
 import ./draw/dams { Wall }
 import ./map/viewport { Viewport }
 
@@ -59,6 +59,37 @@ pub fn drag_on_map(tab: BrowserTab, from: Vec2, to: Vec2) {
   tab.pointer_down()
   point_on_map(tab, to)
   tab.pointer_up()
+}
+
+pub fn number_in(text: Str) -> Int {
+  text.replace(",", "").replace(" MWh", "").to_int() else panic("{text} isn't a number")
+}
+
+// The power chart's key, in MWh.
+pub fn read_key(tab: BrowserTab) -> List<Int> { tab.texts(css(".key dd")).map(number_in) }
+
+pub fn take_down(tab: BrowserTab, names: [Str]) {
+  for name in names {
+    tab.click("{name} Dam")
+    tab.click("Take it down")
+  }
+}
+
+// Picks up the cloud over the tail, and keeps hold of it at another place.
+pub fn hold_tail_cloud(tab: BrowserTab, over: Vec2) {
+  point_on_map(tab, vec2(50, 330))
+  tab.pointer_down()
+  point_on_map(tab, over)
+}
+
+pub const tail_hills = vec2(170, 120)
+pub const open_sea = vec2(1580, 700)
+
+// Runs a paused world until the clock shows this time, and pauses it again.
+pub fn run_until(tab: BrowserTab, time: Str) {
+  tab.press("f")
+  expect becomes_true(300s, () => tab.texts(css("time")) == [time])
+  tab.press("p")
 }
 
 // Places on the wall of a dam at a reach, from one end to the other.

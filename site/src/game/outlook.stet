@@ -1,11 +1,13 @@
 // What the charts show: this hour, and the 24 that are booked after it.
 import ../rules/gates { Release, hours_in_day }
+import ../rules/shortfall { Shortfall }
 import ../rules/stations { Station }
+import ./remedy { Remedy, remedy_for }
 import ./sites
 import ./world { World }
 
 // In megawatts.
-pub data Power { key hour: Int, demand: Int, supply: Int }
+pub data Power { key hour: Int, demand: Int, supply: Int, unmet: Shortfall }
 
 // In parcels. `used` is all that goes through a turbine, at the dam or in its tunnel.
 pub data Flow { key hour: Int, used: Int, spilled: Int }
@@ -15,18 +17,30 @@ pub data Onward { row: Size, hours: Size }
 
 pub data Row { key at: Size, name: Text, flows: List<Flow>, onward: List<Onward> }
 
-pub data Outlook { hour: Size, power: List<Power>, rows: List<Row> }
+// `unmet` and `remedy` are for the booked hours, and leave out this one.
+pub data Outlook {
+  hour: Size,
+  power: List<Power>,
+  unmet: Shortfall,
+  remedy: Remedy?,
+  rows: List<Row>,
+}
 
 pub fn Outlook.new(world: World) -> Outlook {
   demand = [world.towns.demand] + world.towns.coming_demand(world.hour)
   supply = [world.towns.supply] + world.coming_supply()
+  hourly_unmet = [world.shortfall()] + world.coming_shortfalls()
+  unmet = world.booked_shortfall()
   Outlook {
     hour: world.hour,
     power: List.filled_by(hours_in_day + 1, ahead => Power {
       hour: world.hour + ahead,
       demand: demand[ahead],
       supply: supply[ahead],
+      unmet: hourly_unmet[ahead],
     }),
+    unmet,
+    remedy: remedy_for(world.valley, demand[1..].sum(), unmet),
     rows: stations.survey(world.valley).map(station => row_for(world, station)),
   }
 }

@@ -14,6 +14,20 @@ pub type Shortfall {
 
 pub fn Shortfall.new() -> Shortfall { Shortfall {} }
 
+pub table Cause | label: Str {
+  few_turbines  | "too few turbines"
+  empty_lakes   | "empty lakes"
+  water_saved   | "water saved"
+}
+
+pub fn Shortfall.from(self, cause: Cause) -> Int {
+  match cause {
+    :few_turbines => @few_turbines
+    :empty_lakes => @empty_lakes
+    :water_saved => @water_saved
+  }
+}
+
 pub fn Shortfall.total(self) -> Int { @few_turbines + @empty_lakes + @water_saved }
 
 pub fn Shortfall.add(edit self, other: Shortfall) {

@@ -2,6 +2,7 @@
 import ../game/outlook { Outlook, Row }
 import ../play
 import ../rules/gates { hours_in_day }
+import ../rules/shortfall { Cause, Shortfall }
 
 // Both are drawn in these units.
 const hour_width = 16.0
@@ -38,9 +39,39 @@ pub view PowerChart(outlook: Outlook) {
           (F64(power.demand) / @tallest * plot_height, F64(power.supply) / @tallest * plot_height)
         <rect class="demand" x={x} y={plot_height - wanted} width="14" height={wanted} rx="1.5"/>
         <rect class="supply" x={x} y={plot_height - made} width="14" height={made} rx="1.5"/>
+        <Causes unmet={power.unmet} x={x} top={plot_height - wanted} scale={plot_height / @tallest}/>
       }
     </Sliding>
   </svg>
+}
+
+// They fill a bar from its `top` down to its supply. `scale` is the height of a megawatt.
+view Causes(unmet: Shortfall, x: F64, top: F64, scale: F64) {
+  for k, cause in Cause.all key k {
+    above = Cause.all[..k].sum(other => unmet.from(other))
+    <rect
+      class="cause-{cause.name}"
+      x={x}
+      y={top + F64(above) * scale}
+      width="14"
+      height={F64(unmet.from(cause)) * scale}
+    />
+  }
+}
+
+// The remedy's line stays when it's empty, or the map would change size as it came and went.
+pub view PowerKey(outlook: Outlook) {
+  <dl class="key" aria-label="Shortfall in the booked hours">
+    for cause in Cause.all {
+      <div class="cause-{cause.name}">
+        <dt>{cause.label}</dt>
+        <dd>"{outlook.unmet.from(cause).with_commas()} " <small>"MWh"</small></dd>
+      </div>
+    }
+  </dl>
+  <p class="remedy">
+    if outlook.remedy is some(remedy) { {remedy.sentence} }
+  </p>
 }
 
 // Each dam is a row, and each hour's release is a dot. The slanting lines follow the water that's

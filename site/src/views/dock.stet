@@ -3,13 +3,13 @@ import icons { Icon }
 import ../draw/beads { turn_colors }
 import ../game/outlook { clock_time }
 import ../play { Pace }
-import ./charts { PowerChart, ReleaseChart }
+import ./charts { PowerChart, PowerKey, ReleaseChart }
 import ./help
 
 pub view Dock() {
   <footer class="dock">
     <Heading/>
-    <section>
+    <section class="booked">
       <h2>
         "Power booked"
         <small class="now">
@@ -17,6 +17,7 @@ pub view Dock() {
         </small>
       </h2>
       <PowerChart outlook={play.outlook}/>
+      <PowerKey outlook={play.outlook}/>
     </section>
     <section>
       <h2>"Releases booked" <small>"lines follow the water down"</small></h2>

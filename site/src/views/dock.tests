@@ -1,13 +1,11 @@
-import test_tabs { css, wait }
+import test_tabs { BrowserTab, css, wait }
 import ../game/outlook { Outlook }
 import ../game/world { World }
-import ../looking { open_world }
+import ../looking {
+  hold_tail_cloud, number_in, open_world, read_key, run_until, tail_hills, take_down,
+}
 
 with test_tabs
-
-fn number_in(text: Str) -> Int {
-  text.replace(",", "").to_int() else panic("{text} isn't a number")
-}
 
 test "the dock shows the world as it opens" {
   set_time_limit(480s)
@@ -61,4 +59,43 @@ test "the clock obeys the speed buttons, and the water always adds up" {
   expect tab.texts(css("time")) == ["Day 2, 03:00"]
   rained = number_in(tab.texts(css(".ledger small"))[0])
   expect rained > World().valley.rained and tab.texts(css(".ledger dd")).sum(number_in) == rained
+}
+
+// The heights of the supply and then of the three causes in one bar, in MW, given its demand. It
+// checks that they stand on one another.
+fn read_bar(tab: BrowserTab, ahead: Size, demand: Int) -> List<Int> {
+  whole = tab.bounding_boxes(css(".demand"))[ahead]
+  parts = ["supply", "cause-water_saved", "cause-empty_lakes", "cause-few_turbines"].map(
+    name => tab.bounding_boxes(css(".power .{name}"))[ahead]
+  )
+  var top = whole.y + whole.height
+  for part in parts {
+    top -= part.height
+    expect part.height == 0.0 or (part.y - top).abs() < 0.05
+  }
+
+  parts.map(part => (part.height / whole.height * F64(demand)).round().to_int_clamped(0, 9000))
+}
+
+test "the key and the remedy follow the booked hours, and this hour's bar stays as it was" {
+  set_time_limit(480s)
+  tab = open_world(is_paused: true)
+  expect tab.texts(css(".key dt")) == ["too few turbines", "empty lakes", "water saved"]
+  expect read_key(tab) == [0, 0, 2854] and read_bar(tab, 0, 832) == [830, 2, 0, 0]
+  expect tab.texts(css(".remedy")) == ["Make rain over the hills."]
+
+  take_down(tab, ["Tail", "Flank", "Belly", "Throat"])
+  expect read_key(tab) == [20_224, 0, 0] and read_bar(tab, 0, 832) == [830, 2, 0, 0]
+  expect read_bar(tab, 3, 1600) == [0, 0, 0, 1600]
+  expect tab.texts(css(".remedy")) == ["Build a dam."]
+}
+
+test "after a week of rain on four dams, the towns are short only of turbines" {
+  set_time_limit(480s)
+  tab = open_world(is_paused: true)
+  hold_tail_cloud(tab, over: tail_hills)
+  run_until(tab, "Day 8, 16:00")
+  expect tab.has_text(css(".people"), "110,000 people")
+  expect read_key(tab) == [2000, 0, 0] and read_bar(tab, 3, 2200) == [1600, 0, 0, 600]
+  expect tab.texts(css(".remedy")) == ["Build a dam or dig a tunnel."]
 }
