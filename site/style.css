@@ -11,6 +11,7 @@
   --faint: #94a9ba;
   --lamp: #ffc85a;
   --water: #4fd6c4;
+  --short: #c2362f;
   color-scheme: dark;
 }
 
@@ -76,6 +77,8 @@ main .tag {
 }
 
 .tag small { color: var(--lamp); font-size: 10px; font-weight: 400; }
+main .tag.short { background: var(--short); }
+.tag svg { width: 1em; height: 1em; margin-right: 2px; vertical-align: -0.12em; }
 main .tag[aria-pressed="true"] { outline: 1px solid var(--ink); }
 
 .corner {
@@ -95,6 +98,7 @@ main .tag[aria-pressed="true"] { outline: 1px solid var(--ink); }
 .corner small { color: var(--faint); font-size: inherit; }
 .corner h2 { align-items: center; }
 .corner .row { --gap: 6px; margin-top: 4px; }
+.dam .short { color: #ff9a90; font-weight: 600; }
 .journey { pointer-events: none; }
 .journey p { color: var(--water); }
 
@@ -130,6 +134,7 @@ h2 small { color: var(--faint); font-size: inherit; font-weight: 400; }
 .cause-water_saved { --cause: #3d7fd0; }
 .power [class^="cause-"] { fill: var(--cause); }
 .used { fill: var(--water); }
+.releases .short { fill: var(--short); }
 .spilled { fill: white; }
 .releases line { stroke: var(--lamp); stroke-opacity: 0.55; stroke-width: 0.8; }
 .meal, .name { fill: var(--faint); font-size: 11px; text-anchor: middle; }

@@ -9,7 +9,7 @@ import ../game/sites
 import ../game/world { World }
 import ../map/curves
 import ../map/dragon { stretches }
-import ../rules/reach { Dam }
+import ../rules/reach { Reach }
 import ./light { Light }
 
 const concrete = srgb(0xe9e2d2)
@@ -28,14 +28,15 @@ pub fn Wall.new(at: Size) -> Wall {
 
 pub fn walls(world: World) -> List<Wall> {
   sites.dams(world.valley).map(at => {
-    (before, now) = (effort(world.earlier.reaches[at].dam), effort(world.valley.reaches[at].dam))
+    (before, now) = (effort(world.earlier.reaches[at]), effort(world.valley.reaches[at]))
     eased = before.mix(now, smoothstep(0, 0.5, world.fraction))
     Wall { ..Wall(at), load: eased.x, spill: eased.y }
   })
 }
 
-fn effort(dam: Dam?) -> Vec2 {
-  Dam { site, last_release, .. } = dam else return Vec2.zero()
+fn effort(reach: Reach) -> Vec2 {
+  last_release = reach.last_release() else return Vec2.zero()
+  site = reach.site()
   load = F32(last_release.minimum + last_release.turbine) / F32(site.turbine)
   vec2(load, saturate(F32(last_release.spill) / F32(site.turbine)).sqrt())
 }

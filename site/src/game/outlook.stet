@@ -10,7 +10,8 @@ import ./world { World }
 pub data Power { key hour: Int, demand: Int, supply: Int, unmet: Shortfall }
 
 // In parcels. `used` is all that goes through a turbine, at the dam or in its tunnel.
-pub data Flow { key hour: Int, used: Int, spilled: Int }
+// `is_short` is whether the dam lets by less than its minimum flow.
+pub data Flow { key hour: Int, used: Int, spilled: Int, is_short: Bool }
 
 // Water that a dam releases comes `hours` later to the dam in another row.
 pub data Onward { row: Size, hours: Size }
@@ -46,11 +47,14 @@ pub fn Outlook.new(world: World) -> Outlook {
 }
 
 fn row_for(world: World, station: Station) -> Row {
-  now = world.valley.reaches[station.at].dam?.last_release else Release {}
-  releases = [now] + world.plan.days[station.at].map(booked => booked.release)
+  now = world.valley.reaches[station.at].last_release()
+  releases = [now] + world.plan.days[station.at].map(booked => some(booked.release))
   flows = List.filled_by(releases.size, ahead => {
-    Release { minimum, turbine, tunnel, spill, .. } = releases[ahead]
-    Flow { hour: world.hour + ahead, used: minimum + turbine + tunnel, spilled: spill }
+    hour = world.hour + ahead
+    release = releases[ahead] else return Flow { hour, used: 0, spilled: 0, is_short: false }
+    Release { minimum, turbine, tunnel, spill, .. } = release
+    is_short = release.is_short_at(station.site)
+    Flow { hour, used: minimum + turbine + tunnel, spilled: spill, is_short }
   })
 
   onward = [some(station.river), station.tunnel].filter_map(way => Onward {
@@ -59,6 +63,12 @@ fn row_for(world: World, station: Station) -> Row {
   })
 
   Row { at: station.at, name: sites.name(station.at), flows, onward }
+}
+
+// The first booked hour in which the dam at a reach will be short.
+pub fn Outlook.next_short_hour(self, at: Size) -> Int? {
+  row = try @rows.first_where(row => row.at == at)
+  row.flows[1..].first_where(flow => flow.is_short)?.hour
 }
 
 pub fn clock_time(hour: Int) -> Text { "{(hour % hours_in_day).zero_pad(2)}:00" }

@@ -30,9 +30,9 @@ test "each row shows what its dam goes on to do, with its tunnel and its spills"
     world.pass(1)
     for number, row in Outlook(world).rows {
       reach = world.valley.reaches[row.at]
-      done = reach.dam?.last_release else panic("the dam has gone")
+      done = reach.last_release() else panic("the dam has gone")
       used = reach.flowing.size + reach.tunneling.size - done.spill
-      expect row.flows[0] == Flow { hour: world.hour, used, spilled: done.spill }
+      expect row.flows[0] == Flow { hour: world.hour, used, spilled: done.spill, is_short: false }
       expect row.flows[0] == foreseen.rows[number].flows[1]
       tunneled += reach.tunneling.size
       spilled += done.spill
@@ -40,4 +40,41 @@ test "each row shows what its dam goes on to do, with its tunnel and its spills"
   }
 
   expect tunneled > 0 and spilled > 0
+}
+
+fn in_drought() -> World {
+  var world = World()
+  world.weather.hold(vec2(150, 140))  // This picks up the cloud over the tail.
+  world.weather.hold(vec2(1580, 700))
+  world.weather.follow_hand(5)
+  world
+}
+
+test "an hour is marked just when the river gets less than its three, and that's foreseen" {
+  var world = in_drought(), flows = Set<Int>()
+  tail = sites.on_body(42)
+  for _ in 0..4 * 24 {
+    foreseen = Outlook(world).next_short_hour(tail)
+    world.pass(1)
+    reach = world.valley.reaches[tail]
+    is_short = reach.flowing.size < 3
+    expect reach.is_short() == is_short and Outlook(world).rows[0].flows[0].is_short == is_short
+    expect (foreseen == world.hour) == is_short
+    flows.add(reach.flowing.size)
+  }
+
+  expect [0, 2, 3].all(parcels => flows.has(parcels))
+}
+
+test "a new dam isn't short until its first hour, even where a short one stood" {
+  var world = in_drought()
+  tail = sites.on_body(42)
+  while not world.valley.reaches[tail].is_short() { world.pass(1) }
+  world.remove_dam(tail)
+  expect not world.valley.reaches[tail].is_short()
+  world.build_dam(tail)
+  expect not world.valley.reaches[tail].is_short()
+  expect Outlook(world).rows[0].flows[..2].map(flow => flow.is_short) == [false, true]
+  world.pass(1)
+  expect world.valley.reaches[tail].is_short()
 }

@@ -77,7 +77,9 @@ pub fn World.new() -> World {
 
 // ## Time
 
-pub fn World.day(self) -> Int { @hour / hours_in_day - opening_hour / hours_in_day + 1 }
+pub fn day_of(hour: Int) -> Int { hour / hours_in_day - opening_hour / hours_in_day + 1 }
+
+pub fn World.day(self) -> Int { day_of(@hour) }
 pub fn World.time_of_day(self) -> F32 { F32(@hour % hours_in_day) + @fraction }
 
 pub fn World.pass(edit self, hours: F32) {
@@ -131,8 +133,8 @@ fn output_at(valley: Valley, at: Size) -> Output {
     shortfall.can_release(valley.reaches[at], valley.reaches[at].release())
   }
 
-  dam = valley.reaches[at].dam else return Output.nothing()
-  Output(valley, at, dam.last_release)
+  release = valley.reaches[at].last_release() else return Output.nothing()
+  Output(valley, at, release)
 }
 
 // Why this hour's demand isn't met. That too is settled as the hour begins.
@@ -173,7 +175,7 @@ spec fn has_only_built(now: World, before: World, at: Size) -> Bool {
 
 pub fn World.build_dam(edit self, at: Size) {
   claim if fails { identical(self, old self) } else { @valley.reaches[at].dam is not none }
-  claim if succeeds { has_only_built(self, old self, at) }
+  claim if succeeds { has_only_built(self, old self, at) and not @valley.reaches[at].is_short() }
 
   if sites.refuse_dam(@valley, at) is some(refusal) { fail refusal }
   @valley.build_dam(at, sites.site_at(at) else fail Refusal.no_site)

@@ -143,7 +143,7 @@ test "a week of downpour fills every lake and spills, and none of it goes missin
   world.weather.follow_hand(5)
   run_for(edit world, 7 * 24)
   for at in sites.dams(world.valley) {
-    expect (world.valley.reaches[at].dam?.last_release.spill else 0) > 0
+    expect (world.valley.reaches[at].last_release()?.spill else 0) > 0
   }
 
   valley = world.valley
@@ -191,7 +191,7 @@ test "whatever the player does, each dam releases what was booked" (acts: [Act; 
     booked = world.plan.days.map(day => day[0].order())
     world.pass(1)
     for at in sites.dams(world.valley) {
-      done = world.valley.reaches[at].dam?.last_release else panic("the dam has gone")
+      done = world.valley.reaches[at].last_release() else panic("the dam has gone")
       expect (done.turbine, done.tunnel) == (booked[at].turbine, booked[at].tunnel)
     }
   }

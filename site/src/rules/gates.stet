@@ -24,6 +24,8 @@ pub data Release {
 
 pub fn Release.to_river(self) -> Int { @minimum + @turbine + @spill }
 
+pub fn Release.is_short_at(self, site: Site) -> Bool { @to_river() < site.min_flow }
+
 // All that the dam had in that hour, in its lake or arriving.
 pub fn Release.water(self) -> Int { @to_river() + @tunnel + @kept }
 

@@ -9,7 +9,7 @@ test "rain that wasn't planned for stays in the lake, and the booked power is st
   days = timetable.draw_up(start, List.filled(3, List.filled(hours_in_day, Order { turbine: 1 })))
   booked = Release { minimum: 1, turbine: 1, kept: 2 }
   expect days[2][2].release == booked
-  expect play_out(start, days, [[], [], []]).reaches[2].dam?.last_release == booked
-  expect play_out(start, days, [[], [1], [2]]).reaches[2].dam?.last_release
+  expect play_out(start, days, [[], [], []]).reaches[2].last_release() == booked
+  expect play_out(start, days, [[], [1], [2]]).reaches[2].last_release()
     == Release { ..booked, kept: 4 }
 }

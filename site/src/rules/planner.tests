@@ -175,7 +175,7 @@ test "replanned every hour, a dam that makes power never runs short within a day
     demand = List.filled_by(hours_in_day, ahead => Int(needs[(hour * 5 + ahead) % hours_in_day]))
     _ = valley.pass_hour(timetable.orders(plan(valley, demand), 0))
     for at, reach in valley.reaches {
-      done = reach.dam?.last_release else continue
+      done = reach.last_release() else continue
       if done.turbine + done.tunnel > 0 { owed_until[at] = hour + hours_in_day }
       if hour < owed_until[at] { expect reach.flowing.size >= reach.site().min_flow }
     }

@@ -5,7 +5,8 @@ import ./parcels { Parcel, copies }
 const hours_to_seep = 16
 
 // `outlet` is the reach that the dam's tunnel leads to, if it has one. A tunnel takes an hour too.
-pub data Dam { site: Site, outlet: Size? = none, last_release: Release = Release {} }
+// A new dam has no `last_release` until its first hour begins.
+pub data Dam { site: Site, outlet: Size? = none, last_release: Release? = none }
 
 // `below` is the number of the reach that this one runs into. `hill` holds rain that has soaked
 // into the ground at its head, and `flowing` is the water that's on its way down it this hour.
@@ -40,6 +41,13 @@ pub fn Reach.outlet(self) -> Size? {
   claim if @dam is some(dam) { result == dam.outlet } else { result is none }
 
   outlet_of(@dam)
+}
+
+pub fn Reach.last_release(self) -> Release? { (try @dam).last_release }
+
+// Whether its dam let by less than the minimum flow as this hour began.
+pub fn Reach.is_short(self) -> Bool {
+  @last_release() is some(release) and release.is_short_at(@site())
 }
 
 pub fn Reach.stored(self) -> Int { @hill.size + @lake.size }
@@ -77,7 +85,7 @@ pub spec fn keeps_its_water(now: Reach, before: Reach) -> Bool {
 
 // What was let through at the head of the reach when the hour began.
 pub spec fn Reach.release(self) -> Release {
-  @dam?.last_release else Release { spill: @flowing.size }
+  @last_release() else Release { spill: @flowing.size }
 }
 
 // What an hour does to a reach. The parcels that seep from its hill and those that arrive join the
@@ -127,6 +135,7 @@ pub fn Reach.pass_hour(edit self, arriving: [Parcel], order: Order) {
 
 pub fn Reach.build_dam(edit self, site: Site) {
   require @dam is none
+  claim not @is_short()
 
   @dam = Dam { site }
 }

@@ -3,6 +3,7 @@ import icons { Icon }
 import ../game/journey { Journey }
 import ../game/outlook { clock_time }
 import ../game/sites
+import ../game/world { day_of }
 import ../play
 import ../rules/power
 import ./dock { Dot }
@@ -43,6 +44,13 @@ view DamCard(at: Size) {
     </h2>
     <p>"The lake holds {@level} of {@site.capacity} parcels."</p>
     <p>"The river is owed {@site.min_flow} an hour."</p>
+    if play.world.valley.reaches[at].is_short() {
+      <p class="short">
+        "The river is getting {play.world.valley.reaches[at].flowing.size} of its {@site.min_flow}."
+      </p>
+    } else if play.outlook.next_short_hour(at) is some(hour) {
+      <p class="short">"It will run short at {clock_time(hour)} on Day {day_of(hour)}."</p>
+    }
     if @outlet is some(outlet) {
       <p>
         "A parcel makes {@site.drop} MWh here, or {power.tunnel_drop(play.world.valley, at, outlet)} by tunnel."

@@ -1,8 +1,8 @@
-import test_tabs { css, wait }
+import test_tabs { BrowserTab, css, wait }
 import ../game/outlook { clock_time }
 import ../game/sites
 import ../game/world { World }
-import ../looking { drag_on_map, open_world, pixel_of }
+import ../looking { drag_on_map, hold_tail_cloud, open_sea, open_world, pixel_of, run_until }
 
 with test_tabs
 
@@ -40,4 +40,36 @@ test "a dam's label is beside it, and opens a card that can undo its tunnel and 
   tab.click("Take it down")
   expect tab.texts(css(".name")) == ["Tail", "Belly", "Throat"] and tab.count(css(".tag")) == 3
   expect tab.count(css(".dam")) == 0 and tab.count(css(".journey")) == 1
+}
+
+// The marks in the chart of releases, as places among its dots, of which each row has 25.
+fn marked_dots(tab: BrowserTab) -> List<Size> {
+  dots = tab.bounding_boxes(css(".used"))
+  tab.bounding_boxes(css(".releases .short")).filter_map(
+    mark => dots.find_where(
+      dot => mark.x < dot.x + dot.width / 2.0 < mark.x + mark.width
+        and mark.y < dot.y + dot.height / 2.0 < mark.y + mark.height
+    )
+  )
+}
+
+test "in a drought, a dam's card and row foretell its short hours, and then its label is marked" {
+  set_time_limit(480s)
+  tab = open_world(is_paused: true)
+  hold_tail_cloud(tab, over: open_sea)
+  wait(1s)
+  tab.press_in("Tail Dam", "enter")
+  expect tab.is_visible("The river is owed 3 an hour.") and tab.count(css(".short")) == 0
+
+  run_until(tab, "Day 2, 20:00")
+  expect tab.texts(css(".dam .short")) == ["It will run short at 08:00 on Day 3."]
+  expect marked_dots(tab) == List.filled_by(13, k => 12 + k) and tab.count(css(".tag.short")) == 0
+
+  run_until(tab, "Day 3, 08:00")
+  expect tab.texts(css(".dam .short")) == ["The river is getting 2 of its 3."]
+  run_until(tab, "Day 4, 00:00")
+  expect tab.texts(css(".dam .short")) == ["The river is getting 0 of its 3."]
+  expect marked_dots(tab) == List.filled_by(25, k => k)
+  expect tab.count(css(".tag.short svg")) == 1
+  expect tab.attribute("Tail Dam", "aria-description") == "Its river is short"
 }

@@ -74,7 +74,7 @@ pub view PowerKey(outlook: Outlook) {
   </p>
 }
 
-// Each dam is a row, and each hour's release is a dot. The slanting lines follow the water that's
+// Each dam is a row, and each hour's release is a dot, on red if it's short. The slanting lines follow the water that's
 // released for breakfast and for supper down to the next dam.
 pub view ReleaseChart(outlook: Outlook) {
   live row_height = plot_height / F64(max(outlook.rows.size, 4))
@@ -103,6 +103,9 @@ pub view ReleaseChart(outlook: Outlook) {
         y = (F64(number) + 0.5) * @row_height
         for flow in row.flows {
           x = x_of(outlook, flow.hour)
+          if flow.is_short {
+            <rect class="short" x={x - 7.0} y={y - @row_height * 0.4} width="14" height={@row_height * 0.8} rx="1.5"/>
+          }
           if flow.spilled > 0 {
             <circle
               class="spilled"

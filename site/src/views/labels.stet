@@ -1,4 +1,5 @@
 // Each dam's name and output, beside it on the map.
+import icons { Icon }
 import shading { vec2 }
 import ../draw/dams { Wall }
 import ../map/viewport { Viewport }
@@ -17,16 +18,22 @@ pub view Labels(aspect: F32) {
     point = viewport.to_canvas(wall.at + across * wall.half_width + away * 7)
     lean = viewport.on_screen(away)
     shift = (lean / lean.max_abs_component() - vec2(1, 1)) * 50
+    is_short = play.world.valley.reaches[row.at].is_short()
     <button
       class="plain tag"
+      class.short={is_short}
       aria-label="{row.name} Dam"
+      aria-description={if is_short { "Its river is short" } else { none }}
       aria-pressed={play.chosen == row.at}
       style.left="{point.x * 100}%"
       style.top="{point.y * 100}%"
       style.translate="{shift.x}% {shift.y}%"
       on.click={play.choose(row.at)}
     >
-      {row.name}
+      <span>
+        if is_short { <Icon name={icons.triangle_alert}/> }
+        {row.name}
+      </span>
       <small>"{play.world.output(row.at)} MW"</small>
     </button>
   }
