@@ -11,6 +11,7 @@ import ../rules/parcels { Parcel }
 import ../rules/valley { Valley }
 import ./lakes { Lake }
 import ./light { Light }
+import ./riverbeds
 
 // From fresh rain to water that has made power five times or more.
 pub const turn_colors: [u32; 6] = [0xb5f7df, 0x6fbcff, 0xb08cff, 0xff80c8, 0xff7a55, 0xffd431]
@@ -48,10 +49,11 @@ fn add_valley(edit beads: List<Bead>, valley: Valley, lakes: [Lake], elapsed: F3
     }
   }
 
+  short = riverbeds.short_dams(valley)
   for at, reach in valley.reaches {
     for parcel in reach.flowing {
       along = elapsed - lateness(parcel)
-      if 0 <= along < 1 { beads.push(in_river(parcel, valley, at, along)) }
+      if 0 <= along < 1 { beads.push(in_river(parcel, valley, short, at, along)) }
     }
 
     outlet = reach.outlet() else continue
@@ -67,11 +69,13 @@ fn Bead.new(parcel: Parcel, at: Vec2, size: F32, strength: F32) -> Bead {
   Bead { id: parcel.id, at, turns, radius: size * (2.2 + F32(turns) * 0.13), strength }
 }
 
-// Each parcel keeps its own place in the stream, which narrows to a jet at a dam.
-fn in_river(parcel: Parcel, valley: Valley, at: Size, along: F32) -> Bead {
+// Each parcel keeps its own place in the stream, which narrows to a jet at a dam, and to a
+// trickle below those that are `short`.
+fn in_river(parcel: Parcel, valley: Valley, short: [Size], at: Size, along: F32) -> Bead {
   stretch = stretches[at]
   next_radius = stretches.get(stretch.below)?.radii[0] else stretch.radius(1)
   var room = max(mix(stretch.radius(along), next_radius, along.powi(4)) - 3, 0), size: F32 = 1
+  room *= riverbeds.wet_share_at(short, at, along)
   if stretch.is_spring { size = smoothstep(0, 0.4, along) }
   if valley.reaches[at].dam is not none { room *= smoothstep(-0.05, 0.8, along) }
   if valley.reaches.get(stretch.below)?.dam is not none { size *= smoothstep(0.85, 0.35, along) }

@@ -17,6 +17,7 @@ import ./lakes
 import ./land { Land }
 import ./light { Light }
 import ./marks
+import ./riverbeds
 import ./water { Scale }
 import ./wires
 
@@ -80,6 +81,7 @@ pub fn Picture.draw(
   scene = frame.render_to_texture(@width, @height, transparent, (edit pass) => {
     pass.camera = camera
     @draw_ground(edit pass, depths, light)
+    riverbeds.draw(edit pass, world.valley, depths, light)
     islands.draw(edit pass, world, light)
     @draw_towns(edit pass, world, light)
     draw_works(edit pass, world, beads.all(world, all_lakes), light)

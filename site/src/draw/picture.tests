@@ -3,9 +3,11 @@ import shading { Vec2, direction, vec2 }
 import test_tabs { BrowserTab, TestColor, wait }
 import ../game/sites
 import ../looking {
-  color_on_map, colors_around, drag_on_map, is_pale, open_world, point_on_map, redraw,
+  color_on_map, colors_around, drag_on_map, hold_tail_cloud, is_pale, is_water, open_sea,
+  open_world, point_on_map, redraw, run_until, take_down,
 }
 import ../map/coast
+import ../map/dragon
 import ../map/places
 
 with test_tabs
@@ -112,4 +114,30 @@ test "with five dams, gold beads run down the neck and the pearl catches fire" {
   redraw(tab)
   expect has_gold_in_neck(tab)
   expect is_gold(color_on_map(tab, coast.pearl))
+}
+
+// The colors across the river, most of a reach below a dam.
+fn across_river(tab: BrowserTab, hours_to_sea: Size) -> List<TestColor> {
+  stretch = dragon.stretches[sites.on_body(hours_to_sea)]
+  aside = stretch.heading(0.8).perpendicular() * (stretch.radius(0.8) - 2)
+  List.filled_by(11, k => color_on_map(tab, stretch.point(0.8) + aside * (F32(k - 5) / 5)))
+}
+
+fn is_mud(color: TestColor) -> Bool { color.r > color.g > color.b }
+
+test "the river below a short dam is mostly mud, by night and by day, until the dam is gone" {
+  set_time_limit(480s)
+  tab = open_world(is_paused: true)
+  expect across_river(tab, 42).count(is_water) >= 9
+  hold_tail_cloud(tab, over: open_sea)
+  for time in ["Day 4, 00:00", "Day 4, 12:00"] {
+    run_until(tab, time)
+    redraw(tab)
+    expect across_river(tab, 42).count(is_mud) >= 7 and across_river(tab, 22).count(is_mud) <= 2
+  }
+
+  tab.pointer_up()
+  take_down(tab, ["Tail"])
+  redraw(tab)
+  expect across_river(tab, 42).count(is_water) >= 9
 }

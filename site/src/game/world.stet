@@ -175,7 +175,9 @@ spec fn has_only_built(now: World, before: World, at: Size) -> Bool {
 
 pub fn World.build_dam(edit self, at: Size) {
   claim if fails { identical(self, old self) } else { @valley.reaches[at].dam is not none }
-  claim if succeeds { has_only_built(self, old self, at) and not @valley.reaches[at].is_short() }
+  claim if succeeds {
+    has_only_built(self, old self, at) and not @valley.reaches[at].is_short()
+  }
 
   if sites.refuse_dam(@valley, at) is some(refusal) { fail refusal }
   @valley.build_dam(at, sites.site_at(at) else fail Refusal.no_site)

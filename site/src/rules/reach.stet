@@ -84,9 +84,7 @@ pub spec fn keeps_its_water(now: Reach, before: Reach) -> Bool {
 }
 
 // What was let through at the head of the reach when the hour began.
-pub spec fn Reach.release(self) -> Release {
-  @last_release() else Release { spill: @flowing.size }
-}
+pub spec fn Reach.release(self) -> Release { @last_release() else Release { spill: @flowing.size } }
 
 // What an hour does to a reach. The parcels that seep from its hill and those that arrive join the
 // queue in its lake. From the front of that, some go into the tunnel, some through the turbine and

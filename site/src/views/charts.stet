@@ -39,7 +39,12 @@ pub view PowerChart(outlook: Outlook) {
           (F64(power.demand) / @tallest * plot_height, F64(power.supply) / @tallest * plot_height)
         <rect class="demand" x={x} y={plot_height - wanted} width="14" height={wanted} rx="1.5"/>
         <rect class="supply" x={x} y={plot_height - made} width="14" height={made} rx="1.5"/>
-        <Causes unmet={power.unmet} x={x} top={plot_height - wanted} scale={plot_height / @tallest}/>
+        <Causes
+          unmet={power.unmet}
+          x={x}
+          top={plot_height - wanted}
+          scale={plot_height / @tallest}
+        />
       }
     </Sliding>
   </svg>
@@ -74,8 +79,8 @@ pub view PowerKey(outlook: Outlook) {
   </p>
 }
 
-// Each dam is a row, and each hour's release is a dot, on red if it's short. The slanting lines follow the water that's
-// released for breakfast and for supper down to the next dam.
+// Each dam is a row, and each hour's release is a dot, on red if it's short. The slanting lines
+// follow the water that's released for breakfast and for supper down to the next dam.
 pub view ReleaseChart(outlook: Outlook) {
   live row_height = plot_height / F64(max(outlook.rows.size, 4))
 
@@ -104,7 +109,14 @@ pub view ReleaseChart(outlook: Outlook) {
         for flow in row.flows {
           x = x_of(outlook, flow.hour)
           if flow.is_short {
-            <rect class="short" x={x - 7.0} y={y - @row_height * 0.4} width="14" height={@row_height * 0.8} rx="1.5"/>
+            <rect
+              class="short"
+              x={x - 7.0}
+              y={y - @row_height * 0.4}
+              width="14"
+              height={@row_height * 0.8}
+              rx="1.5"
+            />
           }
           if flow.spilled > 0 {
             <circle
