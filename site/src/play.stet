@@ -5,6 +5,7 @@ import widgets/toasts
 import ./game/advice
 import ./game/hand { Hand }
 import ./game/outlook { Outlook }
+import ./game/trial { Trial }
 import ./game/world { World, seconds_per_hour }
 import ./map/dragon { map_size }
 import ./map/viewport { Viewport }
@@ -25,6 +26,13 @@ pub var outlook = Outlook(@world)
 // The charts never show a plan that has been replaced.
 tested claim @outlook == Outlook(@world)
 
+// The site that's pointed at, if something can be built there. Trying it takes a whole plan, so
+// that isn't done on every frame either.
+var trial: Trial? = none
+
+// It's for the site that's pointed at now, and in a paused world it allows for all the rain.
+tested claim if @pace == :paused { @trial == try_site() } else { @trial?.work == try_site()?.work }
+
 // The reach whose dam has been chosen.
 pub var chosen: Size? = none
 
@@ -39,6 +47,12 @@ var pressed_by: Presser? = none
 pub var key_place: Vec2? = none
 
 pub live advice_line = advice.line(@world, @hand, @has_made_rain)
+  + (if @trial is some(trial) {
+    " {advice.about_trial(trial, @outlook.unmet.total())}"
+  } else {
+    ""
+  })
+
 live has_gold_reached_sea = @world.gold_at_sea > 0
 
 task cheer {
@@ -56,21 +70,31 @@ pub fn advance(seconds: F32) {
   if @hand is :raining(_) { @has_made_rain = true }
   @world.weather.follow_hand(seconds)
   @world.pass(seconds * @pace.speed / seconds_per_hour)
-  if @world.hour != @outlook.hour { @outlook = Outlook(@world) }
+  if @world.hour != @outlook.hour { look_ahead() }
 }
 
-pub fn set_pace(choice: Pace) { @pace = choice }
+fn look_ahead() { (@outlook, @trial) = (Outlook(@world), try_site()) }
+
+fn try_site() -> Trial? { Trial.of(@world, try @hand.work()) }
+
+fn follow_hand() {
+  if @hand.work() != @trial?.work { @trial = try_site() }
+}
+
+// Rain has fallen since the site was last tried, and a paused world's figure has to be exact.
+pub fn set_pace(choice: Pace) { (@pace, @trial) = (choice, try_site()) }
 
 pub fn choose(dam: Size?) { @chosen = dam }
 
 pub fn remove_dam(at: Size) {
   @world.remove_dam(at)
-  (@chosen, @outlook) = (none, Outlook(@world))
+  @chosen = none
+  look_ahead()
 }
 
 pub fn fill_tunnel(at: Size) {
   @world.fill_tunnel(at)
-  @outlook = Outlook(@world)
+  look_ahead()
 }
 
 // ## The pointer
@@ -87,12 +111,14 @@ pub fn press(event: PointerEvent) {
   (@pressed_by, @key_place) = (:pointer(event.id), none)
   (at, down) = locate(event)
   @hand.press(edit @world, at, down)
+  follow_hand()
 }
 
 pub fn move(event: PointerEvent) {
   if is_ignored(:pointer(event.id)) { return }
   (at, down) = locate(event)
   @hand.move(edit @world, at, down)
+  follow_hand()
 }
 
 pub fn lift(event: PointerEvent) { lift_hand(:pointer(event.id)) }
@@ -108,13 +134,14 @@ fn lift_hand(by: Presser) {
     return
   }
 
-  @outlook = Outlook(@world)
+  look_ahead()
 }
 
 fn drop_hand(by: Presser) {
   if is_ignored(by) { return }
   @pressed_by = none
   @hand.leave(edit @world)
+  follow_hand()
 }
 
 // ## The keys
@@ -149,6 +176,8 @@ pub fn press_key(event: KeyEvent, viewport: Viewport) {
   } else {
     @hand.move(edit @world, at, down)
   }
+
+  follow_hand()
 }
 
 pub fn lift_key(event: KeyEvent) {

@@ -3,7 +3,10 @@ import shading { Vec2, vec2 }
 import test_tabs { BrowserTab, css, wait }
 import ./game/hand
 import ./game/sites
-import ./looking { first_key_place, nearest_key_place, open_world, point_on_map, walk_on_map }
+import ./looking {
+  first_key_place, hold_tail_cloud, nearest_key_place, number_in, open_world, point_on_map,
+  read_key, tail_hills, take_down, walk_on_map,
+}
 import ./map/places
 
 with test_tabs
@@ -93,4 +96,72 @@ test "any click or drag does the same by the keys as by the mouse" {
   for outcome in ["Click to build", "by tunnel", "Rain soaks"] {
     expect by_keys.any(texts => texts.any(text => text.contains(outcome)))
   }
+}
+
+// The MWh short that the advice gives, once the site is built and now.
+fn read_trial(tab: BrowserTab) -> (Int, Int) {
+  words = tab.texts(css(".advice"))[0].words().list()
+  at = words.find("against") else panic("no site is being tried")
+  (number_in(words[at - 3]), number_in(words[at + 1]))
+}
+
+test "trying Shoulder's site at the opening changes nothing, and building gives what it said" {
+  set_time_limit(480s)
+  tab = open_world(is_paused: true)
+  before = tab.screen()
+  point_on_map(tab, body(16))
+  expect read_trial(tab) == (0, 2854) and read_key(tab) == [0, 0, 2854]
+  point_on_map(tab, body(20))
+  expect tab.texts(css(".advice")) == ["That's too near another dam."]
+  point_on_map(tab, places.towns[3].at)
+  expect tab.screen() == before
+
+  point_on_map(tab, body(16))
+  tab.pointer_down()
+  expect read_trial(tab) == (0, 2854)
+  tab.pointer_up()
+  expect read_key(tab) == [0, 0, 0] and tab.texts(css(".remedy")).all(text => text.is_empty())
+  expect tab.is_visible("Shoulder Dam") and tab.count(css(".short")) == 0
+}
+
+test "a trial is renewed each hour, and on a pause it counts the rain since the hour began" {
+  set_time_limit(480s)
+  tab = open_world()
+  take_down(tab, ["Flank", "Belly"])
+  hold_tail_cloud(tab, over: tail_hills)
+  wait(1s)
+  tab.pointer_up()
+  point_on_map(tab, body(42))
+  tab.pointer_down()
+  point_on_map(tab, body(38))
+  early = read_trial(tab)
+  wait(2s)
+  later = read_trial(tab)
+  expect later.0 != early.0 and later.1 == read_key(tab).sum()
+
+  tab.press("p")
+  (once_dug, now) = read_trial(tab)
+  expect once_dug != later.0 and now == later.1
+  wait(1s)
+  tab.pointer_up()
+  expect read_key(tab).sum() == once_dug
+}
+
+test "the keys' pointer tries a site too, and the figure follows a dam that's taken down" {
+  set_time_limit(480s)
+  tab = open_world(is_paused: true)
+  var at = first_key_place
+  tab.press("tab")
+  walk_on_map(tab, edit at, body(16))
+  expect read_trial(tab) == (0, 2854)
+
+  // The mouse rests on the site while the keys work Tail's card.
+  tab.press_in("Tail Dam", "enter")
+  point_on_map(tab, body(16))
+  tab.press_in("Take it down", "enter")
+  (once_built, now) = read_trial(tab)
+  expect once_built > 0 and now == read_key(tab).sum()
+  tab.pointer_down()
+  tab.pointer_up()
+  expect read_key(tab).sum() == once_built
 }

@@ -4,6 +4,7 @@ import ../rules/power
 import ./hand { Hand, outlet_near }
 import ./sites
 import ./towns { percent_to_grow }
+import ./trial { Trial }
 import ./world { World }
 
 // `has_made_rain` is whether the player has ever held a cloud.
@@ -16,6 +17,11 @@ pub fn line(world: World, hand: Hand, has_made_rain: Bool) -> Text {
     :raining(_) => "Rain soaks into the nearest hill, and seeps out over the next day or two."
     else => next_step(world, has_made_rain)
   }
+}
+
+// What's added to that line while a site is tried. `unmet` is how short the booked hours are now.
+pub fn about_trial(trial: Trial, unmet: Int) -> Text {
+  "The plan would be {trial.unmet.with_commas()} MWh short, against {unmet.with_commas()} now."
 }
 
 fn about_dam(world: World, at: Size) -> Text {

@@ -22,6 +22,25 @@ pub type Hand =
   | raining(offset: Vec2)
   | digging(dam: Size, to: Vec2)
 
+// Something to build.
+pub type Work = dam(Size) | tunnel(dam: Size, outlet: Size)
+
+pub fn Work.build(self, edit world: World) {
+  match self {
+    :dam(at) => world.build_dam(at)
+    :tunnel(dam, outlet) => world.dig_tunnel(dam, outlet)
+  }
+}
+
+// What a click here, or the end of this drag, would try to build.
+pub fn Hand.work(self) -> Work? {
+  match self {
+    :hovering(:river(at)) | :pressing(:river(at), _) => :dam(at)
+    :digging(dam, to) => :tunnel(dam, outlet: try outlet_near(to))
+    else => none
+  }
+}
+
 // `down` is the way on the map that's down on the screen, which says where the clouds appear.
 pub fn aim_at(world: World, at: Vec2, down: Vec2) -> Aim {
   if nearest(sites.dams(world.valley), at, dam_reach) is some(dam) { return :dam(dam) }

@@ -23,7 +23,9 @@ test "following the first advice brings gold water to the sea, and a cheer" {
   expect tab.has_text(css(".advice"), "Click the river to build a dam.")
   site = sites.place(sites.on_body(16))
   point_on_map(tab, site)
-  expect tab.texts(css(".advice")) == ["Click to build Shoulder Dam, 16 hours from the sea."]
+  expect tab.texts(css(".advice")) == [
+    "Click to build Shoulder Dam, 16 hours from the sea. The plan would be 0 MWh short, against 2,854 now.",
+  ]
   drag_on_map(tab, site, site)
   expect tab.texts(css(".advice")) == ["Drag over the hills to make it rain."]
 
