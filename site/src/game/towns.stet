@@ -30,6 +30,9 @@ pub fn Towns.percent_met_today(self) -> Int {
   if @wanted == 0 { 100 } else { @met * 100 / @wanted }
 }
 
+// In megawatt-hours.
+pub fn Towns.unmet_today(self) -> Int { @wanted - @met }
+
 // The demand in each of the 24 hours after this one. It's for the towns as they are, until the
 // day's last hour has settled what they'll be tomorrow.
 pub fn Towns.coming_demand(self, hour: Size) -> List<Int> {

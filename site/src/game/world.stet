@@ -5,6 +5,7 @@ import ../rules/parcels { Parcel }
 import ../rules/plan { Plan }
 import ../rules/shortfall { Output, Shortfall, supply_of }
 import ../rules/valley { Valley }
+import ./day_book { DayBook }
 import ./journey { Journey }
 import ./sites { Refusal }
 import ./towns { Towns }
@@ -36,6 +37,7 @@ pub type World {
   pub readonly earlier: Valley,
   pub readonly plan: Plan,
   outputs: List<Output>,
+  pub readonly book: DayBook,
   pub readonly outflows: List<Outflow> = [],
   pub readonly towns: Towns = Towns(),
   pub readonly earlier_towns: Towns = Towns(),
@@ -51,6 +53,8 @@ pub type World {
   claim sites.dam_count(@valley) <= 8 and sites.tunnel_count(@valley) <= 3
   // The dams' outputs add up to what the towns are getting.
   claim @outputs.size == @valley.reaches.size and supply_of(@outputs) == @towns.supply
+  // The book has a cause for all that the towns have gone without today.
+  claim @book.today.unmet.total() == @towns.unmet_today()
 
 pub fn World.new() -> World {
   valley = sites.dry_valley()
@@ -59,6 +63,7 @@ pub fn World.new() -> World {
     earlier: valley,
     plan: plan_for(valley, Towns(), 0),
     outputs: List.filled(valley.reaches.size, Output.nothing()),
+    book: DayBook(valley),
   }
 
   for hours in first_dams {
@@ -71,6 +76,8 @@ pub fn World.new() -> World {
   world.towns = Towns()
   world.towns.start_hour(world.hour, supply_of(world.outputs))
   world.earlier_towns = world.towns
+  world.book = DayBook(world.valley)
+  world.book.note_hour(world.valley, shortfall.split(world.towns.demand, world.outputs))
   world.plan = plan_for(world.valley, world.towns, world.hour)
   world
 }
@@ -98,6 +105,11 @@ pub fn World.pass(edit self, hours: F32) {
 fn World.start_next_hour(edit self) {
   claim obeying.has_honored(@valley, old @plan.days, 0) and @plan.is_fresh_for(@valley)
   claim @hour == old @hour + 1 and towns.have_begun_hour(@towns, old @towns, @hour)
+  claim if @hour % 24 == 0 {
+    @book.entries[0].day == (old self).day() and @book.entries[0].towns == old @towns
+  } else {
+    identical(@book.entries, old @book.entries)
+  }
 
   (@earlier, @earlier_towns) = (@valley, @towns)
   @hour += 1
@@ -107,6 +119,11 @@ fn World.start_next_hour(edit self) {
   if @outflows.size > 6 { _ = @outflows.remove(0) }
   @outputs = List.filled_by(@valley.reaches.size, at => output_at(@valley, at))
   @towns.start_hour(@hour, supply_of(@outputs))
+  if @hour % hours_in_day == 0 {
+    @book.finish_day(day_of(@hour - 1), @valley, @earlier_towns, @towns)
+  }
+
+  @book.note_hour(@valley, shortfall.split(@towns.demand, @outputs))
   @plan = plan_for(@valley, @towns, @hour)
   @follow_parcel()
 }
@@ -167,9 +184,11 @@ fn World.booked_outputs(self, ahead: Size) -> List<Output> {
 
 // ## Building
 
-// Building takes no time, and leaves the towns, the water and the other dams as they were.
+// Building takes no time, and leaves the towns, this hour's power, the book, the water and the other
+// dams as they were.
 spec fn has_only_built(now: World, before: World, at: Size) -> Bool {
   (now.hour, now.towns) == (before.hour, before.towns)
+    and identical(now.outputs, before.outputs) and identical(now.book, before.book)
     and valley.is_only_built_at(now.valley, before.valley, at)
 }
 
