@@ -124,6 +124,7 @@ h2 small { color: var(--faint); font-size: inherit; font-weight: 400; }
 .heading time { flex: 1; font-size: 17px; white-space: nowrap; }
 .people { color: var(--faint); font-size: 12px; }
 .people strong { color: var(--ink); font-size: 15px; }
+.open-book { align-self: start; }
 
 .power, .releases { width: 100%; height: 112px; margin-block: auto; }
 .power { height: auto; max-height: 96px; }
@@ -159,6 +160,14 @@ h2 small { color: var(--faint); font-size: inherit; font-weight: 400; }
 .help { width: 34rem; background: var(--night); }
 .help p { color: inherit; }
 
+.book { width: 62rem; background: var(--night); }
+.book[open] { display: flex; flex-direction: column; gap: 8px; }
+.book > * { margin-block: 0; }
+.book h2 { display: flex; justify-content: space-between; }
+.book .days { min-height: 0; overflow: auto; }
+.book tr { --row-background: var(--night); }
+.book th { background: var(--night); line-height: 1.2; white-space: normal; }
+
 /* On a small screen, the dock is swiped sideways and the story keeps to its last line. */
 
 @media (max-width: 700px), (max-height: 520px) {
@@ -180,6 +189,9 @@ h2 small { color: var(--faint); font-size: inherit; font-weight: 400; }
   .key { flex-direction: column; justify-content: space-evenly; }
   .key div { flex-direction: row-reverse; justify-content: start; align-items: baseline; gap: 5px; }
   .remedy { grid-area: 1 / 2; align-self: center; }
+  .heading { position: relative; }
+  .open-book { position: absolute; top: 4px; right: 14px; padding-inline: 6px; }
+  .open-book span { display: none; }
 }
 
 @media (max-width: 700px) and (orientation: portrait) {

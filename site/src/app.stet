@@ -8,6 +8,7 @@ import ./draw/picture { Picture }
 import ./game/hand { Hand }
 import ./map/viewport { Viewport }
 import ./play
+import ./views/book { Book }
 import ./views/cards { Card }
 import ./views/dock { Dock }
 import ./views/help { Help }
@@ -89,6 +90,7 @@ view Page() {
       if @has_gpu == false { <p class="no-gpu">"This page needs WebGPU."</p> }
     </div>
     <Dock/>
+    <Book/>
     <Help/>
     <tooltips.Tooltips/>
     <toasts.ToastList/>

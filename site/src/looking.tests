@@ -85,10 +85,14 @@ pub fn hold_tail_cloud(tab: BrowserTab, over: Vec2) {
 pub const tail_hills = vec2(170, 120)
 pub const open_sea = vec2(1580, 700)
 
+pub fn wait_until(tab: BrowserTab, time: Str) {
+  expect becomes_true(300s, () => tab.texts(css("time")) == [time])
+}
+
 // Runs a paused world until the clock shows this time, and pauses it again.
 pub fn run_until(tab: BrowserTab, time: Str) {
   tab.press("f")
-  expect becomes_true(300s, () => tab.texts(css("time")) == [time])
+  wait_until(tab, time)
   tab.press("p")
 }
 

@@ -184,11 +184,12 @@ fn World.booked_outputs(self, ahead: Size) -> List<Output> {
 
 // ## Building
 
-// Building takes no time, and leaves the towns, this hour's power, the book, the water and the other
-// dams as they were.
+// Building takes no time, and leaves the towns, this hour's power, the book, the water and the
+// other dams as they were.
 spec fn has_only_built(now: World, before: World, at: Size) -> Bool {
   (now.hour, now.towns) == (before.hour, before.towns)
-    and identical(now.outputs, before.outputs) and identical(now.book, before.book)
+    and identical(now.outputs, before.outputs)
+    and identical(now.book, before.book)
     and valley.is_only_built_at(now.valley, before.valley, at)
 }
 

@@ -3,6 +3,7 @@ import icons { Icon }
 import ../draw/beads { turn_colors }
 import ../game/outlook { clock_time }
 import ../play { Pace }
+import ./book
 import ./charts { PowerChart, PowerKey, ReleaseChart }
 import ./help
 
@@ -62,6 +63,9 @@ view Heading() {
       <strong>"{play.world.towns.people().with_commas()}"</strong> " people, "
       <strong>"{play.world.towns.percent_met_today()}%"</strong> " of today's need met"
     </p>
+    <button class="small open-book" aria-label="Day book" on.click={book.open()}>
+      <Icon name={icons.book_open}/><span>"Day book"</span>
+    </button>
   </section>
 }
 
