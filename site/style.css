@@ -104,12 +104,23 @@ main .tag[aria-pressed="true"] { outline: 1px solid var(--ink); }
 
 /* The dock */
 
+.dock-frame { display: flex; border-top: 1px solid var(--rule); background: var(--night); }
+main .arrow { display: none; flex: none; place-content: center; width: 22px; padding: 0; border-radius: 0; background: var(--rule); color: var(--lamp); }
+main .arrow.spent { background: none; color: var(--rule); }
+
+@media (max-width: 1099px), (max-height: 520px) and (max-width: 1319px) {
+  main .arrow { display: grid; }
+}
+
 .dock {
+  flex: 1;
   display: grid;
   grid-template-columns: 290px minmax(270px, 384fr) minmax(310px, 434fr) 230px;
   overflow-x: auto;
-  border-top: 1px solid var(--rule);
-  background: var(--night);
+}
+
+@media (prefers-reduced-motion: no-preference) {
+  .dock { scroll-behavior: smooth; }
 }
 
 .dock section { display: flex; flex-direction: column; justify-content: space-between; gap: 4px; padding: 10px 16px; }
@@ -147,7 +158,7 @@ h2 small { color: var(--faint); font-size: inherit; font-weight: 400; }
 .key div { display: flex; flex-direction: column-reverse; }
 .key dt, .key small { color: var(--faint); font-size: 11px; font-weight: 400; }
 .key small { font-size: 10px; }
-.key dd::before { content: ""; display: inline-block; width: 8px; height: 8px; margin-right: 3px; border-radius: 2px; background: var(--cause); }
+.key dd::before, .help [class^="cause-"]::before { content: ""; display: inline-block; width: 8px; height: 8px; margin-right: 3px; border-radius: 2px; background: var(--cause); }
 .remedy { min-height: 1lh; color: var(--lamp); font-size: 12px; font-weight: 600; line-height: 1.3; }
 
 .ledger dl, .turns { display: flex; justify-content: space-between; list-style: none; }
@@ -158,6 +169,8 @@ h2 small { color: var(--faint); font-size: inherit; font-weight: 400; }
 .dot { display: inline-block; width: 9px; height: 9px; margin-right: 4px; border-radius: 50%; }
 
 .help { width: 34rem; background: var(--night); }
+.help h2 { outline: none; }
+.help h3 { font-size: 15px; }
 .help p { color: inherit; }
 
 .book { width: 62rem; background: var(--night); }

@@ -85,7 +85,7 @@ view Page() {
       if @has_gpu == true {
         <Labels aspect={@aspect}/>
         <Card/>
-        <p class="advice">{play.advice_line}</p>
+        <p class="advice"><span>{play.advice_line}</span></p>
       }
       if @has_gpu == false { <p class="no-gpu">"This page needs WebGPU."</p> }
     </div>

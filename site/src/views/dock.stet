@@ -1,4 +1,5 @@
 // The strip below the map, with the clock, the plan and the account of the water.
+import browser
 import icons { Icon }
 import ../draw/beads { turn_colors }
 import ../game/outlook { clock_time }
@@ -7,25 +8,64 @@ import ./book
 import ./charts { PowerChart, PowerKey, ReleaseChart }
 import ./help
 
+// In pixels. It's about one section.
+const scroll_step = 290
+
+// A narrow window has an arrow at each end, since a phone shows no scroll bar.
 pub view Dock() {
-  <footer class="dock">
-    <Heading/>
-    <section class="booked">
-      <h2>
-        "Power booked"
-        <small class="now">
-          "{play.world.towns.supply.with_commas()} of {play.world.towns.demand.with_commas()} MW now"
-        </small>
-      </h2>
-      <PowerChart outlook={play.outlook}/>
-      <PowerKey outlook={play.outlook}/>
-    </section>
-    <section>
-      <h2>"Releases booked" <small>"lines follow the water down"</small></h2>
-      <ReleaseChart outlook={play.outlook}/>
-    </section>
-    <Ledger/>
+  var strip: HTMLElement? = none
+  var is_at_start = true
+  var is_at_end = false
+
+  fn scroll(pixels: Int) {
+    box = @strip else return
+    box.scroll_by(left: pixels)
+  }
+
+  fn note_scroll() {
+    box = @strip else return
+    @is_at_start = box.scroll_left < 1.0
+    @is_at_end = box.scroll_left > F64(box.scroll_width - box.client_width - 1)
+  }
+
+  <footer class="dock-frame">
+    <button
+      class="plain arrow"
+      class.spent={@is_at_start}
+      aria-label="Scroll the dock left"
+      on.click={scroll(-scroll_step)}
+    >
+      <Icon name={icons.chevron_left}/>
+    </button>
+    <div class="dock" on.mount={@strip = element} on.scroll={note_scroll()}><Sections/></div>
+    <button
+      class="plain arrow"
+      class.spent={@is_at_end}
+      aria-label="Scroll the dock right"
+      on.click={scroll(scroll_step)}
+    >
+      <Icon name={icons.chevron_right}/>
+    </button>
   </footer>
+}
+
+view Sections() {
+  <Heading/>
+  <section class="booked">
+    <h2>
+      "Power booked"
+      <small class="now">
+        "{play.world.towns.supply.with_commas()} of {play.world.towns.demand.with_commas()} MW now"
+      </small>
+    </h2>
+    <PowerChart outlook={play.outlook}/>
+    <PowerKey outlook={play.outlook}/>
+  </section>
+  <section>
+    <h2>"Releases booked" <small>"lines follow the water down"</small></h2>
+    <ReleaseChart outlook={play.outlook}/>
+  </section>
+  <Ledger/>
 }
 
 view Heading() {

@@ -1,8 +1,9 @@
-import test_tabs { BrowserTab, css, wait }
+import test_tabs { BrowserTab, css, open_blank_tab, wait }
 import ../game/outlook { Outlook }
+import ../game/sites
 import ../game/world { World }
 import ../looking {
-  hold_tail_cloud, number_in, open_world, read_key, run_until, tail_hills, take_down,
+  hold_tail_cloud, number_in, open_world, read_key, run_until, tail_hills, take_down, point_on_map,
 }
 
 with test_tabs
@@ -98,4 +99,45 @@ test "after a week of rain on four dams, the towns are short only of turbines" {
   expect tab.has_text(css(".people"), "110,000 people")
   expect read_key(tab) == [2000, 0, 0] and read_bar(tab, 3, 2200) == [1600, 0, 0, 600]
   expect tab.texts(css(".remedy")) == ["Build a dam or dig a tunnel."]
+}
+
+fn is_in_view(tab: BrowserTab, selector: Str) -> Bool {
+  dock = tab.bounding_box(css(".dock"))
+  tab.bounding_boxes(css(selector))
+    .all(box => dock.x <= box.x and box.x + box.width <= dock.x + dock.width + 0.5)
+}
+
+test "in a narrow window, arrows bring each part of the dock into view" {
+  set_time_limit(480s)
+  tab = open_blank_tab()
+  tab.set_reduced_motion(true)
+  tab.resize(1100, 720)
+  tab.visit("/")
+  expect not tab.is_visible("Scroll the dock right")
+  tab.resize(390, 664)
+  wait(200ms)
+  expect is_in_view(tab, ".open-book") and not is_in_view(tab, ".key")
+  for part in [".power, .key div, .remedy", ".releases", ".ledger dl"] {
+    expect tab.count(css(".spent:last-child")) == 0
+    tab.click("Scroll the dock right")
+    wait(1s)
+    expect is_in_view(tab, part)
+  }
+
+  expect tab.count(css(".spent:last-child")) == 1
+  tab.click("Scroll the dock left")
+  wait(1s)
+  expect not is_in_view(tab, ".ledger dl") and not tab.overflows_horizontally(css("html"))
+}
+
+test "the map keeps its size when the remedy goes, and on a phone a trial fits above it" {
+  set_time_limit(480s)
+  tab = open_world(390, 664, is_paused: true)
+  map = tab.bounding_box(css("canvas"))
+  point_on_map(tab, sites.place(sites.on_body(16)))
+  expect tab.has_text(css(".advice"), "against 2,854 now")
+  expect tab.bounding_box(css(".advice span")).height <= map.y
+  tab.pointer_down()
+  tab.pointer_up()
+  expect not tab.is_visible("Make rain over the hills.") and tab.bounding_box(css("canvas")) == map
 }

@@ -1,6 +1,8 @@
 // The keys, and the dialog that explains the world.
 import widgets/dialog
 import widgets/shortcuts { Command }
+import ../game/day_book { days_kept }
+import ../game/towns { percent_to_grow }
 import ../play
 import ./book
 
@@ -33,7 +35,8 @@ pub view Help() {
   if not @is_open { return }
 
   <dialog.Dialog class="help" aria-label="How it works" on.close={@is_open = false}>
-    <h2>"How it works"</h2>
+    // Without the focus here, it would open scrolled down to its button.
+    <h2 tabindex="-1" autofocus>"How it works"</h2>
     <p>
       "Each bead is a parcel of rain, and changes color at each turbine that it turns. It takes two "
       "days to run from the dragon's tail to its mouth, so water that's released for breakfast at "
@@ -41,8 +44,8 @@ pub view Help() {
     </p>
     <p>
       "Every hour, a planner books the coming day's releases. It counts only on rain that has "
-      "fallen, and sets each river's minimum flow aside first. Red in the chart, and in the towns' "
-      "windows, is demand that it can't meet. White plumes are water spilled unused."
+      "fallen, and sets each river's minimum flow aside first. Red in the towns' windows is "
+      "demand that it can't meet. White plumes are water spilled unused."
     </p>
     <ul>
       <li><strong>"Click the river"</strong> " to build a dam, on the body or on a leg."</li>
@@ -58,6 +61,41 @@ pub view Help() {
         " Tab to the map and point with the arrows. Press Space to click, or hold it to drag."
       </li>
     </ul>
+    <h3>"When the towns are short"</h3>
+    <p>
+      "The power chart colors unmet demand by its cause, and its key adds each one up over the 24 "
+      "booked hours. If they'd meet under {percent_to_grow}% of the need, a line says what to do."
+    </p>
+    <ul>
+      <li>
+        <strong class="cause-few_turbines">"Too few turbines:"</strong>
+        " more than the dams could make with every turbine and tunnel full. Build or dig."
+      </li>
+      <li>
+        <strong class="cause-empty_lakes">"Empty lakes:"</strong>
+        " there are turbines for it, but no water at them. Make rain."
+      </li>
+      <li>
+        <strong class="cause-water_saved">"Water saved:"</strong>
+        " the water is there, but the planner is keeping it for later. Make rain."
+      </li>
+    </ul>
+    <p>
+      "To try a site, point where a dam can go, or drag a tunnel to a ring. The line above the map "
+      "says how short the plan would be with it. Pause, and that figure is exact."
+    </p>
+    <h3>"When a river is short"</h3>
+    <p>
+      "A dam is short when it lets by less than its minimum flow. The river below it runs low, and "
+      "its label turns red. Red in the chart of releases marks each short hour, and the dam's card "
+      "says when the next is due."
+    </p>
+    <h3>"The day book"</h3>
+    <p>
+      "Each midnight adds a row, with what the towns went without and why, and where the rain went. "
+      "It keeps {days_kept} days. Nothing is saved, so a reload starts again. The book's button is "
+      "in the dock, which scrolls sideways in a narrow window."
+    </p>
     <shortcuts.Sheet commands={commands}/>
     <footer>
       <button class="primary" on.click={@is_open = false}>"Back to the river"</button>

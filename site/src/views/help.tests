@@ -13,6 +13,11 @@ test "the keys set the pace and open the help" {
   expect tab.attribute("Fast", "aria-pressed") == "true"
   tab.press("?")
   expect tab.has_text(role(:dialog), "Each bead is a parcel of rain")
+  expect tab.bounding_box(css(".help h2")).y > 0.0
+  for topic in ["Too few turbines", "To try a site", "A dam is short", "Open the day book"] {
+    expect tab.has_text(role(:dialog), topic)
+  }
+
   tab.click("Back to the river")
   expect tab.count(role(:dialog)) == 0
 }
