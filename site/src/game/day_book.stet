@@ -22,6 +22,11 @@ fn Water.since(self, start: Water) -> Water {
 // What's added up over a day's hours. `spilled` and `short_hours` are for all the dams together.
 pub data Tally { unmet: Shortfall = Shortfall(), spilled: Int = 0, short_hours: Int = 0 }
 
+// Whether the three causes add up to all that the towns have gone without since midnight.
+pub spec fn Tally.accounts_for(self, towns: Towns) -> Bool {
+  @unmet.few_turbines + @unmet.empty_lakes + @unmet.water_saved == towns.unmet_today()
+}
+
 pub type Growth = grew | steady | shrank
 
 // One finished day. `towns` are as they were in its last hour, and `growth` is what they then did.
@@ -32,8 +37,7 @@ pub type Entry {
   pub readonly tally: Tally,
   pub readonly water: Water,
 }
-  // The three causes add up to all that the towns went without.
-  claim @tally.unmet.total() == @towns.unmet_today()
+  claim @tally.accounts_for(@towns)
 
 // `entries` has the newest first. `start` is the water's account as today began.
 pub type DayBook {
@@ -57,7 +61,7 @@ pub fn DayBook.note_hour(edit self, valley: Valley, unmet: Shortfall) {
 
 // `towns` and `tomorrow` are the towns on each side of midnight.
 pub fn DayBook.finish_day(edit self, day: Int, valley: Valley, towns: Towns, tomorrow: Towns) {
-  proved require @today.unmet.total() == towns.unmet_today()
+  proved require @today.accounts_for(towns)
   claim @today.unmet.total() == 0
   claim @entries.size == min(old @entries.size + 1, 30) and @entries[0].day == day
   claim every k in 1..@entries.size { identical(@entries[k], (old @entries)[k - 1]) }

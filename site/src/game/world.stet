@@ -54,7 +54,7 @@ pub type World {
   // The dams' outputs add up to what the towns are getting.
   claim @outputs.size == @valley.reaches.size and supply_of(@outputs) == @towns.supply
   // The book has a cause for all that the towns have gone without today.
-  claim @book.today.unmet.total() == @towns.unmet_today()
+  claim @book.today.accounts_for(@towns)
 
 pub fn World.new() -> World {
   valley = sites.dry_valley()
@@ -167,8 +167,10 @@ pub fn World.coming_supply(self) -> List<Int> {
 }
 
 pub fn World.coming_shortfalls(self) -> List<Shortfall> {
-  claim result.size == 24 and every ahead, hour in result {
-    hour.total() == max(@towns.coming_demand(@hour)[ahead] - @coming_supply()[ahead], 0)
+  claim result.size == 24 and every ahead, unmet in result {
+    if @booked_outputs(ahead) returns outputs {
+      unmet.total() == max(@towns.coming_demand(@hour)[ahead] - supply_of(outputs), 0)
+    }
   }
 
   demand = @towns.coming_demand(@hour)

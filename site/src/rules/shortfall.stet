@@ -74,11 +74,20 @@ pub fn Output.new(valley: Valley, at: Size, release: Release) -> Output {
   bore = reach.site().turbine
   wide_open = Order { turbine: bore, tunnel: bore }
   most = gates.share(reach.site(), reach.outlet() is not none, release.water(), wide_open)
+  proof makes_no_more(valley, at, release, most)
   Output {
     made: power.output(valley, at, release),
     possible: power.output(valley, at, most),
     full: power.output(valley, at, Release { turbine: bore, tunnel: bore }),
   }
+}
+
+// A release makes no more than one that uses as many parcels, with as many of them by the tunnel.
+proof fn makes_no_more(valley: Valley, at: Size, less: Release, more: Release) {
+  require at < valley.reaches.size and less.tunnel <= more.tunnel
+  require less.minimum + less.turbine + less.tunnel <= more.minimum + more.turbine + more.tunnel
+  require if valley.reaches[at].outlet() is none { more.tunnel == 0 }
+  claim if power.output(valley, at, less) returns a { if power.output(valley, at, more) returns b { a <= b } }
 }
 
 pub fn supply_of(outputs: [Output]) -> Int { outputs.sum(output => output.made) }
