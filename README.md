@@ -7,7 +7,7 @@ A river in the shape of a dragon runs from the mountains to the sea in two days.
 - **Drag over the hills** to bring the nearest cloud and make it pour.
 - **Click a dam** to read about it, fill its tunnel or take it down.
 
-The charts show the plan, and a card tells the story of one ringed parcel. The towns grow after a day on which 95% of their need was met, and shrink after one below 75%. P pauses, F goes fast and ? opens the help. With a keyboard, Tab to the map and point with the arrows, and then press Space or Enter to click, or hold it to drag. Nothing is saved, not even the day book, so a reload starts again.
+The charts show the plan, and a card tells the story of one ringed parcel. The towns grow after a day on which 95% of their need was met, and shrink after one below 75%. P pauses, F goes fast, D opens the day book and ? opens the help. With a keyboard, Tab to the map and point with the arrows, and then press Space or Enter to click, or hold it to drag. Nothing is saved, not even the day book, so a reload starts again. In a narrow window the dock scrolls sideways, and has an arrow at each end.
 
 It's drawn by WebGPU, so it needs a browser that has that.
 
@@ -42,10 +42,14 @@ These are proved for any river that runs downhill, with any dams, tunnels and ra
 These are proved of the world on the page, whatever the player does.
 
 - **The plan is always for the valley as it stands.** Nothing but rain has happened to the valley since it was made. Each hour, the dams do what it booked for that hour, and a new one is made.
-- **Building takes no time.** Putting up or taking down a dam or a tunnel leaves the hour, the towns and every other reach as they were, and loses no parcel.
+- **Building takes no time.** Putting up or taking down a dam or a tunnel leaves the hour, its power, the towns, the day book and every other reach as they were, and loses no parcel. A dam that has just been built isn't short.
 - **A dam owes its river three parcels an hour on the body, and one on a leg.**
 - **There are at most eight dams and three tunnels,** and one that's refused changes nothing.
 - **The towns only grow or shrink at midnight,** by the 95% and 75% above, of that one day's need. They stay between a smallest and a largest size. Each hour they want just what they forecast for it an hour before, even as they grow.
+- **The three causes are never negative, and add up to exactly the unmet demand,** in this hour, in each booked hour and in each day of the book.
+- **Each day's rain equals what came to the sea, plus the change in what's stored or traveling.**
+- **The book gains one row at each midnight, and at no other time.** It goes on top, and the others stay as they were, up to 30 in all.
+- **A remedy is chosen by the 95% and the half above,** and never names a dam when there are eight, or a tunnel when there are three. Giving it the booked hours' figures, and finding whether any site is left, are only tested.
 
 A dam sets aside one day's minimum flow, for its own river first, and no more than that even in a long drought. What's left goes to any dam below that would run short that day, if it can get there in time, and only then to power. The minimum flow passes through the turbine, and makes a little power as it goes. A river is only owed a minimum where it has a dam.
 
@@ -61,9 +65,12 @@ These are only tested.
 - That the minimum flow stays ahead of power from one plan to the next. The proofs let a dam count on a booking above it, which the next hour's plan could withdraw. On generated rivers that are planned again every hour, a dam that makes power never runs short within a day.
 - That the plans are good ones, and are made for the right hours' demand. A planner that never made power would keep every rule above. Tests check that it serves the greatest need first, times a release for the next dam's supper, and makes room before a flood. They also check on generated rivers that the day which its search has in mind is the one that's booked. It's a greedy search, so it isn't always the best.
 - How fast a hill seeps. The plan, the river and their claims share one function for that. It's proved to give up some of a wet hill's water, and never more than there is.
+- How the unmet demand is shared among its causes. Full and possible power are compared with a count made parcel by parcel, and with every way to share a dam's water.
+- Which hours are short, and which hours and parcels a day's row counts. A book that counted no rain would keep the rule above, so tests add up the same days from outside.
+- That building gives the figure that was shown. A site is tried by building in a copy of the world, which can't change the real one. Tests compare that with a click or a drag at every place on the river, and after every event of every page test, a paused page's figure is compared with a fresh one.
 - That the charts show the current plan. The page keeps a summary of it, which is compared with a fresh one after every event of every page test.
 - The clock, the weather, the sums of power and of demand, the count of gold parcels, where dams and tunnels may go, the pointer and the keys. A world that refused every dam or tunnel would keep the rules above too.
-- What's shown. Page tests look in the picture for the river, lakes, dams, tunnels, beads, plumes, clouds, rain, wires and towns, and read the page's text and charts. They use a software GPU, and the page hasn't been tried on a real one.
+- What's shown. Page tests look in the picture for the river, its bare bed, lakes, dams, tunnels, beads, plumes, clouds, rain, wires and towns, and read the page's text and charts. They use a software GPU, and the page hasn't been tried on a real one.
 
 A proof says nothing about a call that panics. Indexes, overflow and each `require` are checked at run time, wherever they aren't proved. One such check is that a new tunnel runs downhill, and a test tries that for every tunnel that the player may dig.
 
@@ -73,10 +80,10 @@ It's all in site/src.
 
 | Folder | What's in it |
 |-|-|
-| rules | The water, in whole parcels and hours, and most of the claims. Start with valley.stet. planner.stet searches for good releases, and timetable.stet cuts those down to what the rules allow. plan.stet ties the result to its valley, and obeying.stet proves that the river can follow it. |
+| rules | The water, in whole parcels and hours, and most of the claims. Start with valley.stet. planner.stet searches for good releases, and timetable.stet cuts those down to what the rules allow. plan.stet ties the result to its valley, and obeying.stet proves that the river can follow it. shortfall.stet splits unmet demand into its causes. |
 | map | The shape of the dragon, the coast and the towns. |
-| game | The world and its clock, the weather, and what the pointer does. |
+| game | The world and its clock, the weather, the day book, and what the pointer does. |
 | draw | The shaders. picture.stet puts a frame together. |
-| views | The dock, the charts and the cards. play.stet, beside app.stet, has their state. |
+| views | The dock, the charts, the cards and the dialogs. play.stet, beside app.stet, has their state. |
 
-The page uses Stet's look, icons, dialog, toasts, tooltips and shortcuts. The map's own keys don't go through shortcuts, since they have to hear Space being let go. It leaves out extra/zoomable and extra/gestures, since the whole map always shows and a drag makes rain. It leaves out extra/data_table too, since the bookings are drawn as a chart, with lines from row to row.
+The page uses Stet's look, icons, dialog, toasts, tooltips and shortcuts, and extra/data_table for the day book. The map's own keys don't go through shortcuts, since they have to hear Space being let go. It leaves out extra/zoomable and extra/gestures, since the whole map always shows and a drag makes rain. The bookings aren't in a data table, since they're drawn as a chart, with lines from row to row.
