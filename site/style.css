@@ -184,7 +184,7 @@ h2 small { color: var(--faint); font-size: inherit; font-weight: 400; }
 /* On a small screen, the dock is swiped sideways and the story keeps to its last line. */
 
 @media (max-width: 700px), (max-height: 520px) {
-  .dock { grid-template-columns: 290px 290px 330px 230px; scroll-snap-type: x proximity; }
+  .dock { grid-template-columns: 290px 290px 330px 230px; scroll-snap-type: x mandatory; }
   .dock section { padding-block: 6px; scroll-snap-align: start; }
   .power, .releases { height: 78px; }
   .advice { inset: 4px 4px auto; padding: 2px 10px; font-size: 12px; }
@@ -196,10 +196,10 @@ h2 small { color: var(--faint); font-size: inherit; font-weight: 400; }
 
 /* A low window has no height to spare, so the key goes beside its chart. */
 
-@media (orientation: landscape) and (max-height: 520px) {
+@media (max-height: 520px), (max-width: 700px) and (max-height: 600px), (max-width: 700px) and (min-aspect-ratio: 3 / 5) {
   .dock { grid-template-columns: 290px 470px 330px 230px; }
   .dock .booked { display: grid; grid-template: auto 1fr / 258px 1fr; grid-auto-flow: column; gap: 4px 12px; }
-  .key { flex-direction: column; justify-content: space-evenly; }
+  .key { flex-direction: column; justify-content: space-evenly; scroll-margin: 12px; scroll-snap-align: start; }
   .key div { flex-direction: row-reverse; justify-content: start; align-items: baseline; gap: 5px; }
   .remedy { grid-area: 1 / 2; align-self: center; }
   .heading { position: relative; }

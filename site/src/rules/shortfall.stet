@@ -87,7 +87,9 @@ proof fn makes_no_more(valley: Valley, at: Size, less: Release, more: Release) {
   require at < valley.reaches.size and less.tunnel <= more.tunnel
   require less.minimum + less.turbine + less.tunnel <= more.minimum + more.turbine + more.tunnel
   require if valley.reaches[at].outlet() is none { more.tunnel == 0 }
-  claim if power.output(valley, at, less) returns a { if power.output(valley, at, more) returns b { a <= b } }
+  claim if power.output(valley, at, less) returns a {
+    if power.output(valley, at, more) returns b { a <= b }
+  }
 }
 
 pub fn supply_of(outputs: [Output]) -> Int { outputs.sum(output => output.made) }

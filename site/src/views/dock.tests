@@ -130,6 +130,19 @@ test "in a narrow window, arrows bring each part of the dock into view" {
   expect not is_in_view(tab, ".ledger dl") and not tab.overflows_horizontally(css("html"))
 }
 
+test "in a window that's low too, the key has its own stop, and takes no room from the map" {
+  tab = open_blank_tab()
+  tab.set_reduced_motion(true)
+  tab.resize(390, 600)
+  tab.visit("/")
+  expect tab.bounding_box(css(".dock")).height < 112.0
+  for part in [".power", ".key div, .remedy", ".releases", ".ledger dl"] {
+    tab.click("Scroll the dock right")
+    wait(1s)
+    expect is_in_view(tab, part)
+  }
+}
+
 test "the map keeps its size when the remedy goes, and on a phone a trial fits above it" {
   set_time_limit(480s)
   tab = open_world(390, 664, is_paused: true)
