@@ -159,7 +159,7 @@ h2 small { color: var(--faint); font-size: inherit; font-weight: 400; }
 .key dt, .key small { color: var(--faint); font-size: 11px; font-weight: 400; }
 .key small { font-size: 10px; }
 .key dd::before, .help [class^="cause-"]::before { content: ""; display: inline-block; width: 8px; height: 8px; margin-right: 3px; border-radius: 2px; background: var(--cause); }
-.remedy { min-height: 1lh; color: var(--lamp); font-size: 12px; font-weight: 600; line-height: 1.3; }
+.remedy { min-height: 1lh; color: var(--lamp); font-size: 12px; font-weight: 600; line-height: 1.3; white-space: nowrap; }
 
 .ledger dl, .turns { display: flex; justify-content: space-between; list-style: none; }
 .ledger dl div { display: flex; flex-direction: column-reverse; }
