@@ -7,7 +7,7 @@ A river in the shape of a dragon runs from the mountains to the sea in two days.
 - **Drag over the hills** to bring the nearest cloud and make it pour.
 - **Click a dam** to read about it, fill its tunnel or take it down.
 
-The charts show the plan, and a card tells the story of one ringed parcel. The towns grow after a day on which 95% of their need was met, and shrink after one below 75%. P pauses, F goes fast, D opens the day book and ? opens the help. With a keyboard, Tab to the map and point with the arrows, and then press Space or Enter to click, or hold it to drag. Nothing is saved, not even the day book, so a reload starts again. In a narrow window the dock scrolls sideways, and has an arrow at each end.
+The charts show the plan, and a card tells the story of one ringed parcel. The towns grow after a day on which 95% of their need was met, and shrink after one below 75%. P pauses, F goes fast, S works the "Spend it today" switch, D opens the day book and ? opens the help. With a keyboard, Tab to the map and point with the arrows, and then press Space or Enter to click, or hold it to drag. Nothing is saved, not even the day book, so a reload starts again. In a narrow window the dock scrolls sideways, and has an arrow at each end.
 
 It's drawn by WebGPU, so it needs a browser that has that.
 
@@ -26,6 +26,14 @@ It's drawn by WebGPU, so it needs a browser that has that.
 **Point at a site,** or drag a tunnel to an outlet, and the advice says how many MWh short the booked hours would be once it's built, and how many they are now. That's renewed every hour, and when the world is paused. Trying a site changes nothing, and while the world is paused, building there gives just the figure that was shown.
 
 **The day book** opens from the dock, or with D, and the world runs on behind it. It has the last 30 finished days, newest first. Each midnight adds a row for the hours from 00:00 to 23:00, or from 16:00 on Day 1. A row has the day's people, the percent met, what the towns then did, the MWh short by cause, and the parcels spilled and short hours of all the dams, even those since taken down. Its water is the change in the dock's count of parcels from one midnight to the next, or from the opening. So parcels that run down the last reach at 23:00 come to the sea on that day, and so does rain that falls on the sea.
+
+## Spending it today
+
+**"Spend it today"** is a switch in the dock, and it starts off. While it's on, the planner stops saving water for tomorrow's towns. It draws the lakes down, by turbines and tunnels, to meet as much as it can of the demand in the rest of today, up to and including 23:00, and still times the releases among those hours. The booked hours after midnight are planned as usual, with what's left. The minimum flow still comes first, so what's set aside for a river isn't spent, and can still show as water saved.
+
+**Turning it on or off makes a new plan at once,** even while the world is paused, and the charts, the key, the remedy and a site that's being tried all follow it. It never changes the hour that's under way. Building or taking down a dam or a tunnel leaves the switch as it is.
+
+**It turns itself off at midnight.** From 23:00 none of today's hours is left to book, so the switch moves but the plan stays, and the next day is just as it would have been. A player who never touches it gets exactly the game that they had before there was one.
 
 ## The rules, and what's proved
 
