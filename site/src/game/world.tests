@@ -1,5 +1,6 @@
 import shading { vec2 }
 import ../map/dragon
+import ../rules/gates { Release }
 import ../rules/planner
 import ../rules/power
 import ../rules/shortfall { causes }
@@ -291,6 +292,45 @@ test "the coming day is planned again each hour, and after each kind of building
   expect is_planned_afresh(world) and world.plan.days[flank].all(hour => hour.release.tunnel == 0)
   world.remove_dam(flank)
   expect is_planned_afresh(world) and world.plan.days[flank].all(hour => hour.release.kept == 0)
+}
+
+// Runs for some hours, and mixes every booking of every plan into one number.
+fn trace_plans(edit world: World, hours: Size) -> Int {
+  var mixed = 0
+  for _ in 0..hours {
+    for at in sites.dams(world.valley) {
+      for booked in world.plan.days[at] {
+        Release { minimum, turbine, tunnel, spill, kept } = booked.release
+        for parcels in [minimum, turbine, tunnel, spill, kept] {
+          mixed = (mixed * 1009 + parcels) % 1_000_000_007
+        }
+      }
+    }
+
+    world.pass(1)
+  }
+
+  mixed
+}
+
+// These numbers were taken from the game as it was before it had "Spend it today".
+test "a player who never spends gets the same plans as ever, in a flood and in a drought" {
+  var world = World()
+  expect trace_plans(edit world, 36) == 282_391_275
+  world.build_dam(sites.on_body(16))
+  world.build_dam(site_on_leg(0))
+  world.dig_tunnel(sites.on_body(32), sites.on_body(25))
+  world.weather.hold(vec2(170, 120))
+  world.weather.follow_hand(5)
+  expect trace_plans(edit world, 48) == 552_109_472
+  world.remove_dam(sites.on_body(22))
+  world.fill_tunnel(sites.on_body(32))
+  world.weather.hold(vec2(1580, 700))
+  world.weather.follow_hand(5)
+  expect trace_plans(edit world, 6 * 24) == 886_327_517
+  expect world.book.entries.map(entry => entry.towns.percent_met_today())
+    == [51, 49, 60, 76, 91, 95, 100, 98, 95, 86]
+  expect world.book.entries[0].tally.short_hours == 24
 }
 
 fn perform(edit world: World, act: Act) {
