@@ -12,6 +12,12 @@ import ./valley { Valley }
 const comfortable_level = 0.4
 const dire_share = 0.55
 
+// In an hour that's spent on, the least megawatt-hour is worth more than any journey after
+// midnight. `spending_base` is added to the shortfall, so that meeting more counts ahead of meeting
+// it evenly.
+const spending_weight = 500.0
+const spending_base = 3000
+
 // A parcel that makes up a river's minimum flow is worth more than all the power of any journey.
 const worth_of_minimum = 1e9
 
@@ -21,22 +27,45 @@ data Choice { move: Move, worth: F64 }
 
 // `shortfall` is the demand that's still unmet in each hour. `choices` has a row for each station,
 // with an item for each hour and one more for tomorrow.
-type Draft { stations: List<Station>, shortfall: List<Int>, peak: Int, choices: List<List<Choice>> }
-
-// `demand` is in megawatts, for each hour starting with the next.
-pub fn plan(valley: Valley, demand: [Int]) -> List<Day> {
-  require demand.size == hours_in_day
-  claim timetable.is_sound_for(valley, result)
-
-  timetable.draw_up(valley, wishes(valley, demand))
+type Draft {
+  stations: List<Station>,
+  shortfall: List<Int>,
+  peak: Int,
+  choices: List<List<Choice>>,
+  hours_to_spend: Size,
 }
 
-fn wishes(valley: Valley, demand: [Int]) -> List<List<Order>> {
-  var draft = Draft(stations.survey(valley), demand)
+// `demand` is in megawatts, for each hour starting with the next. No water is saved from the first
+// `hours_to_spend` of them, and the others get what's left.
+pub fn plan(valley: Valley, demand: [Int], hours_to_spend: Size = 0) -> List<Day> {
+  require demand.size == hours_in_day and hours_to_spend <= hours_in_day
+  claim timetable.is_sound_for(valley, result)
+
+  timetable.draw_up(valley, wishes(valley, search(valley, demand, hours_to_spend)))
+}
+
+// A greedy search can go wrong, so the thrifty draft stands unless spending beats it. The rivers
+// are compared first.
+fn search(valley: Valley, demand: [Int], hours_to_spend: Size) -> Draft {
+  surveyed = stations.survey(valley)
+  thrifty = draft_in_turns(surveyed, demand, 0)
+  if hours_to_spend == 0 { return thrifty }
+
+  [thrifty, draft_in_turns(surveyed, demand, hours_to_spend)].min_by(
+    draft => (-draft.total_minimum(), draft.unmet_in(hours_to_spend))
+  ) else panic("there are no drafts")
+}
+
+fn draft_in_turns(surveyed: [Station], demand: [Int], hours_to_spend: Size) -> Draft {
+  var draft = Draft(surveyed, demand, hours_to_spend)
 
   // Late water goes first, since it has the fewest hours to choose from.
   for hour in reverse 0..hours_in_day { draft.place_free_water(hour) }
 
+  draft
+}
+
+fn wishes(valley: Valley, draft: Draft) -> List<List<Order>> {
   var orders = List.filled(valley.reaches.size, List.filled(hours_in_day, Order {}))
   for station in draft.stations {
     orders[station.at] =
@@ -46,7 +75,7 @@ fn wishes(valley: Valley, demand: [Int]) -> List<List<Order>> {
   orders
 }
 
-fn Draft.new(take stations: List<Station>, demand: [Int]) -> Draft {
+fn Draft.new(take stations: List<Station>, demand: [Int], hours_to_spend: Size) -> Draft {
   shortfall = List.filled_by(
     hours_in_day,
     hour => demand[hour]
@@ -54,8 +83,14 @@ fn Draft.new(take stations: List<Station>, demand: [Int]) -> Draft {
   )
   choices =
     List.filled(stations.size, List.filled(hours_in_day + 1, Choice { move: :hold, worth: 0.0 }))
-  Draft { stations, shortfall, peak: demand.max() else 0, choices }
+  Draft { stations, shortfall, peak: demand.max() else 0, choices, hours_to_spend }
 }
+
+fn Draft.total_minimum(self) -> Int {
+  @stations.sum(station => station.loads.sum(load => load.minimum))
+}
+
+fn Draft.unmet_in(self, hours: Size) -> Int { @shortfall[..hours].sum(short => max(short, 0)) }
 
 // The stations take turns, so that no one lake is drained while the others stay full.
 fn Draft.place_free_water(edit self, hour: Size) {
@@ -108,19 +143,27 @@ fn Draft.best_choice(self, number: Size, hour: Size) -> Choice {
     Choice { move: :spill, worth: downriver }
   }
 
-  // Power that nobody wants counts slightly against a journey.
-  price = if @shortfall[hour] > 0 { F64(@shortfall[hour]) } else { -1.0 }
   if load.turbine < station.site.turbine {
-    best =
-      better(best, Choice { move: :turbine, worth: price * F64(station.river.drop) + downriver })
+    worth = @worth_of_power(station.river.drop, hour) + downriver
+    best = better(best, Choice { move: :turbine, worth })
   }
 
   if station.tunnel is some(tunnel) and load.tunnel < station.site.turbine {
-    worth = price * F64(tunnel.drop) + @worth_beyond(tunnel, hour)
+    worth = @worth_of_power(tunnel.drop, hour) + @worth_beyond(tunnel, hour)
     best = better(best, Choice { move: :tunnel, worth })
   }
 
   best
+}
+
+// What it's worth to make `drop` more megawatt-hours in an hour.
+fn Draft.worth_of_power(self, drop: Int, hour: Size) -> F64 {
+  short = @shortfall[hour]
+
+  // Power that nobody wants counts slightly against a journey.
+  if short <= 0 { return -F64(drop) }
+  if hour >= @hours_to_spend { return F64(short) * F64(drop) }
+  spending_weight * F64(short + spending_base) * F64(min(drop, short))
 }
 
 fn better(first: Choice, second: Choice) -> Choice {

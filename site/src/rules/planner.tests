@@ -1,4 +1,5 @@
 import ./gates { Release, Site }
+import ./power
 import ./sketching { Sketch, valley_of }
 
 // These dams have no minimum flow, so that every release is the planner's own choice.
@@ -70,11 +71,40 @@ test "a dry river below comes ahead of supper, and of a tunnel that would go pas
   var valley = river(12)
   valley.set_tunnel(0, 15)
   valley.build_dam(5, Site { ..site, min_flow: 3 })
-  days = plan(valley, wanted_at([(19, 900)]))
+  days = plan(valley, wanted_at([(19, 900)]), hours_to_spend: each(0, 20))
 
   // The twelve parcels take five hours to get there, and then last for four.
   expect days[5][..10].map(booked => booked.release.minimum) == [0, 0, 0, 0, 0, 3, 3, 3, 3, 0]
   expect days[0].all(booked => booked.release.tunnel == 0)
+}
+
+test "spending gives today the water that thrift would keep, and tomorrow gets what's left" {
+  demand = wanted_at([(2, 50), (4, 30), (19, 900)])
+  expect busy_hours(plan(river(12), demand)[0]) == [19]
+  day = plan(river(12), demand, hours_to_spend: 5)[0]
+  expect busy_hours(day) == [2, 4, 19]
+  expect [2, 4, 19].map(hour => day[hour].release.turbine) == [5, 3, 4]
+
+  // The fifth hour is the last to be spent on.
+  expect busy_hours(plan(river(12), demand, hours_to_spend: 4)[0]) == [2, 19]
+}
+
+test "water that's spent still goes to the greatest need, and in time for the next dam" {
+  day = plan(river(6), wanted_at([(1, 40), (3, 80), (19, 900)]), hours_to_spend: 5)[0]
+  expect [1, 3, 19].map(hour => day[hour].release.turbine) == [1, 5, 0]
+
+  // Twice through a turbine meets more than once does, even at supper.
+  var valley = river(6)
+  valley.build_dam(11, site)
+  days = plan(valley, wanted_at([(1, 60), (10, 900), (12, 60)]), hours_to_spend: 16)
+  expect busy_hours(days[0]) == [1] and busy_hours(days[11]) == [12]
+}
+
+test "spending fills the tunnel and then the turbine, down to the last parcel" {
+  var valley = river(14)
+  valley.set_tunnel(0, 15)
+  day = plan(valley, wanted_at([(0, 400), (19, 5000)]), hours_to_spend: 1)[0]
+  expect day[0].release == Release { turbine: 4, tunnel: 10, kept: 0 }
 }
 
 test "nothing is planned for a river with no dams, or for towns that want nothing" {
@@ -85,14 +115,14 @@ test "nothing is planned for a river with no dams, or for towns that want nothin
 // The search has its own account of when water arrives, which no proof covers. If that were wrong,
 // the timetable would quietly mend the day, and the only sign would be a dimmer town.
 fn expect_search_to_foresee(valley: Valley, demand: [Int]) {
-  var draft = Draft(stations.survey(valley), demand)
-  for hour in reverse 0..hours_in_day { draft.place_free_water(hour) }
-  days = plan(valley, demand)
-  for station in draft.stations {
-    for hour, load in station.loads {
-      booked = days[station.at][hour].release
-      expect (booked.minimum + booked.turbine, booked.tunnel, booked.kept)
-        == (load.turbine, load.tunnel, load.held)
+  for hours_to_spend in [0, 4, 23] {
+    days = plan(valley, demand, hours_to_spend)
+    for station in search(valley, demand, hours_to_spend).stations {
+      for hour, load in station.loads {
+        booked = days[station.at][hour].release
+        expect (booked.minimum + booked.turbine, booked.tunnel, booked.kept)
+          == (load.turbine, load.tunnel, load.held)
+      }
     }
   }
 }
@@ -151,7 +181,7 @@ test "no other releases would give a short river more of its minimum flow" (
   })
 
   for _ in 0..warm_up % 20 { _ = valley.pass_hour([Order { tunnel: 1 }; 7]) }
-  planned = total_minimum(plan(valley, needs.map(need => Int(need))))
+  planned = total_minimum(plan(valley, needs.map(need => Int(need)), each(0, 4, 23)))
   for orders in [
     List.filled(7, Order { turbine: 6 }),
     List.filled(7, Order { turbine: 6, tunnel: 6 }),
@@ -170,14 +200,55 @@ test "replanned every hour, a dam that makes power never runs short within a day
   needs: [u8; 24],
 ) {
   var valley = widening_river(sketches, warm_up), owed_until = List.filled(7, 0)
+  is_spending = each(false, true)
   for hour in 0..2 * hours_in_day {
     // The demand changes without warning, so that bookings do get withdrawn.
     demand = List.filled_by(hours_in_day, ahead => Int(needs[(hour * 5 + ahead) % hours_in_day]))
-    _ = valley.pass_hour(timetable.orders(plan(valley, demand), 0))
+    hours_to_spend = if is_spending { 23 - hour % hours_in_day } else { 0 }
+    _ = valley.pass_hour(timetable.orders(plan(valley, demand, hours_to_spend), 0))
     for at, reach in valley.reaches {
       done = reach.last_release() else continue
       if done.turbine + done.tunnel > 0 { owed_until[at] = hour + hours_in_day }
       if hour < owed_until[at] { expect reach.flowing.size >= reach.site().min_flow }
     }
   }
+}
+
+// The megawatt-hours that a plan's first hours go without.
+fn unmet(valley: Valley, days: [Day], demand: [Int]) -> Int {
+  var total = 0
+  for hour, need in demand {
+    made = List.filled_by(days.size, at => power.output(valley, at, days[at][hour].release)).sum()
+    total += max(need - made, 0)
+  }
+
+  total
+}
+
+test "on any river, spending never leaves today darker than thrift does, or the rivers drier" (
+  sketches: [Sketch; 7],
+  warm_up: u8,
+  needs: [u8; 24],
+) {
+  (valley, demand) = (widening_river(sketches, warm_up), needs.map(need => Int(need)))
+  hours = each(1, 7, 23)
+  (saved, spent) = (plan(valley, demand), plan(valley, demand, hours))
+  expect total_minimum(spent) >= total_minimum(saved)
+  expect total_minimum(spent) > total_minimum(saved)
+    or unmet(valley, spent, demand[..hours]) <= unmet(valley, saved, demand[..hours])
+}
+
+// For one dam, whose parcels all make the same, nothing beats using each as soon as it's wanted.
+test "a single dam that's spent meets as much of today as any releases could" (
+  level: u8,
+  rain: u8,
+  needs: [u8; 24],
+) {
+  var valley = river(level % 101)
+  for _ in 0..rain { valley.rain_on_hill(0) }
+  (demand, hours) = (needs.map(need => Int(need) % 15 * 10), each(1, 7, 23))
+  var eager = List.filled(30, List.filled(hours_in_day, Order {}))
+  eager[0] = demand.map(need => Order { turbine: need / 10 })
+  expect unmet(valley, plan(valley, demand, hours), demand[..hours])
+    == unmet(valley, timetable.draw_up(valley, eager), demand[..hours])
 }
