@@ -22,7 +22,9 @@ const spending_base = 3000
 const worth_of_minimum = 1e9
 
 // What a parcel can do in one hour at a dam, and what the best journey that starts so is worth.
-type Move = hold | minimum | turbine | tunnel | spill
+// To `stand_in` is to take over the journey of a parcel that has been held since the hour before,
+// which is then free to leave sooner.
+type Move = hold | stand_in | minimum | turbine | tunnel | spill
 data Choice { move: Move, worth: F64 }
 
 // `shortfall` is the demand that's still unmet in each hour. `choices` has a row for each station,
@@ -44,16 +46,20 @@ pub fn plan(valley: Valley, demand: [Int], hours_to_spend: Size = 0) -> List<Day
   timetable.draw_up(valley, wishes(valley, search(valley, demand, hours_to_spend)))
 }
 
-// A greedy search can go wrong, so the thrifty draft stands unless spending beats it. The rivers
-// are compared first.
+// A greedy search can go wrong, so spending is drafted in two ways, and the thrifty draft stands
+// unless one of them beats it.
 fn search(valley: Valley, demand: [Int], hours_to_spend: Size) -> Draft {
   surveyed = stations.survey(valley)
   thrifty = draft_in_turns(surveyed, demand, 0)
   if hours_to_spend == 0 { return thrifty }
 
-  [thrifty, draft_in_turns(surveyed, demand, hours_to_spend)].min_by(
-    draft => (-draft.total_minimum(), draft.unmet_in(hours_to_spend))
-  ) else panic("there are no drafts")
+  drafts = [
+    thrifty,
+    draft_in_turns(surveyed, demand, hours_to_spend),
+    draft_from_sea(surveyed, demand, hours_to_spend),
+  ]
+
+  drafts.min_by(draft => draft.failings(hours_to_spend)) else panic("there are no drafts")
 }
 
 fn draft_in_turns(surveyed: [Station], demand: [Int], hours_to_spend: Size) -> Draft {
@@ -61,6 +67,23 @@ fn draft_in_turns(surveyed: [Station], demand: [Int], hours_to_spend: Size) -> D
 
   // Late water goes first, since it has the fewest hours to choose from.
   for hour in reverse 0..hours_in_day { draft.place_free_water(hour) }
+
+  draft
+}
+
+// Taking turns can use up an upper lake on hours that a lower one could have served. Here the lower
+// lakes are spent first, and the water above them goes wherever they have left a need.
+fn draft_from_sea(surveyed: [Station], demand: [Int], hours_to_spend: Size) -> Draft {
+  var draft = Draft(surveyed, demand, hours_to_spend)
+  for hour in reverse hours_to_spend..hours_in_day { draft.place_free_water(hour) }
+  for number in reverse 0..surveyed.size {
+    for hour in reverse 0..hours_to_spend {
+      for _ in 0..surveyed[number].loads[hour].free {
+        draft.weigh_journeys(number, hour)
+        draft.send(number, hour)
+      }
+    }
+  }
 
   draft
 }
@@ -86,11 +109,11 @@ fn Draft.new(take stations: List<Station>, demand: [Int], hours_to_spend: Size) 
   Draft { stations, shortfall, peak: demand.max() else 0, choices, hours_to_spend }
 }
 
-fn Draft.total_minimum(self) -> Int {
-  @stations.sum(station => station.loads.sum(load => load.minimum))
+// The parcels that the rivers go without, and then the megawatt-hours that the first `hours` do.
+fn Draft.failings(self, hours: Size) -> (Int, Int) {
+  owed = @stations.sum(station => station.loads.sum(load => station.site.min_flow - load.minimum))
+  (owed, @shortfall[..hours].sum(short => max(short, 0)))
 }
-
-fn Draft.unmet_in(self, hours: Size) -> Int { @shortfall[..hours].sum(short => max(short, 0)) }
 
 // The stations take turns, so that no one lake is drained while the others stay full.
 fn Draft.place_free_water(edit self, hour: Size) {
@@ -107,10 +130,11 @@ fn Draft.place_free_water(edit self, hour: Size) {
 // Works back from tomorrow and from the sea, to find the best move at every dam and hour that a
 // parcel could get to from here.
 fn Draft.weigh_journeys(edit self, first: Size, from_hour: Size) {
+  earliest = if from_hour < @hours_to_spend { 0 } else { from_hour }
   for number in reverse first..@stations.size {
     @choices[number][hours_in_day] = Choice { move: :hold, worth: @worth_tomorrow(number) }
     var runs_short = false
-    for hour in reverse from_hour..hours_in_day {
+    for hour in reverse earliest..hours_in_day {
       runs_short = runs_short or @stations[number].is_short(hour)
       @choices[number][hour] = if runs_short {
         @choice_for_river(number, hour)
@@ -118,6 +142,18 @@ fn Draft.weigh_journeys(edit self, first: Size, from_hour: Size) {
         @best_choice(number, hour)
       }
     }
+
+    for hour in earliest + 1..@hours_to_spend { @weigh_standing_in(number, hour) }
+  }
+}
+
+// Without this, a lake's own water could fill the only hours that water from above is in time for.
+// It leaves the river's reserve alone, and a full lake too, since that may have spilled.
+fn Draft.weigh_standing_in(edit self, number: Size, hour: Size) {
+  before = @stations[number].loads[hour - 1]
+  if before.reserve < before.held < @stations[number].site.capacity {
+    sooner = Choice { move: :stand_in, worth: @choices[number][hour - 1].worth }
+    @choices[number][hour] = better(@choices[number][hour], sooner)
   }
 }
 
@@ -190,7 +226,7 @@ fn Draft.send(edit self, first: Size, from_hour: Size) {
   var number = first, hour = from_hour
   while hour < hours_in_day {
     way = @make_move(number, hour) else {
-      hour += 1
+      hour += if @choices[number][hour].move == :stand_in { -1 } else { 1 }
       continue
     }
 
@@ -206,6 +242,10 @@ fn Draft.make_move(edit self, number: Size, hour: Size) -> Outfall? {
   match move {
     :hold => {
       station.loads[hour].held += 1
+      none
+    }
+    :stand_in => {
+      station.loads[hour - 1].held -= 1
       none
     }
     :minimum | :turbine => {

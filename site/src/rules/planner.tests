@@ -5,14 +5,23 @@ import ./sketching { Sketch, valley_of }
 // These dams have no minimum flow, so that every release is the planner's own choice.
 const site = Site { min_flow: 0, turbine: 10, capacity: 100, drop: 10 }
 
-// A straight river of 30 reaches, with a dam at its head that has `level` parcels behind it.
-fn river(level: Size) -> Valley {
+// A straight river of 30 reaches, with dams at these reaches that have so many parcels behind them.
+fn chain(lakes: [(Size, Size)]) -> Valley {
   var valley = Valley(List.filled_by(30, at => Size(at + 1)))
-  valley.build_dam(0, site)
-  for _ in 0..level { valley.rain_on_hill(0) }
-  while not valley.reaches[0].hill.is_empty() { _ = valley.pass_hour([Order {}; 30]) }
+  for (at, level) in lakes {
+    valley.build_dam(at, site)
+    for _ in 0..level { valley.rain_on_hill(at) }
+  }
+
+  while valley.reaches.any(reach => not reach.hill.is_empty()) {
+    _ = valley.pass_hour([Order {}; 30])
+  }
+
   valley
 }
+
+// The same with one dam, at its head.
+fn river(level: Size) -> Valley { chain([(0, level)]) }
 
 // A day on which power is wanted only in the given hours.
 fn wanted_at(needs: [(Int, Int)]) -> List<Int> {
@@ -105,6 +114,28 @@ test "spending fills the tunnel and then the turbine, down to the last parcel" {
   valley.set_tunnel(0, 15)
   day = plan(valley, wanted_at([(0, 400), (19, 5000)]), hours_to_spend: 1)[0]
   expect day[0].release == Release { turbine: 4, tunnel: 10, kept: 0 }
+}
+
+test "a lake that's spent lets its own water go early, if water from above can serve later" {
+  // The upper lake's parcels can't get to the lower one before hour 5, and its turbine takes ten.
+  valley = chain([(0, 10), (5, 10)])
+  demand = wanted_at([(0, 200), (5, 900)])
+  days = plan(valley, demand, hours_to_spend: 6)
+  expect busy_hours(days[0]) == [0] and busy_hours(days[5]) == [0, 5]
+  expect unmet(valley, days, demand) == 800
+}
+
+test "an upper lake isn't spent on an hour that a lower one can serve" {
+  // Only the upper lake's ten parcels, all in one hour, can make up the last of supper.
+  valley = chain([(0, 10), (25, 90)])
+  demand = wanted_at([(1, 100), (2, 100), (3, 100), (4, 200)])
+  days = plan(valley, demand, hours_to_spend: 5)
+  expect busy_hours(days[0]) == [4] and unmet(valley, days, demand) == 0
+}
+
+test "where spending in turns meets all of today, no one lake is drained" {
+  days = plan(chain([(0, 10), (25, 10)]), wanted_at([(1, 100), (9, 5000)]), hours_to_spend: 2)
+  expect (days[0][1].release.turbine, days[25][1].release.turbine) == (5, 5)
 }
 
 test "nothing is planned for a river with no dams, or for towns that want nothing" {

@@ -10,8 +10,9 @@ import ./valley { Valley }
 pub data Outfall { drop: Int, next: Size?, hours: Size }
 
 // One hour at a station. `free` is the water that has just become the planner's to place, and the
-// rest is what has been placed so far. `turbine` includes the minimum flow.
-pub data Load { free: Size, minimum: Size, turbine: Size, tunnel: Size = 0, held: Size }
+// rest is what has been placed so far. `turbine` includes the minimum flow, and `held` includes the
+// `reserve` that's set aside for it.
+pub data Load { free: Size, minimum: Size, turbine: Size, tunnel: Size = 0, held: Size, reserve: Size }
 
 pub data Station { at: Size, site: Site, river: Outfall, tunnel: Outfall?, loads: List<Load> = [] }
 
@@ -98,5 +99,6 @@ fn set_river_aside(site: Site, level: Size, arrivals: [Size]) -> List<Load> {
       minimum: booked.release.minimum,
       turbine: booked.release.minimum,
       held: booked.release.kept,
+      reserve: booked.release.kept,
     })
 }
