@@ -31,7 +31,7 @@ pub data Outflow { hour: Size, parcels: List<Parcel> }
 
 // `valley` is the water in this `hour`, of which `fraction` has gone, and `earlier` is how it was
 // in the hour before. `plan` starts with the next hour. `outputs` has the megawatts that were made
-// at each reach as this hour began.
+// at each reach as this hour began. `is_spending` is the switch called "Spend it today".
 pub type World {
   pub readonly valley: Valley,
   pub readonly earlier: Valley,
@@ -46,6 +46,7 @@ pub type World {
   pub weather: Weather = Weather(),
   pub readonly hour: Size = 0,
   pub readonly fraction: F32 = 0,
+  pub readonly is_spending: Bool = false,
 }
   // The plan is for the valley as it now stands, whatever has been built or taken down.
   claim @plan.suits(@valley)
@@ -61,7 +62,7 @@ pub fn World.new() -> World {
   var world = World {
     valley,
     earlier: valley,
-    plan: plan_for(valley, Towns(), 0),
+    plan: plan_for(valley, Towns(), 0, false),
     outputs: List.filled(valley.reaches.size, Output.nothing()),
     book: DayBook(valley),
   }
@@ -78,7 +79,7 @@ pub fn World.new() -> World {
   world.earlier_towns = world.towns
   world.book = DayBook(world.valley)
   world.book.note_hour(world.valley, shortfall.split(world.towns.demand, world.outputs))
-  world.plan = plan_for(world.valley, world.towns, world.hour)
+  world.plan = plan_for(world.valley, world.towns, world.hour, world.is_spending)
   world
 }
 
@@ -120,11 +121,12 @@ fn World.start_next_hour(edit self) {
   @outputs = List.filled_by(@valley.reaches.size, at => output_at(@valley, at))
   @towns.start_hour(@hour, supply_of(@outputs))
   if @hour % hours_in_day == 0 {
+    @is_spending = false
     @book.finish_day(day_of(@hour - 1), @valley, @earlier_towns, @towns)
   }
 
   @book.note_hour(@valley, shortfall.split(@towns.demand, @outputs))
-  @plan = plan_for(@valley, @towns, @hour)
+  @plan = plan_for(@valley, @towns, @hour, @is_spending)
   @follow_parcel()
 }
 
@@ -136,8 +138,20 @@ fn World.follow_parcel(edit self) {
   }
 }
 
-fn plan_for(valley: Valley, towns: Towns, hour: Size) -> Plan {
-  Plan(valley, towns.coming_demand(hour))
+fn plan_for(valley: Valley, towns: Towns, hour: Size, is_spending: Bool) -> Plan {
+  Plan(valley, towns.coming_demand(hour), if is_spending { hours_left_today(hour) } else { 0 })
+}
+
+// Not counting this one.
+fn hours_left_today(hour: Size) -> Size { hours_in_day - 1 - hour % hours_in_day }
+
+// ## Spending
+
+pub fn World.set_spending(edit self, is_on: Bool) {
+  @is_spending = is_on
+
+  // At 23:00 a new plan would differ only by the latest rain, and that would change tomorrow.
+  if hours_left_today(@hour) > 0 { @plan = plan_for(@valley, @towns, @hour, @is_spending) }
 }
 
 // ## Power, in megawatts
@@ -203,14 +217,14 @@ pub fn World.build_dam(edit self, at: Size) {
 
   if sites.refuse_dam(@valley, at) is some(refusal) { fail refusal }
   @valley.build_dam(at, sites.site_at(at) else fail Refusal.no_site)
-  @plan = plan_for(@valley, @towns, @hour)
+  @plan = plan_for(@valley, @towns, @hour, @is_spending)
 }
 
 pub fn World.remove_dam(edit self, at: Size) {
   claim has_only_built(self, old self, at) and @valley.reaches[at].dam is none
 
   @valley.remove_dam(at)
-  @plan = plan_for(@valley, @towns, @hour)
+  @plan = plan_for(@valley, @towns, @hour, @is_spending)
 }
 
 pub fn World.dig_tunnel(edit self, at: Size, outlet: Size) {
@@ -219,12 +233,12 @@ pub fn World.dig_tunnel(edit self, at: Size, outlet: Size) {
 
   if sites.refuse_tunnel(@valley, at, outlet) is some(refusal) { fail refusal }
   @valley.set_tunnel(at, outlet)
-  @plan = plan_for(@valley, @towns, @hour)
+  @plan = plan_for(@valley, @towns, @hour, @is_spending)
 }
 
 pub fn World.fill_tunnel(edit self, at: Size) {
   claim has_only_built(self, old self, at) and @valley.reaches[at].outlet() is none
 
   @valley.set_tunnel(at, none)
-  @plan = plan_for(@valley, @towns, @hour)
+  @plan = plan_for(@valley, @towns, @hour, @is_spending)
 }

@@ -183,7 +183,7 @@ test "in a drought on the tail, a leg's lake keeps the body running" {
   expect world.valley.reaches[sites.on_body(42)].flowing.is_empty()
 }
 
-type Act = dam(u8) | remove(u8) | tunnel(u8, u8) | fill(u8) | rain(u8, u8) | wait
+type Act = dam(u8) | remove(u8) | tunnel(u8, u8) | fill(u8) | rain(u8, u8) | spend(Bool) | wait
 
 test "whatever the player does, each dam releases what was booked" (acts: [Act; 8]) {
   var world = World()
@@ -267,11 +267,11 @@ test "each hour's causes are those of the water at the dams, and those that were
 }
 
 // The plan is for the towns as they'll be when it starts.
-fn is_planned_afresh(world: World) -> Bool {
+fn is_planned_afresh(world: World, hours_to_spend: Size = 0) -> Bool {
   var soon = copy world
   soon.pass(1)
   demand = List.filled_by(24, ahead => power.demand(soon.towns.peak, soon.hour + ahead))
-  world.plan.days == planner.plan(world.valley, demand)
+  world.plan.days == planner.plan(world.valley, demand, hours_to_spend)
 }
 
 // The proof says that the plan is a sound one. This checks that it's also for the right demand.
@@ -292,6 +292,88 @@ test "the coming day is planned again each hour, and after each kind of building
   expect is_planned_afresh(world) and world.plan.days[flank].all(hour => hour.release.tunnel == 0)
   world.remove_dam(flank)
   expect is_planned_afresh(world) and world.plan.days[flank].all(hour => hour.release.kept == 0)
+}
+
+test "the switch stays on through any building, and each plan spends up to 23:00 and no further" {
+  var world = World()
+  flank = sites.on_body(32)
+  expect not world.is_spending
+  world.pass(0.5)
+  world.set_spending(true)
+  expect is_planned_afresh(world, 7) and not is_planned_afresh(world)
+  world.remove_dam(sites.on_body(22))
+  expect is_planned_afresh(world, 7)
+  world.dig_tunnel(flank, sites.on_body(25))
+  expect is_planned_afresh(world, 7)
+  world.fill_tunnel(flank)
+  expect is_planned_afresh(world, 7)
+  world.build_dam(site_on_leg(0))
+  for left in reverse 0..=7 {
+    expect world.is_spending and is_planned_afresh(world, left)
+    world.pass(1)
+  }
+
+  expect world.hour % 24 == 0 and not world.is_spending and is_planned_afresh(world)
+}
+
+test "spending from 20:00 lights the rest of Day 1, and leaves less in the lakes" {
+  var thrifty = World()
+  run_for(edit thrifty, 4)
+  var world = copy thrifty
+  world.set_spending(true)
+  expect world.shortfall() == thrifty.shortfall() and world.towns == thrifty.towns
+  for _ in 0..3 {
+    world.pass(1)
+    expect world.towns.supply >= world.towns.demand
+  }
+
+  world.pass(1)
+  run_for(edit thrifty, 4)
+  expect [thrifty, world].map(ended => ended.book.entries[0].towns.percent_met_today()) == [86, 90]
+  expect world.valley.stored() < thrifty.valley.stored()
+}
+
+test "spending from the opening wins Day 1, and the towns grow" {
+  var world = World()
+  world.set_spending(true)
+  run_for(edit world, 8)
+  expect world.book.entries[0].growth == :grew
+}
+
+test "at 23:00 the switch does nothing for the next day, however much rain has just fallen" {
+  var untouched = World()
+  run_for(edit untouched, 7)
+  untouched.weather.hold(vec2(170, 120))
+  untouched.weather.follow_hand(5)
+  untouched.pass(0.75)
+  var world = copy untouched
+  for is_on in each([true, true], [true, false]) { world.set_spending(is_on) }
+  expect world.plan.days == untouched.plan.days
+  world.pass(0.25)
+  untouched.pass(0.25)
+  expect not world.is_spending and world.plan.days == untouched.plan.days
+  expect world.valley == untouched.valley and world.towns == untouched.towns
+}
+
+test "in a drought, a player who spends every day never takes what a river is owed within a day" {
+  var world = World(), owed_until = List.filled(world.valley.reaches.size, 0), short_hours = 0
+  world.build_dam(site_on_leg(0))
+  world.dig_tunnel(sites.on_body(32), sites.on_body(25))
+  world.weather.hold(vec2(150, 140))
+  world.weather.hold(vec2(1580, 700))
+  world.weather.follow_hand(5)
+  for hour in 0..5 * 24 {
+    if not world.is_spending { world.set_spending(true) }
+    world.pass(1)
+    for at, reach in world.valley.reaches {
+      done = reach.last_release() else continue
+      if done.turbine + done.tunnel > 0 { owed_until[at] = hour + 24 }
+      if hour < owed_until[at] { expect not reach.is_short() }
+      if reach.is_short() { short_hours += 1 }
+    }
+  }
+
+  expect short_hours > 0
 }
 
 // Runs for some hours, and mixes every booking of every plan into one number.
@@ -344,6 +426,7 @@ fn perform(edit world: World, act: Act) {
       world.weather.hold(vec2(F32(x) * 6.5, F32(y) * 3.2))
       world.weather.follow_hand(5)
     }
+    :spend(is_on) => world.set_spending(is_on)
     :wait => world.weather.let_go()
   }
 }

@@ -6,8 +6,9 @@ import ./planner
 import ./timetable { Day }
 import ./valley { Valley }
 
-// `days` has a Day for each reach. Only proofs keep `surveyed`, so it costs no copy.
-pub type Plan { pub readonly days: List<Day>, surveyed: ProofOnly<Valley> }
+// `days` has a Day for each reach, and saves no water from its first `hours_to_spend`. Only proofs
+// keep `surveyed`, so it costs no copy.
+pub type Plan { pub readonly days: List<Day>, pub readonly hours_to_spend: Size, surveyed: ProofOnly<Valley> }
   claim timetable.is_sound_for(@surveyed, @days)
 
 // Rain falls on every frame and a plan lasts an hour, so it may not know of the latest. Any other
@@ -18,11 +19,11 @@ pub spec fn Plan.suits(self, now: Valley) -> Bool { valley.has_only_rained(now, 
 pub spec fn Plan.is_fresh_for(self, now: Valley) -> Bool { timetable.is_sound_for(now, @days) }
 
 // `demand` is in megawatts, for each hour starting with the next.
-pub fn Plan.new(now: Valley, demand: [Int]) -> Plan {
-  require demand.size == hours_in_day
+pub fn Plan.new(now: Valley, demand: [Int], hours_to_spend: Size) -> Plan {
+  require demand.size == hours_in_day and hours_to_spend <= hours_in_day
   claim result.suits(now) and result.is_fresh_for(now)
 
-  Plan { days: planner.plan(now, demand), surveyed: proof_only(now) }
+  Plan { days: planner.plan(now, demand, hours_to_spend), hours_to_spend, surveyed: proof_only(now) }
 }
 
 // Moves the water on by the plan's first hour, and returns the parcels that came to the sea.
