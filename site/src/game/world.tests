@@ -336,6 +336,12 @@ test "spending from 20:00 lights the rest of Day 1, and leaves less in the lakes
 test "spending from the opening wins Day 1, and the towns grow" {
   var world = World()
   world.set_spending(true)
+
+  // The lakes below make room for what's spent above them, even after midnight.
+  for at in sites.dams(world.valley) {
+    expect world.plan.days[at].all(booked => booked.release.spill == 0)
+  }
+
   run_for(edit world, 8)
   expect world.book.entries[0].growth == :grew
 }

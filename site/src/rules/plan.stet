@@ -8,7 +8,11 @@ import ./valley { Valley }
 
 // `days` has a Day for each reach, and saves no water from its first `hours_to_spend`. Only proofs
 // keep `surveyed`, so it costs no copy.
-pub type Plan { pub readonly days: List<Day>, pub readonly hours_to_spend: Size, surveyed: ProofOnly<Valley> }
+pub type Plan {
+  pub readonly days: List<Day>,
+  pub readonly hours_to_spend: Size,
+  surveyed: ProofOnly<Valley>,
+}
   claim timetable.is_sound_for(@surveyed, @days)
 
 // Rain falls on every frame and a plan lasts an hour, so it may not know of the latest. Any other
@@ -23,7 +27,11 @@ pub fn Plan.new(now: Valley, demand: [Int], hours_to_spend: Size) -> Plan {
   require demand.size == hours_in_day and hours_to_spend <= hours_in_day
   claim result.suits(now) and result.is_fresh_for(now)
 
-  Plan { days: planner.plan(now, demand, hours_to_spend), hours_to_spend, surveyed: proof_only(now) }
+  Plan {
+    days: planner.plan(now, demand, hours_to_spend),
+    hours_to_spend,
+    surveyed: proof_only(now),
+  }
 }
 
 // Moves the water on by the plan's first hour, and returns the parcels that came to the sea.

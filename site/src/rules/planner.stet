@@ -130,7 +130,8 @@ fn Draft.place_free_water(edit self, hour: Size) {
 // Works back from tomorrow and from the sea, to find the best move at every dam and hour that a
 // parcel could get to from here.
 fn Draft.weigh_journeys(edit self, first: Size, from_hour: Size) {
-  earliest = if from_hour < @hours_to_spend { 0 } else { from_hour }
+  may_stand_in = from_hour < @hours_to_spend
+  earliest = if may_stand_in { 0 } else { from_hour }
   for number in reverse first..@stations.size {
     @choices[number][hours_in_day] = Choice { move: :hold, worth: @worth_tomorrow(number) }
     var runs_short = false
@@ -143,15 +144,16 @@ fn Draft.weigh_journeys(edit self, first: Size, from_hour: Size) {
       }
     }
 
-    for hour in earliest + 1..@hours_to_spend { @weigh_standing_in(number, hour) }
+    if not may_stand_in { continue }
+    for hour in 1..hours_in_day { @weigh_standing_in(number, hour) }
   }
 }
 
 // Without this, a lake's own water could fill the only hours that water from above is in time for.
-// It leaves the river's reserve alone, and a full lake too, since that may have spilled.
+// It leaves the river's reserve alone, and a lake that spills has to stay full.
 fn Draft.weigh_standing_in(edit self, number: Size, hour: Size) {
   before = @stations[number].loads[hour - 1]
-  if before.reserve < before.held < @stations[number].site.capacity {
+  if before.held > before.reserve and before.spill == 0 {
     sooner = Choice { move: :stand_in, worth: @choices[number][hour - 1].worth }
     @choices[number][hour] = better(@choices[number][hour], sooner)
   }
@@ -260,6 +262,9 @@ fn Draft.make_move(edit self, number: Size, hour: Size) -> Outfall? {
       @shortfall[hour] -= tunnel.drop
       tunnel
     }
-    :spill => station.river
+    :spill => {
+      station.loads[hour].spill += 1
+      station.river
+    }
   }
 }

@@ -12,7 +12,15 @@ pub data Outfall { drop: Int, next: Size?, hours: Size }
 // One hour at a station. `free` is the water that has just become the planner's to place, and the
 // rest is what has been placed so far. `turbine` includes the minimum flow, and `held` includes the
 // `reserve` that's set aside for it.
-pub data Load { free: Size, minimum: Size, turbine: Size, tunnel: Size = 0, held: Size, reserve: Size }
+pub data Load {
+  free: Size,
+  minimum: Size,
+  turbine: Size,
+  tunnel: Size = 0,
+  spill: Size = 0,
+  held: Size,
+  reserve: Size,
+}
 
 pub data Station { at: Size, site: Site, river: Outfall, tunnel: Outfall?, loads: List<Load> = [] }
 
