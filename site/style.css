@@ -131,11 +131,20 @@ h1 em { color: var(--lamp); }
 .dock h2, .corner h2 { display: flex; justify-content: space-between; gap: 8px; margin: 0; font-size: 12px; font-weight: 600; white-space: nowrap; }
 h2 small { color: var(--faint); font-size: inherit; font-weight: 400; }
 
+.dock .heading { display: grid; grid-template-columns: auto auto; align-content: space-between; align-items: center; }
+.heading h1, .heading .row, .people { grid-column: 1 / -1; }
 .heading .row { --gap: 6px; flex-wrap: nowrap; }
 .heading time { flex: 1; font-size: 17px; white-space: nowrap; }
 .people { color: var(--faint); font-size: 12px; }
 .people strong { color: var(--ink); font-size: 15px; }
-.open-book { align-self: start; }
+.open-book { justify-self: start; }
+
+/* While it's on, the dock's edge is lit too, since the switch may be scrolled out of view. */
+main .spend { display: flex; align-items: center; gap: 6px; min-height: 28px; padding: 0 8px 0 6px; border-radius: 8px; font-size: 12px; font-weight: 600; white-space: nowrap; cursor: pointer; }
+main .spend input { flex: none; margin: 0; }
+.spending .spend { outline: 1px solid var(--lamp); background: rgb(255 200 90 / 0.16); color: var(--lamp); }
+.spending .spend input { background-color: var(--lamp); }
+.dock-frame.spending { position: relative; border-top-color: var(--lamp); box-shadow: 0 -2px var(--lamp); }
 
 .power, .releases { width: 100%; height: 112px; margin-block: auto; }
 .power { height: auto; max-height: 96px; }
@@ -205,6 +214,9 @@ h2 small { color: var(--faint); font-size: inherit; font-weight: 400; }
   .heading { position: relative; }
   .open-book { position: absolute; top: 4px; right: 14px; padding-inline: 6px; }
   .open-book span { display: none; }
+  .people { grid-column: 1; line-height: 1; }
+  .people span { display: block; white-space: nowrap; }
+  main .spend { width: 104px; min-height: 30px; line-height: 1.1; white-space: normal; }
 }
 
 @media (max-width: 700px) and (orientation: portrait) {

@@ -68,6 +68,13 @@ pub fn number_in(text: Str) -> Int {
 // The power chart's key, in MWh.
 pub fn read_key(tab: BrowserTab) -> List<Int> { tab.texts(css(".key dd")).map(number_in) }
 
+// The MWh short that the advice gives, once the site is built and now.
+pub fn read_trial(tab: BrowserTab) -> (Int, Int) {
+  words = tab.texts(css(".advice"))[0].words().list()
+  at = words.find("against") else panic("no site is being tried")
+  (number_in(words[at - 3]), number_in(words[at + 1]))
+}
+
 pub fn take_down(tab: BrowserTab, names: [Str]) {
   for name in names {
     tab.click("{name} Dam")

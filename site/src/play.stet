@@ -84,6 +84,11 @@ fn follow_hand() {
 // Rain has fallen since the site was last tried, and a paused world's figure has to be exact.
 pub fn set_pace(choice: Pace) { (@pace, @trial) = (choice, try_site()) }
 
+pub fn set_spending(is_on: Bool) {
+  @world.set_spending(is_on)
+  look_ahead()
+}
+
 pub fn choose(dam: Size?) { @chosen = dam }
 
 pub fn remove_dam(at: Size) {

@@ -4,8 +4,8 @@ import test_tabs { BrowserTab, css, wait }
 import ./game/hand
 import ./game/sites
 import ./looking {
-  first_key_place, hold_tail_cloud, nearest_key_place, number_in, open_world, point_on_map,
-  read_key, tail_hills, take_down, walk_on_map,
+  first_key_place, hold_tail_cloud, nearest_key_place, open_world, point_on_map,
+  read_key, read_trial, tail_hills, take_down, walk_on_map,
 }
 import ./map/places
 
@@ -96,13 +96,6 @@ test "any click or drag does the same by the keys as by the mouse" {
   for outcome in ["Click to build", "by tunnel", "Rain soaks"] {
     expect by_keys.any(texts => texts.any(text => text.contains(outcome)))
   }
-}
-
-// The MWh short that the advice gives, once the site is built and now.
-fn read_trial(tab: BrowserTab) -> (Int, Int) {
-  words = tab.texts(css(".advice"))[0].words().list()
-  at = words.find("against") else panic("no site is being tried")
-  (number_in(words[at - 3]), number_in(words[at + 1]))
 }
 
 test "trying Shoulder's site at the opening changes nothing, and building gives what it said" {

@@ -28,7 +28,7 @@ pub view Dock() {
     @is_at_end = box.scroll_left > F64(box.scroll_width - box.client_width - 1)
   }
 
-  <footer class="dock-frame">
+  <footer class="dock-frame" class.spending={play.world.is_spending}>
     <button
       class="plain arrow"
       class.spent={@is_at_start}
@@ -101,11 +101,20 @@ view Heading() {
     </div>
     <p class="people">
       <strong>"{play.world.towns.people().with_commas()}"</strong> " people, "
-      <strong>"{play.world.towns.percent_met_today()}%"</strong> " of today's need met"
+      <span><strong>"{play.world.towns.percent_met_today()}%"</strong> " of today's need met"</span>
     </p>
     <button class="small open-book" aria-label="Day book" on.click={book.open()}>
       <Icon name={icons.book_open}/><span>"Day book"</span>
     </button>
+    <label class="spend">
+      <input
+        type="checkbox"
+        role="switch"
+        checked={play.world.is_spending}
+        on.change={play.set_spending(checked)}
+      />
+      "Spend it today"
+    </label>
   </section>
 }
 

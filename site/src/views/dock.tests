@@ -3,7 +3,8 @@ import ../game/outlook { Outlook }
 import ../game/sites
 import ../game/world { World }
 import ../looking {
-  hold_tail_cloud, number_in, open_world, read_key, run_until, tail_hills, take_down, point_on_map,
+  hold_tail_cloud, number_in, open_world, read_key, read_trial, run_until, tail_hills, take_down,
+  point_on_map,
 }
 
 with test_tabs
@@ -101,6 +102,106 @@ test "after a week of rain on four dams, the towns are short only of turbines" {
   expect tab.texts(css(".remedy")) == ["Build a dam or dig a tunnel."]
 }
 
+const switch = "Spend it today"
+
+// The water saved in the bars for 20:00 to 23:00 on Day 1, once the clock shows 20:00.
+fn saved_this_evening(tab: BrowserTab) -> List<Int> {
+  List.filled_by(4, ahead => {
+    demand = [1472, 1184, 832, 576][ahead]
+    bar = read_bar(tab, ahead, demand)
+    expect bar[0] + bar[1] >= demand and bar[2..] == [0, 0]
+    bar[1]
+  })
+}
+
+// The first row of the day book, from the day to the three causes.
+fn read_last_day(tab: BrowserTab) -> List<Text> {
+  tab.press("d")
+  row = tab.texts(css(".book tbody tr:first-child > *"))
+  tab.click("Close the day book")
+  row[..7]
+}
+
+test "the switch meets the rest of today at once, leaves this hour alone, and goes off at midnight" {
+  set_time_limit(480s)
+  tab = open_world(is_paused: true)
+  run_until(tab, "Day 1, 20:00")
+  (thrifty, key, now) = (saved_this_evening(tab), read_key(tab), tab.texts(css(".now, .people")))
+  expect not tab.is_checked(switch) and thrifty[0] == 212 and thrifty[1..].sum() == 352
+  tab.press("s")
+  expect tab.is_checked(switch) and saved_this_evening(tab) == [212, 0, 0, 0]
+  expect read_key(tab) != key and tab.texts(css(".now, .people")) == now
+  tab.click(switch)
+  expect not tab.is_checked(switch) and saved_this_evening(tab) == thrifty
+
+  // S works while the switch has the focus, too.
+  tab.press("s")
+  for (time, demand) in [("21:00", 1184), ("22:00", 832), ("23:00", 576)] {
+    run_until(tab, "Day 1, {time}")
+    expect tab.is_checked(switch) and read_bar(tab, 0, demand)[0] >= demand
+  }
+
+  run_until(tab, "Day 2, 00:00")
+  expect not tab.is_checked(switch) and tab.count(css(".spending")) == 0
+  expect read_last_day(tab) == ["Day 1", "80,000", "90%", "no change", "0", "0", "854"]
+}
+
+// Day 1's row, and the sizes of all that's in the charts as Day 2 begins.
+fn read_midnight(spends_at_23: Bool) -> (List<Text>, List<F64>) {
+  tab = open_world(is_paused: true)
+  run_until(tab, "Day 1, 23:00")
+  if spends_at_23 { tab.click(switch) }
+  expect tab.is_checked(switch) == spends_at_23
+  run_until(tab, "Day 2, 00:00")
+  expect not tab.is_checked(switch)
+  sizes = tab.bounding_boxes(css(".power rect, .releases circle")).map(box => box.height)
+  row = read_last_day(tab)
+  tab.close()
+  (row, sizes)
+}
+
+test "turning the switch on at 23:00 changes neither that day nor the next" {
+  set_time_limit(480s)
+  (row, sizes) = read_midnight(true)
+  expect row[2] == "86%" and (row, sizes) == read_midnight(false)
+}
+
+test "spending is no cure for too few turbines" {
+  set_time_limit(480s)
+  tab = open_world(is_paused: true)
+  hold_tail_cloud(tab, over: tail_hills)
+  run_until(tab, "Day 8, 00:00")
+  tab.press("s")
+  expect tab.is_checked(switch) and read_bar(tab, 19, 2200) == [1600, 0, 0, 600]
+  expect tab.texts(css(".remedy")) == ["Build a dam or dig a tunnel."]
+  run_until(tab, "Day 9, 00:00")
+  tab.pointer_up()
+  expect read_last_day(tab) == ["Day 8", "110,000", "92%", "no change", "2,000", "0", "0"]
+}
+
+test "with no dams, the switch goes on and the key stays as it was" {
+  set_time_limit(480s)
+  tab = open_world(is_paused: true)
+  take_down(tab, ["Tail", "Flank", "Belly", "Throat"])
+  tab.press("s")
+  expect tab.is_checked(switch) and read_key(tab) == [20_224, 0, 0]
+}
+
+test "a site that's being tried follows the switch, and building there leaves it on" {
+  set_time_limit(480s)
+  tab = open_world(is_paused: true)
+  run_until(tab, "Day 1, 20:00")
+  point_on_map(tab, sites.place(sites.on_body(16)))
+  thrifty = read_trial(tab)
+  tab.press("s")
+  (once_built, now) = read_trial(tab)
+  expect now == read_key(tab).sum() and now != thrifty.1 and once_built != thrifty.0
+  tab.pointer_down()
+  tab.pointer_up()
+  expect tab.is_visible("Shoulder Dam") and read_key(tab).sum() == once_built
+  expect tab.is_checked(switch) and saved_this_evening(tab) == [212, 0, 0, 0]
+}
+
 fn is_in_view(tab: BrowserTab, selector: Str) -> Bool {
   dock = tab.bounding_box(css(".dock"))
   tab.bounding_boxes(css(selector))
@@ -153,4 +254,17 @@ test "the map keeps its size when the remedy goes, and on a phone a trial fits a
   tab.pointer_down()
   tab.pointer_up()
   expect not tab.is_visible("Make rain over the hills.") and tab.bounding_box(css("canvas")) == map
+}
+
+test "on a phone, the switch is in reach without scrolling, and takes no room from the map" {
+  tab = open_blank_tab()
+  tab.resize(390, each(664, 600))
+  tab.visit("/")
+  (map, label) = (tab.bounding_box(css("canvas")), tab.bounding_box(css(".spend")))
+  dock = tab.bounding_box(css(".dock"))
+  expect is_in_view(tab, ".spend") and label.y + label.height <= dock.y + dock.height
+  expect label.height >= 28.0 and label.width >= 100.0
+  tab.click(css(".spend"))
+  expect tab.is_checked(switch) and tab.count(css(".spending")) == 1
+  expect tab.bounding_box(css("canvas")) == map
 }

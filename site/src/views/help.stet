@@ -6,11 +6,12 @@ import ../game/towns { percent_to_grow }
 import ../play
 import ./book
 
-type Action = pause | hurry | day_book | close_card | help
+type Action = pause | hurry | spend | day_book | close_card | help
 
 const commands: List<Command<Action>> = [
   Command { id: :pause, label: "Pause or play", keys: "p" },
   Command { id: :hurry, label: "Go fast, or slow down again", keys: "f" },
+  Command { id: :spend, label: "Spend it today, or save again", keys: "s" },
   Command { id: :day_book, label: "Open the day book", keys: "d" },
   Command { id: :close_card, label: "Close a dam's card", keys: "escape" },
   Command { id: :help, label: "Show this help", keys: "?" },
@@ -25,6 +26,7 @@ pub fn press_key(event: KeyEvent) {
   match @listener.press(event, commands) else return {
     :pause => play.set_pace(if play.pace == :paused { :steady } else { :paused })
     :hurry => play.set_pace(if play.pace == :fast { :steady } else { :fast })
+    :spend => play.set_spending(not play.world.is_spending)
     :day_book => book.open()
     :close_card => play.choose(none)
     :help => open()
