@@ -79,12 +79,19 @@ pub view Help() {
       </li>
       <li>
         <strong class="cause-water_saved">"Water saved:"</strong>
-        " the water is there, but the planner is keeping it for later. Make rain."
+        " the water is there, but the planner is keeping it for later. Make rain, or spend it today."
       </li>
     </ul>
     <p>
       "To try a site, point where a dam can go, or drag a tunnel to a ring. The line above the map "
       "says how short the plan would be with it. Pause, and that figure is exact."
+    </p>
+    <h3>"Spend it today"</h3>
+    <p>
+      "While this switch in the dock is on, the planner stops saving for tomorrow. It draws the lakes "
+      "down to meet as much as it can of the rest of today, from the next hour to 23:00, and tomorrow "
+      "gets what's left. Each river's minimum flow still comes first. The switch turns itself off at "
+      "midnight, so it does nothing at 23:00."
     </p>
     <h3>"When a river is short"</h3>
     <p>

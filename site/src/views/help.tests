@@ -14,7 +14,14 @@ test "the keys set the pace and open the help" {
   tab.press("?")
   expect tab.has_text(role(:dialog), "Each bead is a parcel of rain")
   expect tab.bounding_box(css(".help h2")).y > 0.0
-  for topic in ["Too few turbines", "To try a site", "A dam is short", "Open the day book"] {
+  for topic in [
+    "Too few turbines",
+    "To try a site",
+    "A dam is short",
+    "Open the day book",
+    "stops saving for tomorrow",
+    "Spend it today, or save again",
+  ] {
     expect tab.has_text(role(:dialog), topic)
   }
 
