@@ -4,8 +4,8 @@ import test_tabs { BrowserTab, css, wait }
 import ./game/hand
 import ./game/sites
 import ./looking {
-  first_key_place, hold_tail_cloud, nearest_key_place, open_world, point_on_map,
-  read_key, read_trial, tail_hills, take_down, walk_on_map,
+  first_key_place, hold_tail_cloud, nearest_key_place, open_world, point_on_map, read_key,
+  read_trial, tail_hills, take_down, walk_on_map,
 }
 import ./map/places
 

@@ -50,6 +50,8 @@ pub type World {
 }
   // The plan is for the valley as it now stands, whatever has been built or taken down.
   claim @plan.suits(@valley)
+  // It spends just while the switch is on, and then from the next hour up to and including 23:00.
+  claim @plan.hours_to_spend == (if @is_spending { 23 - @hour % 24 } else { 0 })
   claim sites.owes_each_river(@valley)
   claim sites.dam_count(@valley) <= 8 and sites.tunnel_count(@valley) <= 3
   // The dams' outputs add up to what the towns are getting.
@@ -58,6 +60,8 @@ pub type World {
   claim @book.today.accounts_for(@towns)
 
 pub fn World.new() -> World {
+  claim not result.is_spending
+
   valley = sites.dry_valley()
   var world = World {
     valley,
@@ -93,6 +97,7 @@ pub fn World.time_of_day(self) -> F32 { F32(@hour % hours_in_day) + @fraction }
 pub fn World.pass(edit self, hours: F32) {
   claim @hour >= old @hour and (if @hour == old @hour { @towns == old @towns })
   claim if @hour / 24 == old @hour / 24 { @towns.peak == old @towns.peak }
+  claim @is_spending == (old @is_spending and @hour / 24 == old @hour / 24)
 
   @weather.pass(edit @valley, F32(@hour) + @fraction, hours)
   @fraction += hours
@@ -106,6 +111,7 @@ pub fn World.pass(edit self, hours: F32) {
 fn World.start_next_hour(edit self) {
   claim obeying.has_honored(@valley, old @plan.days, 0) and @plan.is_fresh_for(@valley)
   claim @hour == old @hour + 1 and towns.have_begun_hour(@towns, old @towns, @hour)
+  claim @is_spending == (old @is_spending and @hour % 24 != 0)
   claim if @hour % 24 == 0 {
     @book.entries[0].day == (old self).day() and @book.entries[0].towns == old @towns
   } else {
@@ -148,6 +154,10 @@ fn hours_left_today(hour: Size) -> Size { hours_in_day - 1 - hour % hours_in_day
 // ## Spending
 
 pub fn World.set_spending(edit self, is_on: Bool) {
+  // Nothing changes but the switch and the plan, which starts with the next hour.
+  claim identical(self, World { ..old self, is_spending: is_on, plan: @plan })
+  claim if @hour % 24 == 23 { identical(@plan, old @plan) } else { @plan.is_fresh_for(@valley) }
+
   @is_spending = is_on
 
   // At 23:00 a new plan would differ only by the latest rain, and that would change tomorrow.
@@ -200,10 +210,10 @@ fn World.booked_outputs(self, ahead: Size) -> List<Output> {
 
 // ## Building
 
-// Building takes no time, and leaves the towns, this hour's power, the book, the water and the
-// other dams as they were.
+// Building takes no time, and leaves the towns, this hour's power, the book, the switch, the water
+// and the other dams as they were.
 spec fn has_only_built(now: World, before: World, at: Size) -> Bool {
-  (now.hour, now.towns) == (before.hour, before.towns)
+  (now.hour, now.towns, now.is_spending) == (before.hour, before.towns, before.is_spending)
     and identical(now.outputs, before.outputs)
     and identical(now.book, before.book)
     and valley.is_only_built_at(now.valley, before.valley, at)
