@@ -51,7 +51,7 @@ pub fn plan(valley: Valley, demand: [Int], hours_to_spend: Size = 0) -> List<Day
 fn search(valley: Valley, demand: [Int], hours_to_spend: Size) -> Draft {
   surveyed = stations.survey(valley)
   thrifty = draft_in_turns(surveyed, demand, 0)
-  if hours_to_spend == 0 { return thrifty }
+  if hours_to_spend == 0 or thrifty.failings(hours_to_spend) == (0, 0) { return thrifty }
 
   drafts = [
     thrifty,
