@@ -152,11 +152,9 @@ fn Draft.weigh_journeys(edit self, first: Size, from_hour: Size) {
 // Without this, a lake's own water could fill the only hours that water from above is in time for.
 // It leaves the river's reserve alone, and a lake that spills has to stay full.
 fn Draft.weigh_standing_in(edit self, number: Size, hour: Size) {
-  before = @stations[number].loads[hour - 1]
-  if before.held > before.reserve and before.spill == 0 {
-    sooner = Choice { move: :stand_in, worth: @choices[number][hour - 1].worth }
-    @choices[number][hour] = better(@choices[number][hour], sooner)
-  }
+  (before, sooner) = (@stations[number].loads[hour - 1], @choices[number][hour - 1])
+  if before.held <= before.reserve or before.spill > 0 or sooner.move == :spill { return }
+  @choices[number][hour] = better(@choices[number][hour], Choice { ..sooner, move: :stand_in })
 }
 
 // A dam whose river is going to run short keeps every parcel that it gets for that. The sooner a

@@ -187,6 +187,21 @@ test "the search foresees a flood that comes by river, by tunnel and over the to
   expect_search_to_foresee(valley, demand)
 }
 
+test "the search never counts on a spill from a lake that isn't full" {
+  var valley = Valley([1, 2, 3, 5, 5, 6, 7])
+  for at in [0, 1, 3] {
+    valley.build_dam(at, Site { min_flow: 1, turbine: 3, capacity: 24, drop: 10 })
+  }
+
+  valley.set_tunnel(3, 4)
+  for _ in 0..64 { valley.rain_on_hill(0) }
+  for _ in 0..56 { valley.rain_on_hill(1) }
+  expect_search_to_foresee(
+    valley,
+    List.filled(6, 0) + [101, 111, 111] + List.filled(12, 71) + [0, 0, 0],
+  )
+}
+
 // As on the dragon, the rivers that are nearer the sea are owed more.
 fn widening_river(sketches: [Sketch], warm_up: u8) -> Valley {
   var valley =
