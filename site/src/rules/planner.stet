@@ -179,26 +179,25 @@ fn Draft.best_choice(self, number: Size, hour: Size) -> Choice {
     Choice { move: :spill, worth: downriver }
   }
 
+  (short, is_spent) = (@shortfall[hour], hour < @hours_to_spend)
   if load.turbine < station.site.turbine {
-    worth = @worth_of_power(station.river.drop, hour) + downriver
+    worth = worth_of_power(station.river.drop, short, is_spent) + downriver
     best = better(best, Choice { move: :turbine, worth })
   }
 
   if station.tunnel is some(tunnel) and load.tunnel < station.site.turbine {
-    worth = @worth_of_power(tunnel.drop, hour) + @worth_beyond(tunnel, hour)
+    worth = worth_of_power(tunnel.drop, short, is_spent) + @worth_beyond(tunnel, hour)
     best = better(best, Choice { move: :tunnel, worth })
   }
 
   best
 }
 
-// What it's worth to make `drop` more megawatt-hours in an hour.
-fn Draft.worth_of_power(self, drop: Int, hour: Size) -> F64 {
-  short = @shortfall[hour]
-
+// What it's worth to make `drop` more megawatt-hours, in an hour that's `short` by so many.
+inline fn worth_of_power(drop: Int, short: Int, is_spent: Bool) -> F64 {
   // Power that nobody wants counts slightly against a journey.
   if short <= 0 { return -F64(drop) }
-  if hour >= @hours_to_spend { return F64(short) * F64(drop) }
+  if not is_spent { return F64(short) * F64(drop) }
   spending_weight * F64(short + spending_base) * F64(min(drop, short))
 }
 
