@@ -29,9 +29,9 @@ It's drawn by WebGPU, so it needs a browser that has that.
 
 ## Spending it today
 
-**"Spend it today"** is a switch in the dock, and it starts off. While it's on, the planner stops saving water for tomorrow's towns. It draws the lakes down, by turbines and tunnels, to meet as much as it can of the demand in the rest of today, up to and including 23:00, and still times the releases among those hours. The booked hours after midnight are planned as usual, with what's left. The minimum flow still comes first, so what's set aside for a river isn't spent, and can still show as water saved.
+**"Spend it today"** is a switch in the dock, and it starts off. While it's on, it's lit, and so is the dock's edge. The planner then stops saving water for tomorrow's towns. It draws the lakes down, by turbines and tunnels, to meet as much as it can of the demand in the rest of today, up to and including 23:00, and still times the releases among those hours. The booked hours after midnight are planned as usual, with what's left. The minimum flow still comes first, so what's set aside for a river isn't spent, and can still show as water saved.
 
-**Turning it on or off makes a new plan at once,** even while the world is paused, and the charts, the key, the remedy and a site that's being tried all follow it. It never changes the hour that's under way. Building or taking down a dam or a tunnel leaves the switch as it is.
+**Turning it on or off makes a new plan at once,** even while the world is paused, and the charts, the key, the remedy and a site that's being tried all follow it. It never changes the hour that's under way. Building or taking down a dam or a tunnel leaves the switch as it is. If spending would meet no more of today, the usual plan stands.
 
 **It turns itself off at midnight.** From 23:00 none of today's hours is left to book, so the switch moves but the plan stays, and the next day is just as it would have been. A player who never touches it gets exactly the game that they had before there was one.
 
@@ -50,7 +50,9 @@ These are proved for any river that runs downhill, with any dams, tunnels and ra
 These are proved of the world on the page, whatever the player does.
 
 - **The plan is always for the valley as it stands.** Nothing but rain has happened to the valley since it was made. Each hour, the dams do what it booked for that hour, and a new one is made.
-- **Building takes no time.** Putting up or taking down a dam or a tunnel leaves the hour, its power, the towns, the day book and every other reach as they were, and loses no parcel. A dam that has just been built isn't short.
+- **Building takes no time.** Putting up or taking down a dam or a tunnel leaves the hour, its power, the towns, the day book, the switch and every other reach as they were, and loses no parcel. A dam that has just been built isn't short.
+- **The switch never changes the hour that's under way.** Working it changes nothing but the switch and the plan, which starts with the next hour. Before 23:00 that plan knows of all the rain so far, and from 23:00 it stays just as it was.
+- **The switch starts off, and never stays on past midnight.** Time does nothing else to it. The planner is asked to spend just while it's on, and then up to and including 23:00. What the planner does about that is only tested.
 - **A dam owes its river three parcels an hour on the body, and one on a leg.**
 - **There are at most eight dams and three tunnels,** and one that's refused changes nothing.
 - **The towns only grow or shrink at midnight,** by the 95% and 75% above, of that one day's need. They stay between a smallest and a largest size. Each hour they want just what they forecast for it an hour before, even as they grow.
@@ -70,8 +72,10 @@ An hour's power, and the causes of its shortfall, are fixed as the hour begins, 
 These are only tested.
 
 - That a lake makes up for a short river below it. The proofs are about each dam and the water that comes to it. On generated rivers where one dam is owed a minimum, no rival plan that's tried gives it more. Where two are short at once, the search may not share the water between them in the best way.
-- That the minimum flow stays ahead of power from one plan to the next. The proofs let a dam count on a booking above it, which the next hour's plan could withdraw. On generated rivers that are planned again every hour, a dam that makes power never runs short within a day.
+- That the minimum flow stays ahead of power from one plan to the next. The proofs let a dam count on a booking above it, which the next hour's plan could withdraw. On generated rivers that are planned again every hour, with and without spending, a dam that makes power never runs short within a day.
 - That the plans are good ones, and are made for the right hours' demand. A planner that never made power would keep every rule above. Tests check that it serves the greatest need first, times a release for the next dam's supper, and makes room before a flood. They also check on generated rivers that the day which its search has in mind is the one that's booked. It's a greedy search, so it isn't always the best.
+- That spending meets as much of today as it can. The search makes up to three drafts, one of them thrifty, and keeps the best for the rivers and then for today. On generated rivers it never gives the rivers less than thrift does, or today less unless the rivers gain, and for one dam with no tunnel it's the best there is. With several dams it can miss. In a single comparison with a linear program, on 970 positions, it was within 20 MWh of the best in nine out of ten, and at worst 5% of the remaining need from it.
+- That a player who never touches the switch gets the game that they had before. Every booking in ten days of play, with a flood and a drought, is compared with a checksum from before the switch.
 - How fast a hill seeps. The plan, the river and their claims share one function for that. It's proved to give up some of a wet hill's water, and never more than there is.
 - How the unmet demand is shared among its causes. Full and possible power are compared with a count made parcel by parcel, and with every way to share a dam's water.
 - Which hours are short, and which hours and parcels a day's row counts. A book that counted no rain would keep the rule above, so tests add up the same days from outside.
@@ -94,4 +98,4 @@ It's all in site/src.
 | draw | The shaders. picture.stet puts a frame together. |
 | views | The dock, the charts, the cards and the dialogs. play.stet, beside app.stet, has their state. |
 
-The page uses Stet's look, icons, dialog, toasts, tooltips and shortcuts, and extra/data_table for the day book. The map's own keys don't go through shortcuts, since they have to hear Space being let go. It leaves out extra/zoomable and extra/gestures, since the whole map always shows and a drag makes rain. The bookings aren't in a data table, since they're drawn as a chart, with lines from row to row.
+The page uses Stet's look and its switch, icons, dialog, toasts, tooltips and shortcuts, and extra/data_table for the day book. The map's own keys don't go through shortcuts, since they have to hear Space being let go. It leaves out extra/zoomable and extra/gestures, since the whole map always shows and a drag makes rain. The bookings aren't in a data table, since they're drawn as a chart, with lines from row to row.
