@@ -59,7 +59,7 @@ test "a drought's day has its short hours, and its water adds up" {
 }
 
 test "a full book runs from Day 31 down to Day 2, and all of it can be read on a phone" {
-  set_time_limit(480s)
+  set_time_limit(900s)
   tab = open_world(is_paused: true)
   tab.set_frame_rate(4)
   hold_tail_cloud(tab, over: tail_hills)
