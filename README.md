@@ -35,37 +35,39 @@ It's drawn by WebGPU, so it needs a browser that has that.
 
 **It turns itself off at midnight.** From 23:00 none of today's hours is left to book, so the switch moves but the plan stays, and the next day is just as it would have been. A player who never touches it gets exactly the game that they had before there was one.
 
-## The rules, and what's proved
-
-These are proved for any river that runs downhill, with any dams, tunnels and rain.
-
-- **Every parcel of rain is stored, traveling or out at sea.** The parcels in the hills and lakes, in the rivers and tunnels, and at sea always add up to the number that have fallen, whatever is built or taken down. They stay the same parcels, too. None is made up or in two places, and one only leaves the valley by coming to the sea, where just their number is kept.
-- **Water moves one reach an hour.** Each parcel in a river comes to the head of the reach below, and each one in a tunnel to its outlet. There it waits in the lake or goes on, and it gains one turn if it goes through a turbine or into a tunnel. Building moves no parcel to another reach.
-- **The planner never books water before it can arrive.** By the end of any hour of a plan, a dam has released no more than was in its lake or has come to it. What comes in an hour is just what its own hill gives up then, and what left the reaches and tunnels next above it an hour before. Rain that hasn't fallen is never counted.
-- **A plan fits its dams.** It books no more as minimum flow than the river is owed, no more than a turbine or a tunnel can take, and nothing for a tunnel that isn't there.
-- **The real river can do what was booked, all day.** If no more rain falls, every dam that follows a plan releases and keeps just what it says, in each of its 24 hours. If more does fall, each still releases just what was booked for power, by its turbine and its tunnel, and the extra goes to the minimum flow, the lake or a spill.
-- **The minimum flow comes ahead of power, for as long as there's water.** Each hour a dam first lets its river's minimum flow by, or all that it has if that's less. While less goes by, its lake and its tunnel are empty. If a plan leaves the river short in any hour, that dam lets out nothing but the minimum flow in that hour or any before it. So it's only short when all the water that it has had that day couldn't have kept the river running.
-- **A lake never holds more than it has room for,** and only a full one spills, in a plan or in the river.
-
-These are proved of the world on the page, whatever the player does.
-
-- **The plan is always for the valley as it stands.** Nothing but rain has happened to the valley since it was made. Each hour, the dams do what it booked for that hour, and a new one is made.
-- **Building takes no time.** Putting up or taking down a dam or a tunnel leaves the hour, its power, the towns, the day book, the switch and every other reach as they were, and loses no parcel. A dam that has just been built isn't short.
-- **The switch never changes the hour that's under way.** Working it changes nothing but the switch and the plan, which starts with the next hour. Before 23:00 that plan knows of all the rain so far, and from 23:00 it stays just as it was.
-- **The switch starts off, and never stays on past midnight.** Time does nothing else to it. The planner is asked to spend just while it's on, and then up to and including 23:00. What the planner does about that is only tested.
-- **A dam owes its river three parcels an hour on the body, and one on a leg.**
-- **There are at most eight dams and three tunnels,** and one that's refused changes nothing.
-- **The towns only grow or shrink at midnight,** by the 95% and 75% above, of that one day's need. They stay between a smallest and a largest size. Each hour they want just what they forecast for it an hour before, even as they grow.
-- **The three causes are never negative, and add up to exactly the unmet demand,** in this hour, in each booked hour and in each day of the book.
-- **Each day's rain equals what came to the sea, plus the change in what's stored or traveling.**
-- **The book gains one row at each midnight, and at no other time.** It goes on top, and the others stay as they were, up to 30 in all.
-- **A remedy is chosen by the 95% and the half above,** and never names a dam when there are eight, or a tunnel when there are three. Giving it the booked hours' figures, and finding whether any site is left, are only tested.
+## How the dams work
 
 A dam sets aside one day's minimum flow, for its own river first, and no more than that even in a long drought. What's left goes to any dam below that would run short that day, if it can get there in time, and only then to power. The minimum flow passes through the turbine, and makes a little power as it goes. A river is only owed a minimum where it has a dam.
 
 A tunnel may be filled or moved at once. Its water goes back to the river at the dam, and keeps the power that it made.
 
 An hour's power, and the causes of its shortfall, are fixed as the hour begins, so a dam that's taken down still counts until the next. Until 23:00, the plan takes tomorrow's towns to be the size of today's.
+
+## The rules, and what's proved
+
+These are proved for any river that runs downhill, with any dams, tunnels and rain. What they say of a plan is about that one plan and its 24 hours. The game obeys only a plan's first hour and then makes another, so power that the chart shows for a later hour can still be withdrawn.
+
+- **Every parcel of rain is stored, traveling or out at sea.** The parcels in the hills and lakes, in the rivers and tunnels, and at sea always add up to the number that have fallen, whatever is built or taken down. They stay the same parcels, too. None is made up or in two places, and one only leaves the valley by coming to the sea, where just their number is kept.
+- **Water moves one reach an hour.** Each parcel in a river comes to the head of the reach below, and each one in a tunnel to its outlet. There it waits in the lake or goes on, and it gains one turn if it goes through a turbine or into a tunnel. Building moves no parcel to another reach.
+- **The planner never books water before it can arrive.** By the end of any hour of a plan, a dam has released no more than was in its lake or has come to it. What comes in an hour is just what its own hill gives up then, and what left the reaches and tunnels next above it an hour before. Rain that hasn't fallen is never counted.
+- **A plan fits its dams.** It books no more as minimum flow than the river is owed, no more than a turbine or a tunnel can take, and nothing for a tunnel that isn't there.
+- **The real river can do what was booked, all day.** If the dams followed one plan for all its 24 hours, and no more rain fell, each would release and keep just what it says. With more rain, each would still release just what was booked for power, and the extra would go to the minimum flow, the lake or a spill.
+- **The minimum flow comes ahead of power, for as long as there's water.** Each hour a dam first lets its river's minimum flow by, or all that it has if that's less. While less goes by, its lake and its tunnel are empty. A plan that leaves a river short books nothing but the minimum flow at that dam, up to and including the short hour. No plan looks beyond its 24 hours, so water that makes power now may be missed in a longer drought.
+- **A lake never holds more than it has room for,** and only a full one spills, in a plan or in the river.
+
+These are proved of the game's world, whatever the player does. That the page passes on each click and key, and shows the world as it is, is only tested.
+
+- **The plan is always for the valley as it stands.** Nothing but rain has happened to the valley since it was made. Each hour, the dams do what it booked for that hour, and a new one is made.
+- **Building takes no time.** Putting up or taking down a dam or a tunnel leaves the hour, its power, the towns, the day book, the switch and every other reach as they were, and loses no parcel. A dam that has just been built isn't short.
+- **The switch never changes the hour that's under way.** Working it changes nothing but the switch and the plan, which starts with the next hour. Before 23:00 that plan knows of all the rain so far, and from 23:00 it stays just as it was.
+- **The switch starts off, and never stays on past midnight.** Time does nothing else to it. That the planner spends only while it's on, and only up to and including 23:00, is tested and not proved.
+- **A dam owes its river three parcels an hour on the body, and one on a leg.**
+- **There are at most eight dams and three tunnels,** and one that's refused changes nothing.
+- **The towns only grow or shrink at midnight,** by the 95% and 75% above, of that one day's need. They stay between a smallest and a largest size. Each hour they want just what they forecast for it an hour before, even as they grow.
+- **The three causes are never negative, and add up to exactly the unmet demand,** in this hour, in each booked hour and in each day of the book.
+- **Each day's rain equals what came to the sea, plus the change in what's stored or traveling.** That a row counts the right day's parcels is only tested.
+- **The book gains one row at each midnight, and at no other time.** It goes on top, and the others stay as they were, up to 30 in all.
+- **A remedy is chosen by the 95% and the half above,** and never names a dam when there are eight, or a tunnel when there are three. That it goes by the booked hours' figures, and is right about whether any site is left, is only tested.
 
 ## Where the proofs stop
 
@@ -74,7 +76,7 @@ These are only tested.
 - That a lake makes up for a short river below it. The proofs are about each dam and the water that comes to it. On generated rivers where one dam is owed a minimum, no rival plan that's tried gives it more. Where two are short at once, the search may not share the water between them in the best way.
 - That the minimum flow stays ahead of power from one plan to the next. The proofs let a dam count on a booking above it, which the next hour's plan could withdraw. On generated rivers that are planned again every hour, with and without spending, a dam that makes power never runs short within a day.
 - That the plans are good ones, and are made for the right hours' demand. A planner that never made power would keep every rule above. Tests check that it serves the greatest need first, times a release for the next dam's supper, and makes room before a flood. They also check on generated rivers that the day which its search has in mind is the one that's booked. It's a greedy search, so it isn't always the best.
-- That spending meets as much of today as it can. The search makes up to three drafts, one of them thrifty, and keeps the best for the rivers and then for today. On generated rivers it never gives the rivers less than thrift does, or today less unless the rivers gain, and for one dam with no tunnel it's the best there is. With several dams it can miss. In a single comparison with a linear program, on 970 positions, it was within 20 MWh of the best in nine out of ten, and at worst 5% of the remaining need from it.
+- That spending meets as much of today as it can, which it often doesn't. The search makes up to three drafts, one of them thrifty, and keeps the best for the rivers and then for today. Tests on generated rivers check that one such plan never gives the rivers less than a thrifty plan does, or today less unless the rivers gain, and that for one dam with no tunnel it's the best there is. With several dams, a plan can leave over 1,000 MWh unmet that the water could have met. A whole day of spending can even end darker than it would have with the switch off. REVIEWS.md has a case of each.
 - That a player who never touches the switch gets the game that they had before. Every booking in ten days of play, with a flood and a drought, is compared with a checksum from before the switch.
 - How fast a hill seeps. The plan, the river and their claims share one function for that. It's proved to give up some of a wet hill's water, and never more than there is.
 - How the unmet demand is shared among its causes. Full and possible power are compared with a count made parcel by parcel, and with every way to share a dam's water.
