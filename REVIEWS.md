@@ -48,3 +48,54 @@ The first three are gaps that README.md names. The figures in the first two are 
 - **The page.** Windows from 320 to 1,100 wide, the arrow keys on a turned map, Ctrl+S, S behind a dialog, and a dialog opened in the middle of a drag by mouse or finger.
 
 It wasn't tried on a real GPU or a real phone.
+
+## 2027-01-09, a second review, of 93467f0
+
+The code is the same as above, so those three bugs still stand. This review looked at touch screens, the picture, the pointer, long games and the thrifty planner, and found five more. Each was seen on the built page, in Chromium with a software GPU. Only the first loses anything.
+
+"A touch screen" is one that the page can detect, as with `tab.add_touch_screen()`. The card's buttons are larger there, and no test has one. Hours are from the sea, and each case starts paused at the opening.
+
+### Bugs, worst first
+
+**1. On a small phone held sideways, one tap on a dam can take it down.**
+- *Input,* on a 568 by 320 touch screen: drag a tunnel from Tail to the body at 35 hours, and close the card. Tap Tail once at (111, 123), which is 3 pixels from the middle of its wall.
+- *Right answer:* Tail's card opens, and nothing else changes. README.md says that a click on a dam is to read about it.
+- *What it did:* the same tap pressed "Take it down" on the card that it had opened. Tail and its tunnel were gone, its lake's 102 parcels went down the river, and the key went from 0 to 1,232 MWh of too few turbines. Nothing warns of it or undoes it. A page test does the same, with `finger_down` and `finger_up`.
+- At 667 by 375, build Heel at 42 hours, with a tunnel to the body at 37, and close the card. A tap at (110, 209) takes Heel down. At 568 by 320, the tap that builds that Heel takes it down again, so nothing seems to happen.
+
+**2. On a phone, a tap that slips 5 pixels makes rain, and builds nothing.**
+- *Input,* on a 390 by 664 touch screen: touch the body at 16 hours, move 5 pixels to the right, and lift.
+- *Right answer:* Shoulder is built. A fingertip rolls that far, and the browser still counted it as a tap, and sent a click.
+- *What it did:* it took hold of a cloud, the advice read "Rain soaks into the nearest hill", and there were still four dams. A slip of 4 pixels builds, and one of 8 doesn't. A real phone may hide such small moves from the page, so try this on one.
+
+**3. On a small touch screen, labels and cards hide what the player needs.**
+- *Input,* at 740 by 280: build Back at 27 hours, close its card, and tap the middle of Flank's label. Then drag a tunnel from Flank to the body at 25 hours.
+- *Right answer:* each label can be read and opens its own dam, and the card says which dam it would take down.
+- *What it did:* Back's label covers all of Flank's but the F, so the tap opened Back's card. It covers the middle of Flank's on an upright 375 by 553 too. With the tunnel, Flank's card starts 48 pixels above the window, so its name and Close are out of sight while "Take it down" shows.
+- At 667 by 375, the ringed parcel's card, which can't be closed, lies over both of Heel's sites.
+
+**4. After something is taken down, the picture shows water in the wrong place.**
+- *Input:* take Throat down, and build it again on the same site.
+- *Right answer:* its lake's 178 beads are in the river below, as the dock's count of traveling parcels says, and the new lake is empty.
+- *What it did:* the 178 beads vanished with the dam. Once it was rebuilt, the old lake was back, full of beads, beside a card that read "The lake holds 0 of 260 parcels".
+- Likewise, dig from Flank to the body at 24 hours, pause just after 19:00 and fill the tunnel. A line of beads is left on dry land, across a town. Both last for as long as the world is paused.
+
+**5. Under a mouse that's at rest, the advice can promise one thing while a click does another.**
+- *Input:* point at Talon's site at 16 hours, which a cloud covers. Press P, let it run to 19:00, press P again and click, all without moving the mouse.
+- *Right answer:* the cloud has drifted off, so the advice offers Talon and gives its figure. README.md says that this is renewed every hour, and on a pause.
+- *What it did:* it still read "Drag the cloud to the hills that need it", and the click built Talon Dam.
+
+### For the owner to decide
+
+- **Should "Take it down" ask first, or be undone?** One press empties a lake for good. Taking Throat down at the opening and building it straight back leaves the plan 3,554 MWh short, where it was 2,854.
+
+### What else was tried, and held
+
+The first two were run from the world's code, outside the page.
+
+- **The thrifty planner,** in 400 random games of 20 days. No dam spilled past a turbine or a tunnel that had room while the towns were short for water saved. Its greed cost little where I looked. In 66 of those 192,000 hours, the last dam made unwanted power that could have met a later need, and 100 MWh at most.
+- **Building.** Each of the 13 dams and 41 tunnels that the opening allows makes its plan less short. Filling a tunnel and digging it again every hour keeps the power that its water made, but was no steady gain over two weeks.
+- **A game of 121 days,** with eight dams and three tunnels in a flood. Nothing panicked, frames got no slower, the heap stayed near 6 MB, and the book kept 30 rows.
+- **The page.** A window shrunk until the map had no height and then restored, S with Caps Lock, on a Russian keyboard and with the focus on the switch, and a double click or tap on "Fill the tunnel", which moves "Take it down" under the pointer.
+
+It still hasn't been tried on a real GPU or a real phone.
