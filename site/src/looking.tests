@@ -6,9 +6,15 @@ import ./map/viewport { Viewport }
 
 // Opens the page, and then turns drawing off, since the test's GPU is slow. If it's paused, the
 // page shows just what's in a new World.
-pub fn open_world(width: Int = 1100, height: Int = 720, is_paused: Bool = false) -> BrowserTab {
+pub fn open_world(
+  width: Int = 1100,
+  height: Int = 720,
+  is_paused: Bool = false,
+  has_touch: Bool = false,
+) -> BrowserTab {
   tab = open_blank_tab()
   tab.add_gpu()
+  if has_touch { tab.add_touch_screen() }
   tab.resize(width, height)
   tab.set_frame_rate(10)
   tab.visit("/")
@@ -59,6 +65,28 @@ pub fn drag_on_map(tab: BrowserTab, from: Vec2, to: Vec2) {
   tab.pointer_down()
   point_on_map(tab, to)
   tab.pointer_up()
+}
+
+// Opens the page on a touch screen, paused.
+pub fn open_phone(width: Int, height: Int) -> BrowserTab {
+  open_world(width, height, is_paused: true, has_touch: true)
+}
+
+// A finger lands on whatever is on top at a pixel of the map, and lifts at another.
+pub fn swipe(tab: BrowserTab, from: (F64, F64), to: (F64, F64)) {
+  tab.finger_down(css("canvas"), from.0, from.1)
+  if to != from { tab.finger_move(css("canvas"), to.0, to.1) }
+  tab.finger_up()
+}
+
+pub fn swipe_on_map(tab: BrowserTab, from: Vec2, to: Vec2) {
+  swipe(tab, pixel_of(tab, from), pixel_of(tab, to))
+}
+
+// `aside` is in pixels.
+pub fn tap_on_map(tab: BrowserTab, at: Vec2, aside: (F64, F64) = (0.0, 0.0)) {
+  (x, y) = pixel_of(tab, at)
+  swipe(tab, (x + aside.0, y + aside.1), (x + aside.0, y + aside.1))
 }
 
 pub fn number_in(text: Str) -> Int {
