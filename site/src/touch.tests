@@ -1,9 +1,9 @@
 // The page on a touch screen, where the buttons are larger and the browser adds a click to a tap.
-import shading { Vec2 }
-import test_tabs { css }
+import shading { Vec2, vec2 }
+import test_tabs { BrowserTab, css, wait }
 import ./game/hand
 import ./game/sites
-import ./looking { open_phone, read_key, swipe_on_map, tap_on_map }
+import ./looking { open_phone, open_world, pixel_of, read_key, swipe, swipe_on_map, tap_on_map }
 import ./map/dragon { stretches }
 
 with test_tabs
@@ -48,4 +48,59 @@ test "a tap on Heel leaves it and its tunnel standing" {
   tap_on_map(tab, heel(), aside: (-3.0, 0.0))
   expect tab.texts(css(".dam h2")) == ["Heel Dam"] and tab.is_visible("Fill the tunnel")
   expect read_key(tab) == [0, 0, 1737]
+}
+
+fn distance(a: (F64, F64), b: (F64, F64)) -> F64 {
+  ((a.0 - b.0).powi(2) + (a.1 - b.1).powi(2)).sqrt()
+}
+
+// A pixel under one of the open card's buttons, at which a tap on the map would choose this dam.
+fn pixel_under(tab: BrowserTab, button: Str, dam: Vec2) -> (F64, F64)? {
+  (box, map, (x, y)) =
+    (tab.bounding_box(button), tab.bounding_box(css("canvas")), pixel_of(tab, dam))
+  (left, top) = (box.x - map.x, box.y - map.y)
+  nearest =
+    (x.clamp(left + 2.0, left + box.width - 2.0), y.clamp(top + 2.0, top + box.height - 2.0))
+  if distance(nearest, (x, y)) < distance(pixel_of(tab, dam + vec2(35, 0)), (x, y)) {
+    nearest
+  } else {
+    none
+  }
+}
+
+test "whichever button comes up under the finger, the tap that opens a card does nothing more" {
+  set_time_limit(480s)
+  tab = open_phone(1100, 720)
+  tap_on_map(tab, heel())
+  dams = [("Tail", body(42), body(35)), ("Heel", heel(), body(37)), ("Flank", body(32), body(25))]
+  for (_, dam, outlet) in dams { swipe_on_map(tab, dam, outlet) }
+  var tried = Set<Text>()
+  for (width, height) in [(568, 320), (667, 375), (740, 280), (480, 300), (700, 260), (540, 240)] {
+    tab.resize(width, height)
+    wait(200ms)
+    for (name, dam, _) in dams {
+      for button in ["Take it down", "Fill the tunnel", "Close"] {
+        tab.press_in("{name} Dam", "enter")
+        with_card_open = tab.screen()
+        pixel = pixel_under(tab, button, dam) else continue
+        tab.press("escape")
+        swipe(tab, pixel, pixel)
+        expect tab.screen() == with_card_open and not tab.is_focused(button)
+        tried.add(button)
+      }
+    }
+  }
+
+  expect tried.size == 3
+}
+
+test "a press that began on one dam's card doesn't take down another whose card has replaced it" {
+  set_time_limit(480s)
+  tab = open_world(is_paused: true)
+  tab.click("Tail Dam")
+  tab.hover("Take it down")
+  tab.pointer_down()
+  tab.press_in("Flank Dam", "enter")
+  tab.pointer_up()
+  expect tab.texts(css(".dam h2")) == ["Flank Dam"] and tab.count(css(".tag")) == 4
 }
