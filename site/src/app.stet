@@ -72,6 +72,8 @@ view Page() {
         on.pointerdown={play.press(event)}
         on.pointermove={play.move(event)}
         on.pointerup={play.lift(event)}
+        // Otherwise the browser adds a click to a tap, on whatever the tap has put under the finger.
+        on.touchend={event.prevent_default()}
         on.pointercancel={play.leave(event)}
         on.pointerleave={play.leave(event)}
         on.keydown={play.press_key(event, Viewport(@aspect))}

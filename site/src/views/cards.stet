@@ -10,7 +10,8 @@ import ./dock { Dot }
 
 pub view Card() {
   if play.chosen is some(at) and play.world.valley.reaches[at].dam is not none {
-    <DamCard at={at}/>
+    // Each dam gets new buttons, so a press that began on another's card can't end on them.
+    <DamCard key={at} at={at}/>
   } else if play.world.journey is some(journey) {
     <JourneyCard journey={journey}/>
   }
