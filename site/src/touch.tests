@@ -104,3 +104,17 @@ test "a press that began on one dam's card doesn't take down another whose card 
   tab.pointer_up()
   expect tab.texts(css(".dam h2")) == ["Flank Dam"] and tab.count(css(".tag")) == 4
 }
+
+test "a tap that slips 5 or 8 pixels builds Shoulder, and takes hold of no cloud" {
+  set_time_limit(480s)
+  tab = open_phone(390, 664)
+  (x, y) = pixel_of(tab, body(16))
+  for slip in [5.0, 8.0] {
+    tab.finger_down(css("canvas"), x, y)
+    tab.finger_move(css("canvas"), x + slip, y)
+    expect tab.has_text(css(".advice"), "Click to build Shoulder Dam")
+    tab.finger_up()
+    expect tab.texts(css(".dam h2")) == ["Shoulder Dam"] and tab.count(css(".tag")) == 5
+    tab.tap("Take it down")
+  }
+}
