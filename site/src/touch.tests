@@ -1,8 +1,9 @@
 // The page on a touch screen, where the buttons are larger and the browser adds a click to a tap.
 import shading { Vec2, vec2 }
-import test_tabs { BrowserTab, css, wait }
+import test_tabs { BrowserTab, css, role, wait }
 import ./game/hand
 import ./game/sites
+import ./game/world { World }
 import ./looking { open_phone, open_world, pixel_of, read_key, swipe, swipe_on_map, tap_on_map }
 import ./map/dragon { stretches }
 
@@ -117,4 +118,48 @@ test "a tap that slips 5 or 8 pixels builds Shoulder, and takes hold of no cloud
     expect tab.texts(css(".dam h2")) == ["Shoulder Dam"] and tab.count(css(".tag")) == 5
     tab.tap("Take it down")
   }
+}
+
+// Slips of 10 pixels, all round.
+const slips: List<(F64, F64)> = [(10.0, 0.0), (6.0, 8.0), (-8.0, 6.0), (-6.0, -8.0), (0.0, -10.0)]
+
+test "in any window, a finger that stays within 10 pixels does just what a still one does" {
+  set_time_limit(480s)
+  tab = open_phone(568, 320)
+  for (width, height) in [
+    (568, 320), (740, 280), (320, 480), (390, 664), (820, 1180), (1400, 900),
+  ] {
+    tab.resize(width, height)
+    wait(200ms)
+    for (place, card) in [(body(16), "Shoulder Dam"), (body(10), "Throat Dam")] {
+      (x, y) = pixel_of(tab, place)
+      for (right, down) in slips {
+        swipe(tab, (x, y), (x + right, y + down))
+        expect tab.texts(css(".dam h2")) == [card] and not tab.is_visible("Fill the tunnel")
+        tab.tap(if card == "Shoulder Dam" { "Take it down" } else { "Close" })
+      }
+    }
+  }
+
+  expect tab.count(role(:alert)) == 0 and read_key(tab) == [0, 0, 2854]
+}
+
+test "a finger's short drag still digs or makes rain, and a hill or a cloud rains at once" {
+  set_time_limit(480s)
+  tab = open_phone(568, 320)
+  swipe_on_map(tab, body(10), body(8))
+  expect tab.is_visible("A parcel makes 10 MWh here, or 12 by tunnel.")
+  tab.tap("Close")
+
+  (river, hill, cloud) = (body(16), vec2(850, 425), World().weather.clouds[2].at - vec2(0, 78))
+  for (place, slip) in [(river, 12.0), (hill, 0.0), (cloud, 0.0)] {
+    (x, y) = pixel_of(tab, place)
+    expect not tab.has_text(css(".advice"), "Rain soaks")
+    tab.finger_down(css("canvas"), x, y)
+    if slip > 0.0 { tab.finger_move(css("canvas"), x + slip, y) }
+    expect tab.has_text(css(".advice"), "Rain soaks")
+    tab.finger_up()
+  }
+
+  expect tab.count(css(".tag")) == 4
 }
