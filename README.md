@@ -7,6 +7,8 @@ A river in the shape of a dragon runs from the mountains to the sea in two days.
 - **Drag over the hills** to bring the nearest cloud and make it pour.
 - **Click a dam** to read about it, fill its tunnel or take it down.
 
+On a touch screen, a finger that stays within 10 pixels of where it landed has tapped. A tap that opens a card never works anything on it, so a dam only comes down when "Take it down" is pressed on a card that was already open.
+
 The charts show the plan, and a card tells the story of one ringed parcel. The towns grow after a day on which 95% of their need was met, and shrink after one below 75%. P pauses, F goes fast, S works the "Spend it today" switch, D opens the day book and ? opens the help. With a keyboard, Tab to the map and point with the arrows, and then press Space or Enter to click, or hold it to drag. Nothing is saved, not even the day book, so a reload starts again. In a narrow window the dock scrolls sideways, and has an arrow at each end.
 
 It's drawn by WebGPU, so it needs a browser that has that.

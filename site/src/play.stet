@@ -104,25 +104,30 @@ pub fn fill_tunnel(at: Size) {
 
 // ## The pointer
 
-// Returns the place on the map that an event is at, and the way that's down on the screen.
-fn locate(event: PointerEvent) -> (Vec2, Vec2) {
-  (width, height) = (max(event.width, 1.0), max(event.height, 1.0))
-  viewport = Viewport(F32(width / height))
-  (viewport.to_map(vec2(F32(event.x / width), F32(event.y / height))), viewport.down())
+// A fingertip can roll 10 pixels in a tap. The extra half allows for rounding.
+const finger_slip: F32 = 10.5
+
+// Returns the place on the map that an event is at, the way that's down on the screen, and how far
+// a pixel goes on the map.
+fn locate(event: PointerEvent) -> (Vec2, Vec2, F32) {
+  size = vec2(F32(max(event.width, 1.0)), F32(max(event.height, 1.0)))
+  viewport = Viewport(size.x / size.y)
+  at = viewport.to_map(vec2(F32(event.x), F32(event.y)) / size)
+  (at, viewport.down(), viewport.camera.size.length() / size.length())
 }
 
 pub fn press(event: PointerEvent) {
   if event.button != 0 or is_ignored(:pointer(event.id)) { return }
   (@pressed_by, @key_place) = (:pointer(event.id), none)
-  (at, down) = locate(event)
+  (at, down, _) = locate(event)
   @hand.press(edit @world, at, down)
   follow_hand()
 }
 
 pub fn move(event: PointerEvent) {
   if is_ignored(:pointer(event.id)) { return }
-  (at, down) = locate(event)
-  @hand.move(edit @world, at, down)
+  (at, down, pixel) = locate(event)
+  @hand.move(edit @world, at, down, slip: if event.touch { finger_slip * pixel } else { 0 })
   follow_hand()
 }
 

@@ -116,7 +116,7 @@ test "a tap that slips 5 or 8 pixels builds Shoulder, and takes hold of no cloud
     expect tab.has_text(css(".advice"), "Click to build Shoulder Dam")
     tab.finger_up()
     expect tab.texts(css(".dam h2")) == ["Shoulder Dam"] and tab.count(css(".tag")) == 5
-    tab.tap("Take it down")
+    tab.press_in("Take it down", "enter")
   }
 }
 
@@ -136,7 +136,7 @@ test "in any window, a finger that stays within 10 pixels does just what a still
       for (right, down) in slips {
         swipe(tab, (x, y), (x + right, y + down))
         expect tab.texts(css(".dam h2")) == [card] and not tab.is_visible("Fill the tunnel")
-        tab.tap(if card == "Shoulder Dam" { "Take it down" } else { "Close" })
+        tab.press_in(if card == "Shoulder Dam" { "Take it down" } else { "Close" }, "enter")
       }
     }
   }

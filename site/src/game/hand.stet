@@ -82,10 +82,11 @@ pub fn Hand.press(edit self, edit world: World, at: Vec2, down: Vec2) {
   @move(edit world, at, down)
 }
 
-pub fn Hand.move(edit self, edit world: World, at: Vec2, down: Vec2) {
+// A press that has gone less far than `slip` isn't a drag, however far that is on the map.
+pub fn Hand.move(edit self, edit world: World, at: Vec2, down: Vec2, slip: F32 = 0) {
   self = match self {
     :away | :hovering(_) => :hovering(aim_at(world, at, down))
-    :pressing(_, from) if (at - from).length() < drag_distance => return
+    :pressing(_, from) if (at - from).length() < max(drag_distance, slip) => return
     :pressing(:dam(dam), _) | :digging(dam, _) => :digging(dam, to: at)
     :pressing(_, _) => :raining(Vec2.zero())
     :raining(offset) => :raining(offset)
