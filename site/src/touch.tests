@@ -1,6 +1,6 @@
 // The page on a touch screen, where the buttons are larger and the browser adds a click to a tap.
 import shading { Vec2, vec2 }
-import test_tabs { BrowserTab, css, role, wait }
+import test_tabs { BoundingBox, BrowserTab, css, role, wait }
 import ./game/hand
 import ./game/sites
 import ./game/world { World }
@@ -162,4 +162,66 @@ test "a finger's short drag still digs or makes rain, and a hill or a cloud rain
   }
 
   expect tab.count(css(".tag")) == 4
+}
+
+fn is_inside(box: BoundingBox, outer: BoundingBox) -> Bool {
+  outer.x <= box.x
+    and box.x + box.width <= outer.x + outer.width
+    and outer.y <= box.y
+    and box.y + box.height <= outer.y + outer.height
+}
+
+fn expect_labels_apart(tab: BrowserTab) {
+  (map, labels) = (tab.bounding_box(css("canvas")), tab.bounding_boxes(css(".tag")))
+  for k, label in labels {
+    expect is_inside(label, map) and not labels[..k].any(other => other.overlaps(label))
+  }
+}
+
+fn expect_label_to_open(tab: BrowserTab, name: Str) {
+  tab.tap("{name} Dam")
+  expect tab.texts(css(".dam h2")) == ["{name} Dam"]
+}
+
+// The advice lets a press through, so only its box shows whether it's in the way.
+fn expect_card_in_sight(tab: BrowserTab) {
+  (map, others) = (tab.bounding_box(css("canvas")), tab.bounding_boxes(css(".advice, .toasts > *")))
+  for part in tab.bounding_boxes(css(".dam h2, .dam button")) {
+    expect is_inside(part, map) and not others.any(other => other.overlaps(part))
+  }
+}
+
+const small_windows: List<(Int, Int)> = [(375, 553), (568, 320), (740, 280)]
+
+test "with Back built, no label covers another, and each opens its own dam" {
+  set_time_limit(480s)
+  tab = open_phone(375, 553)
+  tap_on_map(tab, body(27))
+  tab.tap("Close")
+  for (width, height) in small_windows {
+    tab.resize(width, height)
+    wait(200ms)
+    expect_labels_apart(tab)
+    for name in ["Tail", "Flank", "Back", "Belly", "Throat"] {
+      expect_label_to_open(tab, name)
+      tab.press("escape")
+    }
+  }
+}
+
+test "the card of a dam with a tunnel shows its name, and each of its buttons can be tapped" {
+  set_time_limit(480s)
+  tab = open_phone(375, 553)
+  for (width, height) in small_windows {
+    tab.resize(width, height)
+    wait(200ms)
+    swipe_on_map(tab, body(32), body(25))
+    expect tab.texts(css(".dam h2")) == ["Flank Dam"]
+    expect_card_in_sight(tab)
+    for button in ["Fill the tunnel", "Close"] {
+      wait(1s)
+      tab.tap(button)
+      expect not tab.is_visible(button)
+    }
+  }
 }
