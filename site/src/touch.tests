@@ -4,7 +4,10 @@ import test_tabs { BoundingBox, BrowserTab, css, role, wait }
 import ./game/hand
 import ./game/sites
 import ./game/world { World }
-import ./looking { open_phone, open_world, pixel_of, read_key, swipe, swipe_on_map, tap_on_map }
+import ./looking {
+  hold_tail_cloud, open_sea, run_until, open_phone, open_world, pixel_of, read_key, swipe,
+  swipe_on_map, tap_on_map,
+}
 import ./map/dragon { stretches }
 
 with test_tabs
@@ -223,5 +226,79 @@ test "the card of a dam with a tunnel shows its name, and each of its buttons ca
       tab.tap(button)
       expect not tab.is_visible(button)
     }
+  }
+}
+
+// Takes every dam down, and builds eight that stand as near as they may to a place on the map. The
+// first gets a tunnel. It returns their names.
+fn crowd_around(tab: BrowserTab, center: Vec2) -> List<Text> {
+  tab.resize(1100, 720)
+  for name in tab.texts(css(".name")) {
+    tab.press_in("{name} Dam", "enter")
+    tab.press_in("Take it down", "enter")
+  }
+
+  var valley = sites.dry_valley()
+  for at in hand.channels.sorted_by(
+    at => (sites.place(at) - center).length().to_int_clamped(0, 2000)
+  ) {
+    if sites.refuse_dam(valley, at) is not none { continue }
+    valley.build_dam(at, sites.site_at(at) else panic("there's no site"))
+    tap_on_map(tab, sites.place(at))
+  }
+
+  first = sites.dams(valley)[0]
+  swipe_on_map(tab, sites.place(first), body(stretches[first].hours_to_sea - 4))
+  expect tab.is_visible("Fill the tunnel") and tab.count(css(".tag")) == 8
+  sites.dams(valley).map(sites.name)
+}
+
+test "in any window, crowded labels are clear of everything, and each card is in sight" {
+  set_time_limit(900s)
+  tab = open_phone(1100, 720)
+
+  // A drought makes labels wider and cards longer, and keeps this cloud off the sites.
+  hold_tail_cloud(tab, over: open_sea)
+  run_until(tab, "Day 3, 12:00")
+  tab.pointer_up()
+  for center in [vec2(330, 520), vec2(560, 260), vec2(960, 600)] {
+    names = crowd_around(tab, center)
+    tab.press("escape")
+    run_for_an_hour(tab)
+    expect tab.count(css(".tag.short")) > 0 or center.x > 400
+    for (width, height) in small_windows + [(667, 375), (390, 664), (701, 521), (1100, 720)] {
+      tab.resize(width, height)
+      wait(200ms)
+      expect_labels_apart(tab)
+      for note in tab.bounding_boxes(css(".advice, .journey")) {
+        expect not tab.bounding_boxes(css(".tag")).any(label => label.overlaps(note))
+      }
+
+      for name in if small_windows.has((width, height)) { names[..] } else { names[..1] } {
+        expect_label_to_open(tab, name)
+        expect_card_in_sight(tab)
+        tab.press("escape")
+      }
+    }
+  }
+}
+
+fn run_for_an_hour(tab: BrowserTab) {
+  tab.press("p")
+  wait(2s)
+  tab.press("p")
+}
+
+test "a refusal's toast stays off an open card's name and buttons" {
+  set_time_limit(480s)
+  tab = open_phone(375, 553)
+  for (width, height) in small_windows {
+    tab.resize(width, height)
+    wait(4s)
+    tab.press_in("Throat Dam", "enter")
+    swipe_on_map(tab, body(10), vec2(1300, 520))
+    wait(1s)
+    expect tab.is_visible("A tunnel has to come out in the river.")
+    expect_card_in_sight(tab)
   }
 }
