@@ -35,7 +35,7 @@ main {
 
 .key-pointer {
   position: absolute;
-  z-index: 1;
+  z-index: 3;
   width: 16px;
   height: 16px;
   border: 2px solid white;
@@ -60,15 +60,17 @@ canvas:not(:focus) + .key-pointer { display: none; }
   pointer-events: none;
 }
 
+/* label_spots.stet allows for the sizes of the labels, the advice and the ringed parcel's card. */
 main .tag {
   position: absolute;
+  z-index: 1;
   display: grid;
   width: auto;
   min-height: 0;
   padding: 2px 6px;
   gap: 0;
   border-radius: 6px;
-  background: rgb(10 20 32 / 0.62);
+  background: var(--panel);
   font-size: 11px;
   font-weight: 600;
   line-height: 1.15;
@@ -98,6 +100,7 @@ main .tag[aria-pressed="true"] { outline: 1px solid var(--ink); }
 .corner small { color: var(--faint); font-size: inherit; }
 .corner h2 { align-items: center; }
 .corner .row { --gap: 6px; margin-top: 4px; }
+.dam { z-index: 2; }
 .dam .short { color: #ff9a90; font-weight: 600; }
 .journey { pointer-events: none; }
 .journey p { color: var(--water); }
@@ -198,7 +201,7 @@ main .spend input { flex: none; margin: 0; }
   .power, .releases { height: 78px; }
   .advice { inset: 4px 4px auto; padding: 2px 10px; font-size: 12px; }
   .corner { inset: auto auto 4px 4px; padding: 5px 8px; }
-  .journey { width: auto; gap: 0; font-size: 11px; }
+  .journey { inset: auto 4px 4px auto; width: auto; gap: 0; font-size: 11px; }
   .journey h2 small, .journey li:not(:last-child), .tag small { display: none; }
   main .tag { padding: 1px 4px; font-size: 10px; }
 }
@@ -222,4 +225,5 @@ main .spend input { flex: none; margin: 0; }
 @media (max-width: 700px) and (orientation: portrait) {
   .stage { margin-top: 42px; overflow: visible; }
   .advice { inset: -42px 0 auto; display: grid; place-content: center; width: auto; height: 42px; background: none; }
+  .journey { inset: auto auto 4px 4px; }
 }

@@ -2,20 +2,21 @@
 import browser
 import gpu
 import graphics
+import shading { vec2 }
 import widgets/toasts
 import widgets/tooltips
 import ./draw/picture { Picture }
 import ./game/hand { Hand }
-import ./map/viewport { Viewport }
 import ./play
 import ./views/book { Book }
 import ./views/cards { Card }
 import ./views/dock { Dock }
 import ./views/help { Help }
+import ./views/label_spots { Screen }
 import ./views/labels { Labels }
 
 var screen: HTMLCanvasElement? = none
-var aspect: F32 = 2
+var sizes = Screen { map: vec2(2, 1), window: vec2(2, 1) }
 var has_gpu: Bool? = none
 
 // A browser may take its GPU away, as after a long sleep, and then have none for a while.
@@ -35,6 +36,7 @@ task animate {
   run while @has_gpu == true and @screen is some(canvas)
 
   graphics.resize_to_display(canvas)
+  measure(canvas)
   var picture = Picture(canvas)
   var last_frame = await Window.next_frame(), seconds: F32 = 0
   loop {
@@ -47,9 +49,19 @@ task animate {
     play.advance(gap)
     graphics.resize_to_display(canvas)
     if not picture.suits(canvas) { picture = Picture(canvas) }
-    @aspect = F32(canvas.width) / F32(max(canvas.height, 1))
+    measure(canvas)
     picture.draw(canvas, play.world, play.hand, play.chosen, seconds)
   }
+}
+
+fn measure(canvas: HTMLCanvasElement) {
+  (box, window) = (canvas.get_bounding_client_rect(), browser.window)
+  now = Screen {
+    map: vec2(F32(box.width), F32(box.height)).max(vec2(1, 1)),
+    window: vec2(F32(window.inner_width), F32(window.inner_height)),
+  }
+
+  if now != @sizes { @sizes = now }
 }
 
 fn cursor_for(hand: Hand) -> Literal {
@@ -72,20 +84,20 @@ view Page() {
         on.pointerdown={play.press(event)}
         on.pointermove={play.move(event)}
         on.pointerup={play.lift(event)}
-        // Otherwise the browser adds a click to a tap, on whatever the tap has put under the finger.
+        // Otherwise the browser adds a click to a tap, on whatever has come up under it.
         on.touchend={event.prevent_default()}
         on.pointercancel={play.leave(event)}
         on.pointerleave={play.leave(event)}
-        on.keydown={play.press_key(event, Viewport(@aspect))}
+        on.keydown={play.press_key(event, @sizes.viewport())}
         on.keyup={play.lift_key(event)}
         on.blur={play.leave_keys()}
       ></canvas>
       if play.key_place is some(place) {
-        point = Viewport(@aspect).to_canvas(place)
+        point = @sizes.viewport().to_canvas(place)
         <div class="key-pointer" style.left="{point.x * 100}%" style.top="{point.y * 100}%"></div>
       }
       if @has_gpu == true {
-        <Labels aspect={@aspect}/>
+        <Labels screen={@sizes}/>
         <Card/>
         <p class="advice"><span>{play.advice_line}</span></p>
       }

@@ -1,24 +1,15 @@
 // Each dam's name and output, beside it on the map.
 import icons { Icon }
-import shading { vec2 }
-import ../draw/dams { Wall }
-import ../map/viewport { Viewport }
 import ../play
+import ./label_spots { Label, Screen }
 
-// `aspect` is the canvas's width over its height.
-pub view Labels(aspect: F32) {
-  for row in play.outlook.rows {
-    wall = Wall(row.at)
+pub view Labels(screen: Screen) {
+  live labels = play.outlook.rows.map(row => Label { at: row.at, is_short: row.flows[0].is_short })
+  live spots = label_spots.find(@labels, screen)
 
-    // It goes on the belly's side, below the wall, clear of the spines and the lake. It doesn't
-    // shrink with the map, so it's hung by its nearer edge, and can't cover the wall at any size.
-    across = wall.downstream.perpendicular()
-    away = across + wall.downstream * 0.5
-    viewport = Viewport(aspect)
-    point = viewport.to_canvas(wall.at + across * wall.half_width + away * 7)
-    lean = viewport.on_screen(away)
-    shift = (lean / lean.max_abs_component() - vec2(1, 1)) * 50
-    is_short = play.world.valley.reaches[row.at].is_short()
+  for number, row in play.outlook.rows {
+    (spot, is_short) = (@spots[number], @labels[number].is_short)
+    (point, shift) = (spot.point / screen.map, spot.hook * -100)
     <button
       class="plain tag"
       class.short={is_short}
