@@ -7,7 +7,7 @@ A river in the shape of a dragon runs from the mountains to the sea in two days.
 - **Drag over the hills** to bring the nearest cloud and make it pour.
 - **Click a dam** to read about it, fill its tunnel or take it down.
 
-On a touch screen, a finger that stays within 10 pixels of where it landed has tapped. A tap that opens a card never works anything on it, so a dam only comes down when "Take it down" is pressed on a card that was already open.
+On a touch screen, a finger that stays within 10 pixels of where it landed has tapped. A tap that opens a card never works anything on it, so a dam only comes down when "Take it down" is pressed on a card that was already open. In a window of 375 by 553, 568 by 320, 740 by 280 or more, each label has a spot of its own near its dam, and an open card's name and buttons are all in sight.
 
 The charts show the plan, and a card tells the story of one ringed parcel. The towns grow after a day on which 95% of their need was met, and shrink after one below 75%. P pauses, F goes fast, S works the "Spend it today" switch, D opens the day book and ? opens the help. With a keyboard, Tab to the map and point with the arrows, and then press Space or Enter to click, or hold it to drag. Nothing is saved, not even the day book, so a reload starts again. In a narrow window the dock scrolls sideways, and has an arrow at each end.
 

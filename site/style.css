@@ -100,7 +100,10 @@ main .tag[aria-pressed="true"] { outline: 1px solid var(--ink); }
 .corner small { color: var(--faint); font-size: inherit; }
 .corner h2 { align-items: center; }
 .corner .row { --gap: 6px; margin-top: 4px; }
-.dam { z-index: 2; }
+
+/* A dam's name and buttons always show, and if there's no room for the rest, that scrolls. */
+.dam { z-index: 2; grid-template-rows: auto minmax(0, 1fr) auto; max-height: calc(100% - 8px); }
+.dam .facts { display: grid; gap: inherit; overflow-y: auto; }
 .dam .short { color: #ff9a90; font-weight: 600; }
 .journey { pointer-events: none; }
 .journey p { color: var(--water); }
@@ -201,6 +204,8 @@ main .spend input { flex: none; margin: 0; }
   .power, .releases { height: 78px; }
   .advice { inset: 4px 4px auto; padding: 2px 10px; font-size: 12px; }
   .corner { inset: auto auto 4px 4px; padding: 5px 8px; }
+  .dam { gap: 1px; padding-top: 0; background: var(--night); line-height: 1.3; }
+  .dam .row button { padding-inline: 8px; font-size: inherit; }
   .journey { inset: auto 4px 4px auto; width: auto; gap: 0; font-size: 11px; }
   .journey h2 small, .journey li:not(:last-child), .tag small { display: none; }
   main .tag { padding: 1px 4px; font-size: 10px; }
@@ -220,6 +225,13 @@ main .spend input { flex: none; margin: 0; }
   .people { grid-column: 1; line-height: 1; }
   .people span { display: block; white-space: nowrap; }
   main .spend { width: 104px; min-height: 30px; line-height: 1.1; white-space: normal; }
+}
+
+/* There a dam's card may reach the top of the map, so the advice and the toasts keep to its right. */
+
+@media (max-height: 520px) and (orientation: landscape) {
+  .dam ~ .advice { left: 230px; }
+  .toasts { max-width: calc(100vw - 250px); }
 }
 
 @media (max-width: 700px) and (orientation: portrait) {

@@ -39,26 +39,34 @@ view DamCard(at: Size) {
   <aside class="corner dam" aria-label="The chosen dam">
     <h2>
       "{sites.name(at)} Dam"
-      <button class="icon small ghost" aria-label="Close" on.click={play.choose(none)}>
+      // A tunnel may end just where this comes up, and a quick tap here is then meant.
+      <button
+        class="icon small ghost"
+        aria-label="Close"
+        data-allow-double-press=""
+        on.click={play.choose(none)}
+      >
         <Icon name={icons.x}/>
       </button>
     </h2>
-    <p>"The lake holds {@level} of {@site.capacity} parcels."</p>
-    <p>"The river is owed {@site.min_flow} an hour."</p>
-    if play.world.valley.reaches[at].is_short() {
-      <p class="short">
-        "The river is getting {play.world.valley.reaches[at].flowing.size} of its {@site.min_flow}."
-      </p>
-    } else if play.outlook.next_short_hour(at) is some(hour) {
-      <p class="short">"It will run short at {clock_time(hour)} on Day {day_of(hour)}."</p>
-    }
-    if @outlet is some(outlet) {
-      <p>
-        "A parcel makes {@site.drop} MWh here, or {power.tunnel_drop(play.world.valley, at, outlet)} by tunnel."
-      </p>
-    } else {
-      <p>"A parcel makes {@site.drop} MWh here."</p>
-    }
+    <div class="facts">
+      <p>"The lake holds {@level} of {@site.capacity} parcels."</p>
+      <p>"The river is owed {@site.min_flow} an hour."</p>
+      if play.world.valley.reaches[at].is_short() {
+        <p class="short">
+          "The river is getting {play.world.valley.reaches[at].flowing.size} of its {@site.min_flow}."
+        </p>
+      } else if play.outlook.next_short_hour(at) is some(hour) {
+        <p class="short">"It will run short at {clock_time(hour)} on Day {day_of(hour)}."</p>
+      }
+      if @outlet is some(outlet) {
+        <p>
+          "A parcel makes {@site.drop} MWh here, or {power.tunnel_drop(play.world.valley, at, outlet)} by tunnel."
+        </p>
+      } else {
+        <p>"A parcel makes {@site.drop} MWh here."</p>
+      }
+    </div>
     <div class="row">
       <button class="small" on.click={play.remove_dam(at)}>"Take it down"</button>
       if @outlet is not none {
