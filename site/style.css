@@ -229,7 +229,7 @@ main .spend input { flex: none; margin: 0; }
 
 /* There a dam's card may reach the top of the map, so the advice and the toasts keep to its right. */
 
-@media (max-height: 520px) and (orientation: landscape) {
+@media (max-height: 520px) and (min-width: 480px) and (orientation: landscape) {
   .dam ~ .advice { left: 230px; }
   .toasts { max-width: calc(100vw - 250px); }
 }

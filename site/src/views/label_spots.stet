@@ -3,6 +3,7 @@
 import math { tau }
 import shading { Vec2, direction, vec2 }
 import ../draw/dams { Wall }
+import ../game/hand
 import ../game/sites
 import ../map/viewport { Viewport }
 
@@ -22,11 +23,15 @@ data Area { from: Vec2, to: Vec2 }
 const cost_of_covering: F32 = 1000
 const cost_of_hiding_text: F32 = 50
 
+// A label that has to move also keeps off the river if it can, since it would take a tap there.
+const cost_of_hiding_reach: F32 = 6
+
 // The spots depend on nothing that changes by the hour but whether a dam is short, so that labels
 // hold still.
 pub fn find(labels: [Label], screen: Screen) -> List<Spot> {
   walls = labels.map(label => screen.along_wall(Wall(label.at)))
   texts = screen.room_for_text(labels.size)
+  river = hand.channels.map(at => screen.pixel_of(sites.place(at)))
   var spots = List<Spot>(), taken = List<Area>()
   for number, label in labels {
     size = screen.room_for(label)
@@ -37,7 +42,9 @@ pub fn find(labels: [Label], screen: Screen) -> List<Spot> {
     } else {
       choices.min_by(choice => {
         area = choice.area(size)
-        cost = cost_of(area, taken, walls, texts) + area.remoteness(walls, number)
+        cost = cost_of(area, taken, walls, texts)
+          + area.remoteness(walls, number)
+          + F32(river.count(point => area.distance_to([point]) == 0)) * cost_of_hiding_reach
         (cost + (choice.point - usual.point).length() * 0.1).to_int_clamped(0, 1_000_000)
       }) else usual
     }

@@ -1,5 +1,4 @@
 import random
-import ../game/hand
 
 // The dams of a game that tries the sites in some order, and builds on each that it may.
 fn crowd(seed: u64) -> List<Label> {
@@ -51,4 +50,11 @@ test "a label that has room stays in its usual spot" {
   for k, spot in find(labels, screen) {
     expect (spot.point - screen.spots_around(Wall(labels[k].at))[0].point).length() < 0.01
   }
+}
+
+test "Back's label makes way for Flank's, and not onto the river" {
+  screen = Screen { map: vec2(740, 168), window: vec2(740, 280) }
+  labels = [32, 27].map(hours => Label { at: sites.on_body(hours), is_short: false })
+  area = find(labels, screen)[1].area(screen.room_for(labels[1]))
+  expect area.distance_to(hand.channels.map(at => screen.pixel_of(sites.place(at)))) > 0
 }
