@@ -1,3 +1,4 @@
+import ../map/curves
 import ./lakes
 
 fn beads_of(world: World) -> Map<Int, Bead> {
@@ -33,4 +34,53 @@ test "beads in open river glide on without a jump, even as the hour turns" {
   for parcel in watched {
     expect 1 < (after[parcel.id].at - before[parcel.id].at).length() < 4
   }
+}
+
+// How far a place is outside the river's banks in one reach. It's negative in the water.
+fn outside_reach(place: Vec2, at: Size) -> F32 {
+  stretch = stretches[at]
+  width =
+    max(max(stretch.radius(0), stretch.radius(1)), stretches.get(stretch.below)?.radii[0] else 0)
+  distance_to_path(place, stretch.path) - width
+}
+
+fn distance_to_path(place: Vec2, path: [Vec2]) -> F32 {
+  var least: F32 = 1000
+  for k in 1..path.size {
+    least = min(least, curves.distance_to_line(place, path[k - 1], path[k]))
+  }
+
+  least
+}
+
+// Whether each of these parcels has a bead that can be seen in the river, in this reach.
+fn are_in_reach(world: World, parcels: [Parcel], at: Size) -> Bool {
+  shown = beads_of(world)
+  parcels.all(parcel => {
+    bead = shown.get(parcel.id) else return false
+    bead.strength == 1
+      and bead.radius > 2
+      and outside_reach(bead.at, at) < 0
+      and (bead.at - sites.place(at)).dot(stretches[at].heading(0)) > -12
+  })
+}
+
+test "when Throat is taken down its lake's beads are in the river, and stay if it's built again" {
+  var world = World()
+  throat = sites.on_body(10)
+  lake = copy world.valley.reaches[throat].lake
+  world.remove_dam(throat)
+  expect lake.size == 178 and are_in_reach(world, lake, throat)
+  world.build_dam(throat)
+  expect are_in_reach(world, lake, throat) and lakes.all(world)[3].swell == 0
+}
+
+test "when a tunnel is filled, its beads are in the river below its dam" {
+  var world = World()
+  flank = sites.on_body(32)
+  world.dig_tunnel(flank, sites.on_body(24))
+  for hours in [F32(1), 1, 1, 0.1] { world.pass(hours) }
+  tunneling = copy world.valley.reaches[flank].tunneling
+  world.fill_tunnel(flank)
+  expect tunneling.size > 10 and are_in_reach(world, tunneling, flank)
 }

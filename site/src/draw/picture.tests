@@ -1,6 +1,6 @@
 // These pause the page as it opens, so that the test knows where each small thing should be.
 import shading { Vec2, direction, vec2 }
-import test_tabs { BrowserTab, TestColor, wait }
+import test_tabs { BrowserTab, TestColor, css, wait }
 import ../game/sites
 import ../looking {
   color_on_map, colors_around, drag_on_map, hold_tail_cloud, is_pale, is_water, open_sea,
@@ -140,4 +140,43 @@ test "the river below a short dam is mostly mud, by night and by day, until the 
   take_down(tab, ["Tail"])
   redraw(tab)
   expect across_river(tab, 42).count(is_water) >= 9
+}
+
+// How many of 100 places in the reach below a dam's site have a bead that has turned three
+// turbines.
+fn pink_below(tab: BrowserTab, hours_to_sea: Size) -> Int {
+  stretch = dragon.stretches[sites.on_body(hours_to_sea)]
+  [F32(0.35), 0.5, 0.65, 0.8].sum(
+    along => colors_around(tab, stretch.point(along), 8).count(color => color.r > color.g + 25)
+  )
+}
+
+test "a paused picture shows a lake's water go down the river, and a rebuilt dam's lake empty" {
+  set_time_limit(480s)
+  tab = open_world(is_paused: true)
+  wall = dams.Wall(sites.on_body(10))
+  shore = wall.at - wall.downstream * 35 + wall.downstream.perpendicular() * 33
+  expect is_water(color_on_map(tab, shore)) and pink_below(tab, 10) < 40
+
+  take_down(tab, ["Throat"])
+  redraw(tab)
+  expect tab.texts(css(".ledger dd"))[..2] == ["594", "1,374"] and pink_below(tab, 10) > 55
+  drag_on_map(tab, wall.at, wall.at)
+  redraw(tab)
+  expect tab.is_visible("The lake holds 0 of 260 parcels.")
+  expect not is_water(color_on_map(tab, shore)) and pink_below(tab, 10) > 55
+}
+
+test "a paused picture has no beads on the land where a tunnel was" {
+  set_time_limit(480s)
+  tab = open_world(is_paused: true)
+  (from, to) = (sites.place(sites.on_body(32)), sites.place(sites.on_body(24)))
+  over_land = List.filled_by(40, k => from.mix(to, 0.55 + F32(k) / 150))
+  drag_on_map(tab, from, to)
+  run_until(tab, "Day 1, 19:00")
+  redraw(tab)
+  expect over_land.count(at => color_on_map(tab, at).b > 200) > 5
+  tab.click("Fill the tunnel")
+  redraw(tab)
+  expect over_land.count(at => color_on_map(tab, at).b > 200) == 0
 }
