@@ -1,4 +1,6 @@
+import random
 import ../map/curves
+import ./dams
 import ./lakes
 
 fn beads_of(world: World) -> Map<Int, Bead> {
@@ -83,4 +85,77 @@ test "when a tunnel is filled, its beads are in the river below its dam" {
   tunneling = copy world.valley.reaches[flank].tunneling
   world.fill_tunnel(flank)
   expect tunneling.size > 10 and are_in_reach(world, tunneling, flank)
+}
+
+// Builds, takes down, digs, moves or fills something at random, mostly at a few sites so that they
+// get rebuilt. It returns the reach, or none if the work was refused.
+fn build_something(edit world: World, edit rng: random.Rng) -> Size? {
+  hours = [42, 32, 32, 22, 16][rng.below(5)]
+  at = sites.on_body(hours)
+  if world.valley.reaches[at].dam is none {
+    world.build_dam(at) catch _ { return none }
+    return at
+  }
+
+  match rng.below(4) {
+    0 => world.remove_dam(at)
+    1 => world.fill_tunnel(at)
+    else => world.dig_tunnel(at, sites.on_body(hours - 3 - rng.below(8))) catch _ { return none }
+  }
+
+  at
+}
+
+fn is_in_lake(bead: Bead, lake: Lake) -> Bool {
+  lake.swell > 0 and distance_to_path(bead.at, lake.path) < lake.radii[0] + lake.swell + 3
+}
+
+fn is_in_tunnel(bead: Bead, tunnel: dams.Tunnel) -> Bool {
+  distance_to_path(bead.at, [tunnel.from, tunnel.to]) < 1
+}
+
+fn expect_no_bead_on_land(world: World) {
+  (all_lakes, tunnels) = (lakes.all(world), dams.tunnels(world))
+  at_sea = Set.of(world.outflows.flat_map(outflow => outflow.parcels).map(parcel => parcel.id))
+  reaches = List.filled_by(stretches.size, at => Size(at))
+  for bead in all(world, all_lakes) {
+    if at_sea.has(bead.id) or tunnels.any(tunnel => is_in_tunnel(bead, tunnel)) { continue }
+    if bead.strength < 1 {
+      expect all_lakes.any(lake => is_in_lake(bead, lake))
+    } else {
+      expect reaches.any(
+        at => (sites.place(at) - bead.at).length() < 130 and outside_reach(bead.at, at) < 0
+      )
+    }
+  }
+}
+
+fn expect_true_picture_of(world: World, at: Size) {
+  (reach, shown) = (world.valley.reaches[at], beads_of(world))
+  expect shown.size == all(world, lakes.all(world)).size and are_in_reach(world, reach.flowing, at)
+  for lake in lakes.all(world).filter(lake => lake.at == at) {
+    expect (lake.swell / 2.3).powi(2).round() == F32(reach.lake.size)
+    expect reach.lake.all(
+      parcel => shown[parcel.id].strength < 1 and is_in_lake(shown[parcel.id], lake)
+    )
+  }
+
+  for parcel in reach.tunneling {
+    expect dams.tunnels(world).any(tunnel => is_in_tunnel(shown[parcel.id], tunnel))
+  }
+
+  // A wall that has let no water by has no foam or plume.
+  wall = dams.walls(world).first_where(wall => wall.at == sites.place(at)) else return
+  expect reach.last_release() is not none or (wall.load, wall.spill) == (0, 0)
+}
+
+test "whatever is built, at any moment, its water is drawn where it is, and no bead is on land" {
+  set_time_limit(240s)
+  var world = World(), rng = random.new(5)
+  for _ in 0..120 {
+    world.pass([F32(0), 0, 0.15, 0.4, 1][rng.below(5)])
+    at = build_something(edit world, edit rng) else continue
+    expect_true_picture_of(world, at)
+    expect_no_bead_on_land(world)
+  }
 }
