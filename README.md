@@ -41,7 +41,7 @@ It's drawn by WebGPU, so it needs a browser that has that.
 
 A dam sets aside one day's minimum flow, for its own river first, and no more than that even in a long drought. What's left goes to any dam below that would run short that day, if it can get there in time, and only then to power. The minimum flow passes through the turbine, and makes a little power as it goes. A river is only owed a minimum where it has a dam.
 
-A tunnel may be filled or moved at once. Its water goes back to the river at the dam, and keeps the power that it made.
+A tunnel may be filled or moved at once. Its water goes back to the river at the dam, and keeps the power that it made. As soon as anything is built, moved, filled or taken down, even while the world is paused, the beads and the lake there show where the water now is. Those beads then wait for the next hour.
 
 An hour's power, and the causes of its shortfall, are fixed as the hour begins, so a dam that's taken down still counts until the next. Until 23:00, the plan takes tomorrow's towns to be the size of today's.
 

@@ -23,8 +23,9 @@ pub data Bead { id: Int, at: Vec2, turns: u8, radius: F32, strength: F32 }
 pub fn all(world: World, lakes: [Lake]) -> List<Bead> {
   var beads = List<Bead>()
   now = F32(world.hour % 1000) + world.fraction
-  add_valley(edit beads, world.earlier, lakes, world.fraction + 1, now)
-  add_valley(edit beads, world.valley, lakes, world.fraction, now)
+  settled = settled_parcels(world)
+  add_valley(edit beads, world.earlier, lakes, now, parcel => progress(parcel, world, settled) + 1)
+  add_valley(edit beads, world.valley, lakes, now, parcel => progress(parcel, world, settled))
   for outflow in world.outflows {
     for parcel in outflow.parcels {
       age = F32(world.hour - outflow.hour) + world.fraction - lateness(parcel)
@@ -35,30 +36,55 @@ pub fn all(world: World, lakes: [Lake]) -> List<Bead> {
   beads
 }
 
+// Where something has been built or taken down, the hour before shows what's no longer there. So
+// the water in those reaches, and what came by their tunnels, doesn't wait for its moment.
+fn settled_parcels(world: World) -> Set<Int> {
+  var settled = Set<Int>()
+  for at in world.rebuilt {
+    reach = world.valley.reaches[at]
+    parcels = reach.lake + reach.flowing + reach.tunneling + world.earlier.reaches[at].tunneling
+    for parcel in parcels { settled.add(parcel.id) }
+  }
+
+  settled
+}
+
+// How far a parcel is through this hour's move, from 0 to 1, or under 0 if that hasn't begun. A
+// settled one is already where the end of the hour will find it, and goes on from there.
+fn progress(parcel: Parcel, world: World, settled: Set<Int>) -> F32 {
+  (if settled.has(parcel.id) { 0.9999 } else { world.fraction }) - lateness(parcel)
+}
+
 // Parcels that fell one after another get moments that are far apart.
 fn lateness(parcel: Parcel) -> F32 { F32(parcel.id % 987 * 610 % 987) / 987 }
 
 // A number from 0 to 1 that's always the same for one parcel and one `kind`.
 fn quirk(parcel: Parcel, kind: Int) -> F32 { random(parcel.id *% 4 +% kind) }
 
-// `elapsed` is the hours since the valley's own hour began.
-fn add_valley(edit beads: List<Bead>, valley: Valley, lakes: [Lake], elapsed: F32, now: F32) {
+// `progress_of` is how far a parcel is through the move that it made in the valley's own hour.
+fn add_valley(
+  edit beads: List<Bead>,
+  valley: Valley,
+  lakes: [Lake],
+  now: F32,
+  progress_of: fn(Parcel) -> F32,
+) {
   for lake in lakes {
     for parcel in valley.reaches[lake.at].lake {
-      if 0 <= elapsed - lateness(parcel) < 1 { beads.push(in_lake(parcel, lake, now)) }
+      if 0 <= progress_of(parcel) < 1 { beads.push(in_lake(parcel, lake, now)) }
     }
   }
 
   short = riverbeds.short_dams(valley)
   for at, reach in valley.reaches {
     for parcel in reach.flowing {
-      along = elapsed - lateness(parcel)
+      along = progress_of(parcel)
       if 0 <= along < 1 { beads.push(in_river(parcel, valley, short, at, along)) }
     }
 
     outlet = reach.outlet() else continue
     for parcel in reach.tunneling {
-      along = elapsed - lateness(parcel)
+      along = progress_of(parcel)
       if 0 <= along < 1 { beads.push(in_tunnel(parcel, at, outlet, along)) }
     }
   }

@@ -55,15 +55,18 @@ fn distance_to_path(place: Vec2, path: [Vec2]) -> F32 {
   least
 }
 
-// Whether each of these parcels has a bead that can be seen in the river, in this reach.
+// Whether each of these parcels has a bead that can be seen in the river, in this reach. In open
+// river a bead strays from its place by up to half the river's width, but none strays behind a
+// wall.
 fn are_in_reach(world: World, parcels: [Parcel], at: Size) -> Bool {
   shown = beads_of(world)
+  stray: F32 = if world.valley.reaches[at].dam is none { stretches[at].radius(0) } else { 1 }
   parcels.all(parcel => {
     bead = shown.get(parcel.id) else return false
     bead.strength == 1
       and bead.radius > 2
       and outside_reach(bead.at, at) < 0
-      and (bead.at - sites.place(at)).dot(stretches[at].heading(0)) > -12
+      and (bead.at - sites.place(at)).dot(stretches[at].heading(0)) > -stray
   })
 }
 
@@ -158,4 +161,15 @@ test "whatever is built, at any moment, its water is drawn where it is, and no b
     expect_true_picture_of(world, at)
     expect_no_bead_on_land(world)
   }
+}
+
+test "a lake's beads go on from where its dam left them, without a jump as the hour turns" {
+  var world = World()
+  lake = copy world.valley.reaches[sites.on_body(10)].lake
+  world.remove_dam(sites.on_body(10))
+  world.pass(0.98)
+  before = beads_of(world)
+  world.pass(0.04)
+  after = beads_of(world)
+  expect lake.all(parcel => 0.5 < (after[parcel.id].at - before[parcel.id].at).length() < 4)
 }

@@ -28,7 +28,7 @@ pub fn Wall.new(at: Size) -> Wall {
 
 pub fn walls(world: World) -> List<Wall> {
   sites.dams(world.valley).map(at => {
-    (before, now) = (effort(world.earlier.reaches[at]), effort(world.valley.reaches[at]))
+    (before, now) = (effort(world.earlier_reach(at)), effort(world.valley.reaches[at]))
     eased = before.mix(now, smoothstep(0, 0.5, world.fraction))
     Wall { ..Wall(at), load: eased.x, spill: eased.y }
   })

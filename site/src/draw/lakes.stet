@@ -13,7 +13,7 @@ pub data Lake { at: Size, path: List<Vec2>, radii: List<F32>, downstream: Vec2, 
 
 pub fn all(world: World) -> List<Lake> {
   sites.dams(world.valley).map(at => {
-    (before, now) = (world.earlier.reaches[at].lake.size, world.valley.reaches[at].lake.size)
+    (before, now) = (world.earlier_reach(at).lake.size, world.valley.reaches[at].lake.size)
     Lake(at, mix(F32(before), F32(now), world.fraction))
   })
 }

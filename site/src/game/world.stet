@@ -3,6 +3,7 @@ import ../rules/gates { hours_in_day }
 import ../rules/obeying
 import ../rules/parcels { Parcel }
 import ../rules/plan { Plan }
+import ../rules/reach { Reach }
 import ../rules/shortfall { Output, Shortfall, supply_of }
 import ../rules/valley { Valley }
 import ./day_book { DayBook }
@@ -31,10 +32,12 @@ pub data Outflow { hour: Size, parcels: List<Parcel> }
 
 // `valley` is the water in this `hour`, of which `fraction` has gone, and `earlier` is how it was
 // in the hour before. `plan` starts with the next hour. `outputs` has the megawatts that were made
-// at each reach as this hour began. `is_spending` is the switch called "Spend it today".
+// at each reach as this hour began. `is_spending` is the switch called "Spend it today". `rebuilt`
+// has the reaches where a dam or a tunnel has been put up or taken down in this hour.
 pub type World {
   pub readonly valley: Valley,
   pub readonly earlier: Valley,
+  pub readonly rebuilt: Set<Size> = Set(),
   pub readonly plan: Plan,
   outputs: List<Output>,
   pub readonly book: DayBook,
@@ -118,7 +121,7 @@ fn World.start_next_hour(edit self) {
     identical(@book.entries, old @book.entries)
   }
 
-  (@earlier, @earlier_towns) = (@valley, @towns)
+  (@earlier, @earlier_towns, @rebuilt) = (@valley, @towns, Set())
   @hour += 1
   parcels = @plan.obey(edit @valley)
   @gold_at_sea += parcels.count(parcel => parcel.turns >= gold_turns)
@@ -134,6 +137,11 @@ fn World.start_next_hour(edit self) {
   @book.note_hour(@valley, shortfall.split(@towns.demand, @outputs))
   @plan = plan_for(@valley, @towns, @hour, @is_spending)
   @follow_parcel()
+}
+
+// The reach that the picture glides from. There's no gliding from a dam or a tunnel that has gone.
+pub fn World.earlier_reach(self, at: Size) -> read Reach {
+  if @rebuilt.has(at) { @valley.reaches[at] } else { @earlier.reaches[at] }
 }
 
 fn World.follow_parcel(edit self) {
@@ -211,12 +219,13 @@ fn World.booked_outputs(self, ahead: Size) -> List<Output> {
 // ## Building
 
 // Building takes no time, and leaves the towns, this hour's power, the book, the switch, the water
-// and the other dams as they were.
+// and the other dams as they were. The picture is told of it.
 spec fn has_only_built(now: World, before: World, at: Size) -> Bool {
   (now.hour, now.towns, now.is_spending) == (before.hour, before.towns, before.is_spending)
     and identical(now.outputs, before.outputs)
     and identical(now.book, before.book)
     and valley.is_only_built_at(now.valley, before.valley, at)
+    and now.rebuilt.has(at)
 }
 
 pub fn World.build_dam(edit self, at: Size) {
@@ -227,6 +236,7 @@ pub fn World.build_dam(edit self, at: Size) {
 
   if sites.refuse_dam(@valley, at) is some(refusal) { fail refusal }
   @valley.build_dam(at, sites.site_at(at) else fail Refusal.no_site)
+  @rebuilt.add(at)
   @plan = plan_for(@valley, @towns, @hour, @is_spending)
 }
 
@@ -234,6 +244,7 @@ pub fn World.remove_dam(edit self, at: Size) {
   claim has_only_built(self, old self, at) and @valley.reaches[at].dam is none
 
   @valley.remove_dam(at)
+  @rebuilt.add(at)
   @plan = plan_for(@valley, @towns, @hour, @is_spending)
 }
 
@@ -243,6 +254,7 @@ pub fn World.dig_tunnel(edit self, at: Size, outlet: Size) {
 
   if sites.refuse_tunnel(@valley, at, outlet) is some(refusal) { fail refusal }
   @valley.set_tunnel(at, outlet)
+  @rebuilt.add(at)
   @plan = plan_for(@valley, @towns, @hour, @is_spending)
 }
 
@@ -250,5 +262,6 @@ pub fn World.fill_tunnel(edit self, at: Size) {
   claim has_only_built(self, old self, at) and @valley.reaches[at].outlet() is none
 
   @valley.set_tunnel(at, none)
+  @rebuilt.add(at)
   @plan = plan_for(@valley, @towns, @hour, @is_spending)
 }
