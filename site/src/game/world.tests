@@ -346,6 +346,25 @@ test "spending from the opening wins Day 1, and the towns grow" {
   expect world.book.entries[0].growth == :grew
 }
 
+// Runs to a midnight as Fast does at 10 frames a second, and returns how short the rest of that
+// day is once the switch is on.
+fn short_once_spending(edit world: World, day: Int) -> Int {
+  while world.day() < day { world.pass(F32(0.1) * 6 / seconds_per_hour) }
+  world.set_spending(true)
+  world.coming_shortfalls()[..23].sum(unmet => unmet.total())
+}
+
+test "with nothing built, spending leaves Day 2 within 150 MWh of the 424 that can be had" {
+  var world = World()
+  expect short_once_spending(edit world, day: 2) <= 424 + 150
+}
+
+test "with Shoulder built, spending leaves Day 10 within 150 MWh of the 1,856 that can be had" {
+  var world = World()
+  world.build_dam(sites.on_body(16))
+  expect short_once_spending(edit world, day: 10) <= 1856 + 150
+}
+
 test "at 23:00 the switch does nothing for the next day, however much rain has just fallen" {
   var untouched = World()
   run_for(edit untouched, 7)

@@ -4,7 +4,7 @@ import ../game/sites
 import ../game/world { World }
 import ../looking {
   hold_tail_cloud, number_in, open_world, read_key, read_trial, run_until, tail_hills, take_down,
-  point_on_map,
+  drag_on_map, point_on_map,
 }
 
 with test_tabs
@@ -200,6 +200,19 @@ test "a site that's being tried follows the switch, and building there leaves it
   tab.pointer_up()
   expect tab.is_visible("Shoulder Dam") and read_key(tab).sum() == once_built
   expect tab.is_checked(switch) and saved_this_evening(tab) == [212, 0, 0, 0]
+}
+
+test "with a tunnel from Belly, spending leaves Day 3 within 150 MWh of the 60 that can be had" {
+  set_time_limit(480s)
+  tab = open_world(is_paused: true)
+  drag_on_map(tab, sites.place(sites.on_body(22)), sites.place(sites.on_body(20)))
+  run_until(tab, "Day 3, 00:00")
+  tab.press("s")
+  peak = number_in(tab.texts(css(".people strong"))[0]) / 50
+  (demand, supply) = (tab.bounding_boxes(css(".demand")), tab.bounding_boxes(css(".supply")))
+  short = List.filled_by(23, k => max(demand[k + 1].height - supply[k + 1].height, 0.0)).sum()
+  expect (short / demand[19].height * F64(peak)).round() <= 60.0 + 150.0
+  expect tab.count(css(".releases .short")) == 0
 }
 
 fn is_in_view(tab: BrowserTab, selector: Str) -> Bool {
