@@ -1,5 +1,5 @@
+import ./bounding { gap_to_best, unmet }
 import ./gates { Release, Site }
-import ./power
 import ./sketching { Sketch, valley_of }
 
 // These dams have no minimum flow, so that every release is the planner's own choice.
@@ -260,17 +260,6 @@ test "replanned every hour, a dam that makes power never runs short within a day
   }
 }
 
-// The megawatt-hours that a plan's first hours go without.
-fn unmet(valley: Valley, days: [Day], demand: [Int]) -> Int {
-  var total = 0
-  for hour, need in demand {
-    made = List.filled_by(days.size, at => power.output(valley, at, days[at][hour].release)).sum()
-    total += max(need - made, 0)
-  }
-
-  total
-}
-
 test "on any river, spending never leaves today darker than thrift does, or the rivers drier" (
   sketches: [Sketch; 7],
   warm_up: u8,
@@ -297,4 +286,15 @@ test "a single dam that's spent meets as much of today as any releases could" (
   eager[0] = demand.map(need => Order { turbine: need / 10 })
   expect unmet(valley, plan(valley, demand, hours), demand[..hours])
     == unmet(valley, timetable.draw_up(valley, eager), demand[..hours])
+}
+
+test "on any river, spending is within 150 MWh of the best plan that sets a day's minimum aside" (
+  sketches: [Sketch; 7],
+  warm_up: u8,
+  needs: [u8; 24],
+) {
+  (valley, demand) = (widening_river(sketches, warm_up), needs.map(need => Int(need)))
+  hours = each(7, 23)
+  (saved, spent) = (plan(valley, demand), plan(valley, demand, hours))
+  expect gap_to_best(valley, spent, saved, demand[..hours], sets_a_day_aside: true) <= 150
 }

@@ -1,0 +1,78 @@
+// "Spend it today" in random games, against the best that could be done.
+import random
+import shading { vec2 }
+import ../map/dragon { stretches }
+import ../rules/bounding
+import ../rules/planner
+import ./hand
+import ./sites
+import ./world { World }
+
+fn build_at_random(edit world: World, edit rng: random.Rng) {
+  (dams, place) = (sites.dams(world.valley), hand.channels[rng.below(hand.channels.size)])
+  dam = rng.choice(dams) else return
+  match rng.below(12) {
+    0 if dams.size > 1 => world.remove_dam(dam)
+    1 => world.fill_tunnel(dam)
+    2..=5 => world.dig_tunnel(dam, place)
+    else => world.build_dam(place)
+  }
+}
+
+// Leaves the clouds to roam, or holds one over the tail, over the sea or anywhere.
+fn change_weather(edit world: World, edit rng: random.Rng) {
+  world.weather.let_go()
+  if rng.chance(0.4) { return }
+  world.weather.hold(vec2(150, 140))
+  anywhere = vec2(F32(rng.below(1300)), F32(rng.below(800)))
+  world.weather.hold([vec2(170, 120), vec2(1580, 700), anywhere, anywhere][rng.below(4)])
+  world.weather.follow_hand(5)
+}
+
+// Plays on for up to a day, and stops with the switch on and at least an hour of today left.
+fn play_on(edit world: World, edit rng: random.Rng) {
+  for _ in 0..rng.below(4) * rng.below(8) {
+    _ = build_at_random(edit world, edit rng) catch _ {}
+  }
+
+  if rng.chance(0.5) { change_weather(edit world, edit rng) }
+  world.set_spending(rng.chance(0.3))
+  hours = if rng.chance(0.5) { 24 - world.hour % 24 } else { 1 + rng.below(24) }
+  for _ in 0..hours { world.pass(1) }
+  if world.hour % 24 == 23 { world.pass(1) }
+  if rng.chance(0.2) {
+    _ = build_at_random(edit world, edit rng) catch _ {}
+  }
+
+  world.set_spending(true)
+}
+
+// How far the plan is from the best for the rest of today, in MWh. No river may lose by it.
+fn gap_in(world: World, sets_a_day_aside: Bool = false) -> Int {
+  demand = world.towns.coming_demand(world.hour)
+  thrifty = planner.plan(world.valley, demand)
+  for at in sites.dams(world.valley) {
+    for hour, booked in world.plan.days[at] {
+      expect booked.release.minimum >= thrifty[at][hour].release.minimum
+    }
+  }
+
+  today = demand[..23 - world.hour % 24]
+  bounding.gap_to_best(world.valley, world.plan.days, thrifty, today, sets_a_day_aside)
+}
+
+// The gaps at so many positions in one game.
+fn gaps_in_game(seed: Int, positions: Size, sets_a_day_aside: Bool = false) -> List<Int> {
+  var world = World(), rng = random.new(seed), gaps = List<Int>()
+  for _ in 0..positions {
+    play_on(edit world, edit rng)
+    gaps.push(gap_in(world, sets_a_day_aside))
+  }
+
+  gaps
+}
+
+test "in any game, spending comes within 150 MWh of the best for today, and costs no river" {
+  set_time_limit(480s)
+  expect gaps_in_game(each(0..6), positions: 10).filter(gap => gap > 150) == []
+}
