@@ -61,7 +61,7 @@ fn gap_in(world: World, sets_a_day_aside: Bool = false) -> Int {
   bounding.gap_to_best(world.valley, world.plan.days, thrifty, today, sets_a_day_aside)
 }
 
-// The gaps at so many positions in one game.
+// The gaps at so many positions in one game. README.md's are of seeds 0 to 1399, with 25 each.
 fn gaps_in_game(seed: Int, positions: Size, sets_a_day_aside: Bool = false) -> List<Int> {
   var world = World(), rng = random.new(seed), gaps = List<Int>()
   for _ in 0..positions {
@@ -75,4 +75,11 @@ fn gaps_in_game(seed: Int, positions: Size, sets_a_day_aside: Bool = false) -> L
 test "in any game, spending comes within 150 MWh of the best for today, and costs no river" {
   set_time_limit(480s)
   expect gaps_in_game(each(0..6), positions: 10).filter(gap => gap > 150) == []
+}
+
+test "spending isn't misled by a lake that could only spill if it were kept full" {
+  set_time_limit(480s)
+  var world = World(), rng = random.new(708)
+  for _ in 0..21 { play_on(edit world, edit rng) }
+  expect gap_in(world) <= 150
 }

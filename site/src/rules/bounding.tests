@@ -32,7 +32,11 @@ fn Model.new(valley: Valley, thrifty: [Day], demand: [Int]) -> Model {
   reaches = List.filled_by(thrifty.size, at => Size(at))
   dams = reaches.filter(at => valley.reaches[at].dam is not none)
   water_equations = dams.size * hours_in_day
-  var model = Model { dams, totals: List.filled(water_equations, 0.0) + demand.map(need => F64(need)) }
+  var model = Model {
+    dams,
+    totals: List.filled(water_equations, 0.0) + demand.map(need => F64(need)),
+  }
+
   for number, at in dams {
     model.totals[number * hours_in_day] += F64(valley.reaches[at].lake.size)
     for hour in 0..hours_in_day { model.add_hour(valley, number, thrifty[at], hour) }
@@ -102,7 +106,7 @@ fn Model.set_a_day_aside(edit self, valley: Valley) {
 // Put any price on each equation, and the cheapest values at those prices cost no more than the
 // best ones that fit. So the solver only suggests prices, and a fault in it can only lower this.
 fn Model.floor_under(self, program: Program) -> F64 {
-  prices = @surpluses.map(number => program.net_costs[number] - @unknowns[number].cost)
+  prices = @surpluses.map(number => program.net_cost(number) - @unknowns[number].cost)
   var floor = List.filled_by(prices.size, k => prices[k] * @totals[k]).sum()
   for number, unknown in @unknowns {
     net = unknown.cost - unknown.terms.sum(term => term.weight * prices[term.equation])

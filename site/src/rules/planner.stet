@@ -1,8 +1,11 @@
 // Chooses when to release each parcel. One at a time, each free parcel is given the most useful
 // journey that's still open to it, down the whole chain of dams. The result is only a wish, and
 // timetable.stet books it, so a mistake here can't break the rules for any one dam's day. But it's
-// up to this search to send water down to a river that's short, which is only tested.
-import ./gates { Order, hours_in_day }
+// up to this search to send water down to a river that's short, which is only tested. While the
+// lakes are being spent, spending.stet may place today's parcels instead.
+import ./gates { Order, Release, hours_in_day }
+import ./power
+import ./spending
 import ./stations { Outfall, Station }
 import ./timetable { Day }
 import ./valley { Valley }
@@ -42,24 +45,92 @@ type Draft {
 pub fn plan(valley: Valley, demand: [Int], hours_to_spend: Size = 0) -> List<Day> {
   require demand.size == hours_in_day and hours_to_spend <= hours_in_day
   claim timetable.is_sound_for(valley, result)
+  claim if thrifty_plan(valley, demand) returns thrifty {
+    if hours_to_spend == 0 { result == thrifty } else { gives_rivers_as_much(result, thrifty) }
+  }
 
-  timetable.draw_up(valley, wishes(valley, search(valley, demand, hours_to_spend)))
+  // The thrifty plan stands unless another meets more of today, at no cost to any river.
+  (thrifty, today) = (thrifty_plan(valley, demand), demand[..hours_to_spend])
+  if hours_to_spend == 0 { return thrifty }
+  var best = thrifty
+  for method in Method.all {
+    least = unmet_by(valley, best, today)
+    if least == unmet_at_full_power(valley, today) { break }
+    rival =
+      book(valley, draft_spending(method, valley, thrifty, demand, hours_to_spend) else continue)
+    if gives_rivers_as_much(rival, thrifty) and unmet_by(valley, rival, today) < least {
+      best = rival
+    }
+  }
+
+  best
 }
 
-// A greedy search can go wrong, so spending is drafted in two ways, and the thrifty draft stands
-// unless one of them beats it.
-fn search(valley: Valley, demand: [Int], hours_to_spend: Size) -> Draft {
+fn thrifty_plan(valley: Valley, demand: [Int]) -> List<Day> {
+  claim timetable.is_sound_for(valley, result)
+
+  book(valley, draft_in_turns(stations.survey(valley), demand, 0))
+}
+
+// Whether every river gets at least as much of its minimum flow, in every hour.
+fn gives_rivers_as_much(days: [Day], other: [Day]) -> Bool {
+  claim result
+    == (days.size == other.size and every at, day in days {
+      every hour, booked in day { booked.release.minimum >= other[at][hour].release.minimum }
+    })
+
+  if days.size != other.size { return false }
+  for at, day in days {
+    for hour, booked in day {
+      if booked.release.minimum < other[at][hour].release.minimum { return false }
+    }
+  }
+
+  true
+}
+
+// The megawatt-hours that a plan's first hours go without.
+fn unmet_by(valley: Valley, days: [Day], demand: [Int]) -> Int {
+  var shortfall = demand.list()
+  for at, day in days {
+    if valley.reaches[at].dam is none { continue }
+    for hour, edit short in shortfall { short -= power.output(valley, at, day[hour].release) }
+  }
+
+  shortfall.sum(short => max(short, 0))
+}
+
+// No plan can leave less unmet than this.
+fn unmet_at_full_power(valley: Valley, demand: [Int]) -> Int {
+  var full = 0
+  for at, reach in valley.reaches {
+    most = reach.site().turbine
+    full += power.output(valley, at, Release { turbine: most, tunnel: most })
+  }
+
+  demand.sum(need => max(need - full, 0))
+}
+
+// The greedy ways to spend come first, since they plan with tomorrow in view. If they leave more of
+// today unmet than they must, today is solved for as a whole.
+type Method = in_turns | from_sea | as_a_whole
+
+fn draft_spending(
+  method: Method,
+  valley: Valley,
+  thrifty: [Day],
+  demand: [Int],
+  hours_to_spend: Size,
+) -> Draft? {
   surveyed = stations.survey(valley)
-  thrifty = draft_in_turns(surveyed, demand, 0)
-  if hours_to_spend == 0 or thrifty.failings(hours_to_spend) == (0, 0) { return thrifty }
-
-  drafts = [
-    thrifty,
-    draft_in_turns(surveyed, demand, hours_to_spend),
-    draft_from_sea(surveyed, demand, hours_to_spend),
-  ]
-
-  drafts.min_by(draft => draft.failings(hours_to_spend)) else panic("there are no drafts")
+  match method {
+    :in_turns => draft_in_turns(surveyed, demand, hours_to_spend)
+    :from_sea => draft_from_sea(surveyed, demand, hours_to_spend)
+    :as_a_whole => {
+      spent = try spending.solve_today(surveyed, thrifty, demand[..hours_to_spend])
+      draft_in_turns(spent, demand, 0)
+    }
+  }
 }
 
 fn draft_in_turns(surveyed: [Station], demand: [Int], hours_to_spend: Size) -> Draft {
@@ -88,31 +159,26 @@ fn draft_from_sea(surveyed: [Station], demand: [Int], hours_to_spend: Size) -> D
   draft
 }
 
-fn wishes(valley: Valley, draft: Draft) -> List<List<Order>> {
+fn book(valley: Valley, draft: Draft) -> List<Day> {
+  claim timetable.is_sound_for(valley, result)
+
   var orders = List.filled(valley.reaches.size, List.filled(hours_in_day, Order {}))
   for station in draft.stations {
     orders[station.at] =
       station.loads.map(load => Order { turbine: load.turbine - load.minimum, tunnel: load.tunnel })
   }
 
-  orders
+  timetable.draw_up(valley, orders)
 }
 
 fn Draft.new(take stations: List<Station>, demand: [Int], hours_to_spend: Size) -> Draft {
   shortfall = List.filled_by(
     hours_in_day,
-    hour => demand[hour]
-      - stations.sum(station => station.loads[hour].turbine * station.river.drop),
+    hour => demand[hour] - stations.sum(station => station.output(hour)),
   )
   choices =
     List.filled(stations.size, List.filled(hours_in_day + 1, Choice { move: :hold, worth: 0.0 }))
   Draft { stations, shortfall, peak: demand.max() else 0, choices, hours_to_spend }
-}
-
-// The parcels that the rivers go without, and then the megawatt-hours that the first `hours` do.
-fn Draft.failings(self, hours: Size) -> (Int, Int) {
-  owed = @stations.sum(station => station.loads.sum(load => station.site.min_flow - load.minimum))
-  (owed, @shortfall[..hours].sum(short => max(short, 0)))
 }
 
 // The stations take turns, so that no one lake is drained while the others stay full.

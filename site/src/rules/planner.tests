@@ -133,6 +133,22 @@ test "an upper lake isn't spent on an hour that a lower one can serve" {
   expect busy_hours(days[0]) == [4] and unmet(valley, days, demand) == 0
 }
 
+fn plan_as_a_whole(valley: Valley, demand: [Int], hours_to_spend: Size) -> List<Day> {
+  draft = draft_spending(:as_a_whole, valley, plan(valley, demand), demand, hours_to_spend)
+  book(valley, draft else panic("the search gave up"))
+}
+
+test "today solved as a whole still serves the greatest need, and leaves no hour dark for it" {
+  demand = wanted_at([(1, 30), (2, 100), (3, 100), (4, 100)])
+  day = plan_as_a_whole(river(12), demand, 5)[0]
+  expect [1, 2, 3, 4].map(hour => day[hour].release.turbine) == [0, 4, 4, 4]
+}
+
+test "today solved as a whole draws on the fuller lake, and leaves tomorrow the rest" {
+  days = plan_as_a_whole(chain([(0, 20), (25, 90)]), wanted_at([(1, 100), (19, 900)]), 2)
+  expect busy_hours(days[0]) == [19] and busy_hours(days[25]) == [1, 19]
+}
+
 test "where spending in turns meets all of today, no one lake is drained" {
   days = plan(chain([(0, 10), (25, 10)]), wanted_at([(1, 100), (9, 5000)]), hours_to_spend: 2)
   expect (days[0][1].release.turbine, days[25][1].release.turbine) == (5, 5)
@@ -146,9 +162,13 @@ test "nothing is planned for a river with no dams, or for towns that want nothin
 // The search has its own account of when water arrives, which no proof covers. If that were wrong,
 // the timetable would quietly mend the day, and the only sign would be a dimmer town.
 fn expect_search_to_foresee(valley: Valley, demand: [Int]) {
-  for hours_to_spend in [0, 4, 23] {
-    days = plan(valley, demand, hours_to_spend)
-    for station in search(valley, demand, hours_to_spend).stations {
+  thrifty = plan(valley, demand)
+  drafts = [(Method.in_turns, Size(0))].list() + Method.all.flat_map(method => [(method, Size(4)), (method, Size(23))].list())
+  for (method, hours_to_spend) in drafts {
+    draft = draft_spending(method, valley, thrifty, demand, hours_to_spend)
+      else panic("the search gave up")
+    days = book(valley, draft)
+    for station in draft.stations {
       for hour, load in station.loads {
         booked = days[station.at][hour].release
         expect (booked.minimum + booked.turbine, booked.tunnel, booked.kept)
@@ -210,6 +230,8 @@ fn widening_river(sketches: [Sketch], warm_up: u8) -> Valley {
   valley
 }
 
+const open_reach = Sketch { below: 0, rain: 0, has_dam: false, outlet: none, turbine: 0, tunnel: 0 }
+
 fn total_minimum(days: [Day]) -> Int { days.sum(day => day.sum(booked => booked.release.minimum)) }
 
 // The rivals pay no heed to power. Just one river is owed anything, since the spec doesn't say how
@@ -245,8 +267,19 @@ test "replanned every hour, a dam that makes power never runs short within a day
   warm_up: u8,
   needs: [u8; 24],
 ) {
-  var valley = widening_river(sketches, warm_up), owed_until = List.filled(7, 0)
-  is_spending = each(false, true)
+  expect_rivers_to_outlast_power(widening_river(sketches, warm_up), needs, each(false, true))
+}
+
+test "a dam doesn't spend its river's water on the promise of a lake that's about to need it" {
+  var sketches = [open_reach; 7], needs = [u8(0); 24]
+  sketches[1] = Sketch { ..open_reach, below: 160, rain: 77, has_dam: true, outlet: 0 }
+  sketches[5] = Sketch { ..open_reach, rain: 88, has_dam: true, outlet: 0 }
+  needs[13] = 111
+  expect_rivers_to_outlast_power(widening_river(sketches, 0), needs, true)
+}
+
+fn expect_rivers_to_outlast_power(take valley: Valley, needs: [u8], is_spending: Bool) {
+  var owed_until = List.filled(7, 0)
   for hour in 0..2 * hours_in_day {
     // The demand changes without warning, so that bookings do get withdrawn.
     demand = List.filled_by(hours_in_day, ahead => Int(needs[(hour * 5 + ahead) % hours_in_day]))
@@ -297,4 +330,27 @@ test "on any river, spending is within 150 MWh of the best plan that sets a day'
   hours = each(7, 23)
   (saved, spent) = (plan(valley, demand), plan(valley, demand, hours))
   expect gap_to_best(valley, spent, saved, demand[..hours], sets_a_day_aside: true) <= 150
+}
+
+test "spending meets today even where a short river needs a tunnel's water after midnight" {
+  var sketches = [open_reach; 7]
+  sketches[0] = Sketch { ..open_reach, rain: 27, has_dam: true, outlet: 0 }
+  sketches[1].rain = 19
+  sketches[4] = Sketch { ..open_reach, below: 1, rain: 42, has_dam: true, outlet: 0 }
+  sketches[5].has_dam = true
+  (valley, demand) = (widening_river(sketches, 7), wanted_at([(3, 32), (4, 141), (5, 181)]))
+  expect gap_to_best(valley, plan(valley, demand, 7), plan(valley, demand), demand[..7]) < 50
+}
+
+test "a dam does spend its river's water, if a lake above has plenty and can't send it elsewhere" {
+  var valley = chain([(0, 100)])
+  valley.build_dam(3, Site { min_flow: 3, turbine: 40, capacity: 260, drop: 10 })
+  for _ in 0..6 { _ = valley.pass_hour([Order { turbine: 8 }; 30]) }
+  for _ in 0..3 { _ = valley.pass_hour([Order {}; 30]) }
+  for _ in 0..200 { valley.rain_on_hill(0) }
+  demand = wanted_at([(0, 900)])
+  expect valley.reaches[3].lake.size > 10
+  expect plan(valley, demand, 1)[3][0].release.kept == 6
+  valley.set_tunnel(0, 15)
+  expect plan(valley, demand, 1)[3][0].release.turbine == 0
 }

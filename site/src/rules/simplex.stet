@@ -14,48 +14,62 @@ const nudge = 1e-7
 // In case it goes round all the same. A search that's going somewhere takes far fewer steps.
 const most_steps_per_equation = 50
 
-// An unknown counts `weight` times toward the total of an equation.
+// An unknown counts `weight` times toward the total of an equation, and has at most one term in each.
 pub data Term { equation: Size, weight: F64 }
 
 pub data Limits { least: F64, most: F64 }
 pub data Unknown { cost: F64, limits: Limits, terms: List<Term> }
 
 // Each of `rows` is an equation that has been solved for the unknown that `basis` names, and every
-// other unknown rests at whichever of its limits costs less. `net_costs` is what one more of such
-// an unknown would cost, once the basis has made up for it. At first the basis holds just each
+// other unknown rests at whichever of its limits costs less. At first the basis holds just each
 // equation's error. Those are numbered after the unknowns, and are limited to zero.
+//
+// `columns` says where each unknown's weight is in a row. Neighbors with the same terms share a
+// column, which saves much work. `savings` is what one more in each column would save the basis.
 pub type Program {
   rows: List<List<F64>>,
   basis: List<Size>,
+  columns: List<Size>,
   costs: List<F64>,
-  pub readonly net_costs: List<F64>,
+  savings: List<F64>,
   pub readonly limits: List<Limits>,
   pub readonly values: List<F64>,
 }
 
 // `totals` is what the terms of each equation have to add up to.
 pub fn Program.new(unknowns: [Unknown], totals: [F64]) -> Program {
-  var rows = List.filled(totals.size, List.filled(unknowns.size, 0.0))
-  for number, unknown in unknowns {
-    for term in unknown.terms { rows[term.equation][number] += term.weight }
+  var columns = List<Size>(), width = 0
+  for k, unknown in unknowns {
+    if k == 0 or unknown.terms != unknowns[k - 1].terms { width += 1 }
+    columns.push(width - 1)
   }
 
-  costs = List.filled_by(
-    unknowns.size,
-    k => unknowns[k].cost + nudge * F64(k * k % 1009 + k) / F64(1009 + k),
-  )
+  var rows = List.filled_by(totals.size, _ => List.filled(width, 0.0))
+  for k, unknown in unknowns {
+    for term in unknown.terms { rows[term.equation][columns[k]] = term.weight }
+  }
+
   var program = Program {
     rows,
     basis: List.filled_by(totals.size, row => Size(unknowns.size + row)),
-    costs,
-    net_costs: costs,
+    columns,
+    costs: List.filled_by(unknowns.size, k => unknowns[k].cost + nudge * scatter(k)),
+    savings: List.filled(width, 0.0),
     limits: List.filled(unknowns.size + totals.size, Limits { least: 0.0, most: 0.0 }),
     values: List.filled(unknowns.size, 0.0) + totals,
   }
 
-  for number, unknown in unknowns { program.set_limits(number, unknown.limits) }
+  for k, unknown in unknowns { program.set_limits(k, unknown.limits) }
 
   program
+}
+
+// A number from 0 to 1, with no pattern that sums of a few of them would share.
+fn scatter(k: Size) -> F64 { F64(k * k % 1009 + k) / F64(1009 + k) }
+
+// What one more of a resting unknown would cost, once the basis has made up for it.
+pub fn Program.net_cost(self, unknown: Size) -> F64 {
+  @costs[unknown] - @savings[@columns[unknown]]
 }
 
 pub fn Program.cost(self) -> F64 {
@@ -69,7 +83,7 @@ pub fn Program.cost(self) -> F64 {
 pub fn Program.set_limits(edit self, unknown: Size, limits: Limits) {
   @limits[unknown] = limits
   if @basis.has(unknown) { return }
-  cheapest = if @net_costs[unknown] < 0.0 { limits.most } else { limits.least }
+  cheapest = if @net_cost(unknown) < 0.0 { limits.most } else { limits.least }
   @shift(unknown, cheapest - @values[unknown])
   @values[unknown] = cheapest
 }
@@ -82,7 +96,7 @@ pub fn Program.solve(edit self) -> Bool {
     goal = @values[leaving].clamp(@limits[leaving].least, @limits[leaving].most)
     excess = @values[leaving] - goal
     entering = @cheapest_remedy(row, excess) else return false
-    @shift(entering, excess / @rows[row][entering])
+    @shift(entering, excess / @rows[row][@columns[entering]])
     @values[leaving] = goal
     @pivot(row, entering)
   }
@@ -106,11 +120,13 @@ fn Program.worst_row(self) -> Size? {
 // with the larger weight, which keeps rounding small.
 fn Program.cheapest_remedy(self, row: Size, excess: F64) -> Size? {
   var best: Size? = none, lowest = 0.0
-  for unknown, weight in @rows[row] {
+  weights = @rows[row]
+  for unknown, column in @columns {
+    weight = weights[column]
     if weight.abs() < least_pivot or unknown == @basis[row] { continue }
     (value, limits) = (@values[unknown], @limits[unknown])
     can_move = if weight * excess > 0.0 { value < limits.most } else { value > limits.least }
-    price = (@net_costs[unknown].abs() + least_weight) / weight.abs()
+    price = (@net_cost(unknown).abs() + least_weight) / weight.abs()
     if can_move and (best is none or price < lowest) { (best, lowest) = (unknown, price) }
   }
 
@@ -121,31 +137,32 @@ fn Program.cheapest_remedy(self, row: Size, excess: F64) -> Size? {
 fn Program.shift(edit self, unknown: Size, amount: F64) {
   if amount == 0.0 { return }
   @values[unknown] += amount
-  for row, weights in @rows { @values[@basis[row]] -= weights[unknown] * amount }
+  column = @columns[unknown]
+  for row, weights in @rows { @values[@basis[row]] -= weights[column] * amount }
 }
 
 // Solves a row for another unknown, and takes that out of the other rows. Most weights are zero, so
 // it only visits the rest.
 fn Program.pivot(edit self, row: Size, entering: Size) {
-  scale = 1.0 / @rows[row][entering]
-  var unknowns = List<Size>(), weights = List<F64>()
-  for unknown, edit weight in @rows[row] {
+  (own, net_cost) = (@columns[entering], @net_cost(entering))
+  scale = 1.0 / @rows[row][own]
+  var columns = List<Size>(), weights = List<F64>()
+  for column, edit weight in @rows[row] {
     if weight == 0.0 { continue }
     weight *= scale
-    unknowns.push(unknown)
+    columns.push(column)
     weights.push(weight)
   }
 
   for other, edit changed in @rows {
-    share = changed[entering]
+    share = changed[own]
     if other == row or share == 0.0 { continue }
-    for k, unknown in unknowns {
-      left = changed[unknown] - share * weights[k]
-      changed[unknown] = if left.abs() < least_weight { 0.0 } else { left }
+    for k, column in columns {
+      left = changed[column] - share * weights[k]
+      changed[column] = if left.abs() < least_weight { 0.0 } else { left }
     }
   }
 
-  net_cost = @net_costs[entering]
-  for k, unknown in unknowns { @net_costs[unknown] -= net_cost * weights[k] }
+  for k, column in columns { @savings[column] += net_cost * weights[k] }
   @basis[row] = entering
 }

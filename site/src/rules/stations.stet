@@ -22,9 +22,23 @@ pub data Load {
   reserve: Size,
 }
 
-pub data Station { at: Size, site: Site, river: Outfall, tunnel: Outfall?, loads: List<Load> = [] }
+// `supplies` is the water that it gets in each hour, whatever the other stations do. The first
+// includes its lake.
+pub data Station {
+  at: Size,
+  site: Site,
+  river: Outfall,
+  tunnel: Outfall?,
+  supplies: List<Size> = [],
+  loads: List<Load> = [],
+}
 
 pub fn Station.is_short(self, hour: Size) -> Bool { @loads[hour].minimum < @site.min_flow }
+
+// In megawatts.
+pub fn Station.output(self, hour: Size) -> Int {
+  @loads[hour].turbine * @river.drop + @loads[hour].tunnel * (@tunnel?.drop else 0)
+}
 
 // Lists the dams from the hills down, with as much of each one's minimum flow already placed as it
 // has water for without help from the lakes above.
@@ -34,9 +48,11 @@ pub fn survey(valley: Valley) -> List<Station> {
     if reach.dam is not none { dammed.push(at) }
   }
 
-  var arrivals = natural_arrivals(valley, dammed), stations = List<Station>()
+  natural = natural_arrivals(valley, dammed)
+  var arrivals = copy natural, stations = List<Station>()
   for number, at in dammed {
-    var station = station_at(valley, dammed, at)
+    var station = Station { ..station_at(valley, dammed, at), supplies: natural[number] }
+    station.supplies[0] += valley.reaches[at].lake.size
     station.loads = set_river_aside(station.site, valley.reaches[at].lake.size, arrivals[number])
     add_arrivals(edit arrivals, station.river, station.loads.map(load => load.minimum))
     stations.push(station)
@@ -109,4 +125,30 @@ fn set_river_aside(site: Site, level: Size, arrivals: [Size]) -> List<Load> {
       held: booked.release.kept,
       reserve: booked.release.kept,
     })
+}
+
+// What each station has to hold at the end of the first hour, so that no later plan can leave its
+// river short within a day. Those plans look farther ahead, and may keep back water that this one
+// sends down. So a station only counts on what a lake above can spare from two days of its own
+// minimum flow, and has no tunnel to send elsewhere.
+pub fn safe_levels(surveyed: [Station]) -> List<Size> {
+  var arrivals = surveyed.map(station => station.supplies), levels = List<Size>()
+  for number, station in surveyed {
+    Site { min_flow, turbine, .. } = station.site
+    levels.push(min(booking.reserves(min_flow, arrivals[number])[1], station.loads[0].reserve))
+
+    can_divert = station.tunnel is some(tunnel) and tunnel.next != station.river.next
+    most = if can_divert { min_flow } else { turbine }
+    reserves = booking.reserves(min_flow, arrivals[number] + List.filled(hours_in_day, Size(0)))
+    var water = 0, sent = List<Size>()
+    for hour, arriving in arrivals[number] {
+      water += arriving
+      sent.push(min(max(water - reserves[hour + 1], min_flow), min(water, most)))
+      water -= sent[hour]
+    }
+
+    add_arrivals(edit arrivals, station.river, sent)
+  }
+
+  levels
 }

@@ -1,0 +1,268 @@
+// Finds the releases that meet the most of today's demand. It's a linear program, with an equation
+// for the water at each station in each hour, and one for the power in each hour of today.
+import ./gates { hours_in_day }
+import ./simplex { Limits, Program, Term, Unknown }
+import ./stations { Load, Outfall, Station }
+import ./timetable { Day }
+
+// A megawatt-hour that's unmet costs 1. The other costs are so small that they only choose among
+// plans that meet about as much. First the greatest need is served: an hour's shortfall is counted
+// in steps, each longer and dearer than the one before.
+const first_step = 20
+const cost_of_step = 2e-4
+
+// Then no water is let go for nothing. Last, the lower a lake is, the more its water is worth.
+const cost_of_spill = 3e-4
+const cost_of_release = 1e-4
+const cost_of_excess = 1e-6
+const worth_of_quarter = 2e-5
+
+// Power's equations count in tens of megawatts, which keeps their weights near those of water.
+const megawatt = 0.1
+
+// More parcels in an hour, or megawatts, than there will ever be.
+const plenty = 100_000
+
+// The numbers of the unknowns for one hour at one station.
+data Cell { turbine: Size, tunnel: Size, spill: Size, held: Size }
+
+// `cells` has a day for each station.
+type Problem { unknowns: List<Unknown> = [], totals: List<F64> = [], cells: List<List<Cell>> = [] }
+
+// Places the water that's spent on the rest of today, which `demand` is for, and what it takes to
+// give each river the minimum flow that it has in `thrifty`, for all 24 hours. The rest is left
+// free from midnight on. It returns none if the search gives up.
+pub fn solve_today(surveyed: [Station], thrifty: [Day], demand: [Int]) -> List<Station>? {
+  problem = Problem(surveyed, thrifty, demand)
+  var program = Program(problem.unknowns, problem.totals)
+
+  // Only a plan's first hour is obeyed, so that one mustn't count on what may be withdrawn.
+  for number, level in stations.safe_levels(surveyed) {
+    held = problem.cells[number][0].held
+    program.set_limits(held, Limits { ..program.limits[held], least: F64(level) })
+  }
+
+  var search = Search {}
+  search.explore(problem, edit program)
+  values = (try search.best).values
+  var spent = surveyed.list()
+  for number, edit station in spent {
+    for hour, cell in problem.cells[number] {
+      station.loads[hour] = cell.load(values, thrifty[station.at][hour].release.minimum)
+    }
+
+    free_the_rest(edit station.loads[demand.size..])
+  }
+
+  spent
+}
+
+fn Cell.load(self, values: [F64], minimum: Size) -> Load {
+  Load {
+    free: 0,
+    minimum,
+    turbine: parcels(values[@turbine]),
+    tunnel: parcels(values[@tunnel]),
+    spill: parcels(values[@spill]),
+    held: parcels(values[@held]),
+    reserve: 0,
+  }
+}
+
+fn parcels(value: F64) -> Size {
+  value.round().to_int() else panic("a count of parcels isn't a number")
+}
+
+// Water that would be held from some hour to the end of the day is free from that hour.
+fn free_the_rest(edit loads: [Load]) {
+  var freed = 0
+  for hour in 0..loads.size {
+    spare = loads[hour..].map(load => load.held).min() else panic("there's no such hour")
+    loads[hour].free = spare - freed
+    loads[hour].held -= spare
+    freed = spare
+  }
+}
+
+// ## The equations
+
+fn Problem.new(surveyed: [Station], thrifty: [Day], demand: [Int]) -> Problem {
+  var problem = Problem {}
+  for station in surveyed {
+    problem.totals += station.supplies.map(water => F64(water)) + [0.0]
+  }
+
+  power = demand.map(need => problem.add_hour(need))
+  for number, station in surveyed {
+    problem.add_station(number, station, thrifty[station.at], power)
+  }
+
+  problem
+}
+
+// What leaves a station in an hour or is held there, less what was held or sent to it, comes to its
+// supply. It has one more of these equations for the water that it keeps for tomorrow.
+fn water_at(number: Size, hour: Size, weight: F64) -> Term {
+  Term { equation: number * (hours_in_day + 1) + hour, weight }
+}
+
+fn Problem.add(edit self, cost: F64, least: Int, most: Int, terms: [Term]) -> Size {
+  @unknowns.push(Unknown { cost, limits: Limits { least: F64(least), most: F64(most) }, terms })
+  @unknowns.size - 1
+}
+
+// What's made and what's short come to the need. Power that nobody wants counts as a
+// shortfall below zero. It returns the equation.
+fn Problem.add_hour(edit self, need: Int) -> Size {
+  equation = @totals.size
+  @totals.push(F64(need) * megawatt)
+  short = [Term { equation, weight: megawatt }]
+  _ = @add(-cost_of_excess, -plenty, 0, short)
+  var counted = 0, step = 1
+  while counted < need {
+    _ = @add(1.0 + F64(step) * cost_of_step, 0, step * first_step, short)
+    counted += step * first_step
+    step += 1
+  }
+
+  equation
+}
+
+// `power` has the equation for each hour of today.
+fn Problem.add_station(edit self, number: Size, station: Station, thrifty: Day, power: [Size]) {
+  site = station.site
+  var cells = List<Cell>()
+  for hour, booked in thrifty {
+    // A dam whose river is going to run short lets by only the minimum, and then holds nothing.
+    minimum = booked.release.minimum
+    runs_short = thrifty[hour..].any(later => later.release.minimum < site.min_flow)
+    most = if runs_short { 0 } else { site.turbine }
+
+    // After midnight, what a lake has no room for is held here, and so is left free.
+    is_today = hour < power.size
+    most_spill = if is_today and not runs_short { plenty } else { 0 }
+    room = if minimum < site.min_flow { 0 } else if is_today { site.capacity } else { plenty }
+
+    by_turbine = leaving(number, hour, station.river, power)
+    by_tunnel = station.tunnel.map(way => leaving(number, hour, way, power)) else []
+    cells.push(Cell {
+      turbine: @add(cost_of_release, minimum, max(most, minimum), by_turbine),
+      spill: @add(cost_of_spill, 0, most_spill, leaving(number, hour, station.river, [])),
+      tunnel: @add(cost_of_release, 0, if station.tunnel is none { 0 } else { most }, by_tunnel),
+      held: @add(0.0, 0, room, [water_at(number, hour, 1.0), water_at(number, hour + 1, -1.0)]),
+    })
+  }
+
+  @cells.push(cells)
+  for quarter in 0..4 {
+    size = if quarter == 0 { plenty } else { site.capacity / 4 }
+    _ = @add(-F64(quarter) * worth_of_quarter, 0, size, [water_at(number, hours_in_day, 1.0)])
+  }
+}
+
+// A parcel that leaves a station comes later to the next, and may make power for today.
+fn leaving(number: Size, hour: Size, way: Outfall, power: [Size]) -> List<Term> {
+  var terms = [water_at(number, hour, 1.0)].list()
+  if way.next is some(next) and hour + way.hours < hours_in_day {
+    terms.push(water_at(next, hour + way.hours, -1.0))
+  }
+
+  if power.get(hour) is some(equation) {
+    terms.push(Term { equation, weight: F64(way.drop) * megawatt })
+  }
+
+  terms
+}
+
+// ## What equations can't say
+
+// The search stops once nothing that it hasn't tried could be this many megawatt-hours better. Its
+// first answer nearly always is that good. The limit on tries keeps a frame from taking too long.
+const near_enough = 80.0
+const most_tries = 1000
+
+// A choice that costs under this many is made without looking at the other.
+const trifle = 0.1
+
+data Answer { cost: F64, values: List<F64> }
+type Search { best: Answer? = none, tries: Int = 0 }
+
+// Holds one unknown after another to a value, until the answer is one that real dams can follow.
+// Each choice can only add to the cost, so it takes the cheaper, and comes back to the other only
+// where that might pay.
+fn Search.explore(edit self, problem: Problem, edit program: Program) {
+  @tries += 1
+  if not program.solve() { return }
+  cost = program.cost()
+  choices = problem.next_choices(program) else {
+    if cost < (@best?.cost else F64.infinity()) { @best = Answer { cost, values: program.values } }
+    return
+  }
+
+  var (first, second) = choices
+  rise = first.cost_in(edit program) - cost
+  if rise > trifle and second.cost_in(edit program) - cost < rise { swap(edit first, edit second) }
+  for choice in [first, second] {
+    if @tries >= most_tries or (@best is some(best) and best.cost - cost < near_enough) { return }
+    before = choice.make(edit program)
+    @explore(problem, edit program)
+    program.set_limits(choice.unknown, before)
+  }
+}
+
+// A value to hold an unknown to.
+data Choice { unknown: Size, value: F64 }
+
+// It returns the limits that the unknown had.
+fn Choice.make(self, edit program: Program) -> Limits {
+  before = program.limits[@unknown]
+  program.set_limits(@unknown, Limits { least: @value, most: @value })
+  before
+}
+
+fn Choice.cost_in(self, edit program: Program) -> F64 {
+  before = @make(edit program)
+  cost = if program.solve() { program.cost() } else { F64.infinity() }
+  program.set_limits(@unknown, before)
+  cost
+}
+
+// Less of a parcel than this is put down to rounding.
+const speck = 1e-4
+
+// Only a full lake spills, and parcels are whole. Where the answer first breaks one of those rules,
+// this gives the two ways to keep it, with the nearer first. Spills are settled before any
+// rounding, since they move more water.
+fn Problem.next_choices(self, program: Program) -> (Choice, Choice)? {
+  @first_choice(cell => cell.spill_choice(program))
+    else try @first_choice(cell => cell.rounding_choice(program))
+}
+
+fn Problem.first_choice(self, choice_at: fn(Cell) -> (Choice, Choice)?) -> (Choice, Choice)? {
+  for hour in 0..hours_in_day {
+    for day in @cells {
+      if choice_at(day[hour]) is some(choice) { return choice }
+    }
+  }
+
+  none
+}
+
+fn Cell.spill_choice(self, program: Program) -> (Choice, Choice)? {
+  (spill, held, brim) = (program.values[@spill], program.values[@held], program.limits[@held].most)
+  if spill < speck or held > brim - speck { return none }
+  (shut, full) = (Choice { unknown: @spill, value: 0.0 }, Choice { unknown: @held, value: brim })
+  if spill + held > brim { (full, shut) } else { (shut, full) }
+}
+
+// The tunnel goes first, so that the turbine's smaller drop can make up the difference.
+fn Cell.rounding_choice(self, program: Program) -> (Choice, Choice)? {
+  for unknown in [@tunnel, @turbine, @spill] {
+    value = program.values[unknown]
+    if (value - value.round()).abs() < speck { continue }
+    (down, up) = (Choice { unknown, value: value.floor() }, Choice { unknown, value: value.ceil() })
+    return if value.round() < value { (down, up) } else { (up, down) }
+  }
+
+  none
+}
