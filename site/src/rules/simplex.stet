@@ -14,7 +14,8 @@ const nudge = 1e-7
 // In case it goes round all the same. A search that's going somewhere takes far fewer steps.
 const most_steps_per_equation = 50
 
-// An unknown counts `weight` times toward the total of an equation, and has at most one term in each.
+// An unknown counts `weight` times toward the total of an equation, and has at most one term in
+// each.
 pub data Term { equation: Size, weight: F64 }
 
 pub data Limits { least: F64, most: F64 }
@@ -31,6 +32,7 @@ pub type Program {
   basis: List<Size>,
   columns: List<Size>,
   costs: List<F64>,
+  nudged_costs: List<F64>,
   savings: List<F64>,
   pub readonly limits: List<Limits>,
   pub readonly values: List<F64>,
@@ -53,7 +55,8 @@ pub fn Program.new(unknowns: [Unknown], totals: [F64]) -> Program {
     rows,
     basis: List.filled_by(totals.size, row => Size(unknowns.size + row)),
     columns,
-    costs: List.filled_by(unknowns.size, k => unknowns[k].cost + nudge * scatter(k)),
+    costs: unknowns.map(unknown => unknown.cost),
+    nudged_costs: List.filled_by(unknowns.size, k => unknowns[k].cost + nudge * scatter(k)),
     savings: List.filled(width, 0.0),
     limits: List.filled(unknowns.size + totals.size, Limits { least: 0.0, most: 0.0 }),
     values: List.filled(unknowns.size, 0.0) + totals,
@@ -69,7 +72,7 @@ fn scatter(k: Size) -> F64 { F64(k * k % 1009 + k) / F64(1009 + k) }
 
 // What one more of a resting unknown would cost, once the basis has made up for it.
 pub fn Program.net_cost(self, unknown: Size) -> F64 {
-  @costs[unknown] - @savings[@columns[unknown]]
+  @nudged_costs[unknown] - @savings[@columns[unknown]]
 }
 
 pub fn Program.cost(self) -> F64 {
