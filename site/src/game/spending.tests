@@ -77,9 +77,19 @@ test "in any game, spending comes within 150 MWh of the best for today, and cost
   expect gaps_in_game(each(0..6), positions: 10).filter(gap => gap > 150) == []
 }
 
+fn gap_at(seed: Int, position: Size) -> Int {
+  var world = World(), rng = random.new(seed)
+  for _ in 0..=position { play_on(edit world, edit rng) }
+
+  gap_in(world)
+}
+
 test "spending isn't misled by a lake that could only spill if it were kept full" {
   set_time_limit(480s)
-  var world = World(), rng = random.new(708)
-  for _ in 0..21 { play_on(edit world, edit rng) }
-  expect gap_in(world) <= 150
+  expect gap_at(708, position: 20) <= 150
+}
+
+test "spending doesn't give up over rounding, after settling a whole day of spills" {
+  set_time_limit(480s)
+  expect gap_at(823, position: 10) <= 150
 }

@@ -122,8 +122,8 @@ fn Model.least_unmet(self, take program: Program, ceiling: F64) -> F64 {
   floor = @floor_under(program)
   if floor > ceiling - 1.0 { return ceiling }
   (spill, level) = @weirs.first_where(
-    ((over, held)) => program.values[over] > 1e-4
-      and program.values[held] < program.limits[held].most - 1e-4
+    ((over, held)) => program.values[over] > 1e-3
+      and program.values[held] < program.limits[held].most - 1e-3
   ) else return floor
 
   brim = program.limits[level].most

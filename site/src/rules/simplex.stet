@@ -4,9 +4,9 @@
 // A weight under `least_weight` is put down to rounding, and so is a value that's outside its
 // limits by under `tolerance`. To divide by a weight under `least_pivot` would make too much of
 // rounding.
-const least_weight = 1e-11
+const least_weight = 1e-12
 const least_pivot = 1e-6
-const tolerance = 1e-6
+const tolerance = 1e-4
 
 // Ties could send the search round in a circle, so each cost is nudged by up to this much.
 const nudge = 1e-7
@@ -82,7 +82,8 @@ pub fn Program.cost(self) -> F64 {
   total
 }
 
-// The values mean nothing until it has been solved again.
+// The values mean nothing until it has been solved again. Keep limits no wider than they need be,
+// since a jump from one to the other multiplies the rows' rounding.
 pub fn Program.set_limits(edit self, unknown: Size, limits: Limits) {
   @limits[unknown] = limits
   if @basis.has(unknown) { return }
@@ -91,15 +92,20 @@ pub fn Program.set_limits(edit self, unknown: Size, limits: Limits) {
   @values[unknown] = cheapest
 }
 
-// Finds the values that cost least. It returns false if none fit, or if it gives up.
-pub fn Program.solve(edit self) -> Bool {
+// Finds the values that cost least. It returns false if none fit, if they'd cost over `ceiling`, or
+// if it gives up. Each step only adds to the cost, so a low ceiling ends a hopeless search early.
+pub fn Program.solve(edit self, ceiling: F64 = F64.infinity()) -> Bool {
+  var cost = @cost()
   for _ in 0..=@rows.size * most_steps_per_equation {
     row = @worst_row() else return true
     leaving = @basis[row]
     goal = @values[leaving].clamp(@limits[leaving].least, @limits[leaving].most)
     excess = @values[leaving] - goal
     entering = @cheapest_remedy(row, excess) else return false
-    @shift(entering, excess / @rows[row][@columns[entering]])
+    amount = excess / @rows[row][@columns[entering]]
+    cost += amount * @net_cost(entering)
+    if cost > ceiling { return false }
+    @shift(entering, amount)
     @values[leaving] = goal
     @pivot(row, entering)
   }
@@ -129,7 +135,7 @@ fn Program.cheapest_remedy(self, row: Size, excess: F64) -> Size? {
     if weight.abs() < least_pivot or unknown == @basis[row] { continue }
     (value, limits) = (@values[unknown], @limits[unknown])
     can_move = if weight * excess > 0.0 { value < limits.most } else { value > limits.least }
-    price = (@net_cost(unknown).abs() + least_weight) / weight.abs()
+    price = (@net_cost(unknown).abs() + nudge * 1e-4) / weight.abs()
     if can_move and (best is none or price < lowest) { (best, lowest) = (unknown, price) }
   }
 

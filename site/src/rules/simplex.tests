@@ -19,7 +19,8 @@ test "it finds the best mix, and finds it again when a limit changes" {
   )
   expect program.solve() and program.values[..2] == [20.0, 60.0] and program.cost() == -1800.0
   program.set_limits(1, Limits { least: 0.0, most: 10.0 })
-  expect program.solve() and program.values[..2] == [40.0, 10.0]
+  expect not program.solve(ceiling: -1401.0)
+  expect program.solve(ceiling: -1399.0) and program.values[..2] == [40.0, 10.0]
   program.set_limits(1, Limits { least: 90.0, most: 99.0 })
   expect not program.solve()
   program.set_limits(1, Limits { least: 0.0, most: 99.0 })

@@ -20,14 +20,18 @@ const worth_of_quarter = 2e-5
 // Power's equations count in tens of megawatts, which keeps their weights near those of water.
 const megawatt = 0.1
 
-// More parcels in an hour, or megawatts, than there will ever be.
-const plenty = 100_000
-
 // The numbers of the unknowns for one hour at one station.
 data Cell { turbine: Size, tunnel: Size, spill: Size, held: Size }
 
-// `cells` has a day for each station.
-type Problem { unknowns: List<Unknown> = [], totals: List<F64> = [], cells: List<List<Cell>> = [] }
+// `cells` has a day for each station. `water` is all the parcels that the stations get, and any
+// answer costs less than `cost_of_darkness`.
+type Problem {
+  water: Int,
+  cost_of_darkness: F64,
+  unknowns: List<Unknown> = [],
+  totals: List<F64> = [],
+  cells: List<List<Cell>> = [],
+}
 
 // Places the water that's spent on the rest of today, which `demand` is for, and what it takes to
 // give each river the minimum flow that it has in `thrifty`, for all 24 hours. The rest is left
@@ -87,12 +91,17 @@ fn free_the_rest(edit loads: [Load]) {
 // ## The equations
 
 fn Problem.new(surveyed: [Station], thrifty: [Day], demand: [Int]) -> Problem {
-  var problem = Problem {}
+  var problem = Problem {
+    water: surveyed.sum(station => station.supplies.sum()),
+    cost_of_darkness: F64(demand.sum()) * 1.1 + 100.0,
+  }
+
   for station in surveyed {
     problem.totals += station.supplies.map(water => F64(water)) + [0.0]
   }
 
-  power = demand.map(need => problem.add_hour(need))
+  full = surveyed.sum(station => station.full_output())
+  power = demand.map(need => problem.add_hour(need, full))
   for number, station in surveyed {
     problem.add_station(number, station, thrifty[station.at], power)
   }
@@ -113,11 +122,11 @@ fn Problem.add(edit self, cost: F64, least: Int, most: Int, terms: [Term]) -> Si
 
 // What's made and what's short come to the need. Power that nobody wants counts as a
 // shortfall below zero. It returns the equation.
-fn Problem.add_hour(edit self, need: Int) -> Size {
+fn Problem.add_hour(edit self, need: Int, full_power: Int) -> Size {
   equation = @totals.size
   @totals.push(F64(need) * megawatt)
   short = [Term { equation, weight: megawatt }]
-  _ = @add(-cost_of_excess, -plenty, 0, short)
+  _ = @add(-cost_of_excess, -full_power, 0, short)
   var counted = 0, step = 1
   while counted < need {
     _ = @add(1.0 + F64(step) * cost_of_step, 0, step * first_step, short)
@@ -140,8 +149,8 @@ fn Problem.add_station(edit self, number: Size, station: Station, thrifty: Day, 
 
     // After midnight, what a lake has no room for is held here, and so is left free.
     is_today = hour < power.size
-    most_spill = if is_today and not runs_short { plenty } else { 0 }
-    room = if minimum < site.min_flow { 0 } else if is_today { site.capacity } else { plenty }
+    most_spill = if is_today and not runs_short { @water } else { 0 }
+    room = if minimum < site.min_flow { 0 } else if is_today { site.capacity } else { @water }
 
     by_turbine = leaving(number, hour, station.river, power)
     by_tunnel = station.tunnel.map(way => leaving(number, hour, way, power)) else []
@@ -155,7 +164,7 @@ fn Problem.add_station(edit self, number: Size, station: Station, thrifty: Day, 
 
   @cells.push(cells)
   for quarter in 0..4 {
-    size = if quarter == 0 { plenty } else { site.capacity / 4 }
+    size = if quarter == 0 { @water } else { site.capacity / 4 }
     _ = @add(-F64(quarter) * worth_of_quarter, 0, size, [water_at(number, hours_in_day, 1.0)])
   }
 }
@@ -192,16 +201,20 @@ type Search { best: Answer? = none, tries: Int = 0 }
 // where that might pay.
 fn Search.explore(edit self, problem: Problem, edit program: Program) {
   @tries += 1
-  if not program.solve() { return }
+  ceiling = @best?.cost else problem.cost_of_darkness
+  if not program.solve(ceiling) { return }
   cost = program.cost()
   choices = problem.next_choices(program) else {
-    if cost < (@best?.cost else F64.infinity()) { @best = Answer { cost, values: program.values } }
+    if cost < ceiling { @best = Answer { cost, values: program.values } }
     return
   }
 
   var (first, second) = choices
-  rise = first.cost_in(edit program) - cost
-  if rise > trifle and second.cost_in(edit program) - cost < rise { swap(edit first, edit second) }
+  to_beat = first.cost_in(edit program, ceiling)
+  if to_beat > cost + trifle and second.cost_in(edit program, to_beat) < to_beat {
+    swap(edit first, edit second)
+  }
+
   for choice in [first, second] {
     if @tries >= most_tries or (@best is some(best) and best.cost - cost < near_enough) { return }
     before = choice.make(edit program)
@@ -220,15 +233,16 @@ fn Choice.make(self, edit program: Program) -> Limits {
   before
 }
 
-fn Choice.cost_in(self, edit program: Program) -> F64 {
+// What the answer would cost with it, or `ceiling` if that's less.
+fn Choice.cost_in(self, edit program: Program, ceiling: F64) -> F64 {
   before = @make(edit program)
-  cost = if program.solve() { program.cost() } else { F64.infinity() }
+  cost = if program.solve(ceiling) { program.cost() } else { ceiling }
   program.set_limits(@unknown, before)
   cost
 }
 
 // Less of a parcel than this is put down to rounding.
-const speck = 1e-4
+const speck = 1e-3
 
 // Only a full lake spills, and parcels are whole. Where the answer first breaks one of those rules,
 // this gives the two ways to keep it, with the nearer first. Spills are settled before any

@@ -40,6 +40,8 @@ pub fn Station.output(self, hour: Size) -> Int {
   @loads[hour].turbine * @river.drop + @loads[hour].tunnel * (@tunnel?.drop else 0)
 }
 
+pub fn Station.full_output(self) -> Int { @site.turbine * (@river.drop + (@tunnel?.drop else 0)) }
+
 // Lists the dams from the hills down, with as much of each one's minimum flow already placed as it
 // has water for without help from the lakes above.
 pub fn survey(valley: Valley) -> List<Station> {
