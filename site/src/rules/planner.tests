@@ -163,7 +163,8 @@ test "nothing is planned for a river with no dams, or for towns that want nothin
 // the timetable would quietly mend the day, and the only sign would be a dimmer town.
 fn expect_search_to_foresee(valley: Valley, demand: [Int]) {
   thrifty = plan(valley, demand)
-  drafts = [(Method.in_turns, Size(0))].list() + Method.all.flat_map(method => [(method, Size(4)), (method, Size(23))].list())
+  drafts = [(Method.in_turns, Size(0))].list()
+    + Method.all.flat_map(method => [(method, Size(4)), (method, Size(23))].list())
   for (method, hours_to_spend) in drafts {
     draft = draft_spending(method, valley, thrifty, demand, hours_to_spend)
       else panic("the search gave up")
