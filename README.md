@@ -7,7 +7,7 @@ A river in the shape of a dragon runs from the mountains to the sea in two days.
 - **Drag over the hills** to bring the nearest cloud and make it pour.
 - **Click a dam** to read about it, fill its tunnel or take it down.
 
-On a touch screen, a finger that stays within 10 pixels of where it landed has tapped. A tap that opens a card never works anything on it, so a dam only comes down when "Take it down" is pressed on a card that was already open. In a window of 375 by 553, 568 by 320, 740 by 280 or more, each label has a spot of its own near its dam, and an open card's name and buttons are all in sight.
+On a touch screen, a finger that stays within 10 pixels of where it landed on the map has tapped. A tap that opens a card never works anything on it, so a dam only comes down when "Take it down" is pressed on a card that was already open. In a window of 375 by 553, 568 by 320, 740 by 280 or more, each label has a spot of its own near its dam, and an open card's name and buttons are all in sight.
 
 The charts show the plan, and a card tells the story of one ringed parcel. The towns grow after a day on which 95% of their need was met, and shrink after one below 75%. P pauses, F goes fast, S works the "Spend it today" switch, D opens the day book and ? opens the help. With a keyboard, Tab to the map and point with the arrows, and then press Space or Enter to click, or hold it to drag. Nothing is saved, not even the day book, so a reload starts again. In a narrow window the dock scrolls sideways, and has an arrow at each end.
 
@@ -31,15 +31,15 @@ It's drawn by WebGPU, so it needs a browser that has that.
 
 ## Spending it today
 
-**"Spend it today"** is a switch in the dock, and it starts off. While it's on, it's lit, and so is the dock's edge. The planner then stops saving water for tomorrow's towns. It draws the lakes down, by turbines and tunnels, to meet as much as it can of the demand in the rest of today, up to and including 23:00, and still times the releases among those hours. The booked hours after midnight are planned as usual, with what's left. The minimum flow still comes first, so what's set aside for a river isn't spent, and can still show as water saved.
+**"Spend it today"** is a switch in the dock, and it starts off. While it's on, it's lit, and so is the dock's edge. The planner then stops saving water for tomorrow's towns. It draws the lakes down, by turbines and tunnels, to meet as much as it can of the demand in the rest of today, up to and including 23:00, and still times the releases among those hours. It aims to come within 150 MWh of the best that the rain so far allows. The booked hours after midnight are planned as usual, with what's left. The minimum flow still comes first, so what's set aside for a river isn't spent, and can still show as water saved.
 
-**Turning it on or off makes a new plan at once,** even while the world is paused, and the charts, the key, the remedy and a site that's being tried all follow it. It never changes the hour that's under way. Building or taking down a dam or a tunnel leaves the switch as it is. If spending would meet no more of today, the usual plan stands.
+**Turning it on or off makes a new plan at once,** even while the world is paused, and the charts, the key, the remedy and a site that's being tried all follow it. It never changes the hour that's under way. Building or taking down a dam or a tunnel leaves the switch as it is. If spending would meet no more of today, the usual plan stands. Since nobody knows the coming rain, a day of spending may still end a little darker than thrift would have.
 
 **It turns itself off at midnight.** From 23:00 none of today's hours is left to book, so the switch moves but the plan stays, and the next day is just as it would have been. A player who never touches it gets exactly the game that they had before there was one.
 
 ## How the dams work
 
-A dam sets aside one day's minimum flow, for its own river first, and no more than that even in a long drought. What's left goes to any dam below that would run short that day, if it can get there in time, and only then to power. The minimum flow passes through the turbine, and makes a little power as it goes. A river is only owed a minimum where it has a dam.
+A dam sets aside one day's minimum flow, for its own river first, and no more than that even in a long drought. What's left goes to any dam below that would run short that day, if it can get there in time, and only then to power. The minimum flow passes through the turbine, and makes a little power as it goes. A river is only owed a minimum where it has a dam. While spending, a dam only makes power from what it has set aside if a lake above is sure to replace it. That lake has to be able to spare it from two days of its own minimum, and have no tunnel that goes elsewhere.
 
 A tunnel may be filled or moved at once. Its water goes back to the river at the dam, and keeps the power that it made. As soon as anything is built, moved, filled or taken down, even while the world is paused, the beads and the lake there show where the water now is. Those beads then wait for the next hour.
 
@@ -55,6 +55,7 @@ These are proved for any river that runs downhill, with any dams, tunnels and ra
 - **A plan fits its dams.** It books no more as minimum flow than the river is owed, no more than a turbine or a tunnel can take, and nothing for a tunnel that isn't there.
 - **The real river can do what was booked, all day.** If the dams followed one plan for all its 24 hours, and no more rain fell, each would release and keep just what it says. With more rain, each would still release just what was booked for power, and the extra would go to the minimum flow, the lake or a spill.
 - **The minimum flow comes ahead of power, for as long as there's water.** Each hour a dam first lets its river's minimum flow by, or all that it has if that's less. While less goes by, its lake and its tunnel are empty. A plan that leaves a river short books nothing but the minimum flow at that dam, up to and including the short hour. No plan looks beyond its 24 hours, so water that makes power now may be missed in a longer drought.
+- **Spending never gives a river less than thrift would.** In each of its hours, a plan that spends gives every dam's river at least the minimum flow that the thrifty plan for the same valley does. That's checked on every call, and a plan that fails is dropped. With no hours to spend, the plan is the thrifty one.
 - **A lake never holds more than it has room for,** and only a full one spills, in a plan or in the river.
 
 These are proved of the game's world, whatever the player does. That the page passes on each click and key, and shows the world as it is, is only tested.
@@ -78,7 +79,8 @@ These are only tested.
 - That a lake makes up for a short river below it. The proofs are about each dam and the water that comes to it. On generated rivers where one dam is owed a minimum, no rival plan that's tried gives it more. Where two are short at once, the search may not share the water between them in the best way.
 - That the minimum flow stays ahead of power from one plan to the next. The proofs let a dam count on a booking above it, which the next hour's plan could withdraw. On generated rivers that are planned again every hour, with and without spending, a dam that makes power never runs short within a day.
 - That the plans are good ones, and are made for the right hours' demand. A planner that never made power would keep every rule above. Tests check that it serves the greatest need first, times a release for the next dam's supper, and makes room before a flood. They also check on generated rivers that the day which its search has in mind is the one that's booked. It's a greedy search, so it isn't always the best.
-- That spending meets as much of today as it can, which it often doesn't. The search makes up to three drafts, one of them thrifty, and keeps the best for the rivers and then for today. Tests on generated rivers check that one such plan never gives the rivers less than a thrifty plan does, or today less unless the rivers gain, and that for one dam with no tunnel it's the best there is. With several dams, a plan can leave over 1,000 MWh unmet that the water could have met. A whole day of spending can even end darker than it would have with the switch off. REVIEWS.md has a case of each.
+- That spending comes within 150 MWh of the best for today. Tests compare it with a slow model that may split a parcel, so no real plan beats the model. In 35,000 positions from random games, the gap was under 3 MWh on average, and **the worst was 210 MWh**. It was over 150 in two, where the best plan would at once spend water that's set aside for a river, on a promise from above that the next plan could withdraw. There the river comes first. Against plans that keep that water, the worst gap was 98 MWh. The search has a limit on its work, so no gap is guaranteed.
+- That a plan which spends never leaves today darker than the thrifty one. A whole day still can, once more rain has fallen: it did in 7 of 1,500 random tries, by 187 MWh at worst.
 - That a player who never touches the switch gets the game that they had before. Every booking in ten days of play, with a flood and a drought, is compared with a checksum from before the switch.
 - How fast a hill seeps. The plan, the river and their claims share one function for that. It's proved to give up some of a wet hill's water, and never more than there is.
 - How the unmet demand is shared among its causes. Full and possible power are compared with a count made parcel by parcel, and with every way to share a dam's water.
@@ -86,7 +88,8 @@ These are only tested.
 - That building gives the figure that was shown. A site is tried by building in a copy of the world, which can't change the real one. Tests compare that with a click or a drag at every place on the river, and after every event of every page test, a paused page's figure is compared with a fresh one.
 - That the charts show the current plan. The page keeps a summary of it, which is compared with a fresh one after every event of every page test.
 - The clock, the weather, the sums of power and of demand, the count of gold parcels, where dams and tunnels may go, the pointer and the keys. A world that refused every dam or tunnel would keep the rules above too.
-- What's shown. Page tests look in the picture for the river, its bare bed, lakes, dams, tunnels, beads, plumes, clouds, rain, wires and towns, and read the page's text and charts. They use a software GPU, and the page hasn't been tried on a real one.
+- That a dam only comes down by a press on a card that was already open, that a slipping finger has tapped, and that labels and cards are in sight. Page tests use Chromium's touch screen, and the page hasn't been tried on a real phone. A label's room is estimated from its name, so a very wide font could make two touch.
+- What's shown. Page tests look in the picture for the river, its bare bed, lakes, dams, tunnels, beads, plumes, clouds, rain, wires and towns, and read the page's text and charts. Other tests build at random, and check where each bead then is. The page tests use a software GPU, and the page hasn't been tried on a real one.
 
 A proof says nothing about a call that panics. Indexes, overflow and each `require` are checked at run time, wherever they aren't proved. One such check is that a new tunnel runs downhill, and a test tries that for every tunnel that the player may dig.
 
@@ -96,10 +99,10 @@ It's all in site/src.
 
 | Folder | What's in it |
 |-|-|
-| rules | The water, in whole parcels and hours, and most of the claims. Start with valley.stet. planner.stet searches for good releases, and timetable.stet cuts those down to what the rules allow. plan.stet ties the result to its valley, and obeying.stet proves that the river can follow it. shortfall.stet splits unmet demand into its causes. |
+| rules | The water, in whole parcels and hours, and most of the claims. Start with valley.stet. planner.stet searches for good releases, with spending.stet and simplex.stet for a day that's spent, and timetable.stet cuts those down to what the rules allow. plan.stet ties the result to its valley, and obeying.stet proves that the river can follow it. shortfall.stet splits unmet demand into its causes. |
 | map | The shape of the dragon, the coast and the towns. |
 | game | The world and its clock, the weather, the day book, and what the pointer does. |
 | draw | The shaders. picture.stet puts a frame together. |
-| views | The dock, the charts, the cards and the dialogs. play.stet, beside app.stet, has their state. |
+| views | The dock, the charts, the labels, the cards and the dialogs. play.stet, beside app.stet, has their state. |
 
-The page uses Stet's look and its switch, icons, dialog, toasts, tooltips and shortcuts, and extra/data_table for the day book. The map's own keys don't go through shortcuts, since they have to hear Space being let go. It leaves out extra/zoomable and extra/gestures, since the whole map always shows and a drag makes rain. The bookings aren't in a data table, since they're drawn as a chart, with lines from row to row.
+The page uses Stet's look and its switch, icons, dialog, toasts, tooltips and shortcuts, and extra/data_table for the day book. The map's own keys don't go through shortcuts, since they have to hear Space being let go. It leaves out extra/zoomable and extra/gestures, since the whole map always shows and a drag makes rain. The labels aren't floating panels, since those don't keep clear of one another. The bookings aren't in a data table, since they're drawn as a chart, with lines from row to row.
