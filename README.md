@@ -99,7 +99,7 @@ It's all in site/src.
 
 | Folder | What's in it |
 |-|-|
-| rules | The water, in whole parcels and hours, and most of the claims. Start with valley.stet. planner.stet searches for good releases, with spending.stet and simplex.stet for a day that's spent, and timetable.stet cuts those down to what the rules allow. plan.stet ties the result to its valley, and obeying.stet proves that the river can follow it. shortfall.stet splits unmet demand into its causes. |
+| rules | The water, in whole parcels and hours, and most of the claims. Start with valley.stet. planner.stet searches for good releases, with spending.stet and simplex.stet, which run as Wasm, for a day that's spent, and timetable.stet cuts those down to what the rules allow. plan.stet ties the result to its valley, and obeying.stet proves that the river can follow it. shortfall.stet splits unmet demand into its causes. |
 | map | The shape of the dragon, the coast and the towns. |
 | game | The world and its clock, the weather, the day book, and what the pointer does. |
 | draw | The shaders. picture.stet puts a frame together. |

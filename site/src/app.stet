@@ -3,6 +3,7 @@ import browser
 import gpu
 import graphics
 import shading { vec2 }
+import site
 import widgets/toasts
 import widgets/tooltips
 import ./draw/picture { Picture }
@@ -14,6 +15,9 @@ import ./views/dock { Dock }
 import ./views/help { Help }
 import ./views/label_spots { Screen }
 import ./views/labels { Labels }
+
+// At Fast there are three plans a second, and a day is solved for three times as quickly in Wasm.
+const config = site.Config { wasm: ["site/src/rules/spending"] }
 
 var screen: HTMLCanvasElement? = none
 var sizes = Screen { map: vec2(2, 1), window: vec2(2, 1) }
