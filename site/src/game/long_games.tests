@@ -1,8 +1,11 @@
 // "Spend it today" once the towns are large, which is when a plan takes the most work.
+import random
+import shading { Vec2, vec2 }
 import tasks
 import ../map/dragon { stretches }
 import ./hand { Work }
 import ./sites { on_body }
+import ./spending { change_weather }
 import ./trial { Trial }
 import ./world { World, seconds_per_hour }
 
@@ -97,4 +100,84 @@ test "with eight dams, Day 18's plans are in time, and the same whenever they're
   press_s(edit world)
   expect world.plan.days == first
   for _ in 0..6 { run_an_hour(edit world) }
+}
+
+// ## Any game
+
+fn any_channel(edit rng: random.Rng) -> Size { hand.channels[rng.below(hand.channels.size)] }
+
+fn any_tunnel(world: World, edit rng: random.Rng) -> Work {
+  dams = sites.dams(world.valley)
+  loop {
+    (dam, outlet) = (dams[rng.below(dams.size)], any_channel(edit rng))
+    if sites.refuse_tunnel(world.valley, dam, outlet) is none { return :tunnel(dam, outlet) }
+  }
+}
+
+// Eight dams and three tunnels. The towns grow largest with seven of the dams on the body.
+fn fully_built(edit rng: random.Rng) -> World {
+  var world = World()
+  if rng.chance(0.6) {
+    for hours in [37, 27, 16] { world.build_dam(on_body(hours)) }
+  } else if rng.chance(0.5) {
+    for dam in sites.dams(world.valley) { world.remove_dam(dam) }
+  }
+
+  while sites.dams(world.valley).size < 8 {
+    _ = world.build_dam(any_channel(edit rng)) catch _ {}
+  }
+
+  while world.valley.reaches.count(reach => reach.outlet() is not none) < 3 {
+    any_tunnel(world, edit rng).build(edit world)
+  }
+
+  world
+}
+
+// Spends every day for 30 days, and tries moving a tunnel early on each. In one game of every
+// three, the weather is changed at each midnight. `look` is shown every hour's plan.
+fn play_long_game(seed: Int, look: fn(World)) {
+  var rng = random.new(seed), world = fully_built(edit rng)
+  while world.day() <= 30 {
+    if not world.is_spending {
+      if seed % 3 == 2 { change_weather(edit world, edit rng) }
+      press_s(edit world)
+      work = any_tunnel(world, edit rng)
+      expect in_time(() => Trial.of(world, work)) is not none
+    }
+
+    look(world)
+    run_an_hour(edit world)
+  }
+}
+
+test "in any long game, every plan is made in time" {
+  set_time_limit(480s)
+  var largest = 0
+  play_long_game(each(0..4), world => { largest = max(largest, world.towns.peak) })
+  expect largest >= 3000
+}
+
+// A player who keeps pausing can have every cloud pour at once.
+fn pour_everywhere(edit world: World, on: Vec2) {
+  for number in 0..world.weather.clouds.size {
+    world.weather.hold(world.weather.clouds[number].at)
+    world.weather.hold(on + vec2(F32(number), 0))
+    world.weather.follow_hand(5)
+    world.weather.let_go()
+  }
+}
+
+test "with every cloud pouring on any one place, every plan is made in time" {
+  set_time_limit(480s)
+  var world = eight_dams_on(day: 16)
+  before = world.valley.rained
+  place = each(vec2(170, 120), vec2(560, 150), vec2(860, 630))
+  for _ in 0..3 * 24 {
+    if not world.is_spending { press_s(edit world) }
+    pour_everywhere(edit world, on: place)
+    run_an_hour(edit world)
+  }
+
+  expect world.valley.rained - before > 20_000
 }

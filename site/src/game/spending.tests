@@ -20,7 +20,7 @@ fn build_at_random(edit world: World, edit rng: random.Rng) {
 }
 
 // Leaves the clouds to roam, or holds one over the tail, over the sea or anywhere.
-fn change_weather(edit world: World, edit rng: random.Rng) {
+pub fn change_weather(edit world: World, edit rng: random.Rng) {
   world.weather.let_go()
   if rng.chance(0.4) { return }
   world.weather.hold(vec2(150, 140))
