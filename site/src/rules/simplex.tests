@@ -30,11 +30,15 @@ test "it finds the best mix, and finds it again when a limit changes" {
 data Sample { cost: i8, weights: [i8; 3], choice: u8 }
 
 // The totals are those of one choice of values from 0 to 2, so there's always an answer.
-test "the answer fits, and no choice of whole numbers that fits costs less" (samples: [Sample; 6]) {
+fn problem_of(samples: [Sample]) -> (List<Unknown>, List<F64>) {
   unknowns = samples.map(
     sample => unknown(F64(sample.cost), 2.0, sample.weights.map(weight => F64(weight % 3)))
   )
-  totals = totals_of(unknowns, samples.map(sample => F64(sample.choice % 3)))
+  (unknowns, totals_of(unknowns, samples.map(sample => F64(sample.choice % 3))))
+}
+
+test "the answer fits, and no choice of whole numbers that fits costs less" (samples: [Sample; 6]) {
+  (unknowns, totals) = problem_of(samples)
   var program = Program(unknowns, totals)
   expect program.solve()
   values = program.values[..6]
@@ -44,6 +48,23 @@ test "the answer fits, and no choice of whole numbers that fits costs less" (sam
     rival = List.filled_by(6, k => F64(choice / 3.pow(k) % 3))
     if totals_of(unknowns, rival) != totals { continue }
     expect program.cost() < List.filled_by(6, k => unknowns[k].cost * rival[k]).sum() + 1e-6
+  }
+}
+
+test "it finds the best again after any limit is tried, even one that nothing fits" (
+  samples: [Sample; 6],
+) {
+  (unknowns, totals) = problem_of(samples)
+  var program = Program(unknowns, totals)
+  expect program.solve()
+  least = program.cost()
+  for k in 0..6 {
+    for value in [0.0, 2.0, 9.0] {
+      program.set_limits(k, Limits { least: value, most: value })
+      _ = program.solve()
+      program.set_limits(k, unknowns[k].limits)
+      expect program.solve() and (program.cost() - least).abs() < 1e-4
+    }
   }
 }
 
