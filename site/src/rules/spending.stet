@@ -102,8 +102,9 @@ fn Problem.new(surveyed: [Station], thrifty: [Day], demand: [Int]) -> Problem {
 
   full = surveyed.sum(station => station.full_output())
   power = demand.map(need => problem.add_hour(need, full))
+  spills = stations.worst_spills(surveyed)
   for number, station in surveyed {
-    problem.add_station(number, station, thrifty[station.at], power)
+    problem.add_station(number, station, thrifty[station.at], spills[number], power)
   }
 
   problem
@@ -137,8 +138,9 @@ fn Problem.add_hour(edit self, need: Int, full_power: Int) -> Size {
   equation
 }
 
-// `power` has the equation for each hour of today.
-fn Problem.add_station(edit self, number: Size, station: Station, thrifty: Day, power: [Size]) {
+// `power` has the equation for each hour of today. The equations would let a lake spill before it's
+// full, so `spills` limits that in each hour, which leaves the search far less to put right.
+fn Problem.add_station(edit self, number: Size, station: Station, thrifty: Day, spills: [Size], power: [Size]) {
   site = station.site
   var cells = List<Cell>()
   for hour, booked in thrifty {
@@ -149,7 +151,7 @@ fn Problem.add_station(edit self, number: Size, station: Station, thrifty: Day, 
 
     // After midnight, what a lake has no room for is held here, and so is left free.
     is_today = hour < power.size
-    most_spill = if is_today and not runs_short { @water } else { 0 }
+    most_spill = if is_today and not runs_short { spills[hour] } else { 0 }
     room = if minimum < site.min_flow { 0 } else if is_today { site.capacity } else { @water }
 
     by_turbine = leaving(number, hour, station.river, power)

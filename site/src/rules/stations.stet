@@ -154,3 +154,26 @@ pub fn safe_levels(surveyed: [Station]) -> List<Size> {
 
   levels
 }
+
+// The most that each station could have to spill in each hour, with its turbine full. That's if it
+// had saved all that it could, and those above sent all that they could in every hour.
+pub fn worst_spills(surveyed: [Station]) -> List<List<Size>> {
+  var arrivals = surveyed.map(station => station.supplies), spills = List<List<Size>>()
+  for number, station in surveyed {
+    Site { min_flow, turbine, capacity, .. } = station.site
+    var level = 0, spilled = List<Size>(), used = List<Size>()
+    for arriving in arrivals[number] {
+      water = level + arriving
+      spilled.push(max(water - turbine - capacity, 0))
+      used.push(min(water, turbine))
+      level = (water - min_flow).clamp(0, capacity)
+    }
+
+    add_arrivals(edit arrivals, station.river, used)
+    add_arrivals(edit arrivals, station.river, spilled)
+    if station.tunnel is some(tunnel) { add_arrivals(edit arrivals, tunnel, used) }
+    spills.push(spilled)
+  }
+
+  spills
+}
