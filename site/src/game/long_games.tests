@@ -9,10 +9,11 @@ import ./spending { change_weather }
 import ./trial { Trial }
 import ./world { World, seconds_per_hour }
 
-// Fails the test if `work` takes over a third of a second. A test's CPU time is counted in calls
-// and passes of loops, so it's the same on any computer.
+// Fails the test if `work` would take Chromium over a third of a second. A test's CPU time is
+// counted in calls and passes of loops, so it's the same on any computer. A second of that was
+// measured at a quarter of one in Chromium, for code that runs as Wasm.
 fn in_time<R: Copy + Owned>(work: concurrent fn() -> R) -> R {
-  tasks.isolated(limits: tasks.Limits { cpu: :total(1s / 3) }, () => work())
+  tasks.isolated(limits: tasks.Limits { cpu: :total(1s) }, () => work())
 }
 
 fn press_s(edit world: World) {
@@ -67,7 +68,7 @@ test "with seven dams, the switch doesn't freeze Day 18" {
   set_time_limit(480s)
   var world = seven_dams(throat_outlet: 5)
   spend_until(edit world, day: 18)
-  expect world.towns.peak == 4800
+  expect world.towns.people() == 250_000
   thrifty = short_today(world)
   press_s(edit world)
   expect short_today(world) < thrifty

@@ -11,9 +11,6 @@ const tolerance = 1e-4
 // Ties could send the search round in a circle, so each cost is nudged by up to this much.
 const nudge = 1e-7
 
-// In case it goes round all the same. A search that's going somewhere takes far fewer steps.
-const most_steps_per_equation = 50
-
 // An unknown counts `weight` times toward the total of an equation, and has at most one term in
 // each.
 pub data Term { equation: Size, weight: F64 }
@@ -32,6 +29,9 @@ data Row { unknown: Size, mix: List<F64>, bulk: F64 = 1.0 }
 // The unknowns that `rows` are solved for are the basis, and every other one rests at whichever of
 // its limits costs less. At first the basis holds just each equation's error. Those are numbered
 // after the unknowns, and are limited to zero.
+//
+// `work_left` is for all its solving together, and counts about one for each number that's visited.
+// That stands in for time, so that the answers don't depend on how fast the computer is.
 pub type Program {
   rows: List<Row>,
   is_resting: List<Bool>,
@@ -41,10 +41,15 @@ pub type Program {
   nudged_costs: List<F64>,
   pub readonly limits: List<Limits>,
   pub readonly values: List<F64>,
+  work_left: Int,
 }
 
 // `totals` is what the terms of each equation have to add up to.
-pub fn Program.new(unknowns: [Unknown], totals: [F64]) -> Program {
+pub fn Program.new(
+  unknowns: [Unknown],
+  totals: [F64],
+  most_work: Int = Int.max_value(),
+) -> Program {
   var columns = List<Column>(), column_numbers = List<Size>()
   for k, unknown in unknowns {
     if k == 0 or unknown.terms != unknowns[k - 1].terms {
@@ -67,6 +72,7 @@ pub fn Program.new(unknowns: [Unknown], totals: [F64]) -> Program {
     nudged_costs: List.filled_by(unknowns.size, k => unknowns[k].cost + nudge * scatter(k)),
     limits: List.filled(unknowns.size + totals.size, Limits { least: 0.0, most: 0.0 }),
     values: List.filled(unknowns.size, 0.0) + totals,
+    work_left: most_work,
   }
 
   for k, unknown in unknowns { program.set_limits(k, unknown.limits) }
@@ -98,10 +104,12 @@ pub fn Program.set_limits(edit self, unknown: Size, limits: Limits) {
 }
 
 // Finds the values that cost least. It returns false if none fit, if they'd cost over `ceiling`, or
-// if it gives up. Each step only adds to the cost, so a low ceiling ends a hopeless search early.
+// if its work runs out. Each step only adds to the cost, so a low ceiling ends a hopeless search
+// early.
 pub fn Program.solve(edit self, ceiling: F64 = F64.infinity()) -> Bool {
   var cost = @cost()
-  for _ in 0..=@rows.size * most_steps_per_equation {
+  while @work_left > 0 {
+    @work_left -= @values.size + 5 * @columns.size
     cost += @mend(@worst_row() else return true) else return false
     if cost > ceiling { return false }
   }
@@ -141,6 +149,7 @@ fn Program.mend(edit self, row: Size) -> F64? {
   weights = @columns.map(column => @rows[row].weight_of(column.terms))
   var remedies = @remedies(weights, @values[leaving] - goal), cost = 0.0
   loop {
+    @work_left -= remedies.size
     Remedy { unknown, weight, .. } = try take_cheapest(edit remedies)
     needed = @values[unknown] + (@values[leaving] - goal) / weight
     allowed = needed.clamp(@limits[unknown].least, @limits[unknown].most)
@@ -193,6 +202,7 @@ fn Program.move(edit self, unknown: Size, value: F64) {
   amount = value - @values[unknown]
   if amount == 0.0 { return }
   @values[unknown] = value
+  @work_left -= 4 * @rows.size
   terms = @columns[@column_numbers[unknown]].terms
   for row in @rows { @values[row.unknown] -= row.weight_of(terms) * amount }
 }
@@ -215,6 +225,7 @@ fn Program.pivot(edit self, row: Size, entering: Size, weight: F64) {
   for number, edit other in @rows {
     share = other.weight_of(terms)
     if number == row or share.abs() < least_weight { continue }
+    @work_left -= 2 * parts.size
     var growth = 0.0
     for part in parts {
       before = other.mix[part.equation]

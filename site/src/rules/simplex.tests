@@ -27,6 +27,18 @@ test "it finds the best mix, and finds it again when a limit changes" {
   expect program.solve() and program.cost() == -1800.0
 }
 
+test "all its solving shares one limit on work, after which it finds nothing" {
+  unknowns = [unknown(-1.0, 5.0, [1.0]), unknown(0.0, 5.0, [1.0])]
+  var program = Program(unknowns, [3.0], most_work: 1000), answers = List<Bool>()
+  for k in 0..1000 {
+    program.set_limits(0, Limits { least: 0.0, most: F64(k % 5) })
+    answers.push(program.solve())
+  }
+
+  solved = answers.count(is_solved => is_solved)
+  expect 10 < solved < 1000 and not answers[solved..].has(true)
+}
+
 data Sample { cost: i8, weights: [i8; 3], choice: u8 }
 
 // The totals are those of one choice of values from 0 to 2, so there's always an answer.

@@ -35,10 +35,10 @@ type Problem {
 
 // Places the water that's spent on the rest of today, which `demand` is for, and what it takes to
 // give each river the minimum flow that it has in `thrifty`, for all 24 hours. The rest is left
-// free from midnight on. It returns none if the search gives up.
+// free from midnight on. It returns none if the search has found nothing when its work runs out.
 export fn solve_today(surveyed: [Station], thrifty: [Day], demand: [Int]) -> List<Station>? {
   problem = Problem(surveyed, thrifty, demand)
-  var program = Program(problem.unknowns, problem.totals)
+  var program = Program(problem.unknowns, problem.totals, most_work)
 
   // Only a plan's first hour is obeyed, so that one mustn't count on what may be withdrawn.
   for number, level in stations.safe_levels(surveyed) {
@@ -188,21 +188,23 @@ fn leaving(number: Size, hour: Size, way: Outfall, power: [Size]) -> List<Term> 
 // ## What equations can't say
 
 // The search stops once nothing that it hasn't tried could be this many megawatt-hours better. Its
-// first answer nearly always is that good. The limit on tries keeps a frame from taking too long.
+// first answer nearly always is that good.
 const near_enough = 80.0
-const most_tries = 1000
+
+// Or else it stops after this much of simplex.stet's work, which takes Chromium about a tenth of a
+// second. A frame may need two plans, for a new hour and for a site that's being tried.
+const most_work = 100_000_000
 
 // A choice that costs under this many is made without looking at the other.
 const trifle = 0.1
 
 data Answer { cost: F64, values: List<F64> }
-type Search { best: Answer? = none, tries: Int = 0 }
+type Search { best: Answer? = none }
 
 // Holds one unknown after another to a value, until the answer is one that real dams can follow.
 // Each choice can only add to the cost, so it takes the cheaper, and comes back to the other only
 // where that might pay.
 fn Search.explore(edit self, problem: Problem, edit program: Program) {
-  @tries += 1
   ceiling = @best?.cost else problem.cost_of_darkness
   if not program.solve(ceiling) { return }
   cost = program.cost()
@@ -218,7 +220,7 @@ fn Search.explore(edit self, problem: Problem, edit program: Program) {
   }
 
   for choice in [first, second] {
-    if @tries >= most_tries or (@best is some(best) and best.cost - cost < near_enough) { return }
+    if @best is some(best) and best.cost - cost < near_enough { return }
     before = choice.make(edit program)
     @explore(problem, edit program)
     program.set_limits(choice.unknown, before)
