@@ -68,9 +68,18 @@ fn Model.add_hour(edit self, valley: Valley, number: Size, thrifty: Day, hour: S
     _ = @add(0.0, 0, if is_dry { 0 } else { site.turbine }, by_tunnel + @power(hour, drop))
   }
 
-  spill = @add(1e-4, 0, if is_dry { 0 } else { plenty }, by_river)
+  // Nothing is gained by spilling what the turbine could take.
+  overflow = max(@most_water(here.equation) - site.capacity - site.turbine, 0)
+  spill = @add(1e-4, 0, if is_dry { 0 } else { overflow }, by_river)
   kept = [here] + @route(valley, at, hour + 1, 0)
   @weirs.push((spill, @add(0.0, 0, site.capacity, kept)))
+}
+
+// What a dam would have in an hour, if everything that leads there were at its most.
+fn Model.most_water(self, equation: Size) -> Int {
+  sources = @unknowns.filter(unknown => unknown.terms.has(Term { equation, weight: -1.0 }))
+  water = @totals[equation] + sources.sum(source => source.limits.most)
+  water.to_int() else panic("the water isn't a number")
 }
 
 // Follows water that's at the head of a reach in some hour, as far as the first dam. How much goes
@@ -116,23 +125,27 @@ fn Model.floor_under(self, program: Program) -> F64 {
   floor
 }
 
-// Only a full lake spills. Where the answer breaks that rule, this tries both ways to keep it.
-fn Model.least_unmet(self, take program: Program, ceiling: F64) -> F64 {
+// Only a full lake spills. Where the answer breaks that rule, this tries both ways to keep it. To
+// start with the emptiest lake takes far fewer tries. It doesn't try to raise a floor that's
+// already over `high_enough`, which can only make a small gap look larger.
+fn Model.least_unmet(self, take program: Program, ceiling: F64, high_enough: F64) -> F64 {
   expect program.solve()
   floor = @floor_under(program)
   if floor > ceiling - 1.0 { return ceiling }
-  (spill, level) = @weirs.first_where(
-    ((over, held)) => program.values[over] > 1e-3
-      and program.values[held] < program.limits[held].most - 1e-3
-  ) else return floor
+  if floor > high_enough { return floor }
+  (spill, level) = @weirs
+      .filter(((over, _)) => program.values[over] > 1e-3)
+      .max_by(((_, held)) => program.limits[held].most - program.values[held])
+    else return floor
 
   brim = program.limits[level].most
+  if program.values[level] >= brim - 1e-3 { return floor }
   var shut = copy program
   shut.set_limits(spill, Limits { least: 0.0, most: 0.0 })
-  least = @least_unmet(shut, ceiling)
+  least = @least_unmet(shut, ceiling, high_enough)
   if floor > least - 1.0 { return least }
   program.set_limits(level, Limits { least: brim, most: brim })
-  @least_unmet(program, least)
+  @least_unmet(program, least, high_enough)
 }
 
 // The megawatt-hours that a plan's first hours go without.
@@ -158,6 +171,6 @@ pub fn gap_to_best(
   var model = Model(valley, thrifty, demand)
   if sets_a_day_aside { model.set_a_day_aside(valley) }
   short = F64(unmet(valley, spent, demand))
-  least = model.least_unmet(Program(model.unknowns, model.totals), short)
+  least = model.least_unmet(Program(model.unknowns, model.totals), short, short - 49.0)
   (short - least).round().to_int() else panic("the gap isn't a number")
 }
