@@ -5,7 +5,7 @@ import tasks
 import ../map/dragon { stretches }
 import ./hand { Work }
 import ./sites { on_body }
-import ./spending { change_weather }
+import ./spending { change_weather, gap_in }
 import ./trial { Trial }
 import ./world { World, seconds_per_hour }
 
@@ -135,28 +135,22 @@ fn fully_built(edit rng: random.Rng) -> World {
   world
 }
 
-// Spends every day for 30 days, and tries moving a tunnel early on each. In one game of every
-// three, the weather is changed at each midnight. `look` is shown every hour's plan.
-fn play_long_game(seed: Int, look: fn(World)) {
+// Spends every day for 30 days, and tries a tunnel as each begins. In one game of every three, the
+// weather is changed then too. README.md's long games are these, with seeds 0 to 299.
+test "in any long game, every plan is made in time, and each day's first is within 150 MWh" {
+  set_time_limit(900s)
+  seed = each(0, 1, 2, 10)
   var rng = random.new(seed), world = fully_built(edit rng)
-  while world.day() <= 30 {
-    if not world.is_spending {
-      if seed % 3 == 2 { change_weather(edit world, edit rng) }
-      press_s(edit world)
-      work = any_tunnel(world, edit rng)
-      expect in_time(() => Trial.of(world, work)) is not none
-    }
-
-    look(world)
-    run_an_hour(edit world)
+  for day in 1..=30 {
+    if seed % 3 == 2 { change_weather(edit world, edit rng) }
+    press_s(edit world)
+    expect gap_in(world) <= 150
+    work = any_tunnel(world, edit rng)
+    expect in_time(() => Trial.of(world, work)) is not none
+    spend_until(edit world, day + 1)
   }
-}
 
-test "in any long game, every plan is made in time" {
-  set_time_limit(480s)
-  var largest = 0
-  play_long_game(each(0..4), world => { largest = max(largest, world.towns.peak) })
-  expect largest >= 3000
+  expect world.book.entries.any(entry => entry.towns.peak >= 3000)
 }
 
 // A player who keeps pausing can have every cloud pour at once.

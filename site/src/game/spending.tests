@@ -48,7 +48,7 @@ fn play_on(edit world: World, edit rng: random.Rng) {
 }
 
 // How far the plan is from the best for the rest of today, in MWh. No river may lose by it.
-fn gap_in(world: World, sets_a_day_aside: Bool = false) -> Int {
+pub fn gap_in(world: World, sets_a_day_aside: Bool = false) -> Int {
   demand = world.towns.coming_demand(world.hour)
   thrifty = planner.plan(world.valley, demand)
   for at in sites.dams(world.valley) {

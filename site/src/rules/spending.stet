@@ -46,8 +46,13 @@ export fn solve_today(surveyed: [Station], thrifty: [Day], demand: [Int]) -> Lis
     program.set_limits(held, Limits { ..program.limits[held], least: F64(level) })
   }
 
+  if not program.solve() { return none }
+  floor = program.cost()
   var search = Search {}
-  search.explore(problem, edit program)
+  for order in Order.all {
+    if not search.has_come_near(floor) { search.explore(problem, edit program, order) }
+  }
+
   values = (try search.best).values
   var spent = surveyed.list()
   for number, edit station in spent {
@@ -140,7 +145,14 @@ fn Problem.add_hour(edit self, need: Int, full_power: Int) -> Size {
 
 // `power` has the equation for each hour of today. The equations would let a lake spill before it's
 // full, so `spills` limits that in each hour, which leaves the search far less to put right.
-fn Problem.add_station(edit self, number: Size, station: Station, thrifty: Day, spills: [Size], power: [Size]) {
+fn Problem.add_station(
+  edit self,
+  number: Size,
+  station: Station,
+  thrifty: Day,
+  spills: [Size],
+  power: [Size],
+) {
   site = station.site
   var cells = List<Cell>()
   for hour, booked in thrifty {
@@ -193,22 +205,31 @@ const near_enough = 80.0
 
 // Or else it stops after this much of simplex.stet's work, which takes Chromium about a tenth of a
 // second. A frame may need two plans, for a new hour and for a site that's being tried.
-const most_work = 100_000_000
+const most_work = 80_000_000
 
 // A choice that costs under this many is made without looking at the other.
 const trifle = 0.1
 
+// Which wrong spill to settle next. Hour by hour, few choices lead to a dead end, so that finds an
+// answer soon, and stops there. To look for a better one, the search starts again from the
+// emptiest lake. That choice matters most, so it rules out whole days with few tries.
+type Order = hour_by_hour | emptiest_first
+
 data Answer { cost: F64, values: List<F64> }
 type Search { best: Answer? = none }
+
+fn Search.has_come_near(self, cost: F64) -> Bool {
+  @best is some(best) and best.cost - cost < near_enough
+}
 
 // Holds one unknown after another to a value, until the answer is one that real dams can follow.
 // Each choice can only add to the cost, so it takes the cheaper, and comes back to the other only
 // where that might pay.
-fn Search.explore(edit self, problem: Problem, edit program: Program) {
+fn Search.explore(edit self, problem: Problem, edit program: Program, order: Order) {
   ceiling = @best?.cost else problem.cost_of_darkness
   if not program.solve(ceiling) { return }
   cost = program.cost()
-  choices = problem.next_choices(program) else {
+  choices = problem.next_choices(program, order) else {
     if cost < ceiling { @best = Answer { cost, values: program.values } }
     return
   }
@@ -220,9 +241,9 @@ fn Search.explore(edit self, problem: Problem, edit program: Program) {
   }
 
   for choice in [first, second] {
-    if @best is some(best) and best.cost - cost < near_enough { return }
+    if @has_come_near(cost) or (order == :hour_by_hour and @best is not none) { return }
     before = choice.make(edit program)
-    @explore(problem, edit program)
+    @explore(problem, edit program, order)
     program.set_limits(choice.unknown, before)
   }
 }
@@ -248,29 +269,36 @@ fn Choice.cost_in(self, edit program: Program, ceiling: F64) -> F64 {
 // Less of a parcel than this is put down to rounding.
 const speck = 1e-3
 
-// Only a full lake spills, and parcels are whole. Where the answer first breaks one of those rules,
+// Only a full lake spills, and parcels are whole. Where the answer breaks one of those rules,
 // this gives the two ways to keep it, with the nearer first. Spills are settled before any
 // rounding, since they move more water.
-fn Problem.next_choices(self, program: Program) -> (Choice, Choice)? {
-  @first_choice(cell => cell.spill_choice(program))
-    else try @first_choice(cell => cell.rounding_choice(program))
-}
-
-fn Problem.first_choice(self, choice_at: fn(Cell) -> (Choice, Choice)?) -> (Choice, Choice)? {
+fn Problem.next_choices(self, program: Program, order: Order) -> (Choice, Choice)? {
+  var cells = List<Cell>()
   for hour in 0..hours_in_day {
-    for day in @cells {
-      if choice_at(day[hour]) is some(choice) { return choice }
-    }
+    for day in @cells { cells.push(day[hour]) }
+  }
+
+  wrong = cells.filter(cell => program.values[cell.spill] >= speck and cell.room(program) >= speck)
+  next = match order {
+    :hour_by_hour => wrong.first()
+    :emptiest_first => wrong.max_by(cell => cell.room(program))
+  }
+
+  if next is some(cell) { return cell.spill_choice(program) }
+  for cell in cells {
+    if cell.rounding_choice(program) is some(choices) { return choices }
   }
 
   none
 }
 
-fn Cell.spill_choice(self, program: Program) -> (Choice, Choice)? {
-  (spill, held, brim) = (program.values[@spill], program.values[@held], program.limits[@held].most)
-  if spill < speck or held > brim - speck { return none }
-  (shut, full) = (Choice { unknown: @spill, value: 0.0 }, Choice { unknown: @held, value: brim })
-  if spill + held > brim { (full, shut) } else { (shut, full) }
+// How far the lake is from full.
+fn Cell.room(self, program: Program) -> F64 { program.limits[@held].most - program.values[@held] }
+
+fn Cell.spill_choice(self, program: Program) -> (Choice, Choice) {
+  shut = Choice { unknown: @spill, value: 0.0 }
+  full = Choice { unknown: @held, value: program.limits[@held].most }
+  if program.values[@spill] > @room(program) { (full, shut) } else { (shut, full) }
 }
 
 // The tunnel goes first, so that the turbine's smaller drop can make up the difference.
