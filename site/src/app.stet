@@ -16,8 +16,8 @@ import ./views/help { Help }
 import ./views/label_spots { Screen }
 import ./views/labels { Labels }
 
-// At Fast there are three plans a second, and a day is solved for three times as quickly in Wasm.
-const config = site.Config { wasm: ["site/src/rules/spending"] }
+// At Fast there are three plans a second, and their searches are several times as quick in Wasm.
+const config = site.Config { wasm: ["site/src/rules/planner"] }
 
 var screen: HTMLCanvasElement? = none
 var sizes = Screen { map: vec2(2, 1), window: vec2(2, 1) }

@@ -121,30 +121,36 @@ fn draft_spending(
   thrifty: [Day],
   demand: [Int],
   hours_to_spend: Size,
-) -> Draft? {
+) -> List<Station>? {
   surveyed = stations.survey(valley)
   match method {
     :in_turns => draft_in_turns(surveyed, demand, hours_to_spend)
     :from_sea => draft_from_sea(surveyed, demand, hours_to_spend)
-    :as_a_whole => {
-      spent = try spending.solve_today(surveyed, thrifty, demand[..hours_to_spend])
-      draft_in_turns(spent, demand, 0)
-    }
+    :as_a_whole => try draft_as_a_whole(surveyed, thrifty, demand, hours_to_spend)
   }
 }
 
-fn draft_in_turns(surveyed: [Station], demand: [Int], hours_to_spend: Size) -> Draft {
+// The page runs the exported drafts as Wasm.
+export fn draft_in_turns(
+  surveyed: [Station],
+  demand: [Int],
+  hours_to_spend: Size,
+) -> List<Station> {
   var draft = Draft(surveyed, demand, hours_to_spend)
 
   // Late water goes first, since it has the fewest hours to choose from.
   for hour in reverse 0..hours_in_day { draft.place_free_water(hour) }
 
-  draft
+  draft.stations
 }
 
 // Taking turns can use up an upper lake on hours that a lower one could have served. Here the lower
 // lakes are spent first, and the water above them goes wherever they have left a need.
-fn draft_from_sea(surveyed: [Station], demand: [Int], hours_to_spend: Size) -> Draft {
+export fn draft_from_sea(
+  surveyed: [Station],
+  demand: [Int],
+  hours_to_spend: Size,
+) -> List<Station> {
   var draft = Draft(surveyed, demand, hours_to_spend)
   for hour in reverse hours_to_spend..hours_in_day { draft.place_free_water(hour) }
   for number in reverse 0..surveyed.size {
@@ -156,14 +162,24 @@ fn draft_from_sea(surveyed: [Station], demand: [Int], hours_to_spend: Size) -> D
     }
   }
 
-  draft
+  draft.stations
 }
 
-fn book(valley: Valley, draft: Draft) -> List<Day> {
+export fn draft_as_a_whole(
+  surveyed: [Station],
+  thrifty: [Day],
+  demand: [Int],
+  hours_to_spend: Size,
+) -> List<Station>? {
+  spent = try spending.solve_today(surveyed, thrifty, demand[..hours_to_spend])
+  draft_in_turns(spent, demand, 0)
+}
+
+fn book(valley: Valley, draft: [Station]) -> List<Day> {
   claim timetable.is_sound_for(valley, result)
 
   var orders = List.filled(valley.reaches.size, List.filled(hours_in_day, Order {}))
-  for station in draft.stations {
+  for station in draft {
     orders[station.at] =
       station.loads.map(load => Order { turbine: load.turbine - load.minimum, tunnel: load.tunnel })
   }

@@ -169,7 +169,7 @@ fn expect_search_to_foresee(valley: Valley, demand: [Int]) {
     draft = draft_spending(method, valley, thrifty, demand, hours_to_spend)
       else panic("the search gave up")
     days = book(valley, draft)
-    for station in draft.stations {
+    for station in draft {
       for hour, load in station.loads {
         booked = days[station.at][hour].release
         expect (booked.minimum + booked.turbine, booked.tunnel, booked.kept)

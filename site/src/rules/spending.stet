@@ -36,7 +36,7 @@ type Problem {
 // Places the water that's spent on the rest of today, which `demand` is for, and what it takes to
 // give each river the minimum flow that it has in `thrifty`, for all 24 hours. The rest is left
 // free from midnight on. It returns none if the search has found nothing when its work runs out.
-export fn solve_today(surveyed: [Station], thrifty: [Day], demand: [Int]) -> List<Station>? {
+pub fn solve_today(surveyed: [Station], thrifty: [Day], demand: [Int]) -> List<Station>? {
   problem = Problem(surveyed, thrifty, demand)
   var program = Program(problem.unknowns, problem.totals, most_work)
 
