@@ -1,7 +1,6 @@
 // "Spend it today" in random games, against the best that could be done.
 import random
 import shading { vec2 }
-import ../map/dragon { stretches }
 import ../rules/bounding
 import ../rules/planner
 import ./hand

@@ -1,4 +1,5 @@
 import test_tabs { BrowserTab, css, open_blank_tab, wait }
+import ../game/long_games { heel }
 import ../game/outlook { Outlook }
 import ../game/sites
 import ../game/world { World }
@@ -202,17 +203,55 @@ test "a site that's being tried follows the switch, and building there leaves it
   expect tab.is_checked(switch) and saved_this_evening(tab) == [212, 0, 0, 0]
 }
 
+// The MWh that the bars from 01:00 to 23:00 are short, while the clock shows midnight.
+fn read_short_today(tab: BrowserTab) -> F64 {
+  peak = number_in(tab.texts(css(".people strong"))[0]) / 50
+  (demand, supply) = (tab.bounding_boxes(css(".demand")), tab.bounding_boxes(css(".supply")))
+  short = List.filled_by(23, k => max(demand[k + 1].height - supply[k + 1].height, 0.0)).sum()
+  (short / demand[19].height * F64(peak)).round()
+}
+
 test "with a tunnel from Belly, spending leaves Day 3 within 150 MWh of the 60 that can be had" {
   set_time_limit(480s)
   tab = open_world(is_paused: true)
   drag_on_map(tab, sites.place(sites.on_body(22)), sites.place(sites.on_body(20)))
   run_until(tab, "Day 3, 00:00")
   tab.press("s")
-  peak = number_in(tab.texts(css(".people strong"))[0]) / 50
-  (demand, supply) = (tab.bounding_boxes(css(".demand")), tab.bounding_boxes(css(".supply")))
-  short = List.filled_by(23, k => max(demand[k + 1].height - supply[k + 1].height, 0.0)).sum()
-  expect (short / demand[19].height * F64(peak)).round() <= 60.0 + 150.0
+  expect read_short_today(tab) <= 60.0 + 150.0
   expect tab.count(css(".releases .short")) == 0
+}
+
+// `stet profile` on this test shows how long each of its steps takes in Chromium.
+test "with large towns, a tunnel gives the figure that was shown, and the switch the same plan" {
+  set_time_limit(900s)
+  tab = open_world(is_paused: true)
+  for at in [37, 27, 16].map(hours => sites.on_body(hours)) + [heel] {
+    drag_on_map(tab, sites.place(at), sites.place(at))
+  }
+
+  for (from, to) in [(42, 37), (22, 16), (10, 3)] {
+    drag_on_map(tab, sites.place(sites.on_body(from)), sites.place(sites.on_body(to)))
+  }
+
+  for day in 2..=17 {
+    tab.press("s")
+    run_until(tab, "Day {day}, 00:00")
+  }
+
+  expect read_key(tab) == [0, 364, 9653]
+  tab.press("s")
+  key = read_key(tab)
+  expect read_short_today(tab) <= 2521.0
+  tab.press("s")
+  tab.press("s")
+  expect read_key(tab) == key
+
+  point_on_map(tab, sites.place(sites.on_body(10)))
+  tab.pointer_down()
+  point_on_map(tab, sites.place(sites.on_body(2)))
+  (once_dug, now) = read_trial(tab)
+  tab.pointer_up()
+  expect now == key.sum() and once_dug != now and read_key(tab).sum() == once_dug
 }
 
 fn is_in_view(tab: BrowserTab, selector: Str) -> Bool {
