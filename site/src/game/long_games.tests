@@ -69,9 +69,10 @@ test "with seven dams, the switch doesn't freeze Day 18" {
   var world = seven_dams(throat_outlet: 5)
   spend_until(edit world, day: 18)
   expect world.towns.people() == 250_000
-  thrifty = short_today(world)
   press_s(edit world)
-  expect short_today(world) < thrifty
+
+  // The greedy ways to spend leave it 14,225 short.
+  expect short_today(world) <= 14_225 and gap_in(world) <= 150
 }
 
 test "with eight dams, Day 17 is planned in time, and so is a tunnel that's tried and then dug" {
@@ -136,7 +137,7 @@ fn fully_built(edit rng: random.Rng) -> World {
 }
 
 // Spends every day for 30 days, and tries a tunnel as each begins. In one game of every three, the
-// weather is changed then too. README.md's long games are these, with seeds 0 to 299.
+// weather is changed then too. README.md's long games are these, with seeds 0 to 119.
 test "in any long game, every plan is made in time, and each day's first is within 150 MWh" {
   set_time_limit(900s)
   seed = each(0, 1, 2, 10)

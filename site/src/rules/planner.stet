@@ -49,11 +49,22 @@ pub fn plan(valley: Valley, demand: [Int], hours_to_spend: Size = 0) -> List<Day
     if hours_to_spend == 0 { result == thrifty } else { gives_rivers_as_much(result, thrifty) }
   }
 
+  // Today is never darker than thrift would leave it. Unless it's at full power, it's as well lit
+  // as by each method too, so a search that runs out of work can't undo the greedy ones.
+  spec unmet = unmet_by(valley, result, demand[..hours_to_spend])
+  claim unmet <= unmet_by(valley, thrifty_plan(valley, demand), demand[..hours_to_spend])
+  claim unmet == unmet_at_full_power(valley, demand[..hours_to_spend])
+    or every method: Method { is_as_good_as(unmet, method, valley, demand, hours_to_spend) }
+
   // The thrifty plan stands unless another meets more of today, at no cost to any river.
   (thrifty, today) = (thrifty_plan(valley, demand), demand[..hours_to_spend])
   if hours_to_spend == 0 { return thrifty }
   var best = thrifty
-  for method in Method.all {
+  for tried, method in Method.all {
+    invariant every earlier in Method.all[..tried] {
+      is_as_good_as(unmet_by(valley, best, today), earlier, valley, demand, hours_to_spend)
+    }
+
     least = unmet_by(valley, best, today)
     if least == unmet_at_full_power(valley, today) { break }
     rival =
@@ -64,6 +75,22 @@ pub fn plan(valley: Valley, demand: [Int], hours_to_spend: Size = 0) -> List<Day
   }
 
   best
+}
+
+// Whether a method leaves at least this much of today unmet, or else has no plan that's allowed.
+spec fn is_as_good_as(
+  unmet: Int,
+  method: Method,
+  valley: Valley,
+  demand: [Int],
+  hours_to_spend: Size,
+) -> Bool {
+  thrifty = thrifty_plan(valley, demand)
+  draft = draft_spending(method, valley, thrifty, demand, hours_to_spend) else return true
+  rival = book(valley, draft)
+  if gives_rivers_as_much(rival, thrifty) {
+    unmet <= unmet_by(valley, rival, demand[..hours_to_spend])
+  }
 }
 
 fn thrifty_plan(valley: Valley, demand: [Int]) -> List<Day> {
