@@ -31,7 +31,9 @@ It's drawn by WebGPU, so it needs a browser that has that.
 
 ## Spending it today
 
-**"Spend it today"** is a switch in the dock, and it starts off. While it's on, it's lit, and so is the dock's edge. The planner then stops saving water for tomorrow's towns. It draws the lakes down, by turbines and tunnels, to meet as much as it can of the demand in the rest of today, up to and including 23:00, and still times the releases among those hours. It aims to come within 150 MWh of the best that the rain so far allows. The booked hours after midnight are planned as usual, with what's left. The minimum flow still comes first, so what's set aside for a river isn't spent, and can still show as water saved.
+**"Spend it today"** is a switch in the dock, and it starts off. While it's on, it's lit, and so is the dock's edge. The planner then stops saving water for tomorrow's towns. It draws the lakes down, by turbines and tunnels, to meet as much as it can of the demand in the rest of today, up to and including 23:00, and still times the releases among those hours. It aims to come within 150 MWh of the best that the rain so far allows. The booked hours after midnight are planned as usual, with what's left. The minimum flow still comes first, even ahead of the 150 MWh, so what's set aside for a river isn't spent, and can still show as water saved.
+
+**No plan should take Chromium over a third of a second,** which is an hour at Fast. That goes for a new hour, the switch, something built and a site that's being tried, and it comes ahead of the 150 MWh too. The search for today's best stops after a fixed amount of work, and never by the clock, so a plan is the same on any computer. Two quick, greedy ways to spend are tried first, and the better stands unless the search beats it.
 
 **Turning it on or off makes a new plan at once,** even while the world is paused, and the charts, the key, the remedy and a site that's being tried all follow it. It never changes the hour that's under way. Building or taking down a dam or a tunnel leaves the switch as it is. If spending would meet no more of today, the usual plan stands. Since nobody knows the coming rain, a day of spending may still end a little darker than thrift would have.
 
@@ -56,6 +58,7 @@ These are proved for any river that runs downhill, with any dams, tunnels and ra
 - **The real river can do what was booked, all day.** If the dams followed one plan for all its 24 hours, and no more rain fell, each would release and keep just what it says. With more rain, each would still release just what was booked for power, and the extra would go to the minimum flow, the lake or a spill.
 - **The minimum flow comes ahead of power, for as long as there's water.** Each hour a dam first lets its river's minimum flow by, or all that it has if that's less. While less goes by, its lake and its tunnel are empty. A plan that leaves a river short books nothing but the minimum flow at that dam, up to and including the short hour. No plan looks beyond its 24 hours, so water that makes power now may be missed in a longer drought.
 - **Spending never gives a river less than thrift would.** In each of its hours, a plan that spends gives every dam's river at least the minimum flow that the thrifty plan for the same valley does. That's checked on every call, and a plan that fails is dropped. With no hours to spend, the plan is the thrifty one.
+- **A plan that spends never leaves today darker than thrift would.** Unless it meets all that full power could, it also meets at least as much as each greedy way to spend that costs no river, however soon the search stops. That too is checked on every call, by the planner's own sum of what's unmet, which is only tested.
 - **A lake never holds more than it has room for,** and only a full one spills, in a plan or in the river.
 
 These are proved of the game's world, whatever the player does. That the page passes on each click and key, and shows the world as it is, is only tested.
@@ -79,8 +82,9 @@ These are only tested.
 - That a lake makes up for a short river below it. The proofs are about each dam and the water that comes to it. On generated rivers where one dam is owed a minimum, no rival plan that's tried gives it more. Where two are short at once, the search may not share the water between them in the best way.
 - That the minimum flow stays ahead of power from one plan to the next. The proofs let a dam count on a booking above it, which the next hour's plan could withdraw. On generated rivers that are planned again every hour, with and without spending, a dam that makes power never runs short within a day.
 - That the plans are good ones, and are made for the right hours' demand. A planner that never made power would keep every rule above. Tests check that it serves the greatest need first, times a release for the next dam's supper, and makes room before a flood. They also check on generated rivers that the day which its search has in mind is the one that's booked. It's a greedy search, so it isn't always the best.
-- That spending comes within 150 MWh of the best for today. Tests compare it with a slow model that may split a parcel, so no real plan beats the model. In 35,000 positions from random games, the gap was under 3 MWh on average, and **the worst was 210 MWh**. It was over 150 in two, where the best plan would at once spend water that's set aside for a river, on a promise from above that the next plan could withdraw. There the river comes first. Against plans that keep that water, the worst gap was 98 MWh. The search has a limit on its work, so no gap is guaranteed.
-- That a plan which spends never leaves today darker than the thrifty one. A whole day still can, once more rain has fallen: it did in 7 of 1,500 random tries, by 187 MWh at worst.
+- That a plan takes under a third of a second. Tests limit the work of every plan in some long games, and with every cloud pouring. They count steps and not real time, which is measured below.
+- That spending comes within 150 MWh of the best for today. Tests compare it with a slow model that may split a parcel, so no real plan beats the model. No gap is guaranteed, and the misses are counted below.
+- That a whole day of spending is no darker than thrift. It can be, once more rain has fallen: it was in 7 of 1,500 random tries, by 187 MWh at worst.
 - That a player who never touches the switch gets the game that they had before. Every booking in ten days of play, with a flood and a drought, is compared with a checksum from before the switch.
 - How fast a hill seeps. The plan, the river and their claims share one function for that. It's proved to give up some of a wet hill's water, and never more than there is.
 - How the unmet demand is shared among its causes. Full and possible power are compared with a count made parcel by parcel, and with every way to share a dam's water.
@@ -93,13 +97,26 @@ These are only tested.
 
 A proof says nothing about a call that panics. Indexes, overflow and each `require` are checked at run time, wherever they aren't proved. One such check is that a new tunnel runs downhill, and a test tries that for every tunnel that the player may dig.
 
+## What was measured
+
+A *long game* has eight dams and three tunnels, and spends on each of 30 days. long_games.tests draws them, and spending.tests draws the *mixed games*, which build, take down and spend at random.
+
+**The slowest plan took 202 ms,** in Chromium on a machine with four cores. That's of 91,680 plans in 120 long games, for new hours, the switch and tunnels that were tried. They averaged 7 ms, and 999 in 1,000 took under 100. In 24 games that ended with a week of every cloud pouring on one place, the slowest took 128 ms. These were timed with nothing being drawn. While a site is being tried, each hour or press of the switch takes two plans.
+
+| Spending plans | How many | Over 150 MWh from the best | Worst gap |
+|-|-:|-:|-:|
+| Every hour of 120 long games | 80,880 | 82, or 1 in 1,000 | **502 MWh** |
+| 25 positions in each of 1,400 mixed games | 35,000 | 2 | 210 MWh |
+
+None of those misses was for the sake of speed, since a hundred times the work met no more. They come where the best plan would at once spend water that's set aside for a river, on a promise from above that the next plan could withdraw. The 82 were in ten of the games.
+
 ## The code
 
 It's all in site/src.
 
 | Folder | What's in it |
 |-|-|
-| rules | The water, in whole parcels and hours, and most of the claims. Start with valley.stet. planner.stet searches for good releases, with spending.stet and simplex.stet, which run as Wasm, for a day that's spent, and timetable.stet cuts those down to what the rules allow. plan.stet ties the result to its valley, and obeying.stet proves that the river can follow it. shortfall.stet splits unmet demand into its causes. |
+| rules | The water, in whole parcels and hours, and most of the claims. Start with valley.stet. planner.stet searches for good releases, with spending.stet and simplex.stet for a day that's spent. Those searches run as Wasm, and timetable.stet cuts their wishes down to what the rules allow. plan.stet ties the result to its valley, and obeying.stet proves that the river can follow it. shortfall.stet splits unmet demand into its causes. |
 | map | The shape of the dragon, the coast and the towns. |
 | game | The world and its clock, the weather, the day book, and what the pointer does. |
 | draw | The shaders. picture.stet puts a frame together. |

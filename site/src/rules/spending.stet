@@ -203,8 +203,8 @@ fn leaving(number: Size, hour: Size, way: Outfall, power: [Size]) -> List<Term> 
 // first answer nearly always is that good.
 const near_enough = 80.0
 
-// Or else it stops after this much of simplex.stet's work, which takes Chromium about a tenth of a
-// second. A frame may need two plans, for a new hour and for a site that's being tried.
+// Or else it stops after this much of simplex.stet's work, which takes Chromium 100 to 200 ms. That
+// leaves the rest of a third of a second for the greedy drafts, and for a busy computer.
 const most_work = 80_000_000
 
 // A choice that costs under this many is made without looking at the other.
