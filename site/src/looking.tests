@@ -2,6 +2,8 @@
 import shading { Vec2, vec2 }
 import test_tabs { BoundingBox, BrowserTab, TestColor, becomes_true, css, open_blank_tab, wait }
 import ./draw/dams { Wall }
+import ./game/long_games { heel }
+import ./game/sites
 import ./map/viewport { Viewport }
 
 // Opens the page, and then turns drawing off, since the test's GPU is slow. If it's paused, the
@@ -158,4 +160,23 @@ pub fn walk_on_map(tab: BrowserTab, edit at: Vec2, to: Vec2) {
       at += way * key_step
     }
   }
+}
+
+// Builds Heel, Haunch, Back and Shoulder, which uses up the stone.
+pub fn build_eight_dams(tab: BrowserTab) {
+  for at in [heel] + [37, 27, 16].map(hours => sites.on_body(hours)) {
+    drag_on_map(tab, sites.place(at), sites.place(at))
+  }
+}
+
+// From Tail, Belly and Throat, which takes every crew.
+pub fn dig_three_tunnels(tab: BrowserTab) {
+  for (from, to) in [(42, 37), (22, 16), (10, 3)] {
+    drag_on_map(tab, sites.place(sites.on_body(from)), sites.place(sites.on_body(to)))
+  }
+}
+
+// A row of the open day book. They count from 1, at the top.
+pub fn read_row(tab: BrowserTab, row: Size) -> List<Text> {
+  tab.texts(css(".book tbody tr:nth-child({row}) > *"))
 }

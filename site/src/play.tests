@@ -5,8 +5,9 @@ import ./game/hand
 import ./game/sites
 import ./looking {
   first_key_place, hold_tail_cloud, nearest_key_place, open_world, point_on_map, read_key,
-  read_trial, tail_hills, take_down, walk_on_map,
+  read_trial, tail_hills, take_down, walk_on_map, build_eight_dams, dig_three_tunnels, drag_on_map,
 }
+import ./map/dragon { stretches }
 import ./map/places
 
 with test_tabs
@@ -36,6 +37,19 @@ test "with only a keyboard, a player builds a dam, digs a tunnel and makes rain"
   // A key that's let go after the focus has left is never heard, so that ends the rain too.
   tab.press("tab")
   expect not tab.has_text(css(".advice"), "Rain soaks into the nearest hill")
+}
+
+test "where the river runs down the page, the arrows still go by the screen" {
+  set_time_limit(480s)
+  tab = open_world(390, 800, is_paused: true)
+  tab.press("tab")
+  for _ in 0..4 { tab.press("down") }
+  for _ in 0..9 { tab.press("left") }
+  expect tab.texts(css(".advice")) == [
+    "Click to build Shoulder Dam, 16 hours from the sea. The plan would be 0 MWh short, against 2,854 now.",
+  ]
+  tab.press("enter")
+  expect tab.texts(css(".name")) == ["Tail", "Flank", "Belly", "Shoulder", "Throat"]
 }
 
 // Clicks and drags, from a dam, from the river or from the hills, to a place on the river nearby.
@@ -157,4 +171,39 @@ test "the keys' pointer tries a site too, and the figure follows a dam that's ta
   tab.pointer_down()
   tab.pointer_up()
   expect read_key(tab).sum() == once_built
+}
+
+test "a ninth dam and a fourth tunnel are refused, and a toast says why" {
+  set_time_limit(480s)
+  tab = open_world(is_paused: true)
+  build_eight_dams(tab)
+  spur = stretches.find_where(at => at.part == :leg(1) and at.hours_to_sea == 38)
+    else panic("the second leg is too short")
+  no_stone = "There's only stone for eight dams. Take one down first."
+  point_on_map(tab, sites.place(spur))
+  expect tab.texts(css(".advice")) == [no_stone]
+  tab.pointer_down()
+  tab.pointer_up()
+  expect tab.has_text(css(".toasts"), no_stone) and tab.count(css(".tag")) == 8
+
+  dig_three_tunnels(tab)
+  drag_on_map(tab, body(32), body(28))
+  expect tab.has_text(css(".toasts"), "There are only crews for three tunnels. Fill one in first.")
+  tab.press_in("Flank Dam", "enter")
+  expect tab.is_visible("A parcel makes 10 MWh here.") and not tab.is_visible("Fill the tunnel")
+}
+
+test "the advice follows a drag from a dam, and a tunnel that's too long changes nothing" {
+  set_time_limit(480s)
+  tab = open_world(is_paused: true)
+  point_on_map(tab, body(32))
+  expect tab.texts(css(".advice")) == ["Click to look at Flank, or drag from it to dig a tunnel."]
+  tab.pointer_down()
+  point_on_map(tab, places.nearest_town(body(32).mix(body(22), 0.5)).at)
+  expect tab.texts(css(".advice")) == ["Drag to one of the rings."]
+  point_on_map(tab, body(8))
+  expect tab.texts(css(".advice")) == ["That's too far to dig."]
+  tab.pointer_up()
+  expect tab.has_text(css(".toasts"), "That's too far to dig.")
+  expect tab.count(css(".dam")) == 0 and read_key(tab) == [0, 0, 2854]
 }

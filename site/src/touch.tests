@@ -167,6 +167,21 @@ test "a finger's short drag still digs or makes rain, and a hill or a cloud rain
   expect tab.count(css(".tag")) == 4
 }
 
+test "a drag that the browser cancels digs nothing, and the same drag digs if the finger lifts" {
+  set_time_limit(480s)
+  tab = open_phone(390, 664)
+  ((x, y), (to_x, to_y)) = (pixel_of(tab, body(32)), pixel_of(tab, body(25)))
+  tab.finger_down(css("canvas"), x, y)
+  tab.finger_move(css("canvas"), to_x, to_y)
+  expect tab.texts(css(".advice")) == [
+    "This tunnel saves 6 hours, and makes 17 MWh from each parcel. The plan would be 3 MWh short, against 2,854 now.",
+  ]
+  tab.cancel_touch()
+  expect tab.count(css(".dam")) == 0 and read_key(tab) == [0, 0, 2854]
+  swipe_on_map(tab, body(32), body(25))
+  expect tab.texts(css(".dam h2")) == ["Flank Dam"] and read_key(tab) == [0, 0, 3]
+}
+
 fn is_inside(box: BoundingBox, outer: BoundingBox) -> Bool {
   outer.x <= box.x
     and box.x + box.width <= outer.x + outer.width

@@ -1,14 +1,9 @@
 import test_tabs { BrowserTab, css, role, wait }
 import ../looking {
-  hold_tail_cloud, number_in, open_sea, open_world, run_until, tail_hills, wait_until,
+  hold_tail_cloud, number_in, open_sea, open_world, read_row, run_until, tail_hills, wait_until,
 }
 
 with test_tabs
-
-// Rows count from 1, at the top.
-fn read_row(tab: BrowserTab, row: Size) -> List<Text> {
-  tab.texts(css(".book tbody tr:nth-child({row}) > *"))
-}
 
 fn read_days(tab: BrowserTab) -> List<Text> { tab.texts(css(".book tbody tr > :first-child")) }
 
@@ -42,6 +37,17 @@ test "the book is empty until midnight, and then has the first day as the dock s
 
   tab.click("Close the day book")
   expect tab.count(role(:dialog)) == 0
+}
+
+test "with nothing touched, the towns grow after Day 2, and hold their size after Day 3" {
+  set_time_limit(480s)
+  tab = open_world(is_paused: true)
+  run_until(tab, "Day 5, 00:00")
+  tab.press("d")
+  expect read_row(tab, 3)
+    == ["Day 2", "80,000", "95%", "grew", "0", "12", "920", "35", "0", "751", "704", "+47"]
+  expect read_row(tab, 2)
+    == ["Day 3", "90,000", "86%", "no change", "384", "290", "2,322", "7", "0", "620", "698", "-78"]
 }
 
 test "a drought's day has its short hours, and its water adds up" {

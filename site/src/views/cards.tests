@@ -1,4 +1,5 @@
 import test_tabs { BrowserTab, css, wait }
+import ../game/long_games { heel }
 import ../game/outlook { clock_time }
 import ../game/sites
 import ../game/world { World }
@@ -40,6 +41,18 @@ test "a dam's label is beside it, and opens a card that can undo its tunnel and 
   tab.click("Take it down")
   expect tab.texts(css(".name")) == ["Tail", "Belly", "Throat"] and tab.count(css(".tag")) == 3
   expect tab.count(css(".dam")) == 0 and tab.count(css(".journey")) == 1
+}
+
+test "a dam on a leg has a smaller lake, owes its river less, and makes more of a parcel" {
+  set_time_limit(480s)
+  tab = open_world(is_paused: true)
+  drag_on_map(tab, sites.place(heel), sites.place(heel))
+  expect tab.texts(css(".dam h2, .dam p")) == [
+    "Heel Dam",
+    "The lake holds 0 of 90 parcels.",
+    "The river is owed 1 an hour.",
+    "A parcel makes 14 MWh here.",
+  ]
 }
 
 // The marks in the chart of releases, as places among its dots, of which each row has 25.

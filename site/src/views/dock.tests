@@ -1,11 +1,10 @@
 import test_tabs { BrowserTab, css, open_blank_tab, wait }
-import ../game/long_games { heel }
 import ../game/outlook { Outlook }
 import ../game/sites
 import ../game/world { World }
 import ../looking {
   hold_tail_cloud, number_in, open_world, read_key, read_trial, run_until, tail_hills, take_down,
-  drag_on_map, point_on_map,
+  drag_on_map, point_on_map, build_eight_dams, dig_three_tunnels, read_row,
 }
 
 with test_tabs
@@ -118,7 +117,7 @@ fn saved_this_evening(tab: BrowserTab) -> List<Int> {
 // The first row of the day book, from the day to the three causes.
 fn read_last_day(tab: BrowserTab) -> List<Text> {
   tab.press("d")
-  row = tab.texts(css(".book tbody tr:first-child > *"))
+  row = read_row(tab, 1)
   tab.click("Close the day book")
   row[..7]
 }
@@ -221,23 +220,42 @@ test "with a tunnel from Belly, spending leaves Day 3 within 150 MWh of the 60 t
   expect tab.count(css(".releases .short")) == 0
 }
 
-// `stet profile` on this test shows how long each of its steps takes in Chromium.
-test "with large towns, a tunnel gives the figure that was shown, and the switch the same plan" {
-  set_time_limit(900s)
+// Builds all that it can, spends every day, and stops at Day 17, 00:00 with the switch off.
+fn open_large_towns() -> BrowserTab {
   tab = open_world(is_paused: true)
-  for at in [37, 27, 16].map(hours => sites.on_body(hours)) + [heel] {
-    drag_on_map(tab, sites.place(at), sites.place(at))
-  }
-
-  for (from, to) in [(42, 37), (22, 16), (10, 3)] {
-    drag_on_map(tab, sites.place(sites.on_body(from)), sites.place(sites.on_body(to)))
-  }
-
+  build_eight_dams(tab)
+  dig_three_tunnels(tab)
   for day in 2..=17 {
     tab.press("s")
     run_until(tab, "Day {day}, 00:00")
   }
 
+  tab
+}
+
+test "with large towns, two days of spending show in the key, the dock and the day book" {
+  set_time_limit(900s)
+  tab = open_large_towns()
+  expect read_key(tab) == [0, 364, 9653]
+  tab.press("s")
+  expect read_key(tab) == [0, 1662, 1255]
+  run_until(tab, "Day 18, 00:00")
+  expect read_key(tab) == [84, 1888, 18_979]
+  tab.press("s")
+  expect read_key(tab) == [84, 6889, 2612]
+  run_until(tab, "Day 19, 00:00")
+  expect tab.texts(css(".ledger dd")) == ["643", "1,006", "14,982"]
+  tab.press("d")
+  expect read_row(tab, 1) == [
+    "Day 18", "250,000", "89%", "no change", "84", "4,677", "2,021", "73", "0", "654", "1,064",
+    "-410",
+  ]
+}
+
+// `stet profile` on this test shows how long each of its steps takes in Chromium.
+test "with large towns, a tunnel gives the figure that was shown, and the switch the same plan" {
+  set_time_limit(900s)
+  tab = open_large_towns()
   expect read_key(tab) == [0, 364, 9653]
   tab.press("s")
   key = read_key(tab)

@@ -29,6 +29,15 @@ test "the keys set the pace and open the help" {
   expect tab.count(role(:dialog)) == 0
 }
 
+test "P plays a paused world, and F slows a fast one" {
+  set_time_limit(480s)
+  tab = open_world(is_paused: true)
+  for (key, pace) in [("f", "Fast"), ("p", "Pause"), ("p", "Play"), ("f", "Fast"), ("f", "Play")] {
+    tab.press(key)
+    expect tab.attribute(css(`.segmented [aria-pressed="true"]`), "aria-label") == pace
+  }
+}
+
 test "following the first advice brings gold water to the sea, and a cheer" {
   set_time_limit(480s)
   tab = open_world()
