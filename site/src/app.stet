@@ -17,7 +17,7 @@ import ./views/label_spots { Screen }
 import ./views/labels { Labels }
 
 // At Fast there are three plans a second, and their searches are several times as quick in Wasm.
-const config = site.Config { wasm: ["site/src/rules/planner"] }
+const config = site.Config { wasm: ["site/src/rules/drafts"] }
 
 var screen: HTMLCanvasElement? = none
 var sizes = Screen { map: vec2(2, 1), window: vec2(2, 1) }

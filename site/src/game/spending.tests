@@ -49,7 +49,7 @@ fn play_on(edit world: World, edit rng: random.Rng) {
 // How far the plan is from the best for the rest of today, in MWh. No river may lose by it.
 pub fn gap_in(world: World, sets_a_day_aside: Bool = false) -> Int {
   demand = world.towns.coming_demand(world.hour)
-  thrifty = planner.plan(world.valley, demand)
+  thrifty = planner.thrifty_plan(world.valley, demand)
   for at in sites.dams(world.valley) {
     for hour, booked in world.plan.days[at] {
       expect booked.release.minimum >= thrifty[at][hour].release.minimum

@@ -1,5 +1,5 @@
 import ./bounding { gap_to_best, unmet }
-import ./gates { Release, Site }
+import ./gates { Site }
 import ./sketching { Sketch, valley_of }
 
 // These dams have no minimum flow, so that every release is the planner's own choice.
@@ -33,19 +33,19 @@ fn busy_hours(day: Day) -> List<Int> {
 }
 
 test "with water to spare, demand is met exactly and nothing else is released" {
-  day = plan(river(90), wanted_at([(7, 50), (19, 80)]))[0]
+  day = thrifty_plan(river(90), wanted_at([(7, 50), (19, 80)]))[0]
   expect busy_hours(day) == [7, 19]
   expect (day[7].release.turbine, day[19].release.turbine) == (5, 8)
 }
 
 test "scarce water goes to the hour that needs it most" {
-  expect busy_hours(plan(river(4), wanted_at([(7, 500), (19, 900)]))[0]) == [19]
+  expect busy_hours(thrifty_plan(river(4), wanted_at([(7, 500), (19, 900)]))[0]) == [19]
 }
 
 test "water released for breakfast turns the next turbine at supper" {
   var valley = river(6)
   valley.build_dam(11, site)
-  days = plan(valley, wanted_at([(8, 800), (19, 900)]))
+  days = thrifty_plan(valley, wanted_at([(8, 800), (19, 900)]))
   expect busy_hours(days[0]) == [8] and days[0][8].release.turbine == 6
   expect busy_hours(days[11]) == [19] and days[11][19].release.turbine == 6
 }
@@ -53,14 +53,14 @@ test "water released for breakfast turns the next turbine at supper" {
 test "if the next dam is an hour too far for supper, the water waits for supper where it is" {
   var valley = river(6)
   valley.build_dam(12, site)
-  days = plan(valley, wanted_at([(8, 800), (19, 900)]))
+  days = thrifty_plan(valley, wanted_at([(8, 800), (19, 900)]))
   expect busy_hours(days[0]) == [19]
 }
 
 test "a tunnel is used for its greater drop" {
   var valley = river(90)
   valley.set_tunnel(0, 15)
-  release = plan(valley, wanted_at([(19, 200)]))[0][19].release
+  release = thrifty_plan(valley, wanted_at([(19, 200)]))[0][19].release
   expect (release.tunnel, release.turbine) == (8, 0)
 }
 
@@ -70,10 +70,10 @@ test "a lake makes room before a flood, by meeting demand that it would otherwis
   for _ in 0..30 { valley.rain_on_hill(10) }
   while not valley.reaches[10].hill.is_empty() { _ = valley.pass_hour([Order {}; 30]) }
   demand = wanted_at([(2, 50), (23, 5000)])
-  expect plan(valley, demand)[10][2].release.turbine == 0
+  expect thrifty_plan(valley, demand)[10][2].release.turbine == 0
 
   for _ in 0..300 { valley.rain_on_hill(0) }
-  expect plan(valley, demand)[10][2].release.turbine == 5
+  expect thrifty_plan(valley, demand)[10][2].release.turbine == 5
 }
 
 test "a dry river below comes ahead of supper, and of a tunnel that would go past it" {
@@ -89,7 +89,7 @@ test "a dry river below comes ahead of supper, and of a tunnel that would go pas
 
 test "spending gives today the water that thrift would keep, and tomorrow gets what's left" {
   demand = wanted_at([(2, 50), (4, 30), (19, 900)])
-  expect busy_hours(plan(river(12), demand)[0]) == [19]
+  expect busy_hours(thrifty_plan(river(12), demand)[0]) == [19]
   day = plan(river(12), demand, hours_to_spend: 5)[0]
   expect busy_hours(day) == [2, 4, 19]
   expect [2, 4, 19].map(hour => day[hour].release.turbine) == [5, 3, 4]
@@ -134,7 +134,7 @@ test "an upper lake isn't spent on an hour that a lower one can serve" {
 }
 
 fn plan_as_a_whole(valley: Valley, demand: [Int], hours_to_spend: Size) -> List<Day> {
-  draft = draft_spending(:as_a_whole, valley, plan(valley, demand), demand, hours_to_spend)
+  draft = drafts.spending(:as_a_whole, valley, thrifty_plan(valley, demand), demand, hours_to_spend)
   book(valley, draft else panic("the search gave up"))
 }
 
@@ -155,19 +155,24 @@ test "where spending in turns meets all of today, no one lake is drained" {
 }
 
 test "nothing is planned for a river with no dams, or for towns that want nothing" {
-  expect plan(Valley([1]), wanted_at([(3, 100)]))[0].all(booked => booked.order() == Order {})
-  expect busy_hours(plan(river(90), wanted_at([]))[0]).is_empty()
+  expect thrifty_plan(Valley([1]), wanted_at([(3, 100)]))[0]
+    .all(booked => booked.order() == Order {})
+  expect busy_hours(thrifty_plan(river(90), wanted_at([]))[0]).is_empty()
 }
 
 // The search has its own account of when water arrives, which no proof covers. If that were wrong,
 // the timetable would quietly mend the day, and the only sign would be a dimmer town.
 fn expect_search_to_foresee(valley: Valley, demand: [Int]) {
-  thrifty = plan(valley, demand)
-  drafts = [(Method.in_turns, Size(0))].list()
-    + Method.all.flat_map(method => [(method, Size(4)), (method, Size(23))].list())
-  for (method, hours_to_spend) in drafts {
-    draft = draft_spending(method, valley, thrifty, demand, hours_to_spend)
-      else panic("the search gave up")
+  thrifty = thrifty_plan(valley, demand)
+  var all = [drafts.thrifty(stations.survey(valley), demand)].list()
+  for method in Method.all {
+    for hours_to_spend in [4, 23] {
+      draft = drafts.spending(method, valley, thrifty, demand, hours_to_spend)
+      all.push(draft else panic("the search gave up"))
+    }
+  }
+
+  for draft in all {
     days = book(valley, draft)
     for station in draft {
       for hour, load in station.loads {
@@ -203,7 +208,7 @@ test "the search foresees a flood that comes by river, by tunnel and over the to
   demand = wanted_at([(2, 900), (9, 40), (19, 900)])
 
   // By then the hill gives up 12 parcels an hour, and the lake is full.
-  day = plan(valley, demand)[1]
+  day = thrifty_plan(valley, demand)[1]
   expect day[2].release == Release { minimum: 1, turbine: 2, tunnel: 3, spill: 6, kept: 24 }
   expect_search_to_foresee(valley, demand)
 }
@@ -301,7 +306,7 @@ test "on any river, spending never leaves today darker than thrift does, or the 
 ) {
   (valley, demand) = (widening_river(sketches, warm_up), needs.map(need => Int(need)))
   hours = each(1, 7, 23)
-  (saved, spent) = (plan(valley, demand), plan(valley, demand, hours))
+  (saved, spent) = (thrifty_plan(valley, demand), plan(valley, demand, hours))
   expect total_minimum(spent) >= total_minimum(saved)
   expect total_minimum(spent) > total_minimum(saved)
     or unmet(valley, spent, demand[..hours]) <= unmet(valley, saved, demand[..hours])
@@ -329,7 +334,7 @@ test "on any river, spending is within 150 MWh of the best plan that sets a day'
 ) {
   (valley, demand) = (widening_river(sketches, warm_up), needs.map(need => Int(need)))
   hours = each(7, 23)
-  (saved, spent) = (plan(valley, demand), plan(valley, demand, hours))
+  (saved, spent) = (thrifty_plan(valley, demand), plan(valley, demand, hours))
   expect gap_to_best(valley, spent, saved, demand[..hours], sets_a_day_aside: true) <= 150
 }
 
@@ -340,7 +345,8 @@ test "spending meets today even where a short river needs a tunnel's water after
   sketches[4] = Sketch { ..open_reach, below: 1, rain: 42, has_dam: true, outlet: 0 }
   sketches[5].has_dam = true
   (valley, demand) = (widening_river(sketches, 7), wanted_at([(3, 32), (4, 141), (5, 181)]))
-  expect gap_to_best(valley, plan(valley, demand, 7), plan(valley, demand), demand[..7]) < 50
+  expect gap_to_best(valley, plan(valley, demand, 7), thrifty_plan(valley, demand), demand[..7])
+    < 50
 }
 
 test "a dam does spend its river's water, if a lake above has plenty and can't send it elsewhere" {

@@ -33,6 +33,9 @@ pub data Station {
   loads: List<Load> = [],
 }
 
+// The stations once all their free water has been placed. It's a day that has yet to be booked.
+pub type Draft = List<Station>
+
 pub fn Station.is_short(self, hour: Size) -> Bool { @loads[hour].minimum < @site.min_flow }
 
 // In megawatts.
