@@ -26,11 +26,13 @@ data Choice { move: Move, worth: F64 }
 
 // It places the free water of its `stations`. `shortfall` is the demand that's still unmet in each
 // hour. `choices` has a row for each station, with an item for each hour and one more for tomorrow.
+// `rationed_hours` has each station's, since they're read far more often than they change.
 pub type Dispatcher {
   pub readonly stations: List<Station>,
   shortfall: List<Int>,
   peak: Int,
   choices: List<List<Choice>>,
+  rationed_hours: List<Size>,
   hours_to_spend: Size = 0,
 }
 
@@ -42,7 +44,8 @@ pub fn Dispatcher.thrifty(take stations: List<Station>, demand: [Int]) -> Dispat
   )
   choices =
     List.filled(stations.size, List.filled(hours_in_day + 1, Choice { move: :hold, worth: 0.0 }))
-  Dispatcher { stations, shortfall, peak: demand.max() else 0, choices }
+  rationed_hours = stations.map(station => station.rationed_hours())
+  Dispatcher { stations, shortfall, peak: demand.max() else 0, choices, rationed_hours }
 }
 
 // It saves no water from the first `hours_to_spend`, and is thrifty after them.
@@ -89,10 +92,8 @@ fn Dispatcher.weigh_journeys(edit self, first: Size, from_hour: Size) {
   earliest = if may_stand_in { 0 } else { from_hour }
   for number in reverse first..@stations.size {
     @choices[number][hours_in_day] = Choice { move: :hold, worth: @worth_tomorrow(number) }
-    var runs_short = false
     for hour in reverse earliest..hours_in_day {
-      runs_short = runs_short or @stations[number].is_short(hour)
-      @choices[number][hour] = if runs_short {
+      @choices[number][hour] = if hour < @rationed_hours[number] {
         @choice_for_river(number, hour)
       } else {
         @best_choice(number, hour)
@@ -112,8 +113,8 @@ fn Dispatcher.weigh_standing_in(edit self, number: Size, hour: Size) {
   @choices[number][hour] = better(@choices[number][hour], Choice { ..sooner, move: :stand_in })
 }
 
-// A dam whose river is going to run short keeps every parcel that it gets for that. The sooner a
-// shortage comes, the more it counts, since fewer parcels can get there in time.
+// A dam that's rationed keeps every parcel that it gets for its river. The sooner a shortage comes,
+// the more it counts, since fewer parcels can get there in time.
 fn Dispatcher.choice_for_river(self, number: Size, hour: Size) -> Choice {
   station = @stations[number]
   if not station.is_short(hour) {
@@ -203,7 +204,11 @@ fn Dispatcher.make_move(edit self, number: Size, hour: Size) -> Outfall? {
       none
     }
     :minimum | :turbine => {
-      if move == :minimum { station.loads[hour].minimum += 1 }
+      if move == :minimum {
+        station.loads[hour].minimum += 1
+        @rationed_hours[number] = station.rationed_hours()
+      }
+
       station.loads[hour].turbine += 1
       @shortfall[hour] -= station.river.drop
       station.river

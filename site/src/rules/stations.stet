@@ -38,6 +38,16 @@ pub type Draft = List<Station>
 
 pub fn Station.is_short(self, hour: Size) -> Bool { @loads[hour].minimum < @site.min_flow }
 
+// A dam whose river is going to run short lets by only the minimum flow, up to and including its
+// last short hour. This is how many hours that goes on for.
+pub fn Station.rationed_hours(self) -> Size {
+  for hour in reverse 0..hours_in_day {
+    if @is_short(hour) { return hour + 1 }
+  }
+
+  0
+}
+
 // In megawatts.
 pub fn Station.output(self, hour: Size) -> Int {
   @loads[hour].turbine * @river.drop + @loads[hour].tunnel * (@tunnel?.drop else 0)

@@ -37,7 +37,8 @@ type Problem {
 // give each river the minimum flow that it has in `thrifty`, for all 24 hours. The rest is left
 // free from midnight on. It returns none if the search has found nothing when its work runs out.
 pub fn solve_today(surveyed: [Station], thrifty: [Day], demand: [Int]) -> List<Station>? {
-  problem = Problem(surveyed, thrifty, demand)
+  var spent = with_minimum_flows(surveyed, thrifty)
+  problem = Problem(spent, demand)
   var program = Program(problem.unknowns, problem.totals, most_work)
 
   // Only a plan's first hour is obeyed, so that one mustn't count on what may be withdrawn.
@@ -49,21 +50,29 @@ pub fn solve_today(surveyed: [Station], thrifty: [Day], demand: [Int]) -> List<S
   if not program.solve() { return none }
   floor = program.cost()
   var search = Search {}
-  for order in Order.all {
-    if not search.has_come_near(floor) { search.explore(problem, edit program, order) }
+  for tactic in Tactic.all {
+    if not search.has_come_near(floor) { search.explore(problem, edit program, tactic) }
   }
 
   values = (try search.best).values
-  var spent = surveyed.list()
   for number, edit station in spent {
     for hour, cell in problem.cells[number] {
-      station.loads[hour] = cell.load(values, thrifty[station.at][hour].release.minimum)
+      station.loads[hour] = cell.load(values, station.loads[hour].minimum)
     }
 
     free_the_rest(edit station.loads[demand.size..])
   }
 
   spent
+}
+
+// Thrift has already found what each river can be given, with help from the lakes above.
+fn with_minimum_flows(take surveyed: List<Station>, thrifty: [Day]) -> List<Station> {
+  for edit station in surveyed {
+    for hour, booked in thrifty[station.at] { station.loads[hour].minimum = booked.release.minimum }
+  }
+
+  surveyed
 }
 
 fn Cell.load(self, values: [F64], minimum: Size) -> Load {
@@ -95,7 +104,8 @@ fn free_the_rest(edit loads: [Load]) {
 
 // ## The equations
 
-fn Problem.new(surveyed: [Station], thrifty: [Day], demand: [Int]) -> Problem {
+// Each river is to get the minimum flow that's in its station's loads.
+fn Problem.new(surveyed: [Station], demand: [Int]) -> Problem {
   var problem = Problem {
     water: surveyed.sum(station => station.supplies.sum()),
     cost_of_darkness: F64(demand.sum()) * 1.1 + 100.0,
@@ -108,9 +118,7 @@ fn Problem.new(surveyed: [Station], thrifty: [Day], demand: [Int]) -> Problem {
   full = surveyed.sum(station => station.full_output())
   power = demand.map(need => problem.add_hour(need, full))
   spills = stations.worst_spills(surveyed)
-  for number, station in surveyed {
-    problem.add_station(number, station, thrifty[station.at], spills[number], power)
-  }
+  for number, station in surveyed { problem.add_station(number, station, spills[number], power) }
 
   problem
 }
@@ -145,31 +153,23 @@ fn Problem.add_hour(edit self, need: Int, full_power: Int) -> Size {
 
 // `power` has the equation for each hour of today. The equations would let a lake spill before it's
 // full, so `spills` limits that in each hour, which leaves the search far less to put right.
-fn Problem.add_station(
-  edit self,
-  number: Size,
-  station: Station,
-  thrifty: Day,
-  spills: [Size],
-  power: [Size],
-) {
-  site = station.site
+fn Problem.add_station(edit self, number: Size, station: Station, spills: [Size], power: [Size]) {
+  (site, rationed_hours) = (station.site, station.rationed_hours())
   var cells = List<Cell>()
-  for hour, booked in thrifty {
-    // A dam whose river is going to run short lets by only the minimum, and then holds nothing.
-    minimum = booked.release.minimum
-    runs_short = thrifty[hour..].any(later => later.release.minimum < site.min_flow)
-    most = if runs_short { 0 } else { site.turbine }
+  for hour, load in station.loads {
+    is_rationed = hour < rationed_hours
+    most = if is_rationed { 0 } else { site.turbine }
 
-    // After midnight, what a lake has no room for is held here, and so is left free.
+    // A lake whose river is short holds nothing. After midnight, what one has no room for is held
+    // here, and so is left free.
     is_today = hour < power.size
-    most_spill = if is_today and not runs_short { spills[hour] } else { 0 }
-    room = if minimum < site.min_flow { 0 } else if is_today { site.capacity } else { @water }
+    most_spill = if is_today and not is_rationed { spills[hour] } else { 0 }
+    room = if station.is_short(hour) { 0 } else if is_today { site.capacity } else { @water }
 
     by_turbine = leaving(number, hour, station.river, power)
     by_tunnel = station.tunnel.map(way => leaving(number, hour, way, power)) else []
     cells.push(Cell {
-      turbine: @add(cost_of_release, minimum, max(most, minimum), by_turbine),
+      turbine: @add(cost_of_release, load.minimum, max(most, load.minimum), by_turbine),
       spill: @add(cost_of_spill, 0, most_spill, leaving(number, hour, station.river, [])),
       tunnel: @add(cost_of_release, 0, if station.tunnel is none { 0 } else { most }, by_tunnel),
       held: @add(0.0, 0, room, [water_at(number, hour, 1.0), water_at(number, hour + 1, -1.0)]),
@@ -207,13 +207,13 @@ const near_enough = 80.0
 // leaves the rest of a third of a second for the greedy drafts, and for a busy computer.
 const most_work = 80_000_000
 
-// A choice that costs under this many is made without looking at the other.
+// A pin that costs under this many is set without looking at the other.
 const trifle = 0.1
 
-// Which wrong spill to settle next. Hour by hour, few choices lead to a dead end, so that finds an
+// Which wrong spill to settle next. Hour by hour, few pins lead to a dead end, so that finds an
 // answer soon, and stops there. To look for a better one, the search starts again from the
-// emptiest lake. That choice matters most, so it rules out whole days with few tries.
-type Order = hour_by_hour | emptiest_first
+// emptiest lake. That spill matters most, so it rules out whole days with few tries.
+type Tactic = hour_by_hour | emptiest_first
 
 data Answer { cost: F64, values: List<F64> }
 type Search { best: Answer? = none }
@@ -222,45 +222,45 @@ fn Search.has_come_near(self, cost: F64) -> Bool {
   @best is some(best) and best.cost - cost < near_enough
 }
 
-// Holds one unknown after another to a value, until the answer is one that real dams can follow.
-// Each choice can only add to the cost, so it takes the cheaper, and comes back to the other only
-// where that might pay.
-fn Search.explore(edit self, problem: Problem, edit program: Program, order: Order) {
+// Pins one unknown after another, until the answer is one that real dams can follow. A pin can only
+// add to the cost, so of each two it takes the cheaper, and comes back to the other only where that
+// might pay.
+fn Search.explore(edit self, problem: Problem, edit program: Program, tactic: Tactic) {
   ceiling = @best?.cost else problem.cost_of_darkness
   if not program.solve(ceiling) { return }
   cost = program.cost()
-  choices = problem.next_choices(program, order) else {
+  pins = problem.next_pins(program, tactic) else {
     if cost < ceiling { @best = Answer { cost, values: program.values } }
     return
   }
 
-  var (first, second) = choices
+  var (first, second) = pins
   to_beat = first.cost_in(edit program, ceiling)
   if to_beat > cost + trifle and second.cost_in(edit program, to_beat) < to_beat {
     swap(edit first, edit second)
   }
 
-  for choice in [first, second] {
-    if @has_come_near(cost) or (order == :hour_by_hour and @best is not none) { return }
-    before = choice.make(edit program)
-    @explore(problem, edit program, order)
-    program.set_limits(choice.unknown, before)
+  for pin in [first, second] {
+    if @has_come_near(cost) or (tactic == :hour_by_hour and @best is not none) { return }
+    before = pin.set(edit program)
+    @explore(problem, edit program, tactic)
+    program.set_limits(pin.unknown, before)
   }
 }
 
 // A value to hold an unknown to.
-data Choice { unknown: Size, value: F64 }
+data Pin { unknown: Size, value: F64 }
 
 // It returns the limits that the unknown had.
-fn Choice.make(self, edit program: Program) -> Limits {
+fn Pin.set(self, edit program: Program) -> Limits {
   before = program.limits[@unknown]
   program.set_limits(@unknown, Limits { least: @value, most: @value })
   before
 }
 
 // What the answer would cost with it, or `ceiling` if that's less.
-fn Choice.cost_in(self, edit program: Program, ceiling: F64) -> F64 {
-  before = @make(edit program)
+fn Pin.cost_in(self, edit program: Program, ceiling: F64) -> F64 {
+  before = @set(edit program)
   cost = if program.solve(ceiling) { program.cost() } else { ceiling }
   program.set_limits(@unknown, before)
   cost
@@ -272,21 +272,21 @@ const speck = 1e-3
 // Only a full lake spills, and parcels are whole. Where the answer breaks one of those rules,
 // this gives the two ways to keep it, with the nearer first. Spills are settled before any
 // rounding, since they move more water.
-fn Problem.next_choices(self, program: Program, order: Order) -> (Choice, Choice)? {
+fn Problem.next_pins(self, program: Program, tactic: Tactic) -> (Pin, Pin)? {
   var cells = List<Cell>()
   for hour in 0..hours_in_day {
     for day in @cells { cells.push(day[hour]) }
   }
 
   wrong = cells.filter(cell => program.values[cell.spill] >= speck and cell.room(program) >= speck)
-  next = match order {
+  next = match tactic {
     :hour_by_hour => wrong.first()
     :emptiest_first => wrong.max_by(cell => cell.room(program))
   }
 
-  if next is some(cell) { return cell.spill_choice(program) }
+  if next is some(cell) { return cell.spill_pins(program) }
   for cell in cells {
-    if cell.rounding_choice(program) is some(choices) { return choices }
+    if cell.rounding_pins(program) is some(pins) { return pins }
   }
 
   none
@@ -295,18 +295,18 @@ fn Problem.next_choices(self, program: Program, order: Order) -> (Choice, Choice
 // How far the lake is from full.
 fn Cell.room(self, program: Program) -> F64 { program.limits[@held].most - program.values[@held] }
 
-fn Cell.spill_choice(self, program: Program) -> (Choice, Choice) {
-  shut = Choice { unknown: @spill, value: 0.0 }
-  full = Choice { unknown: @held, value: program.limits[@held].most }
+fn Cell.spill_pins(self, program: Program) -> (Pin, Pin) {
+  shut = Pin { unknown: @spill, value: 0.0 }
+  full = Pin { unknown: @held, value: program.limits[@held].most }
   if program.values[@spill] > @room(program) { (full, shut) } else { (shut, full) }
 }
 
 // The tunnel goes first, so that the turbine's smaller drop can make up the difference.
-fn Cell.rounding_choice(self, program: Program) -> (Choice, Choice)? {
+fn Cell.rounding_pins(self, program: Program) -> (Pin, Pin)? {
   for unknown in [@tunnel, @turbine, @spill] {
     value = program.values[unknown]
     if (value - value.round()).abs() < speck { continue }
-    (down, up) = (Choice { unknown, value: value.floor() }, Choice { unknown, value: value.ceil() })
+    (down, up) = (Pin { unknown, value: value.floor() }, Pin { unknown, value: value.ceil() })
     return if value.round() < value { (down, up) } else { (up, down) }
   }
 
