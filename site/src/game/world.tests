@@ -390,12 +390,8 @@ test "in a drought, a player who spends every day never takes what a river is ow
   for hour in 0..5 * 24 {
     if not world.is_spending { world.set_spending(true) }
     world.pass(1)
-    for at, reach in world.valley.reaches {
-      done = reach.last_release() else continue
-      if done.turbine + done.tunnel > 0 { owed_until[at] = hour + 24 }
-      if hour < owed_until[at] { expect not reach.is_short() }
-      if reach.is_short() { short_hours += 1 }
-    }
+    planner.expect_owed_rivers_to_run(world.valley, hour, edit owed_until)
+    short_hours += world.valley.reaches.count(reach => reach.is_short())
   }
 
   expect short_hours > 0

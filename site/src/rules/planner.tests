@@ -192,9 +192,7 @@ test "on any river, the day that the search has in mind is the one that's booked
   demand = needs.map(need => Int(need))
   expect_search_to_foresee(widening_river(sketches, warm_up), demand)
   small_site = Site { min_flow: each(0, 1), turbine: 3, capacity: 24, drop: 10 }
-  var valley = valley_of(sketches, _ => small_site)
-  for _ in 0..warm_up % 20 { _ = valley.pass_hour([Order { tunnel: 1 }; 7]) }
-  expect_search_to_foresee(valley, demand)
+  expect_search_to_foresee(valley_of(sketches, warm_up, _ => small_site), demand)
 }
 
 test "the search foresees a flood that comes by river, by tunnel and over the top of a dam" {
@@ -230,10 +228,12 @@ test "the search never counts on a spill from a lake that isn't full" {
 
 // As on the dragon, the rivers that are nearer the sea are owed more.
 fn widening_river(sketches: [Sketch], warm_up: u8) -> Valley {
-  var valley =
-    valley_of(sketches, at => Site { min_flow: (at + 1) / 2, turbine: 6, capacity: 80, drop: 10 })
-  for _ in 0..warm_up % 20 { _ = valley.pass_hour([Order { tunnel: 1 }; 7]) }
-  valley
+  valley_of(sketches, warm_up, at => Site {
+    min_flow: (at + 1) / 2,
+    turbine: 6,
+    capacity: 80,
+    drop: 10,
+  })
 }
 
 const open_reach = Sketch { below: 0, rain: 0, has_dam: false, outlet: none, turbine: 0, tunnel: 0 }
@@ -249,12 +249,11 @@ test "no other releases would give a short river more of its minimum flow" (
   needs: [u8; 24],
 ) {
   small_site = Site { min_flow: 0, turbine: 6, capacity: 80, drop: 10 }
-  var valley = valley_of(sketches, at => Site {
+  valley = valley_of(sketches, warm_up, at => Site {
     ..small_site,
     min_flow: if at == owed_at % 7 { 3 } else { 0 },
   })
 
-  for _ in 0..warm_up % 20 { _ = valley.pass_hour([Order { tunnel: 1 }; 7]) }
   planned = total_minimum(plan(valley, needs.map(need => Int(need)), each(0, 4, 23)))
   for orders in [
     List.filled(7, Order { turbine: 6 }),
@@ -291,10 +290,18 @@ fn expect_rivers_to_outlast_power(take valley: Valley, needs: [u8], is_spending:
     demand = List.filled_by(hours_in_day, ahead => Int(needs[(hour * 5 + ahead) % hours_in_day]))
     hours_to_spend = if is_spending { 23 - hour % hours_in_day } else { 0 }
     _ = valley.pass_hour(timetable.orders(plan(valley, demand, hours_to_spend), 0))
-    for at, reach in valley.reaches {
-      done = reach.last_release() else continue
-      if done.turbine + done.tunnel > 0 { owed_until[at] = hour + hours_in_day }
-      if hour < owed_until[at] { expect reach.flowing.size >= reach.site().min_flow }
+    expect_owed_rivers_to_run(valley, hour, edit owed_until)
+  }
+}
+
+// Call this after each hour. A dam that makes power then owes its river the minimum flow for a day,
+// and `owed_until` keeps the hour in which that ends at each reach.
+pub fn expect_owed_rivers_to_run(valley: Valley, hour: Int, edit owed_until: [Int]) {
+  for at, reach in valley.reaches {
+    done = reach.last_release() else continue
+    if done.turbine + done.tunnel > 0 { owed_until[at] = hour + 24 }
+    if hour < owed_until[at] {
+      expect reach.flowing.size >= reach.site().min_flow and not reach.is_short()
     }
   }
 }

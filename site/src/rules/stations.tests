@@ -6,8 +6,7 @@ test "whatever the dams do, none spills more than its worst, unless its turbine 
   orders: [(u8, u8); 24],
 ) {
   site = Site { min_flow: each(0, 1), turbine: 3, capacity: 24, drop: 10 }
-  var valley = valley_of(sketches, _ => site)
-  for _ in 0..warm_up % 20 { _ = valley.pass_hour([Order { tunnel: 1 }; 7]) }
+  valley = valley_of(sketches, warm_up, _ => site)
   surveyed = survey(valley)
   wishes = List.filled_by(7, at => List.filled_by(hours_in_day, hour => {
     (turbine, tunnel) = orders[(hour + at * 5) % hours_in_day]

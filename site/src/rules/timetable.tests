@@ -19,8 +19,7 @@ test "with no more rain, the real river does just what was booked, all day" (
   sketches: [Sketch; 7],
   warm_up: u8,
 ) {
-  var valley = valley_of(sketches, _ => site)
-  for _ in 0..warm_up % 20 { _ = valley.pass_hour([Order { tunnel: 1 }; 7]) }
+  var valley = valley_of(sketches, warm_up, _ => site)
   wishes = sketches.map(sketch => List.filled_by(hours_in_day, hour => Order {
     turbine: Int(sketch.turbine) * hour % 11,
     tunnel: Int(sketch.tunnel) * hour % 7,
