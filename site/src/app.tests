@@ -1,10 +1,11 @@
 import shading { Vec2, vec2 }
 import test_tabs { BrowserTab, css, open_tab, wait }
+import ./game/playing { body }
 import ./game/sites
 import ./game/world { World }
 import ./looking {
-  color_on_map, colors_around, is_pale, is_water, open_world, pixel_of, redraw, drag_on_map,
-  point_on_map,
+  color_on_map, colors_around, drag_on_map, is_pale, is_water, open_world, pixel_of, point_on_map,
+  redraw,
 }
 import ./map/dragon
 import ./map/places
@@ -33,8 +34,7 @@ test "a dam stands across the river, with a lake behind it and used water below"
   expect colors_around(tab, wall + aside * 0.9, 4).any(is_pale)
   expect is_water(color_on_map(tab, wall - downstream * 35 + aside))
   expect not is_water(color_on_map(tab, wall + downstream * 35 + aside))
-  is_used =
-    colors_around(tab, sites.place(sites.on_body(7)), 14).map(color => color.r > color.g + 25)
+  is_used = colors_around(tab, body(7), 14).map(color => color.r > color.g + 25)
   expect is_used.has(true) and is_used.has(false)
 }
 
@@ -61,8 +61,6 @@ test "towns blaze at supper, and are dim in the small hours" {
   redraw(tab)
   expect lamplight_in(tab, places.towns[3]) < at_supper * 3 / 4
 }
-
-fn body(hours_to_sea: Size) -> Vec2 { sites.place(sites.on_body(hours_to_sea)) }
 
 test "a click builds a dam, and a drag from a dam digs a tunnel" {
   set_time_limit(480s)

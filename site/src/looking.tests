@@ -2,7 +2,7 @@
 import shading { Vec2, vec2 }
 import test_tabs { BoundingBox, BrowserTab, TestColor, becomes_true, css, open_blank_tab, wait }
 import ./draw/dams { Wall }
-import ./game/long_games { heel }
+import ./game/playing { body, lower_heel }
 import ./game/sites
 import ./map/viewport { Viewport }
 
@@ -119,9 +119,6 @@ pub fn hold_tail_cloud(tab: BrowserTab, over: Vec2) {
   point_on_map(tab, over)
 }
 
-pub const tail_hills = vec2(170, 120)
-pub const open_sea = vec2(1580, 700)
-
 pub fn wait_until(tab: BrowserTab, time: Str) {
   expect becomes_true(300s, () => tab.texts(css("time")) == [time])
 }
@@ -164,16 +161,14 @@ pub fn walk_on_map(tab: BrowserTab, edit at: Vec2, to: Vec2) {
 
 // Builds Heel, Haunch, Back and Shoulder, which uses up the stone.
 pub fn build_eight_dams(tab: BrowserTab) {
-  for at in [heel] + [37, 27, 16].map(hours => sites.on_body(hours)) {
+  for at in [lower_heel] + [37, 27, 16].map(hours => sites.on_body(hours)) {
     drag_on_map(tab, sites.place(at), sites.place(at))
   }
 }
 
 // From Tail, Belly and Throat, which takes every crew.
 pub fn dig_three_tunnels(tab: BrowserTab) {
-  for (from, to) in [(42, 37), (22, 16), (10, 3)] {
-    drag_on_map(tab, sites.place(sites.on_body(from)), sites.place(sites.on_body(to)))
-  }
+  for (from, to) in [(42, 37), (22, 16), (10, 3)] { drag_on_map(tab, body(from), body(to)) }
 }
 
 // A row of the open day book. They count from 1, at the top.

@@ -2,17 +2,15 @@ import random
 import shading { Vec2, vec2 }
 import test_tabs { BrowserTab, css, wait }
 import ./game/hand
+import ./game/playing { body, tail_hills, upper_spur }
 import ./game/sites
 import ./looking {
-  first_key_place, hold_tail_cloud, nearest_key_place, open_world, point_on_map, read_key,
-  read_trial, tail_hills, take_down, walk_on_map, build_eight_dams, dig_three_tunnels, drag_on_map,
+  build_eight_dams, dig_three_tunnels, drag_on_map, first_key_place, hold_tail_cloud,
+  nearest_key_place, open_world, point_on_map, read_key, read_trial, take_down, walk_on_map,
 }
-import ./map/dragon { stretches }
 import ./map/places
 
 with test_tabs
-
-fn body(hours_to_sea: Size) -> Vec2 { sites.place(sites.on_body(hours_to_sea)) }
 
 test "with only a keyboard, a player builds a dam, digs a tunnel and makes rain" {
   set_time_limit(480s)
@@ -177,10 +175,8 @@ test "a ninth dam and a fourth tunnel are refused, and a toast says why" {
   set_time_limit(480s)
   tab = open_world(is_paused: true)
   build_eight_dams(tab)
-  spur = stretches.find_where(at => at.part == :leg(1) and at.hours_to_sea == 38)
-    else panic("the second leg is too short")
   no_stone = "There's only stone for eight dams. Take one down first."
-  point_on_map(tab, sites.place(spur))
+  point_on_map(tab, sites.place(upper_spur))
   expect tab.texts(css(".advice")) == [no_stone]
   tab.pointer_down()
   tab.pointer_up()

@@ -2,25 +2,16 @@
 import shading { Vec2, vec2 }
 import test_tabs { BoundingBox, BrowserTab, css, role, wait }
 import ./game/hand
+import ./game/playing { body, lower_heel, open_sea }
 import ./game/sites
 import ./game/world { World }
 import ./looking {
-  hold_tail_cloud, open_sea, run_until, open_phone, open_world, pixel_of, read_key, swipe,
-  swipe_on_map, tap_on_map,
+  hold_tail_cloud, open_phone, open_world, pixel_of, read_key, run_until, swipe, swipe_on_map,
+  tap_on_map,
 }
 import ./map/dragon { stretches }
 
 with test_tabs
-
-fn body(hours_to_sea: Size) -> Vec2 { sites.place(sites.on_body(hours_to_sea)) }
-
-fn heel() -> Vec2 {
-  sites.place(
-    hand.channels.first_where(
-      at => stretches[at].part == :leg(0) and stretches[at].hours_to_sea == 42
-    ) else panic("the leg isn't that long")
-  )
-}
 
 test "a tap on Tail only opens its card, and it takes another to take it down" {
   set_time_limit(480s)
@@ -38,18 +29,18 @@ test "a tap on Tail only opens its card, and it takes another to take it down" {
 test "the tap that builds Heel leaves it standing, with its card open" {
   set_time_limit(480s)
   tab = open_phone(568, 320)
-  tap_on_map(tab, heel())
+  tap_on_map(tab, sites.place(lower_heel))
   expect tab.count(css(".tag")) == 5 and tab.texts(css(".dam h2")) == ["Heel Dam"]
 }
 
 test "a tap on Heel leaves it and its tunnel standing" {
   set_time_limit(480s)
   tab = open_phone(667, 375)
-  tap_on_map(tab, heel())
+  tap_on_map(tab, sites.place(lower_heel))
   tab.tap("Close")
-  swipe_on_map(tab, heel(), body(37))
+  swipe_on_map(tab, sites.place(lower_heel), body(37))
   tab.tap("Close")
-  tap_on_map(tab, heel(), aside: (-3.0, 0.0))
+  tap_on_map(tab, sites.place(lower_heel), aside: (-3.0, 0.0))
   expect tab.texts(css(".dam h2")) == ["Heel Dam"] and tab.is_visible("Fill the tunnel")
   expect read_key(tab) == [0, 0, 1737]
 }
@@ -74,9 +65,9 @@ fn pixel_under(tab: BrowserTab, button: Str, dam: Vec2) -> (F64, F64)? {
 
 test "whichever button comes up under the finger, the tap that opens a card does nothing more" {
   set_time_limit(480s)
-  tab = open_phone(1100, 720)
-  tap_on_map(tab, heel())
-  dams = [("Tail", body(42), body(35)), ("Heel", heel(), body(37)), ("Flank", body(32), body(25))]
+  (tab, heel) = (open_phone(1100, 720), sites.place(lower_heel))
+  tap_on_map(tab, heel)
+  dams = [("Tail", body(42), body(35)), ("Heel", heel, body(37)), ("Flank", body(32), body(25))]
   for (_, dam, outlet) in dams { swipe_on_map(tab, dam, outlet) }
   var tried = Set<Text>()
   for (width, height) in [(568, 320), (667, 375), (740, 280), (480, 300), (700, 260), (540, 240)] {

@@ -1,10 +1,11 @@
 // These pause the page as it opens, so that the test knows where each small thing should be.
 import shading { Vec2, direction, vec2 }
 import test_tabs { BrowserTab, TestColor, css, wait }
+import ../game/playing { body, open_sea }
 import ../game/sites
 import ../looking {
-  color_on_map, colors_around, drag_on_map, hold_tail_cloud, is_pale, is_water, open_sea,
-  open_world, point_on_map, redraw, run_until, take_down,
+  color_on_map, colors_around, drag_on_map, hold_tail_cloud, is_pale, is_water, open_world,
+  point_on_map, redraw, run_until, take_down,
 }
 import ../map/coast
 import ../map/dragon
@@ -71,11 +72,7 @@ test "rain falls below a cloud, and power runs along a wire" {
 test "with no dams, the towns have only red candles at supper" {
   set_time_limit(480s)
   tab = open_world()
-  for name in ["Tail", "Flank", "Belly", "Throat"] {
-    tab.click("{name} Dam")
-    tab.click("Take it down")
-  }
-
+  take_down(tab, ["Tail", "Flank", "Belly", "Throat"])
   wait(8s)
   redraw(tab)
   town = colors_around(tab, places.towns[3].at, 22)
@@ -87,7 +84,7 @@ test "a ghost shows where a dam would go, and a ring marks the chosen one" {
   tab = open_world(is_paused: true)
   wall = dams.Wall(sites.on_body(27))
   wall_end = wall.at + wall.downstream.perpendicular() * 30
-  belly = sites.place(sites.on_body(22))
+  belly = body(22)
   expect not colors_around(tab, wall_end, 3).any(is_pale)
   expect ring_colors(tab, belly, 46).count(is_pale) < 3
   drag_on_map(tab, belly, belly)
@@ -99,7 +96,7 @@ test "a ghost shows where a dam would go, and a ring marks the chosen one" {
 
 // Releases come in pulses, so any one reach may have no gold in it just then.
 fn has_gold_in_neck(tab: BrowserTab) -> Bool {
-  [8, 7, 6, 5].any(hours => colors_around(tab, sites.place(sites.on_body(hours)), 12).any(is_gold))
+  [8, 7, 6, 5].any(hours => colors_around(tab, body(hours), 12).any(is_gold))
 }
 
 test "with five dams, gold beads run down the neck and the pearl catches fire" {
@@ -108,7 +105,7 @@ test "with five dams, gold beads run down the neck and the pearl catches fire" {
   pearl = color_on_map(tab, coast.pearl)
   expect is_pale(pearl) and not is_gold(pearl)
   expect not has_gold_in_neck(tab)
-  drag_on_map(tab, sites.place(sites.on_body(16)), sites.place(sites.on_body(16)))
+  drag_on_map(tab, body(16), body(16))
   tab.click("Fast")
   wait(17s)
   redraw(tab)
@@ -170,7 +167,7 @@ test "a paused picture shows a lake's water go down the river, and a rebuilt dam
 test "a paused picture has no beads on the land where a tunnel was" {
   set_time_limit(480s)
   tab = open_world(is_paused: true)
-  (from, to) = (sites.place(sites.on_body(32)), sites.place(sites.on_body(24)))
+  (from, to) = (body(32), body(24))
   over_land = List.filled_by(40, k => from.mix(to, 0.55 + F32(k) / 150))
   drag_on_map(tab, from, to)
   run_until(tab, "Day 1, 19:00")

@@ -1,3 +1,5 @@
+import ./playing { body }
+
 test "the advice moves on as the player tries each thing" {
   var world = World()
   expect line(world, :away, false).starts_with("Click the river")
@@ -10,7 +12,7 @@ test "the advice moves on as the player tries each thing" {
 
 test "it says what would be built, or why it can't be" {
   world = World()
-  (flank, place) = (sites.on_body(32), sites.place(sites.on_body(25)))
+  (flank, place) = (sites.on_body(32), body(25))
   expect line(world, :hovering(:river(sites.on_body(16))), false)
     == "Click to build Shoulder Dam, 16 hours from the sea."
   expect line(world, :hovering(:river(sites.on_body(2))), false) == "A dam can't stand here."

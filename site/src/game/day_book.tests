@@ -1,15 +1,7 @@
-import shading { Vec2, vec2 }
 import ../rules/shortfall { causes }
+import ./playing { open_sea, pour, tail_hills, with_tail_cloud }
 import ./sites
 import ./world { World }
-
-fn with_tail_cloud(over: Vec2) -> World {
-  var world = World()
-  world.weather.hold(vec2(150, 140))
-  world.weather.hold(over)
-  world.weather.follow_hand(5)
-  world
-}
 
 fn run_to(edit world: World, day: Int, time_of_day: Int) {
   while (world.day(), world.hour % 24) != (day, time_of_day) { world.pass(1) }
@@ -39,7 +31,7 @@ test "the book keeps thirty days, newest first" {
 }
 
 test "with rain on the tail, the towns grow until they run out of turbines" {
-  var world = with_tail_cloud(over: vec2(170, 120))
+  var world = with_tail_cloud(over: tail_hills)
   run_to(edit world, 9, 0)
   expect world.book.entries.count(entry => entry.growth == :grew) == 3
   for entry in world.book.entries[..3] {
@@ -49,7 +41,7 @@ test "with rain on the tail, the towns grow until they run out of turbines" {
 }
 
 test "a dry dam is short all day, and its hours stay in the day if it's taken down" {
-  var world = with_tail_cloud(over: vec2(1580, 700))
+  var world = with_tail_cloud(over: open_sea)
   run_to(edit world, 5, 9)
   world.pass(0.5)
   var without_tail = copy world
@@ -66,7 +58,7 @@ test "a dry dam is short all day, and its hours stay in the day if it's taken do
 // A slow model, which watches each hour from outside and counts the parcels one by one.
 test "each row is the sum of its hours, through flood, drought and demolition" {
   set_time_limit(120s)
-  var world = with_tail_cloud(over: vec2(170, 120)), growths = Set<Growth>()
+  var world = with_tail_cloud(over: tail_hills), growths = Set<Growth>()
   for day in 1..=9 {
     (start, people) = (world.valley, world.towns.people())
     var unmet = Shortfall(), lacked = 0, spilled = 0, short_hours = 0
@@ -81,8 +73,7 @@ test "each row is the sum of its hours, through flood, drought and demolition" {
 
       if (day, world.hour % 24) == (3, 12) {
         world.remove_dam(sites.on_body(32))
-        world.weather.hold(vec2(1580, 700))
-        world.weather.follow_hand(5)
+        pour(edit world.weather, over: open_sea)
       }
 
       world.pass(1)

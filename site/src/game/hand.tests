@@ -1,6 +1,7 @@
 import shading { vec2 }
 import ../draw/dams { Wall }
 import ../looking
+import ./playing { body }
 
 const down = vec2(0, 1)
 
@@ -10,8 +11,6 @@ fn drag(edit world: World, from: Vec2, to: Vec2) -> Size? {
   hand.move(edit world, to, down)
   hand.lift(edit world)
 }
-
-fn body(hours_to_sea: Size) -> Vec2 { sites.place(sites.on_body(hours_to_sea)) }
 
 test "a click on the river builds a dam, even if the hand slips a little" {
   var world = World()

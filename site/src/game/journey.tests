@@ -1,4 +1,5 @@
 import ../rules/gates { Order }
+import ./playing { with_dams }
 
 // Lets a few parcels go from the tail, and returns each hour's status until the first is at sea.
 fn tell(edit valley: Valley, order: Order) -> (Journey, List<Text>) {
@@ -13,15 +14,6 @@ fn tell(edit valley: Valley, order: Order) -> (Journey, List<Text>) {
   }
 
   (journey, statuses)
-}
-
-fn with_dams(hours: [Size]) -> Valley {
-  var valley = sites.dry_valley()
-  for at in hours.map(sites.on_body) {
-    valley.build_dam(at, sites.site_at(at) else panic("no dam can stand there"))
-  }
-
-  valley
 }
 
 test "a parcel cooks breakfast at one dam and supper at the next" {

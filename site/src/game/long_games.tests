@@ -2,12 +2,12 @@
 import random
 import shading { Vec2, vec2 }
 import tasks
-import ../map/dragon { stretches }
 import ./hand { Work }
+import ./playing { fast_frame, lower_heel, pour, short_today, tail_hills }
 import ./sites { on_body }
 import ./spending { change_weather, gap_in }
 import ./trial { Trial }
-import ./world { World, seconds_per_hour }
+import ./world { World }
 
 // Fails the test if `work` would take Chromium over a third of a second. A test's CPU time is
 // counted in calls and passes of loops, so it's the same on any computer. A second of that was
@@ -28,7 +28,7 @@ fn press_s(edit world: World) {
 fn run_an_hour(edit world: World) {
   world = in_time(() => {
     var next = copy world
-    while next.hour == world.hour { next.pass(F32(0.1) * 6 / seconds_per_hour) }
+    while next.hour == world.hour { next.pass(fast_frame) }
     next
   })
 }
@@ -41,8 +41,6 @@ fn spend_until(edit world: World, day: Int) {
   }
 }
 
-fn short_today(world: World) -> Int { world.coming_shortfalls()[..23].sum(unmet => unmet.total()) }
-
 // Haunch, Back and Shoulder, and tunnels from Tail, Belly and Throat.
 fn seven_dams(throat_outlet: Size) -> World {
   var world = World()
@@ -54,12 +52,9 @@ fn seven_dams(throat_outlet: Size) -> World {
   world
 }
 
-pub const heel = stretches.find_where(at => at.part == :leg(0) and at.hours_to_sea == 42)
-  else panic("the first leg is too short")
-
 fn eight_dams_on(day: Int) -> World {
   var world = seven_dams(throat_outlet: 3)
-  world.build_dam(heel)
+  world.build_dam(lower_heel)
   spend_until(edit world, day)
   world
 }
@@ -158,8 +153,7 @@ test "in any long game, every plan is made in time, and each day's first is with
 fn pour_everywhere(edit world: World, on: Vec2) {
   for number in 0..world.weather.clouds.size {
     world.weather.hold(world.weather.clouds[number].at)
-    world.weather.hold(on + vec2(F32(number), 0))
-    world.weather.follow_hand(5)
+    pour(edit world.weather, over: on + vec2(F32(number), 0))
     world.weather.let_go()
   }
 }
@@ -168,7 +162,7 @@ test "with every cloud pouring on any one place, every plan is made in time" {
   set_time_limit(480s)
   var world = eight_dams_on(day: 16)
   before = world.valley.rained
-  place = each(vec2(170, 120), vec2(560, 150), vec2(860, 630))
+  place = each(tail_hills, vec2(560, 150), vec2(860, 630))
   for _ in 0..3 * 24 {
     if not world.is_spending { press_s(edit world) }
     pour_everywhere(edit world, on: place)

@@ -1,4 +1,4 @@
-import shading { vec2 }
+import ./playing { open_sea, pour, tail_hills, with_tail_cloud }
 
 test "each dam has a row, which knows how far it is to the next by river and by tunnel" {
   var world = World()
@@ -23,8 +23,7 @@ test "the outlook starts with this hour, and its power is what its releases make
 test "each row shows what its dam goes on to do, with its tunnel and its spills" {
   var world = World(), tunneled = 0, spilled = 0
   world.dig_tunnel(sites.on_body(32), sites.on_body(25))
-  world.weather.hold(vec2(170, 120))
-  world.weather.follow_hand(5)
+  pour(edit world.weather, over: tail_hills)
   for _ in 0..48 {
     foreseen = Outlook(world)
     world.pass(1)
@@ -42,16 +41,8 @@ test "each row shows what its dam goes on to do, with its tunnel and its spills"
   expect tunneled > 0 and spilled > 0
 }
 
-fn in_drought() -> World {
-  var world = World()
-  world.weather.hold(vec2(150, 140))  // This picks up the cloud over the tail.
-  world.weather.hold(vec2(1580, 700))
-  world.weather.follow_hand(5)
-  world
-}
-
 test "an hour is marked just when the river gets less than its three, and that's foreseen" {
-  var world = in_drought(), flows = Set<Int>()
+  var world = with_tail_cloud(over: open_sea), flows = Set<Int>()
   tail = sites.on_body(42)
   for _ in 0..4 * 24 {
     foreseen = Outlook(world).next_short_hour(tail)
@@ -67,7 +58,7 @@ test "an hour is marked just when the river gets less than its three, and that's
 }
 
 test "a new dam isn't short until its first hour, even where a short one stood" {
-  var world = in_drought()
+  var world = with_tail_cloud(over: open_sea)
   tail = sites.on_body(42)
   while not world.valley.reaches[tail].is_short() { world.pass(1) }
   world.remove_dam(tail)

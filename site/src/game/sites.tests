@@ -1,11 +1,6 @@
 import ../rules/gates { Order }
 import ../rules/power
-
-fn with_dams(hours: [Size]) -> Valley {
-  var valley = dry_valley()
-  for hour in hours { valley.build_dam(on_body(hour), body_site) }
-  valley
-}
+import ./playing { with_dams }
 
 test "dams keep five hours apart, and off the head and the legs' junctions" {
   valley = with_dams([30])

@@ -4,6 +4,7 @@ import shading { vec2 }
 import ../rules/bounding
 import ../rules/planner
 import ./hand
+import ./playing { open_sea, pour_tail_cloud, tail_hills }
 import ./sites
 import ./world { World }
 
@@ -22,10 +23,11 @@ fn build_at_random(edit world: World, edit rng: random.Rng) {
 pub fn change_weather(edit world: World, edit rng: random.Rng) {
   world.weather.let_go()
   if rng.chance(0.4) { return }
-  world.weather.hold(vec2(150, 140))
   anywhere = vec2(F32(rng.below(1300)), F32(rng.below(800)))
-  world.weather.hold([vec2(170, 120), vec2(1580, 700), anywhere, anywhere][rng.below(4)])
-  world.weather.follow_hand(5)
+  pour_tail_cloud(
+    edit world.weather,
+    over: [tail_hills, open_sea, anywhere, anywhere][rng.below(4)],
+  )
 }
 
 // Plays on for up to a day, and stops with the switch on and at least an hour of today left.

@@ -1,10 +1,10 @@
+import ./playing { pour }
 import ./sites
 
 // Holds a cloud over a place for an hour, and returns the valley.
 fn pour_on(at: Vec2) -> Valley {
   var weather = Weather(), valley = sites.dry_valley()
-  weather.hold(at)
-  weather.follow_hand(5)
+  pour(edit weather, over: at)
   weather.pass(edit valley, 0, 1)
   valley
 }
@@ -22,8 +22,7 @@ test "rain that's dragged out to sea is lost there" {
 
 test "a cloud that's let go eases off, and in the end goes home" {
   var weather = Weather(), valley = sites.dry_valley()
-  weather.hold(vec2(1200, 200))
-  weather.follow_hand(5)
+  pour(edit weather, over: vec2(1200, 200))
   weather.let_go()
   for hour in 0..8 { weather.pass(edit valley, F32(hour), 1) }
   expect weather.clouds[2].at.x > 1199 and weather.clouds[2].wetness < 0.2

@@ -4,16 +4,9 @@ import ../rules/gates { Release }
 import ../rules/planner
 import ../rules/power
 import ../rules/shortfall { causes }
-import ./hand
-
-fn run_for(edit world: World, hours: Size) {
-  for _ in 0..hours { world.pass(1) }
-}
-
-fn site_on_leg(number: Size) -> Size {
-  hand.channels.first_where(
-    at => dragon.stretches[at].part == :leg(number) and sites.site_at(at) is not none
-  ) else panic("the leg has no site")
+import ./playing {
+  fast_frame, open_sea, pour, pour_tail_cloud, run_for, short_today, tail_hills, upper_heel,
+  upper_spur, with_tail_cloud,
 }
 
 fn most_turns_at_sea(edit world: World, hours: Size) -> Int {
@@ -55,9 +48,7 @@ test "every parcel that comes to the sea after five turbines or more is counted 
 }
 
 test "the clock and the rain keep the same pace, however long a frame is" {
-  var smooth = World()
-  smooth.weather.hold(vec2(170, 120))
-  smooth.weather.follow_hand(5)
+  var smooth = with_tail_cloud(over: tail_hills)
   var jerky = smooth
   before = smooth.valley.rained
   for _ in 0..40 { smooth.pass(0.0625) }
@@ -81,10 +72,8 @@ test "the hour before is kept, for the picture to glide from" {
 test "a dam on a leg powers the towns too" {
   var world = World()
   for at in sites.dams(world.valley) { world.remove_dam(at) }
-  heel = site_on_leg(0)
-  world.build_dam(heel)
-  world.weather.hold(sites.place(heel))
-  world.weather.follow_hand(5)
+  world.build_dam(upper_heel)
+  pour(edit world.weather, over: sites.place(upper_heel))
   run_for(edit world, 27)
 
   // Its turbine takes 14 parcels an hour, and makes 14 MWh from each.
@@ -107,8 +96,7 @@ test "the towns get the power that was booked for them, and more at supper than 
 test "with water to spare, towns that grow at midnight are lit in their first hour" {
   var world = World()
   for hours in [37, 27, 16] { world.build_dam(sites.on_body(hours)) }
-  world.weather.hold(vec2(170, 120))
-  world.weather.follow_hand(5)
+  pour(edit world.weather, over: tail_hills)
   run_for(edit world, 7 + 2 * 24)
   people = world.towns.people()
   world.pass(1)
@@ -139,9 +127,7 @@ test "a refused dam or tunnel changes nothing" {
 }
 
 test "a week of downpour fills every lake and spills, and none of it goes missing" {
-  var world = World()
-  world.weather.hold(vec2(170, 120))
-  world.weather.follow_hand(5)
+  var world = with_tail_cloud(over: tail_hills)
   run_for(edit world, 7 * 24)
   for at in sites.dams(world.valley) {
     expect (world.valley.reaches[at].last_release()?.spill else 0) > 0
@@ -152,11 +138,8 @@ test "a week of downpour fills every lake and spills, and none of it goes missin
 }
 
 test "in a drought, the last of each lake goes to the river" {
-  var world = World(), dry_hours = 0
+  var world = with_tail_cloud(over: open_sea), dry_hours = 0
   tail = sites.on_body(42)
-  world.weather.hold(vec2(150, 140))  // This picks up the cloud over the tail.
-  world.weather.hold(vec2(1580, 700))
-  world.weather.follow_hand(5)
   for _ in 0..7 * 24 {
     world.pass(1)
     reach = world.valley.reaches[tail]
@@ -169,12 +152,10 @@ test "in a drought, the last of each lake goes to the river" {
 
 test "in a drought on the tail, a leg's lake keeps the body running" {
   var world = World()
-  (heel, haunch) = (site_on_leg(0), sites.on_body(37))
-  world.build_dam(heel)
+  haunch = sites.on_body(37)
+  world.build_dam(upper_heel)
   world.build_dam(haunch)
-  world.weather.hold(vec2(150, 140))
-  world.weather.hold(vec2(1580, 700))
-  world.weather.follow_hand(5)
+  pour_tail_cloud(edit world.weather, over: open_sea)
   for _ in 0..4 * 24 {
     world.pass(1)
     expect world.valley.reaches[haunch].flowing.size >= 3
@@ -254,7 +235,7 @@ test "each hour's causes are those of the water at the dams, and those that were
   var world = World(), seen = Shortfall()
   world.remove_dam(sites.on_body(22))
   world.remove_dam(sites.on_body(10))
-  world.build_dam(site_on_leg(1))
+  world.build_dam(upper_spur)
   world.dig_tunnel(sites.on_body(32), sites.on_body(30))
   for _ in 0..72 {
     booked = world.coming_shortfalls()[0]
@@ -307,7 +288,7 @@ test "the switch stays on through any building, and each plan spends up to 23:00
   expect is_planned_afresh(world, 7)
   world.fill_tunnel(flank)
   expect is_planned_afresh(world, 7)
-  world.build_dam(site_on_leg(0))
+  world.build_dam(upper_heel)
   for left in reverse 0..=7 {
     expect world.is_spending and is_planned_afresh(world, left)
     world.pass(1)
@@ -349,9 +330,9 @@ test "spending from the opening wins Day 1, and the towns grow" {
 // Runs to a midnight as Fast does at 10 frames a second, and returns how short the rest of that
 // day is once the switch is on.
 fn short_once_spending(edit world: World, day: Int) -> Int {
-  while world.day() < day { world.pass(F32(0.1) * 6 / seconds_per_hour) }
+  while world.day() < day { world.pass(fast_frame) }
   world.set_spending(true)
-  world.coming_shortfalls()[..23].sum(unmet => unmet.total())
+  short_today(world)
 }
 
 test "with nothing built, spending leaves Day 2 within 150 MWh of the 424 that can be had" {
@@ -368,8 +349,7 @@ test "with Shoulder built, spending leaves Day 10 within 150 MWh of the 1,856 th
 test "at 23:00 the switch does nothing for the next day, however much rain has just fallen" {
   var untouched = World()
   run_for(edit untouched, 7)
-  untouched.weather.hold(vec2(170, 120))
-  untouched.weather.follow_hand(5)
+  pour(edit untouched.weather, over: tail_hills)
   untouched.pass(0.75)
   var world = copy untouched
   for is_on in each([true, true], [true, false]) { world.set_spending(is_on) }
@@ -382,11 +362,9 @@ test "at 23:00 the switch does nothing for the next day, however much rain has j
 
 test "in a drought, a player who spends every day never takes what a river is owed within a day" {
   var world = World(), owed_until = List.filled(world.valley.reaches.size, 0), short_hours = 0
-  world.build_dam(site_on_leg(0))
+  world.build_dam(upper_heel)
   world.dig_tunnel(sites.on_body(32), sites.on_body(25))
-  world.weather.hold(vec2(150, 140))
-  world.weather.hold(vec2(1580, 700))
-  world.weather.follow_hand(5)
+  pour_tail_cloud(edit world.weather, over: open_sea)
   for hour in 0..5 * 24 {
     if not world.is_spending { world.set_spending(true) }
     world.pass(1)
@@ -421,15 +399,13 @@ test "a player who never spends gets the same plans as ever, in a flood and in a
   var world = World()
   expect trace_plans(edit world, 36) == 282_391_275
   world.build_dam(sites.on_body(16))
-  world.build_dam(site_on_leg(0))
+  world.build_dam(upper_heel)
   world.dig_tunnel(sites.on_body(32), sites.on_body(25))
-  world.weather.hold(vec2(170, 120))
-  world.weather.follow_hand(5)
+  pour(edit world.weather, over: tail_hills)
   expect trace_plans(edit world, 48) == 552_109_472
   world.remove_dam(sites.on_body(22))
   world.fill_tunnel(sites.on_body(32))
-  world.weather.hold(vec2(1580, 700))
-  world.weather.follow_hand(5)
+  pour(edit world.weather, over: open_sea)
   expect trace_plans(edit world, 6 * 24) == 886_327_517
   expect world.book.entries.map(entry => entry.towns.percent_met_today())
     == [51, 49, 60, 76, 91, 95, 100, 98, 95, 86]
@@ -444,8 +420,7 @@ fn perform(edit world: World, act: Act) {
     :tunnel(k, outlet) => world.dig_tunnel(dams.get(k % 4) else return, outlet % count)
     :fill(k) => world.fill_tunnel(dams.get(k % 4) else return)
     :rain(x, y) => {
-      world.weather.hold(vec2(F32(x) * 6.5, F32(y) * 3.2))
-      world.weather.follow_hand(5)
+      pour(edit world.weather, over: vec2(F32(x) * 6.5, F32(y) * 3.2))
     }
     :spend(is_on) => world.set_spending(is_on)
     :wait => world.weather.let_go()

@@ -1,7 +1,6 @@
 import test_tabs { BrowserTab, css, role, wait }
-import ../looking {
-  hold_tail_cloud, number_in, open_sea, open_world, read_row, run_until, tail_hills, wait_until,
-}
+import ../game/playing { open_sea, tail_hills }
+import ../looking { hold_tail_cloud, number_in, open_world, read_row, run_until, wait_until }
 
 with test_tabs
 

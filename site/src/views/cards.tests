@@ -1,9 +1,9 @@
 import test_tabs { BrowserTab, css, wait }
-import ../game/long_games { heel }
 import ../game/outlook { clock_time }
+import ../game/playing { body, lower_heel, open_sea }
 import ../game/sites
 import ../game/world { World }
-import ../looking { drag_on_map, hold_tail_cloud, open_sea, open_world, pixel_of, run_until }
+import ../looking { drag_on_map, hold_tail_cloud, open_world, pixel_of, run_until }
 
 with test_tabs
 
@@ -33,7 +33,7 @@ test "a dam's label is beside it, and opens a card that can undo its tunnel and 
     "The river is owed 3 an hour.",
     "A parcel makes 10 MWh here.",
   ]
-  drag_on_map(tab, sites.place(flank), sites.place(sites.on_body(25)))
+  drag_on_map(tab, sites.place(flank), body(25))
   expect tab.is_visible("A parcel makes 10 MWh here, or 17 by tunnel.")
   tab.click("Fill the tunnel")
   expect tab.is_visible("A parcel makes 10 MWh here.")
@@ -46,7 +46,7 @@ test "a dam's label is beside it, and opens a card that can undo its tunnel and 
 test "a dam on a leg has a smaller lake, owes its river less, and makes more of a parcel" {
   set_time_limit(480s)
   tab = open_world(is_paused: true)
-  drag_on_map(tab, sites.place(heel), sites.place(heel))
+  drag_on_map(tab, sites.place(lower_heel), sites.place(lower_heel))
   expect tab.texts(css(".dam h2, .dam p")) == [
     "Heel Dam",
     "The lake holds 0 of 90 parcels.",

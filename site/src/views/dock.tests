@@ -1,10 +1,10 @@
 import test_tabs { BrowserTab, css, open_blank_tab, wait }
 import ../game/outlook { Outlook }
-import ../game/sites
+import ../game/playing { body, tail_hills }
 import ../game/world { World }
 import ../looking {
-  hold_tail_cloud, number_in, open_world, read_key, read_trial, run_until, tail_hills, take_down,
-  drag_on_map, point_on_map, build_eight_dams, dig_three_tunnels, read_row,
+  build_eight_dams, dig_three_tunnels, drag_on_map, hold_tail_cloud, number_in, open_world,
+  point_on_map, read_key, read_row, read_trial, run_until, take_down,
 }
 
 with test_tabs
@@ -191,7 +191,7 @@ test "a site that's being tried follows the switch, and building there leaves it
   set_time_limit(480s)
   tab = open_world(is_paused: true)
   run_until(tab, "Day 1, 20:00")
-  point_on_map(tab, sites.place(sites.on_body(16)))
+  point_on_map(tab, body(16))
   thrifty = read_trial(tab)
   tab.press("s")
   (once_built, now) = read_trial(tab)
@@ -213,7 +213,7 @@ fn read_short_today(tab: BrowserTab) -> F64 {
 test "with a tunnel from Belly, spending leaves Day 3 within 150 MWh of the 60 that can be had" {
   set_time_limit(480s)
   tab = open_world(is_paused: true)
-  drag_on_map(tab, sites.place(sites.on_body(22)), sites.place(sites.on_body(20)))
+  drag_on_map(tab, body(22), body(20))
   run_until(tab, "Day 3, 00:00")
   tab.press("s")
   expect read_short_today(tab) <= 60.0 + 150.0
@@ -264,9 +264,9 @@ test "with large towns, a tunnel gives the figure that was shown, and the switch
   tab.press("s")
   expect read_key(tab) == key
 
-  point_on_map(tab, sites.place(sites.on_body(10)))
+  point_on_map(tab, body(10))
   tab.pointer_down()
-  point_on_map(tab, sites.place(sites.on_body(2)))
+  point_on_map(tab, body(2))
   (once_dug, now) = read_trial(tab)
   tab.pointer_up()
   expect now == key.sum() and once_dug != now and read_key(tab).sum() == once_dug
@@ -318,7 +318,7 @@ test "the map keeps its size when the remedy goes, and on a phone a trial fits a
   set_time_limit(480s)
   tab = open_world(390, 664, is_paused: true)
   map = tab.bounding_box(css("canvas"))
-  point_on_map(tab, sites.place(sites.on_body(16)))
+  point_on_map(tab, body(16))
   expect tab.has_text(css(".advice"), "against 2,854 now")
   expect tab.bounding_box(css(".advice span")).height <= map.y
   tab.pointer_down()

@@ -1,5 +1,5 @@
 import test_tabs { css, role, wait }
-import ../game/sites
+import ../game/playing { body }
 import ../looking { drag_on_map, open_world, point_on_map }
 
 with test_tabs
@@ -42,7 +42,7 @@ test "following the first advice brings gold water to the sea, and a cheer" {
   set_time_limit(480s)
   tab = open_world()
   expect tab.has_text(css(".advice"), "Click the river to build a dam.")
-  site = sites.place(sites.on_body(16))
+  site = body(16)
   point_on_map(tab, site)
   expect tab.texts(css(".advice")) == [
     "Click to build Shoulder Dam, 16 hours from the sea. The plan would be 0 MWh short, against 2,854 now.",
