@@ -1,6 +1,7 @@
 // The ways to draft a day: one that's thrifty, and three that spend. The page runs what's exported
 // here as Wasm, with the searches that it calls. Each call copies its arguments, so each way is
 // exported by itself, and takes only what it reads.
+import ./gates { Order, hours_in_day }
 import ./greedy { Dispatcher }
 import ./stations { Draft, Station }
 import ./timetable { Day }
@@ -57,4 +58,17 @@ export fn spent_as_a_whole(
   hours_to_spend: Size,
 ) -> Draft? {
   thrifty(try whole_day.solve_today(surveyed, thrifty_days, demand[..hours_to_spend]), demand)
+}
+
+// The timetable cuts the draft down to what the rules allow.
+pub fn book(valley: Valley, draft: Draft) -> List<Day> {
+  claim timetable.is_sound_for(valley, result)
+
+  var orders = List.filled(valley.reaches.size, List.filled(hours_in_day, Order {}))
+  for station in draft {
+    orders[station.at] =
+      station.loads.map(load => Order { turbine: load.turbine - load.minimum, tunnel: load.tunnel })
+  }
+
+  timetable.draw_up(valley, orders)
 }

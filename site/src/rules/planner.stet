@@ -2,9 +2,9 @@
 // starts as a draft from drafts.stet. A draft is only a wish, and timetable.stet books it, so a
 // mistake in a search can't break the rules for any one dam's day.
 import ./drafts { Method }
-import ./gates { Order, Release, hours_in_day }
+import ./gates { Release, hours_in_day }
 import ./power
-import ./stations { Draft }
+import ./stations
 import ./timetable { Day }
 import ./valley { Valley }
 
@@ -35,8 +35,8 @@ pub fn plan(valley: Valley, demand: [Int], hours_to_spend: Size) -> List<Day> {
 
     least = unmet_by(valley, best, today)
     if least == unmet_at_full_power(valley, today) { break }
-    rival =
-      book(valley, drafts.spending(method, valley, thrifty, demand, hours_to_spend) else continue)
+    draft = drafts.spending(method, valley, thrifty, demand, hours_to_spend) else continue
+    rival = drafts.book(valley, draft)
     if gives_rivers_as_much(rival, thrifty) and unmet_by(valley, rival, today) < least {
       best = rival
     }
@@ -55,7 +55,7 @@ spec fn is_as_good_as(
 ) -> Bool {
   thrifty = thrifty_plan(valley, demand)
   draft = drafts.spending(method, valley, thrifty, demand, hours_to_spend) else return true
-  rival = book(valley, draft)
+  rival = drafts.book(valley, draft)
   if gives_rivers_as_much(rival, thrifty) {
     unmet <= unmet_by(valley, rival, demand[..hours_to_spend])
   }
@@ -65,7 +65,7 @@ spec fn is_as_good_as(
 pub fn thrifty_plan(valley: Valley, demand: [Int]) -> List<Day> {
   claim timetable.is_sound_for(valley, result)
 
-  book(valley, drafts.thrifty(stations.survey(valley), demand))
+  drafts.book(valley, drafts.thrifty(stations.survey(valley), demand))
 }
 
 // Whether every river gets at least as much of its minimum flow, in every hour.
@@ -105,16 +105,4 @@ fn unmet_at_full_power(valley: Valley, demand: [Int]) -> Int {
   }
 
   demand.sum(need => max(need - full, 0))
-}
-
-fn book(valley: Valley, draft: Draft) -> List<Day> {
-  claim timetable.is_sound_for(valley, result)
-
-  var orders = List.filled(valley.reaches.size, List.filled(hours_in_day, Order {}))
-  for station in draft {
-    orders[station.at] =
-      station.loads.map(load => Order { turbine: load.turbine - load.minimum, tunnel: load.tunnel })
-  }
-
-  timetable.draw_up(valley, orders)
 }
