@@ -52,12 +52,7 @@ fn play_on(edit world: World, edit rng: random.Rng) {
 pub fn gap_in(world: World, sets_a_day_aside: Bool = false) -> Int {
   demand = world.towns.coming_demand(world.hour)
   thrifty = planner.thrifty_plan(world.valley, demand)
-  for at in sites.dams(world.valley) {
-    for hour, booked in world.plan.days[at] {
-      expect booked.release.minimum >= thrifty[at][hour].release.minimum
-    }
-  }
-
+  planner.expect_no_river_drier(world.plan.days, thrifty)
   today = demand[..23 - world.hour % 24]
   bounding.gap_to_best(world.valley, world.plan.days, thrifty, today, sets_a_day_aside)
 }

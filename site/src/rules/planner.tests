@@ -153,7 +153,7 @@ test "where spending in turns meets all of today, no one lake is drained" {
   expect (days[0][1].release.turbine, days[25][1].release.turbine) == (5, 5)
 }
 
-test "on any river, spending never leaves today darker than thrift does, or the rivers drier" (
+test "on any river, spending never leaves today darker than thrift does, or any river drier" (
   sketches: [Sketch; 7],
   warm_up: u8,
   needs: [u8; 24],
@@ -161,9 +161,16 @@ test "on any river, spending never leaves today darker than thrift does, or the 
   (valley, demand) = (widening_river(sketches, warm_up), needs.map(need => Int(need)))
   hours = each(1, 7, 23)
   (saved, spent) = (thrifty_plan(valley, demand), plan(valley, demand, hours))
-  expect total_minimum(spent) >= total_minimum(saved)
-  expect total_minimum(spent) > total_minimum(saved)
-    or unmet(valley, spent, demand[..hours]) <= unmet(valley, saved, demand[..hours])
+  expect_no_river_drier(spent, saved)
+  expect unmet(valley, spent, demand[..hours]) <= unmet(valley, saved, demand[..hours])
+}
+
+pub fn expect_no_river_drier(spent: [Day], saved: [Day]) {
+  for at, day in saved {
+    for hour, booked in day {
+      expect spent[at][hour].release.minimum >= booked.release.minimum
+    }
+  }
 }
 
 // For one dam, whose parcels all make the same, nothing beats using each as soon as it's wanted.
