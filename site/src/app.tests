@@ -1,4 +1,4 @@
-import shading { Vec2, vec2 }
+import shading { vec2 }
 import test_tabs { BrowserTab, css, open_tab, wait }
 import ./game/playing { body }
 import ./game/sites

@@ -1,12 +1,10 @@
 import shading { vec2 }
 import ../map/dragon
-import ../rules/gates { Release }
 import ../rules/planner
 import ../rules/power
 import ../rules/shortfall { causes }
 import ./playing {
-  fast_frame, open_sea, pour, pour_tail_cloud, run_for, short_today, tail_hills, upper_heel,
-  upper_spur, with_tail_cloud,
+  open_sea, pour, pour_tail_cloud, run_for, tail_hills, upper_heel, upper_spur, with_tail_cloud,
 }
 
 fn most_turns_at_sea(edit world: World, hours: Size) -> Int {
@@ -166,6 +164,21 @@ test "in a drought on the tail, a leg's lake keeps the body running" {
 
 type Act = dam(u8) | remove(u8) | tunnel(u8, u8) | fill(u8) | rain(u8, u8) | spend(Bool) | wait
 
+fn perform(edit world: World, act: Act) {
+  (dams, count) = (sites.dams(world.valley), dragon.stretches.size)
+  match act {
+    :dam(at) => world.build_dam(at % count)
+    :remove(k) => world.remove_dam(dams.get(k % 4) else return)
+    :tunnel(k, outlet) => world.dig_tunnel(dams.get(k % 4) else return, outlet % count)
+    :fill(k) => world.fill_tunnel(dams.get(k % 4) else return)
+    :rain(x, y) => {
+      pour(edit world.weather, over: vec2(F32(x) * 6.5, F32(y) * 3.2))
+    }
+    :spend(is_on) => world.set_spending(is_on)
+    :wait => world.weather.let_go()
+  }
+}
+
 test "whatever the player does, each dam releases what was booked" (acts: [Act; 8]) {
   var world = World()
   for act in acts {
@@ -275,6 +288,9 @@ test "the coming day is planned again each hour, and after each kind of building
   expect is_planned_afresh(world) and world.plan.days[flank].all(hour => hour.release.kept == 0)
 }
 
+// ## The switch
+// These are about when the world spends. What a plan then does is in rules/planner.tests.
+
 test "the switch stays on through any building, and each plan spends up to 23:00 and no further" {
   var world = World()
   flank = sites.on_body(32)
@@ -314,38 +330,6 @@ test "spending from 20:00 lights the rest of Day 1, and leaves less in the lakes
   expect world.valley.stored() < thrifty.valley.stored()
 }
 
-test "spending from the opening wins Day 1, and the towns grow" {
-  var world = World()
-  world.set_spending(true)
-
-  // The lakes below make room for what's spent above them, even after midnight.
-  for at in sites.dams(world.valley) {
-    expect world.plan.days[at].all(booked => booked.release.spill == 0)
-  }
-
-  run_for(edit world, 8)
-  expect world.book.entries[0].growth == :grew
-}
-
-// Runs to a midnight as Fast does at 10 frames a second, and returns how short the rest of that
-// day is once the switch is on.
-fn short_once_spending(edit world: World, day: Int) -> Int {
-  while world.day() < day { world.pass(fast_frame) }
-  world.set_spending(true)
-  short_today(world)
-}
-
-test "with nothing built, spending leaves Day 2 within 150 MWh of the 424 that can be had" {
-  var world = World()
-  expect short_once_spending(edit world, day: 2) <= 424 + 150
-}
-
-test "with Shoulder built, spending leaves Day 10 within 150 MWh of the 1,856 that can be had" {
-  var world = World()
-  world.build_dam(sites.on_body(16))
-  expect short_once_spending(edit world, day: 10) <= 1856 + 150
-}
-
 test "at 23:00 the switch does nothing for the next day, however much rain has just fallen" {
   var untouched = World()
   run_for(edit untouched, 7)
@@ -358,71 +342,4 @@ test "at 23:00 the switch does nothing for the next day, however much rain has j
   untouched.pass(0.25)
   expect not world.is_spending and world.plan.days == untouched.plan.days
   expect world.valley == untouched.valley and world.towns == untouched.towns
-}
-
-test "in a drought, a player who spends every day never takes what a river is owed within a day" {
-  var world = World(), owed_until = List.filled(world.valley.reaches.size, 0), short_hours = 0
-  world.build_dam(upper_heel)
-  world.dig_tunnel(sites.on_body(32), sites.on_body(25))
-  pour_tail_cloud(edit world.weather, over: open_sea)
-  for hour in 0..5 * 24 {
-    if not world.is_spending { world.set_spending(true) }
-    world.pass(1)
-    planner.expect_owed_rivers_to_run(world.valley, hour, edit owed_until)
-    short_hours += world.valley.reaches.count(reach => reach.is_short())
-  }
-
-  expect short_hours > 0
-}
-
-// Runs for some hours, and mixes every booking of every plan into one number.
-fn trace_plans(edit world: World, hours: Size) -> Int {
-  var mixed = 0
-  for _ in 0..hours {
-    for at in sites.dams(world.valley) {
-      for booked in world.plan.days[at] {
-        Release { minimum, turbine, tunnel, spill, kept } = booked.release
-        for parcels in [minimum, turbine, tunnel, spill, kept] {
-          mixed = (mixed * 1009 + parcels) % 1_000_000_007
-        }
-      }
-    }
-
-    world.pass(1)
-  }
-
-  mixed
-}
-
-// These numbers were taken from the game as it was before it had "Spend it today".
-test "a player who never spends gets the same plans as ever, in a flood and in a drought" {
-  var world = World()
-  expect trace_plans(edit world, 36) == 282_391_275
-  world.build_dam(sites.on_body(16))
-  world.build_dam(upper_heel)
-  world.dig_tunnel(sites.on_body(32), sites.on_body(25))
-  pour(edit world.weather, over: tail_hills)
-  expect trace_plans(edit world, 48) == 552_109_472
-  world.remove_dam(sites.on_body(22))
-  world.fill_tunnel(sites.on_body(32))
-  pour(edit world.weather, over: open_sea)
-  expect trace_plans(edit world, 6 * 24) == 886_327_517
-  expect world.book.entries.map(entry => entry.towns.percent_met_today())
-    == [51, 49, 60, 76, 91, 95, 100, 98, 95, 86]
-  expect world.book.entries[0].tally.short_hours == 24
-}
-
-fn perform(edit world: World, act: Act) {
-  (dams, count) = (sites.dams(world.valley), dragon.stretches.size)
-  match act {
-    :dam(at) => world.build_dam(at % count)
-    :remove(k) => world.remove_dam(dams.get(k % 4) else return)
-    :tunnel(k, outlet) => world.dig_tunnel(dams.get(k % 4) else return, outlet % count)
-    :fill(k) => world.fill_tunnel(dams.get(k % 4) else return)
-    :rain(x, y) => {
-      pour(edit world.weather, over: vec2(F32(x) * 6.5, F32(y) * 3.2))
-    }
-    :spend(is_on) => world.set_spending(is_on)
-    :wait => world.weather.let_go()
-  }
 }

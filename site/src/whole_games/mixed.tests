@@ -1,12 +1,13 @@
-// "Spend it today" in random games, against the best that could be done.
+// Games that build, take down and spend at random, with each plan against the best that could be
+// done.
 import random
 import shading { vec2 }
+import ../game/hand
+import ../game/playing { open_sea, pour_tail_cloud, tail_hills }
+import ../game/sites
+import ../game/world { World }
 import ../rules/bounding
 import ../rules/planner
-import ./hand
-import ./playing { open_sea, pour_tail_cloud, tail_hills }
-import ./sites
-import ./world { World }
 
 fn build_at_random(edit world: World, edit rng: random.Rng) {
   (dams, place) = (sites.dams(world.valley), hand.channels[rng.below(hand.channels.size)])

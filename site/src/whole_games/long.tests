@@ -1,13 +1,13 @@
-// "Spend it today" once the towns are large, which is when a plan takes the most work.
+// Games that spend every day until the towns are large, which is when a plan takes the most work.
 import random
 import shading { Vec2, vec2 }
 import tasks
-import ./hand { Work }
-import ./playing { fast_frame, lower_heel, pour, short_today, tail_hills }
-import ./sites { on_body }
-import ./spending { change_weather, gap_in }
-import ./trial { Trial }
-import ./world { World }
+import ../game/hand { Work }
+import ../game/playing { fast_frame, lower_heel, pour, short_today, tail_hills }
+import ../game/sites { on_body }
+import ../game/trial { Trial }
+import ../game/world { World }
+import ./mixed { change_weather, gap_in }
 
 // Fails the test if `work` would take Chromium over a third of a second. A test's CPU time is
 // counted in calls and passes of loops, so it's the same on any computer. A second of that was
