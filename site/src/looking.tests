@@ -175,3 +175,13 @@ pub fn dig_three_tunnels(tab: BrowserTab) {
 pub fn read_row(tab: BrowserTab, row: Size) -> List<Text> {
   tab.texts(css(".book tbody tr:nth-child({row}) > *"))
 }
+
+// The smallest windows in which labels and cards have to be in sight.
+pub const small_windows: List<(Int, Int)> = [(375, 553), (568, 320), (740, 280)]
+
+pub fn is_inside(box: BoundingBox, outer: BoundingBox) -> Bool {
+  outer.x <= box.x
+    and box.x + box.width <= outer.x + outer.width
+    and outer.y <= box.y
+    and box.y + box.height <= outer.y + outer.height
+}

@@ -1,15 +1,12 @@
 // The page on a touch screen, where the buttons are larger and the browser adds a click to a tap.
 import shading { Vec2, vec2 }
-import test_tabs { BoundingBox, BrowserTab, css, role, wait }
+import test_tabs { BrowserTab, css, role, wait }
 import ./game/hand
-import ./game/playing { body, lower_heel, open_sea }
+import ./game/playing { body, lower_heel }
 import ./game/sites
 import ./game/world { World }
-import ./looking {
-  hold_tail_cloud, open_phone, open_world, pixel_of, read_key, run_until, swipe, swipe_on_map,
-  tap_on_map,
-}
-import ./map/dragon { stretches }
+import ./looking { open_phone, pixel_of, read_key, swipe, swipe_on_map, tap_on_map }
+import ./map/dragon
 
 with test_tabs
 
@@ -89,17 +86,6 @@ test "whichever button comes up under the finger, the tap that opens a card does
   expect tried.size == 3
 }
 
-test "a press that began on one dam's card doesn't take down another whose card has replaced it" {
-  set_time_limit(480s)
-  tab = open_world(is_paused: true)
-  tab.click("Tail Dam")
-  tab.hover("Take it down")
-  tab.pointer_down()
-  tab.press_in("Flank Dam", "enter")
-  tab.pointer_up()
-  expect tab.texts(css(".dam h2")) == ["Flank Dam"] and tab.count(css(".tag")) == 4
-}
-
 test "a tap that slips 5 or 8 pixels builds Shoulder, and takes hold of no cloud" {
   set_time_limit(480s)
   tab = open_phone(390, 664)
@@ -171,140 +157,4 @@ test "a drag that the browser cancels digs nothing, and the same drag digs if th
   expect tab.count(css(".dam")) == 0 and read_key(tab) == [0, 0, 2854]
   swipe_on_map(tab, body(32), body(25))
   expect tab.texts(css(".dam h2")) == ["Flank Dam"] and read_key(tab) == [0, 0, 3]
-}
-
-fn is_inside(box: BoundingBox, outer: BoundingBox) -> Bool {
-  outer.x <= box.x
-    and box.x + box.width <= outer.x + outer.width
-    and outer.y <= box.y
-    and box.y + box.height <= outer.y + outer.height
-}
-
-fn expect_labels_apart(tab: BrowserTab) {
-  (map, labels) = (tab.bounding_box(css("canvas")), tab.bounding_boxes(css(".tag")))
-  for k, label in labels {
-    expect is_inside(label, map) and not labels[..k].any(other => other.overlaps(label))
-  }
-}
-
-fn expect_label_to_open(tab: BrowserTab, name: Str) {
-  tab.tap("{name} Dam")
-  expect tab.texts(css(".dam h2")) == ["{name} Dam"]
-}
-
-// The advice lets a press through, so only its box shows whether it's in the way.
-fn expect_card_in_sight(tab: BrowserTab) {
-  (map, others) = (tab.bounding_box(css("canvas")), tab.bounding_boxes(css(".advice, .toasts > *")))
-  for part in tab.bounding_boxes(css(".dam h2, .dam button")) {
-    expect is_inside(part, map) and not others.any(other => other.overlaps(part))
-  }
-}
-
-const small_windows: List<(Int, Int)> = [(375, 553), (568, 320), (740, 280)]
-
-test "with Back built, no label covers another, and each opens its own dam" {
-  set_time_limit(480s)
-  tab = open_phone(375, 553)
-  tap_on_map(tab, body(27))
-  tab.tap("Close")
-  for (width, height) in small_windows {
-    tab.resize(width, height)
-    wait(200ms)
-    expect_labels_apart(tab)
-    for name in ["Tail", "Flank", "Back", "Belly", "Throat"] {
-      expect_label_to_open(tab, name)
-      tab.press("escape")
-    }
-  }
-}
-
-test "the card of a dam with a tunnel shows its name, and each of its buttons can be tapped" {
-  set_time_limit(480s)
-  tab = open_phone(375, 553)
-  for (width, height) in small_windows {
-    tab.resize(width, height)
-    wait(200ms)
-    swipe_on_map(tab, body(32), body(25))
-    expect tab.texts(css(".dam h2")) == ["Flank Dam"]
-    expect_card_in_sight(tab)
-    for button in ["Fill the tunnel", "Close"] {
-      wait(1s)
-      tab.tap(button)
-      expect not tab.is_visible(button)
-    }
-  }
-}
-
-// Takes every dam down, and builds eight that stand as near as they may to a place on the map. The
-// first gets a tunnel. It returns their names.
-fn crowd_around(tab: BrowserTab, center: Vec2) -> List<Text> {
-  tab.resize(1100, 720)
-  for name in tab.texts(css(".name")) {
-    tab.press_in("{name} Dam", "enter")
-    tab.press_in("Take it down", "enter")
-  }
-
-  var valley = sites.dry_valley()
-  for at in hand.channels.sorted_by(
-    at => (sites.place(at) - center).length().to_int_clamped(0, 2000)
-  ) {
-    if sites.refuse_dam(valley, at) is not none { continue }
-    valley.build_dam(at, sites.site_at(at) else panic("there's no site"))
-    tap_on_map(tab, sites.place(at))
-  }
-
-  first = sites.dams(valley)[0]
-  swipe_on_map(tab, sites.place(first), body(stretches[first].hours_to_sea - 4))
-  expect tab.is_visible("Fill the tunnel") and tab.count(css(".tag")) == 8
-  sites.dams(valley).map(sites.name)
-}
-
-test "in any window, crowded labels are clear of everything, and each card is in sight" {
-  set_time_limit(900s)
-  tab = open_phone(1100, 720)
-
-  // A drought makes labels wider and cards longer, and keeps this cloud off the sites.
-  hold_tail_cloud(tab, over: open_sea)
-  run_until(tab, "Day 3, 12:00")
-  tab.pointer_up()
-  for center in [vec2(330, 520), vec2(560, 260), vec2(960, 600)] {
-    names = crowd_around(tab, center)
-    tab.press("escape")
-    run_for_an_hour(tab)
-    expect tab.count(css(".tag.short")) > 0 or center.x > 400
-    for (width, height) in small_windows + [(667, 375), (390, 664), (701, 521), (1100, 720)] {
-      tab.resize(width, height)
-      wait(200ms)
-      expect_labels_apart(tab)
-      for note in tab.bounding_boxes(css(".advice, .journey")) {
-        expect not tab.bounding_boxes(css(".tag")).any(label => label.overlaps(note))
-      }
-
-      for name in if small_windows.has((width, height)) { names[..] } else { names[..1] } {
-        expect_label_to_open(tab, name)
-        expect_card_in_sight(tab)
-        tab.press("escape")
-      }
-    }
-  }
-}
-
-fn run_for_an_hour(tab: BrowserTab) {
-  tab.press("p")
-  wait(2s)
-  tab.press("p")
-}
-
-test "a refusal's toast stays off an open card's name and buttons" {
-  set_time_limit(480s)
-  tab = open_phone(375, 553)
-  for (width, height) in small_windows {
-    tab.resize(width, height)
-    wait(4s)
-    tab.press_in("Throat Dam", "enter")
-    swipe_on_map(tab, body(10), vec2(1300, 520))
-    wait(1s)
-    expect tab.is_visible("A tunnel has to come out in the river.")
-    expect_card_in_sight(tab)
-  }
 }

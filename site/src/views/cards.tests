@@ -1,9 +1,13 @@
+import shading { vec2 }
 import test_tabs { BrowserTab, css, wait }
 import ../game/outlook { clock_time }
 import ../game/playing { body, lower_heel, open_sea }
 import ../game/sites
 import ../game/world { World }
-import ../looking { drag_on_map, hold_tail_cloud, open_world, pixel_of, run_until }
+import ../looking {
+  drag_on_map, hold_tail_cloud, is_inside, open_phone, open_world, pixel_of, run_until,
+  small_windows, swipe_on_map,
+}
 
 with test_tabs
 
@@ -85,4 +89,56 @@ test "in a drought, a dam's card and row foretell its short hours, and then its 
   expect marked_dots(tab) == List.filled_by(25, k => k)
   expect tab.count(css(".tag.short svg")) == 1
   expect tab.attribute("Tail Dam", "aria-description") == "Its river is short"
+}
+
+test "a press that began on one dam's card doesn't take down another whose card has replaced it" {
+  set_time_limit(480s)
+  tab = open_world(is_paused: true)
+  tab.click("Tail Dam")
+  tab.hover("Take it down")
+  tab.pointer_down()
+  tab.press_in("Flank Dam", "enter")
+  tab.pointer_up()
+  expect tab.texts(css(".dam h2")) == ["Flank Dam"] and tab.count(css(".tag")) == 4
+}
+
+// ## On a small touch screen
+
+// The advice lets a press through, so only its box shows whether it's in the way.
+pub fn expect_card_in_sight(tab: BrowserTab) {
+  (map, others) = (tab.bounding_box(css("canvas")), tab.bounding_boxes(css(".advice, .toasts > *")))
+  for part in tab.bounding_boxes(css(".dam h2, .dam button")) {
+    expect is_inside(part, map) and not others.any(other => other.overlaps(part))
+  }
+}
+
+test "the card of a dam with a tunnel shows its name, and each of its buttons can be tapped" {
+  set_time_limit(480s)
+  tab = open_phone(375, 553)
+  for (width, height) in small_windows {
+    tab.resize(width, height)
+    wait(200ms)
+    swipe_on_map(tab, body(32), body(25))
+    expect tab.texts(css(".dam h2")) == ["Flank Dam"]
+    expect_card_in_sight(tab)
+    for button in ["Fill the tunnel", "Close"] {
+      wait(1s)
+      tab.tap(button)
+      expect not tab.is_visible(button)
+    }
+  }
+}
+
+test "a refusal's toast stays off an open card's name and buttons" {
+  set_time_limit(480s)
+  tab = open_phone(375, 553)
+  for (width, height) in small_windows {
+    tab.resize(width, height)
+    wait(4s)
+    tab.press_in("Throat Dam", "enter")
+    swipe_on_map(tab, body(10), vec2(1300, 520))
+    wait(1s)
+    expect tab.is_visible("A tunnel has to come out in the river.")
+    expect_card_in_sight(tab)
+  }
 }
