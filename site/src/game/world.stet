@@ -1,5 +1,5 @@
 // The whole world and its clock. It has no GPU in it, so it outlasts the loss of one.
-import ../rules/gates { hours_in_day }
+import ../rules/gates { Site, hours_in_day }
 import ../rules/obeying
 import ../rules/parcels { Parcel }
 import ../rules/plan { Plan }
@@ -69,7 +69,7 @@ pub fn World.new() -> World {
   var world = World {
     valley,
     earlier: valley,
-    plan: plan_for(valley, Towns(), 0, false),
+    plan: plan_for(valley, Towns(), hour: 0, is_spending: false),
     outputs: List.filled(valley.reaches.size, Output.nothing()),
     book: DayBook(valley),
   }
@@ -81,13 +81,19 @@ pub fn World.new() -> World {
   // Two days of rain give the hills something to start with.
   for hour in -48..0 { world.weather.pass(edit world.valley, F32(hour), 1) }
   while world.hour < opening_hour { world.pass(1) }
-  world.towns = Towns()
-  world.towns.start_hour(world.hour, supply_of(world.outputs))
-  world.earlier_towns = world.towns
-  world.book = DayBook(world.valley)
-  world.book.note_hour(world.valley, shortfall.split(world.towns.demand, world.outputs))
-  world.plan = plan_for(world.valley, world.towns, world.hour, world.is_spending)
+  world.forget_unseen_days()
   world
+}
+
+// Those days were only run for their water. The player had no say in them, so the towns go back to
+// their first size, and Day 1's need and its row in the book count from the opening hour.
+fn World.forget_unseen_days(edit self) {
+  @towns = Towns()
+  @towns.start_hour(@hour, supply_of(@outputs))
+  @earlier_towns = @towns
+  @book = DayBook(@valley)
+  @book.note_hour(@valley, shortfall.split(@towns.demand, @outputs))
+  @plan = plan_for(@valley, @towns, @hour, @is_spending)
 }
 
 // ## Time
@@ -152,8 +158,11 @@ fn World.follow_parcel(edit self) {
   }
 }
 
+// This isn't a method, since a World that needs a new plan doesn't keep its claims, and so can't be
+// passed on until it has one.
 fn plan_for(valley: Valley, towns: Towns, hour: Size, is_spending: Bool) -> Plan {
-  Plan(valley, towns.coming_demand(hour), if is_spending { hours_left_today(hour) } else { 0 })
+  hours_to_spend = if is_spending { hours_left_today(hour) } else { 0 }
+  Plan(valley, towns.coming_demand(hour), hours_to_spend)
 }
 
 // Not counting this one.
@@ -235,17 +244,13 @@ pub fn World.build_dam(edit self, at: Size) {
   }
 
   if sites.refuse_dam(@valley, at) is some(refusal) { fail refusal }
-  @valley.build_dam(at, sites.site_at(at) else fail Refusal.no_site)
-  @rebuilt.add(at)
-  @plan = plan_for(@valley, @towns, @hour, @is_spending)
+  @rebuild(at, :dam(sites.site_at(at) else fail Refusal.no_site))
 }
 
 pub fn World.remove_dam(edit self, at: Size) {
   claim has_only_built(self, old self, at) and @valley.reaches[at].dam is none
 
-  @valley.remove_dam(at)
-  @rebuilt.add(at)
-  @plan = plan_for(@valley, @towns, @hour, @is_spending)
+  @rebuild(at, :no_dam)
 }
 
 pub fn World.dig_tunnel(edit self, at: Size, outlet: Size) {
@@ -253,15 +258,33 @@ pub fn World.dig_tunnel(edit self, at: Size, outlet: Size) {
   claim if succeeds { has_only_built(self, old self, at) }
 
   if sites.refuse_tunnel(@valley, at, outlet) is some(refusal) { fail refusal }
-  @valley.set_tunnel(at, outlet)
-  @rebuilt.add(at)
-  @plan = plan_for(@valley, @towns, @hour, @is_spending)
+  @rebuild(at, :tunnel(outlet))
 }
 
 pub fn World.fill_tunnel(edit self, at: Size) {
   claim has_only_built(self, old self, at) and @valley.reaches[at].outlet() is none
 
-  @valley.set_tunnel(at, none)
+  @rebuild(at, :no_tunnel)
+}
+
+// What a reach is to have.
+type Change = dam(Site) | no_dam | tunnel(outlet: Size) | no_tunnel
+
+// Its caller has already refused whatever may not be built.
+fn World.rebuild(edit self, at: Size, change: Change) {
+  proved require match change {
+    :dam(site) => sites.dam_count(@valley) < 8 and sites.site_at(at) == site
+    :tunnel(_) => sites.tunnel_count(@valley) < 3 or @valley.reaches[at].outlet() is not none
+    :no_dam | :no_tunnel => true
+  }
+
+  match change {
+    :dam(site) => @valley.build_dam(at, site)
+    :no_dam => @valley.remove_dam(at)
+    :tunnel(outlet) => @valley.set_tunnel(at, outlet)
+    :no_tunnel => @valley.set_tunnel(at, none)
+  }
+
   @rebuilt.add(at)
   @plan = plan_for(@valley, @towns, @hour, @is_spending)
 }
