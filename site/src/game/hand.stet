@@ -32,6 +32,13 @@ pub fn Work.build(self, edit world: World) {
   }
 }
 
+// The reach whose dam it's about.
+fn Work.at(self) -> Size {
+  match self {
+    :dam(at) | :tunnel(at, _) => at
+  }
+}
+
 // What a click here, or the end of this drag, would try to build.
 pub fn Hand.work(self) -> Work? {
   match self {
@@ -102,14 +109,12 @@ pub fn Hand.lift(edit self, edit world: World) -> Size? {
   @leave(edit world)
   match gesture {
     :pressing(:dam(dam), _) => dam
-    :pressing(:river(reach), _) => {
-      world.build_dam(reach)
-      reach
-    }
-    :digging(dam, to) => {
-      outlet = outlet_near(to) else fail Refusal.no_outlet
-      if outlet != dam { world.dig_tunnel(dam, outlet) }
-      dam
+    // A drag that comes back to its dam is only a click on it.
+    :digging(dam, to) if outlet_near(to) == dam => dam
+    :pressing(:river(_), _) | :digging(_, _) => {
+      work = gesture.work() else fail Refusal.no_outlet
+      work.build(edit world)
+      work.at()
     }
     else => none
   }

@@ -47,10 +47,10 @@ test "a drag from a dam to a lower bend digs a tunnel, and one that comes back d
   hand.press(edit world, body(32), down)
   hand.move(edit world, body(25), down)
   hand.move(edit world, body(32), down)
-  _ = hand.lift(edit world)
+  expect hand.lift(edit world) == sites.on_body(32)
   expect drag(edit world, body(32), vec2(537, 315)) fails Refusal.no_outlet
   expect world.valley.reaches[sites.on_body(32)].outlet() is none
-  _ = drag(edit world, body(32), body(25))
+  expect drag(edit world, body(32), body(25)) == sites.on_body(32)
   expect world.valley.reaches[sites.on_body(32)].outlet() == sites.on_body(25)
 }
 
