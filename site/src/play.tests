@@ -1,13 +1,13 @@
 import random
 import shading { Vec2, vec2 }
 import test_tabs { BrowserTab, css, wait }
-import ./game/hand
 import ./game/playing { body, tail_hills, upper_spur }
 import ./game/sites
 import ./looking {
   build_eight_dams, dig_three_tunnels, drag_on_map, first_key_place, hold_tail_cloud,
   nearest_key_place, open_world, point_on_map, read_key, read_trial, take_down, walk_on_map,
 }
+import ./map/dragon
 import ./map/places
 
 with test_tabs
@@ -60,7 +60,7 @@ fn draw_gestures(count: Size) -> List<(Vec2, Vec2)> {
       else => places.towns[rng.below(6)].at
     }
 
-    nearby = hand.channels.map(sites.place).filter(place => (place - from).length() < 250)
+    nearby = dragon.channels.map(sites.place).filter(place => (place - from).length() < 250)
     to = if k % 4 == 1 or rng.below(3) == 0 { from } else { nearby[rng.below(nearby.size)] }
     gestures.push((nearest_key_place(from), nearest_key_place(to)))
   }

@@ -5,7 +5,7 @@ import shading { Vec2, mix, noise, saturate, smoothstep }
 import ../game/sites
 import ../game/world { World }
 import ../map/dragon { pieces_per_reach, stretches }
-import ./channels { Capsule }
+import ./capsules { Capsule }
 import ./water
 
 // `path` and `radii` run upstream from the dam. `downstream` is the way that the dam faces.
@@ -55,7 +55,7 @@ data Pool { capsule: Capsule, wall: Vec2, downstream: Vec2, swell: F32 }
 
 // Adds the lakes to the picture of the water's depths.
 pub fn draw_depths(edit pass: g.RenderPass, lakes: [Lake]) {
-  pools = lakes.flat_map(lake => channels.along_path(lake.path, lake.radii).map(capsule => Pool {
+  pools = lakes.flat_map(lake => capsules.along_path(lake.path, lake.radii).map(capsule => Pool {
     capsule,
     wall: lake.path[0],
     downstream: lake.downstream,

@@ -9,7 +9,7 @@ import shading {
 import ../map/coast
 import ../map/places
 import ../map/viewport { Viewport }
-import ./channels { Capsule }
+import ./capsules
 import ./light { Light }
 
 const valley_width: F32 = 85
@@ -47,10 +47,10 @@ fn paint(
 // Marks how near each place is to water or a town, from 1 at its edge to 0 a valley's width away.
 fn carve_valleys(edit pass: g.RenderPass) {
   clearings = places.towns.flat_map(
-    town => channels.along_path([town.at, town.at + vec2(1, 0)], [town.radius * 0.55; 2])
+    town => capsules.along_path([town.at, town.at + vec2(1, 0)], [town.radius * 0.55; 2])
   )
   pass.draw_quads(
-    gpu.Buffer.of(channels.natural() + clearings),
+    gpu.Buffer.of(capsules.natural() + clearings),
     :max,
     capsule => capsule.quad(valley_width),
     (pixel, capsule) => rgba(

@@ -2,9 +2,10 @@
 import gpu
 import graphics as g
 import shading { Quad, Rgb, Vec2, abs, rgb, sin }
-import ../game/hand { Hand, channels, outlet_near }
+import ../game/hand { Hand, outlet_near }
 import ../game/sites
 import ../game/world { World }
+import ../map/dragon { channels }
 import ./beads { Bead }
 import ./dams { Tunnel, Wall }
 import ./light { Light }

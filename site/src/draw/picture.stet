@@ -7,7 +7,7 @@ import ../game/hand { Hand }
 import ../game/world { World }
 import ../map/viewport { Viewport }
 import ./beads { Bead }
-import ./channels { Capsule }
+import ./capsules { Capsule }
 import ./clouds
 import ./dams
 import ./finish
@@ -29,7 +29,7 @@ pub type Picture {
   width: g.Extent,
   height: g.Extent,
   land: Land,
-  channels: gpu.Buffer<Capsule>,
+  river: gpu.Buffer<Capsule>,
   scales: gpu.Buffer<Scale>,
   houses: gpu.Buffer<House>,
 }
@@ -44,7 +44,7 @@ pub fn Picture.new(canvas: HTMLCanvasElement) -> Picture {
     width,
     height,
     land: Land(width, height, viewport),
-    channels: gpu.Buffer.of(channels.natural()),
+    river: gpu.Buffer.of(capsules.natural()),
     scales: gpu.Buffer.of(water.scales()),
     houses: gpu.Buffer.of(houses.plots(viewport.down())),
   }
@@ -74,7 +74,7 @@ pub fn Picture.draw(
     format: :r16_float,
     (edit pass) => {
       pass.camera = camera
-      water.draw_depths(edit pass, @channels)
+      water.draw_depths(edit pass, @river)
       lakes.draw_depths(edit pass, all_lakes)
     },
   )

@@ -3,7 +3,7 @@ import gpu
 import graphics as g
 import shading { Quad, Rgb, Rgba, Vec2, abs, noise, rgb, rgba, sin, smoothstep, srgb, vec2 }
 import ../map/dragon { stretches }
-import ./channels { Capsule }
+import ./capsules { Capsule }
 import ./light { Light }
 
 // Depths are recorded out to this far beyond the water's edge.

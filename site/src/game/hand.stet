@@ -1,7 +1,7 @@
 // What the pointer does to the world. There are no tools to choose, since a press does whatever
 // suits the thing that it lands on.
 import shading { Vec2 }
-import ../map/dragon { stretches }
+import ../map/dragon { channels }
 import ./sites { Refusal }
 import ./weather
 import ./world { World }
@@ -67,10 +67,6 @@ pub fn aim_at(world: World, at: Vec2, down: Vec2) -> Aim {
 
 // The reach that a tunnel would come out in, if it were dug to here.
 pub fn outlet_near(at: Vec2) -> Size? { nearest(channels, at, river_reach * 1.5) }
-
-// The reaches of the body and the legs.
-pub const channels: List<Size> =
-  List.filled_by(stretches.size, at => Size(at)).filter(at => stretches[at].part != :brook)
 
 fn nearest(reaches: [Size], at: Vec2, within: F32) -> Size? {
   reaches

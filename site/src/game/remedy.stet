@@ -1,7 +1,7 @@
 // What to do when the booked hours would leave the towns short.
+import ../map/dragon { channels }
 import ../rules/shortfall { Shortfall }
 import ../rules/valley { Valley }
-import ./hand { channels }
 import ./sites
 import ./towns { percent_to_grow }
 

@@ -1,4 +1,5 @@
 import shading { Vec2, vec2 }
+import ../map/dragon
 import ./hand { Hand }
 import ./sites
 
@@ -24,7 +25,7 @@ test "at every site and outlet, building gives the figure that was tried, or bot
   start.remove_dam(sites.on_body(22))
   start.dig_tunnel(flank, sites.on_body(28))
   start.pass(0.75)  // This rain isn't in the plan yet.
-  for at in hand.channels {
+  for at in dragon.channels {
     var clicked = copy start, dragged = copy start
     if expect_true_trial(edit clicked, sites.place(at), sites.place(at)) { dams += 1 }
     if expect_true_trial(edit dragged, sites.place(flank), sites.place(at)) { tunnels += 1 }

@@ -27,6 +27,10 @@ pub data Stretch {
 // These are in the same order as the Valley's reaches.
 pub const stretches: List<Stretch> = from_the_hills_down(chart())
 
+// The reaches of the body and the legs.
+pub const channels: List<Size> =
+  List.filled_by(stretches.size, at => Size(at)).filter(at => stretches[at].part != :brook)
+
 // A place on the head, which faces along x from the middle of the skull.
 pub fn on_head(x: F32, y: F32) -> Vec2 {
   vec2(1292, 268) + vec2(x, y).rotate(direction(0.16)) * head_scale

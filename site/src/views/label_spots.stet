@@ -3,8 +3,8 @@
 import math { tau }
 import shading { Vec2, direction, vec2 }
 import ../draw/dams { Wall }
-import ../game/hand
 import ../game/sites
+import ../map/dragon
 import ../map/viewport { Viewport }
 
 // The sizes of the map and of the window.
@@ -31,7 +31,7 @@ const cost_of_hiding_reach: F32 = 6
 pub fn find(labels: [Label], screen: Screen) -> List<Spot> {
   walls = labels.map(label => screen.along_wall(Wall(label.at)))
   texts = screen.room_for_text(labels.size)
-  river = hand.channels.map(at => screen.pixel_of(sites.place(at)))
+  river = dragon.channels.map(at => screen.pixel_of(sites.place(at)))
   var spots = List<Spot>(), taken = List<Area>()
   for number, label in labels {
     size = screen.room_for(label)

@@ -2,7 +2,7 @@ import random
 
 // The dams of a game that tries the sites in some order, and builds on each that it may.
 fn crowd(seed: u64) -> List<Label> {
-  var rng = random.new(seed), valley = sites.dry_valley(), order = copy hand.channels
+  var rng = random.new(seed), valley = sites.dry_valley(), order = copy dragon.channels
   rng.shuffle(edit order)
 
   // Half of the games keep to one part of the map, which is the hardest.
@@ -56,5 +56,5 @@ test "Back's label makes way for Flank's, and not onto the river" {
   screen = Screen { map: vec2(740, 168), window: vec2(740, 280) }
   labels = [32, 27].map(hours => Label { at: sites.on_body(hours), is_short: false })
   area = find(labels, screen)[1].area(screen.room_for(labels[1]))
-  expect area.distance_to(hand.channels.map(at => screen.pixel_of(sites.place(at)))) > 0
+  expect area.distance_to(dragon.channels.map(at => screen.pixel_of(sites.place(at)))) > 0
 }

@@ -1,6 +1,5 @@
 import shading { Vec2, vec2 }
 import test_tabs { BrowserTab, css, wait }
-import ../game/hand
 import ../game/playing { body, open_sea }
 import ../game/sites
 import ../game/world { World }
@@ -37,7 +36,7 @@ fn expect_labels_clear_of_dams(tab: BrowserTab, dams: [Size]) {
 test "wherever the dams stand, their labels are in the window and cover none of them" {
   set_time_limit(480s)
   tab = open_world(is_paused: true)
-  var world = World(), untried = hand.channels.filter(at => sites.site_at(at) is not none)
+  var world = World(), untried = dragon.channels.filter(at => sites.site_at(at) is not none)
 
   // A cloud starts over one of the sites, and would take the press. This draws it out to sea.
   point_on_map(tab, vec2(1330, 600))
@@ -105,7 +104,7 @@ fn crowd_around(tab: BrowserTab, center: Vec2) -> List<Text> {
   }
 
   var valley = sites.dry_valley()
-  for at in hand.channels.sorted_by(
+  for at in dragon.channels.sorted_by(
     at => (sites.place(at) - center).length().to_int_clamped(0, 2000)
   ) {
     if sites.refuse_dam(valley, at) is not none { continue }

@@ -7,6 +7,7 @@ import ../game/playing { fast_frame, lower_heel, pour, short_today, tail_hills }
 import ../game/sites { on_body }
 import ../game/trial { Trial }
 import ../game/world { World }
+import ../map/dragon
 import ./mixed { change_weather, gap_in }
 
 // Fails the test if `work` would take Chromium over a third of a second. A test's CPU time is
@@ -101,7 +102,7 @@ test "with eight dams, Day 18's plans are in time, and the same whenever they're
 
 // ## Any game
 
-fn any_channel(edit rng: random.Rng) -> Size { hand.channels[rng.below(hand.channels.size)] }
+fn any_channel(edit rng: random.Rng) -> Size { dragon.channels[rng.below(dragon.channels.size)] }
 
 fn any_tunnel(world: World, edit rng: random.Rng) -> Work {
   dams = sites.dams(world.valley)

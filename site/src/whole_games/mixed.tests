@@ -2,15 +2,15 @@
 // done.
 import random
 import shading { vec2 }
-import ../game/hand
 import ../game/playing { open_sea, pour_tail_cloud, tail_hills }
 import ../game/sites
 import ../game/world { World }
+import ../map/dragon
 import ../rules/bounding
 import ../rules/planner
 
 fn build_at_random(edit world: World, edit rng: random.Rng) {
-  (dams, place) = (sites.dams(world.valley), hand.channels[rng.below(hand.channels.size)])
+  (dams, place) = (sites.dams(world.valley), dragon.channels[rng.below(dragon.channels.size)])
   dam = rng.choice(dams) else return
   match rng.below(12) {
     0 if dams.size > 1 => world.remove_dam(dam)
