@@ -6,6 +6,8 @@ import shading { vec2 }
 import site
 import widgets/toasts
 import widgets/tooltips
+import ./controls/map_keys
+import ./controls/pointer
 import ./draw/picture { Picture }
 import ./game/hand { Hand }
 import ./play
@@ -85,18 +87,18 @@ view Page() {
         aria-label="A river in the shape of a dragon, with dams, towns and rain clouds"
         style.cursor={cursor_for(play.hand)}
         on.mount={@screen = element}
-        on.pointerdown={play.press(event)}
-        on.pointermove={play.move(event)}
-        on.pointerup={play.lift(event)}
+        on.pointerdown={pointer.press(event)}
+        on.pointermove={pointer.move(event)}
+        on.pointerup={pointer.lift(event)}
         // Otherwise the browser adds a click to a tap, on whatever has come up under it.
         on.touchend={event.prevent_default()}
-        on.pointercancel={play.leave(event)}
-        on.pointerleave={play.leave(event)}
-        on.keydown={play.press_key(event, @sizes.viewport())}
-        on.keyup={play.lift_key(event)}
-        on.blur={play.leave_keys()}
+        on.pointercancel={pointer.leave(event)}
+        on.pointerleave={pointer.leave(event)}
+        on.keydown={map_keys.press(event, @sizes.viewport())}
+        on.keyup={map_keys.lift(event)}
+        on.blur={map_keys.leave()}
       ></canvas>
-      if play.key_place is some(place) {
+      if map_keys.place is some(place) {
         point = @sizes.viewport().to_canvas(place)
         <div class="key-pointer" style.left="{point.x * 100}%" style.top="{point.y * 100}%"></div>
       }

@@ -1,10 +1,10 @@
-// The page on a touch screen, where the buttons are larger and the browser adds a click to a tap.
+// A finger on the map. The browser adds a click to a tap, and the cards' buttons are larger.
 import shading { Vec2, vec2 }
 import test_tabs { BrowserTab, css, role, wait }
-import ./game/playing { body, lower_heel }
-import ./game/sites
-import ./game/world { World }
-import ./looking { open_phone, pixel_of, read_key, swipe, swipe_on_map, tap_on_map }
+import ../game/playing { body, lower_heel }
+import ../game/sites
+import ../game/world { World }
+import ../looking { open_phone, pixel_of, read_key, swipe, swipe_on_map, tap_on_map }
 
 with test_tabs
 
