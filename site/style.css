@@ -196,7 +196,8 @@ main .spend input { flex: none; margin: 0; }
 .book tr { --row-background: var(--night); }
 .book th { background: var(--night); line-height: 1.2; white-space: normal; }
 
-/* On a small screen, the dock is swiped sideways and the story keeps to its last line. */
+/* On a small screen, the dock is swiped sideways and the story keeps to its last line.
+   label_spots.stet allows for these sizes too. */
 
 @media (max-width: 700px), (max-height: 520px) {
   .dock { grid-template-columns: 290px 290px 330px 230px; scroll-snap-type: x mandatory; }

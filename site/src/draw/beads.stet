@@ -5,7 +5,7 @@ import graphics as g
 import math { tau }
 import shading { Quad, Rgba, Vec2, direction, exp, mix, random, smoothstep, srgb }
 import ../game/sites
-import ../game/world { World }
+import ../game/world { World, gold_turns }
 import ../map/dragon { stretches }
 import ../rules/parcels { Parcel }
 import ../rules/valley { Valley }
@@ -13,8 +13,10 @@ import ./lakes { Lake }
 import ./light { Light }
 import ./riverbeds
 
-// From fresh rain to water that has made power five times or more.
-pub const turn_colors: [u32; 6] = [0xb5f7df, 0x6fbcff, 0xb08cff, 0xff80c8, 0xff7a55, 0xffd431]
+// From fresh rain to water that has made power often enough to be gold.
+pub const turn_colors: [u32; gold_turns + 1] = [
+  0xb5f7df, 0x6fbcff, 0xb08cff, 0xff80c8, 0xff7a55, 0xffd431,
+]
 
 pub data Bead { id: Int, at: Vec2, turns: u8, radius: F32, strength: F32 }
 
@@ -91,7 +93,7 @@ fn add_valley(
 }
 
 fn Bead.new(parcel: Parcel, at: Vec2, size: F32, strength: F32) -> Bead {
-  turns = u8(min(parcel.turns, 5))
+  turns = u8(min(parcel.turns, gold_turns))
   Bead { id: parcel.id, at, turns, radius: size * (2.2 + F32(turns) * 0.13), strength }
 }
 
@@ -142,7 +144,7 @@ pub fn draw(edit pass: g.RenderPass, beads: [Bead], light: Light) {
 fn Bead.color_at(self, at: Vec2, light: Light) -> Rgba {
   offset = (at - @at) / max(@radius, 0.01)
   gleam = smoothstep(0.6, 0, (offset + light.viewport.down() * 0.3).length())
-  brightness: F32 = if @turns == 5 { 1.9 } else { 1.15 }
-  color = srgb(turn_colors[min(@turns, 5)]) * (brightness + gleam * 0.6)
+  brightness: F32 = if @turns == gold_turns { 1.9 } else { 1.15 }
+  color = srgb(turn_colors[min(@turns, gold_turns)]) * (brightness + gleam * 0.6)
   color.with_alpha(light.cover((offset.length() - 1) * @radius) * @strength * min(@radius, 1))
 }

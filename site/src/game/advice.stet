@@ -5,7 +5,7 @@ import ./hand { Hand, outlet_near }
 import ./sites
 import ./towns { percent_to_grow }
 import ./trial { Trial }
-import ./world { World }
+import ./world { World, gold_turns }
 
 // `has_made_rain` is whether the player has ever held a cloud.
 pub fn line(world: World, hand: Hand, has_made_rain: Bool) -> Text {
@@ -39,7 +39,7 @@ fn about_tunnel(world: World, dam: Size, end: Size?) -> Text {
 
 fn next_step(world: World, has_made_rain: Bool) -> Text {
   dams = sites.dams(world.valley)
-  if dams.count(at => stretches[at].part == :body) < 5 {
+  if dams.count(at => stretches[at].part == :body) < gold_turns {
     "Click the river to build a dam. With five in a row, the same water works five times."
   } else if not has_made_rain {
     "Drag over the hills to make it rain."

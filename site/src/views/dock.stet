@@ -3,6 +3,7 @@ import browser
 import icons { Icon }
 import ../draw/beads { turn_colors }
 import ../game/outlook { clock_time }
+import ../game/world { gold_turns }
 import ../play { Pace }
 import ./book
 import ./charts { PowerChart, PowerKey, ReleaseChart }
@@ -128,9 +129,9 @@ view Ledger() {
     </dl>
     <h2>"Turbines turned"</h2>
     <ol class="turns">
-      for turns in 0..turn_colors.size {
+      for turns in 0..=gold_turns {
         <li>
-          <Dot turns={turns}/> if turns == 5 { "5+" } else { "{turns}" }
+          <Dot turns={turns}/> if turns == gold_turns { "{turns}+" } else { "{turns}" }
         </li>
       }
     </ol>
@@ -139,7 +140,7 @@ view Ledger() {
 
 // A bead, as the map shows one that has turned so many turbines.
 pub view Dot(turns: Size) {
-  hex = turn_colors[min(turns, turn_colors.size - 1)]
+  hex = turn_colors[min(turns, gold_turns)]
 
   <span class="dot" style.background-color="rgb({hex >> 16} {(hex >> 8) & 255} {hex & 255})"></span>
 }

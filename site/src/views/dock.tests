@@ -19,6 +19,7 @@ test "the dock shows the world as it opens" {
   expect tab.texts(css(".people")) == ["80,000 people, {percent}% of today's need met"]
   expect tab.texts(css(".name")) == ["Tail", "Flank", "Belly", "Throat"]
   expect tab.texts(css(".ledger dt")) == ["stored", "traveling", "at sea"]
+  expect tab.texts(css(".turns li")) == ["0", "1", "2", "3", "4", "5+"]
   expect tab.texts(css(".ledger dd")).map(number_in)[1..]
     == [world.valley.traveling(), world.valley.at_sea]
 

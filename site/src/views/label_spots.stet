@@ -95,27 +95,69 @@ pub fn Screen.viewport(self) -> Viewport { Viewport(@map.x / @map.y) }
 fn Screen.pixel_of(self, at: Vec2) -> Vec2 { @viewport().to_canvas(at) * @map }
 
 // ## How much room things need
-// These follow style.css, with a little to spare for a wide font.
+// Each of these follows the rule of style.css that's named above it, with a little to spare for a
+// wide font.
 
-fn Screen.is_small(self) -> Bool { @window.x <= 700 or @window.y <= 520 }
+// `@media (max-width: 700px), (max-height: 520px)`
+const small_window = vec2(700, 520)
+
+// `main .tag` on a small screen: one line of 10px letters, with 4px of padding at each side.
+const letter_width = 7
+const narrow_letter_width = 5
+const small_label_padding: F32 = 9
+const small_label_height: F32 = 15
+
+// `.tag svg`: one letter's height across, with a margin of 2px.
+const warning_width = 12
+
+// `main .tag` otherwise: 11px letters, with 6px of padding at each side. `.tag small` adds a second
+// line, for the megawatts.
+const large_letter_scale: F32 = 1.1
+const large_label_padding: F32 = 13
+const large_label_height: F32 = 29
+const megawatts_width: F32 = 42
+
+// `.advice`: its inset, its padding and one line.
+const small_advice_height: F32 = 26
+const large_advice_height: F32 = 42
+
+// `.journey` on a small screen: a heading, the last dam and the parcel's whereabouts.
+const small_card_size = vec2(205, 62)
+
+// `.corner` otherwise: 222px wide and 10px from the edges, with a line of 12px letters for each
+// dam.
+const large_card_size = vec2(233, 70)
+const card_line_height: F32 = 18
+
+fn Screen.is_small(self) -> Bool { @window.x <= small_window.x or @window.y <= small_window.y }
+
+// `@media (max-width: 700px) and (orientation: portrait)`, which puts the advice above the map, and
+// the ringed parcel's card at the left.
+fn Screen.is_upright_phone(self) -> Bool { @window.x <= small_window.x and @window.x <= @window.y }
 
 fn Screen.room_for(self, label: Label) -> Vec2 {
   name = sites.name(label.at)
-  narrow_letters = name.bytes.count(letter => letter is 'i' | 'l' | 'r' | 't')
-  width = F32(name.size * 7 - narrow_letters * 2 + (if label.is_short { 12 } else { 0 }))
-  if @is_small() { vec2(width + 9, 15) } else { vec2(max(width * 1.1, 42) + 13, 29) }
+  letters = name.bytes.sum(letter => if letter is 'i' | 'l' | 'r' | 't' {
+    narrow_letter_width
+  } else {
+    letter_width
+  })
+
+  width = F32(letters + (if label.is_short { warning_width } else { 0 }))
+  if @is_small() { return vec2(width + small_label_padding, small_label_height) }
+  vec2(max(width * large_letter_scale, megawatts_width) + large_label_padding, large_label_height)
 }
 
 // For a line of advice, and for the ringed parcel's card once that has passed every dam.
 fn Screen.room_for_text(self, dam_count: Size) -> List<Area> {
-  if @window.x <= 700 and @window.x <= @window.y {
-    return [Area { from: vec2(0, @map.y - 62), to: vec2(205, @map.y) }]
+  if @is_upright_phone() {
+    return [Area { from: vec2(0, @map.y - small_card_size.y), to: vec2(small_card_size.x, @map.y) }]
   }
 
-  (advice, card): (F32, Vec2) = if @is_small() {
-    (26, vec2(205, 62))
+  (advice, card) = if @is_small() {
+    (small_advice_height, small_card_size)
   } else {
-    (42, vec2(233, 70 + F32(dam_count) * 18))
+    (large_advice_height, large_card_size + vec2(0, F32(dam_count) * card_line_height))
   }
 
   [Area { from: Vec2.zero(), to: vec2(@map.x, advice) }, Area { from: @map - card, to: @map }]
