@@ -1,5 +1,5 @@
 // Games that are played on the page, where the searches run as Wasm.
-import test_tabs { BrowserTab, css }
+import test_tabs { BrowserTab, becomes_true, css }
 import ../game/playing { body }
 import ../looking {
   build_eight_dams, dig_three_tunnels, drag_on_map, number_in, open_world, point_on_map, read_key,
@@ -7,6 +7,26 @@ import ../looking {
 }
 
 with test_tabs
+
+test "the first game in README.md runs as shown" {
+  set_time_limit(480s)
+  tab = open_world(is_paused: true)
+  expect tab.texts(css("time")) == ["Day 1, 16:00"] and read_key(tab) == [0, 0, 2854]
+  point_on_map(tab, body(16))
+  expect tab.texts(css(".advice")) == [
+    "Click to build Shoulder Dam, 16 hours from the sea. The plan would be 0 MWh short, against 2,854 now.",
+  ]
+  tab.pointer_down()
+  tab.pointer_up()
+  expect tab.texts(css(".dam h2")) == ["Shoulder Dam"] and read_key(tab) == [0, 0, 0]
+  tab.press("escape")
+  expect tab.count(css(".dam")) == 0
+
+  tab.press("f")
+  cheer = "The same water, five times! The first gold parcel has reached the sea."
+  expect becomes_true(11s, () => tab.has_text(css(".toasts"), cheer))
+  expect tab.texts(css("time")) == ["Day 2, 19:00"]
+}
 
 // The MWh that the bars from 01:00 to 23:00 are short, while the clock shows midnight.
 fn read_short_today(tab: BrowserTab) -> F64 {
