@@ -18,7 +18,7 @@ You need Stet, and a browser that has WebGPU.
 2. **Read the key** under the chart called "Power booked". It shows 0 MWh for too few turbines, 0 for empty lakes and 2,854 for water saved. So the towns will go short, because the planner is keeping water back.
 3. **Try Shoulder's site.** Point at the river halfway between the dams called Belly and Throat. Move along it until the advice above the map reads "Click to build Shoulder Dam, 16 hours from the sea. The plan would be 0 MWh short, against 2,854 now."
 4. **Build it** with a click. The key now reads 0, 0 and 0, since the same water will work once more. Press Escape to close the dam's card.
-5. **Follow the water.** Press F to go fast. The beads change color at each dam, and turn gold at Throat. About ten seconds later, on the evening of Day 2, a message says "The same water, five times! The first gold parcel has reached the sea."
+5. **Follow the water.** Press F to go fast. Beads from the tail change color at each dam, and turn gold at Throat. About ten seconds later, on the evening of Day 2, a message says "The same water, five times! The first gold parcel has reached the sea."
 
 The clock, the 2,854, the 0 that Shoulder leaves and the time of the first gold parcel all depend on when you pause. They're as shown if you pause within the first hour, which lasts two seconds. If you pause at 19:00, for example, the plan is about 4,000 MWh short, Shoulder leaves 600 to 700 of that, and the gold comes early on Day 3.
 
@@ -47,11 +47,11 @@ These rules are proved.
 - **A lake never holds more than it has room for,** and only a full one spills, in a plan or in the river.
 - **A wet hill gives up some of its water each hour,** and never more than it has.
 
-How fast a hill seeps is only tested, since the plan, the river and their claims share one function for it. So are the clock, the weather and the count of gold parcels.
+The clock, the weather and the count of gold parcels are only tested. So is how fast a hill seeps, since the plan, the river and their claims share one function for it.
 
 ### Plans
 
-A plan books the 24 hours after this one. Unless the switch is on, it's *thrifty*, and saves water for tomorrow. These rules are proved, each of one plan and its 24 hours.
+A plan books the 24 hours after this one. Unless the switch is on, it's *thrifty*, and saves water for tomorrow. These rules are proved, for one plan at a time.
 
 - **The plan is always for the valley as it stands.** Nothing but rain has happened to the valley since it was made. Each hour, the dams do what it booked for that hour, and a new one is made.
 - **The planner never books water before it can arrive.** By the end of any hour, a dam has released no more than was in its lake or has come to it. What comes in an hour is just what its own hill gives up then, and what left the reaches and tunnels next above it an hour before. Rain that hasn't fallen is never counted.
@@ -74,7 +74,7 @@ These rules are proved.
 These rules are only tested.
 
 - **A river is only owed a minimum where it has a dam.** That water passes through the turbine, and makes a little power as it goes.
-- **A dam sets aside one day's minimum flow, and no more.** What's left goes to any dam below that would run short that day, if it can get there in time, and only then to power.
+- **A dam sets aside one day's minimum flow for its own river, and no more,** even in a long drought. What's left goes to any dam below that would run short that day, if it can get there in time, and only then to power.
 - **A dam that makes power never runs short within a day.** The proofs leave this open, since they let a dam count on a booking above it, which the next plan could withdraw.
 - **A dam is *short* in an hour when it lets by less than its minimum flow,** so not before its first hour. The river just below it runs low, its label is marked, and its card says what the river is getting. Otherwise the card gives its next booked short hour, if it has one. The chart of releases marks every short hour.
 
@@ -83,13 +83,13 @@ These rules are only tested.
 These rules are proved.
 
 - **The switch starts off, and turns itself off at midnight.** Time does nothing else to it.
-- **The switch never changes the hour that's under way.** Working it changes nothing but the switch and the plan. Before 23:00 it makes a new plan at once, which knows of all the rain so far. From 23:00 none of today is left to book, so the plan, and with it the next day, stays just as it was.
+- **The switch never changes the hour that's under way.** Working it changes nothing but the switch and the plan. Before 23:00 it makes a new plan at once, which knows of all the rain so far. From 23:00 none of today is left to book, so the plan stays just as it was.
 - **Spending never gives a river less than thrift would.** In each of its hours, a plan that spends gives every river at least the minimum flow that the thrifty plan does. That's checked on every call, and a plan that fails is dropped. With no hours to spend, the plan is the thrifty one.
 - **A plan that spends never leaves today darker than thrift would.** Unless it meets all that full power could, it also meets at least as much as each of two quick, greedy ways to spend that costs no river, however soon the search stops. That too is checked on every call, by the planner's own sum of what's unmet, which is only tested.
 
 These rules are only tested.
 
-- **While the switch is on, the planner saves nothing from the rest of today,** up to and including 23:00. It draws the lakes down, by turbines and tunnels, to meet as much of that demand as it can, and still times the releases among those hours. The hours after midnight are planned as usual, with what's left.
+- **While the switch is on, the planner saves nothing from the rest of today,** up to and including 23:00. It draws the lakes down, by turbines and tunnels, to meet as much of that demand as it can, and still times the releases among those hours. The hours after midnight are planned as usual, with what's left, so turning it on at 23:00 changes nothing.
 - **The thrifty plan stands unless a greedy way meets more of today,** and the better of those stands unless the search for today's best beats it.
 - **Spending aims to come within 150 MWh of the best that the rain so far allows.** The minimum flow and the third of a second both come ahead of that, so no gap is guaranteed. Tests compare it with a slow model that may split a parcel, and which no real plan can beat.
 - **What's set aside for a river isn't spent,** and can still show as water saved, unless a lake above is sure to replace it. That lake has to be able to spare it from two days of its own minimum, and have no tunnel that goes elsewhere.
